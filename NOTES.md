@@ -1,0 +1,50 @@
+# Notes
+
+## Open questions for the owner
+The brief leaves these open. Each says what the app does for now.
+
+1. **How close is "back to where they started"?** A fade seldom lands exactly on its starting level, so a lane is back when its latest week is no more than 2 points above it.
+2. **Has a lane slipped back if it never rose?** No. It's listed under those that have, as "No rise".
+3. **Where does a tally from the day of a visit belong?** Waste is put out before anyone knocks, so it doesn't follow that visit. It belongs to the visit before, if there is one, and isn't one of the 14 days that give the starting level.
+4. **What does a repeat visit start from?** Its own two weeks before, as the brief says, even if an earlier visit had lifted them. So going back a week after a visit sets a high bar. Going door to door on two days running is two visits, and the later one gets the tallies that follow.
+5. **How few homes would identify a household?** A tally has to cover at least 5. It can still say that all of a lane's homes separated, or that none did.
+6. **Does every collector have an email address?** Signing in needs one. A coordinator can enter paper tallies for someone who hasn't, and those are then the coordinator's own.
+
+## Rules that must always hold
+
+### Who may do what
+| | Collector | Outreach worker | Coordinator |
+|-|-|-|-|
+| See the lanes, their daily totals, the visits and the results | yes | yes | yes |
+| Add a tally, and see, correct or delete their own | yes | no | yes |
+| See who made someone else's tally, or change it | no | no | no |
+| Record a visit | no | yes | yes |
+| Delete a visit | no | their own | any |
+| Add a lane | no | yes | yes |
+| Rename, close or reopen a lane | no | no | yes |
+| Invite people, give roles, and see email addresses | no | no | yes |
+
+Nobody gets in without an invitation, and someone who isn't signed in sees no data.
+
+### Tallies and visits
+- Nobody can add, change or delete a tally in someone else's name.
+- A tally never identifies a household. It's a lane, a day and two counts, with nowhere to write a name, and covers at least 5 homes.
+- No more homes separated their waste than were served.
+- A collector has one tally for a lane on a day, and a lane has one visit on a day, so nothing is counted twice by being sent twice.
+- Nothing is recorded for a day that hasn't come yet in Pune.
+- Every tally and visit is in a lane that exists, and a lane is never removed.
+
+### The figures
+- A lane's starting level comes from the 14 days before a visit, and from no others.
+- Each later tally belongs to the most recent visit before it in its own lane, and to no other.
+- A lane that rose after its latest visit and is now back where it started is listed, unless it's closed. A lane that's still more than 2 points up is not.
+
+## Other rules that a user would notice
+- A level is all the homes that separated over all the homes served, to the nearest whole percent, so a large tally weighs more than a small one. Two collectors' tallies for one lane and day are added together.
+- Week 1 is the 1st to the 7th day after a visit. A week with no tallies is a gap, and not a zero.
+- A lane's level now is that of its latest week with any tallies, even if that week isn't over.
+- A visit with no tallies in the 14 days before it has no starting level, and is left out of the curve.
+- A tally covers at most 2,000 homes, and a new tally or visit is at most 365 days old. Both limits catch slips of the finger.
+- Two lanes in one area can't have the same name, whatever their capitals or spaces.
+- A closed lane takes no new tallies or visits. Its past still counts in the curve, and can still be corrected.
+- Tallies and visits stay when their author is disabled or given another role.
