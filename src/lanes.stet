@@ -1,0 +1,37 @@
+// The lanes that the team works in.
+import calls
+import unicode
+import server/backend { Tx, User }
+import ./access
+import ./state { PlaceName, State }
+
+pub data LaneDetails { name: PlaceName, area: PlaceName }
+pub data Lane { key id: Text, name: Text, area: Text, is_closed: Bool }
+
+pub fn Lane.new(id: Str, saved: state.Lane) -> Lane {
+  Lane { id, name: saved.name, area: saved.area, is_closed: saved.is_closed }
+}
+
+export query list(user: User, db: State) -> List<Lane> {
+  access.lanes(db, user).map(((id, saved)) => Lane(id, saved))
+}
+
+// Returns the new lane's id.
+export mutation add(_user: User, edit db: State, edit tx: Tx, details: LaneDetails) -> Text {
+  id = tx.new_id()
+  lane = state.Lane { name: tidied(details.name), area: tidied(details.area) }
+  check_address_is_free(db, id, lane)
+  db.lanes.insert(id, lane)
+  id
+}
+
+fn tidied(name: PlaceName) -> PlaceName {
+  PlaceName.of(unicode.trim(name).words().list().join(" ")) else panic("only spaces were removed")
+}
+
+fn check_address_is_free(db: State, id: Str, lane: state.Lane) {
+  (other_id, other) = db.lanes.find(it => it.address, lane.address()) else return
+  if other_id != id {
+    fail calls.invalid("{other.area} already has a lane called {other.name}.", field: "name")
+  }
+}

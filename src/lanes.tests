@@ -1,0 +1,33 @@
+import test_tabs { css }
+import server/scenarios { TestClient, anonymous }
+import ./account { signed_in }
+import ./main { play }
+
+with scenarios
+
+// Returns the new lane's id.
+pub fn add_lane(person: TestClient, name: PlaceName, area: PlaceName = "Kothrud") -> Text {
+  person.send(Server.lanes.add(LaneDetails { name, area }))
+}
+
+test "a lane is added, without its stray spaces" with test_tabs {
+  play(() => {
+    tab = signed_in("admin").open_tab("/")
+    tab.type("Name", " Temple   Lane ")
+    tab.type("Area", "Kothrud")
+    tab.click("Add lane")
+    expect tab.texts(css("li")) == ["Temple Lane, Kothrud"]
+    expect anonymous().send(Server.lanes.list()) fails e and e.kind is :signed_out
+  })
+}
+
+test "two lanes can share a name only if they're in different areas" {
+  play(() => {
+    admin = signed_in("admin")
+    _ = add_lane(admin, "Lane 4", "Kothrud")
+    _ = add_lane(admin, "Lane 4", "Aundh")
+    expect add_lane(admin, each("lane 4", "LANE4"), " kothrud") fails e
+      and e.message == "Kothrud already has a lane called Lane 4."
+    expect admin.send(Server.lanes.list()).size == 2
+  })
+}
