@@ -17,7 +17,8 @@ export query list(user: User, db: State) -> List<Lane> {
 }
 
 // Returns the new lane's id.
-export mutation add(_user: User, edit db: State, edit tx: Tx, details: LaneDetails) -> Text {
+export mutation add(user: User, edit db: State, edit tx: Tx, details: LaneDetails) -> Text {
+  access.permit(user, :add_lane)
   id = tx.new_id()
   lane = state.Lane { name: tidied(details.name), area: tidied(details.area) }
   check_address_is_free(db, id, lane)

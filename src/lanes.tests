@@ -2,6 +2,7 @@ import test_tabs { css }
 import server/scenarios { TestClient, anonymous }
 import ./account { signed_in }
 import ./main { play }
+import ./people { collector }
 
 with scenarios
 
@@ -29,5 +30,14 @@ test "two lanes can share a name only if they're in different areas" {
     expect add_lane(admin, each("lane 4", "LANE4"), " kothrud") fails e
       and e.message == "Kothrud already has a lane called Lane 4."
     expect admin.send(Server.lanes.list()).size == 2
+  })
+}
+
+test "a collector isn't offered a way to add a lane, and is refused one" with test_tabs {
+  play(() => {
+    asha = collector("asha")
+    expect not asha.open_tab("/").is_visible("Add lane")
+    expect add_lane(asha, "Temple Lane") fails e
+      and e.message == "Only outreach workers and coordinators add lanes."
   })
 }

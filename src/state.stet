@@ -43,31 +43,40 @@ pub const store_options: saved_state.Options = saved_state.Options {
   members: members.Options {
     token_transport: :cookie,
     names: :confirmed_emails,
-    // So that an admin who leaves can be removed by another. Any admin can then demote or disable
-    // the rest, so say that in your README.
-    top_role: Role.admin.rank(),
+    // So that a coordinator who leaves can be removed by another.
+    top_role: Role.coordinator.rank(),
   },
 }
 
 pub State is saved_state.Stored {
   keeps_members = true
   keeps_jobs = true
-  staff_role = Role.staff.rank()  // The lowest rank for an export that takes `Staff`.
+  staff_role = Role.coordinator.rank()  // The lowest rank for an export that takes `Staff`.
 
   // This runs after every change, whichever mutation, job or sign-up made it. If a rule is broken,
-  // nothing is saved. To add a rule, copy one of these, and test it in state.tests.
+  // nothing is saved. `stet prove` shows that no change breaks a rule that has a `proved require`.
   fn rules(before: State, after: State, edit tx: saved_state.Tx) {
-    // A new table won't compile until it's listed here. Give it a rule, or write `name: _`.
     State { names, lanes } = after
+    role = roles.with_rank(tx.role)
 
     only_own_name = names.all_changes(before.names, (member_id, _, _) => member_id == tx.user_id)
     tx.guard_rule(
-      "only staff can set someone else's name",
-      only_own_name or tx.role >= Role.staff.rank(),
+      "only a coordinator can set someone else's name",
+      only_own_name or role is :coordinator,
     )
 
-    none_removed = lanes.all_changes(before.lanes, (_, _, lane) => lane is not none)
-    kept_lanes = tx.keeps_rule("a lane is never removed", none_removed)
+    lanes_in_good_hands = lanes.all_changes(before.lanes, (_, old_lane, new_lane) => {
+      match (old_lane, new_lane) {
+        (_, none) => false
+        (none, _) => role is not :collector
+        else => role is :coordinator
+      }
+    })
+
+    kept_lanes = tx.keeps_rule(
+      "collectors don't add lanes, only a coordinator changes one, and none is removed",
+      lanes_in_good_hands,
+    )
     proved require kept_lanes
   }
 }

@@ -1,23 +1,34 @@
-// These tests break each rule in `State.rules` on purpose. The mutations never do, so nothing else
-// would notice if a rule were weakened or removed. The same works for a rule that you add.
+// These tests break each rule on purpose. The mutations never do, so nothing else would notice if
+// a rule were weakened or removed.
 
-// Returns whether the rules let `user_id` make this edit, starting from a State that has one
-// lane.
-fn is_allowed(user_id: Str, role: Int = 0, make_edit: fn(edit State)) -> Bool {
-  var before = State {}
-  before.lanes.insert("temple", Lane { name: "Temple Lane", area: "Kothrud" })
-  var after = copy before, tx = saved_state.fake_tx(user_id, Moment.epoch(), role)
+const temple_lane = Lane { name: "Temple Lane", area: "Kothrud" }
+
+fn sample_state() -> State {
+  var sample = State {}
+  sample.lanes.insert("temple", temple_lane)
+  sample
+}
+
+// Returns whether the rules let this person make this edit to the sample.
+fn is_allowed(user_id: Str, role: Role, make_edit: fn(edit State)) -> Bool {
+  before = sample_state()
+  var after = copy before, tx = saved_state.fake_tx(user_id, Moment.epoch(), role.rank())
   make_edit(edit after)
   saved_state.run_rules(before, after, edit tx)
-  tx.broken_rule is none  // It's an Error, whose text() is the rule's message, or else its name.
+  tx.broken_rule is none
 }
 
-test "only staff can set someone else's name" {
-  expect is_allowed("ann", current => current.names.put("ann", "Ann"))
-  expect not is_allowed("bo", current => current.names.put("ann", "Ann"))
-  expect is_allowed("bo", Role.staff.rank(), current => current.names.put("ann", "Ann"))
+test "only a coordinator can set someone else's name" {
+  expect is_allowed("ann", :collector, db => db.names.put("ann", "Ann"))
+  expect not is_allowed("bo", each(:collector, :outreach_worker), db => db.names.put("ann", "Ann"))
+  expect is_allowed("bo", :coordinator, db => db.names.put("ann", "Ann"))
 }
 
-test "a lane is never removed" {
-  expect not is_allowed("ann", Role.admin.rank(), current => current.lanes.remove("temple"))
+test "collectors don't add lanes, only a coordinator changes one, and none is removed" {
+  other = Lane { name: "Well Lane", area: "Kothrud" }
+  for role in Role.all {
+    expect is_allowed("ann", role, db => db.lanes.put("well", other)) == (role != :collector)
+    expect is_allowed("ann", role, db => db.lanes.put("temple", other)) == (role == :coordinator)
+    expect not is_allowed("ann", role, db => db.lanes.remove("temple"))
+  }
 }

@@ -1,18 +1,21 @@
 // Every lane, and a form to add one.
+import ../../src/account
 import ../../src/lanes
-import ./layout { Field, Layout }
+import ./layout { Field, Shell }
 
-view LanesScreen() at "/" in Layout {
+view LanesScreen() at "/" in Shell {
+  live me = await Server.account.me()
   live all = await Server.lanes.list()
 
   <title>"Lanes"</title>
-  <header>
-    <h1>"Lanes"</h1>
-    <button on.click={Server.sign_out("/")}>"Sign out"</button>
-  </header>
+  <h1>"Lanes"</h1>
   <ul class="list">
     for lane in @all { <li>"{lane.name}, {lane.area}"</li> }
   </ul>
+  if @me.allowed.has(:add_lane) { <LaneForm/> }
+}
+
+view LaneForm() {
   <form
     on.submit={
       _ = await Server.lanes.add(form)
