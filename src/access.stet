@@ -1,9 +1,6 @@
 // Who may see and do what. Queries and mutations get their rows from these functions, and don't
 // test the user themselves.
-import calls
-import server/backend { User }
-import ./roles { Role }
-import ./state { Lane, State }
+part of state
 
 pub type Action = tally | record_visit | add_lane | manage
 
@@ -34,4 +31,35 @@ pub fn permit(user: User, action: Action) {
 // ## Lanes
 // Everyone on the team sees every lane.
 
-pub fn lanes(db: State, _user: User) -> List<(Text, Lane)> { db.lanes.all().to_list() }
+pub fn State.all_lanes(self, _user: User) -> List<(Text, Lane)> { @lanes.all().to_list() }
+
+pub fn State.check_lane_is_open(self, id: Str) {
+  lane = @lanes.get(id) else fail calls.invalid("Choose a lane.", field: "lane_id")
+  if lane.is_closed {
+    fail calls.invalid("That lane has been closed.", field: "lane_id")
+  }
+}
+
+// ## Tallies
+// The table is private to this module. A tally leaves it only for its own collector, so nobody can
+// be marked down for an honest count.
+
+pub fn State.own_tally(self, user: User, lane_id: Str, day: Date) -> Tally? {
+  @tallies.get((lane_id, day, user.id))
+}
+
+// Each comes with its lane's id and its day.
+pub fn State.own_tallies(self, user: User) -> List<(Text, Date, Tally)> {
+  @tallies.all_with_key(it => it.collector, user.id).map(row => {
+    (lane_id, day, _) = row.key()
+    (lane_id, day, row.value())
+  })
+}
+
+pub fn State.put_own_tally(edit self, user: User, lane_id: Str, day: Date, tally: Tally) {
+  @tallies.put((lane_id, day, user.id), tally)
+}
+
+pub fn State.remove_own_tally(edit self, user: User, lane_id: Str, day: Date) {
+  @tallies.remove((lane_id, day, user.id))
+}

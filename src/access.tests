@@ -2,8 +2,10 @@ import server/access_test { Customer }
 import server/scenarios { anonymous }
 import server/two_worlds
 import ./account { joined, signed_in }
+import ./lanes { add_lane }
 import ./main { play }
 import ./people { collector, invited, outreach_worker }
+import ./tallies { add_tally, correct_tally, entry }
 
 // This finds each export by itself, and fails if one lets a user see or change what's another's,
 // or use what isn't for their role. `:shared` lists what the whole team is meant to see.
@@ -13,6 +15,7 @@ test "each route keeps users apart" with scenarios {
     :shared("/_calls/account/join"),
     :shared("/_calls/reset/*"),
     :shared("/_calls/lanes/*"),
+    :shared_input("/_calls/tallies/*", "lane_id"),  // Any collector may tally in any lane.
   ])
 }
 
@@ -31,6 +34,30 @@ test "only a coordinator can tell what a member's email address is" with scenari
   })
 }
 
+test "nobody else can tell which collector made a tally, not even a coordinator" with scenarios {
+  set_time_limit(5m)
+  two_worlds.run(play, worlds => {
+    (admin, asha, bo) = (signed_in("admin"), collector("asha"), collector("bo"))
+    secret = entry(add_lane(admin, "Temple Lane"), ago: 1, separated: 10)
+    outsiders = [admin, collector("cy"), outreach_worker("om"), anonymous()]
+    _ = worlds.secretly_either(
+      owner: asha,
+      outsiders: outsiders,
+      () => asha.post_call(Server.tallies.add(secret)),
+      () => bo.post_call(Server.tallies.add(secret)),
+    )
+
+    for outsider in outsiders { expect correct_tally(outsider, secret, secret) fails _ }
+
+    // They try to move a tally of their own onto it, too.
+    own = entry(secret.lane_id, ago: 2, separated: 20)
+    for outsider in outsiders[..2] {
+      outsider.send(Server.tallies.add(own))
+      correct_tally(outsider, own, secret)
+    }
+  })
+}
+
 // Each lists what the role may use after `except`, so that a route that's added later is refused.
 const not_for_visitors = """
   /_calls/* except /_calls/account/join /_calls/account/sign_in /_calls/reset/* /_calls/session
@@ -38,7 +65,7 @@ const not_for_visitors = """
   """
 
 const not_for_collectors = "/_calls/lanes/* except /_calls/lanes/list"
-const not_for_outreach_workers = "/_calls/people/*"
+const not_for_outreach_workers = "/_calls/people/* /_calls/tallies/* except /_calls/tallies/mine"
 
 // This is called for each of two users, on one server.
 fn set_up_users(name: Str) -> Customer {
@@ -46,6 +73,7 @@ fn set_up_users(name: Str) -> Customer {
   (signed_out, (leaver, leaver_id)) = (joined("old-{name}"), invited("left-{name}", :coordinator))
   expect signed_out.post("/_calls/sign_out", "").status() == 204
   admin.send(Server.people.set_disabled(leaver_id, true))
+  add_tally(user, add_lane(admin, "Lane of {name}"), ago: 1, separated: 10)
   Customer {
     people: [copy user],
     staff: [admin, copy worker],

@@ -2,10 +2,9 @@
 import calls
 import server/backend { Password, Session, User }
 import ../share/joining { anyone_may_join }
-import ./access { Action }
 import ./account_mail
 import ./roles { Role }
-import ./state { database, State }
+import ./state { Action, database, State }
 
 pub type UserName = state.UserName
 
@@ -14,7 +13,7 @@ pub fn name_of(db: State, user_id: Str) -> Text { db.names.get(user_id) else "" 
 pub data Me { name: Text, role: Role, allowed: List<Action> }
 
 export query me(user: User, db: State) -> Me {
-  Me { name: name_of(db, user.id), role: roles.with_rank(user.role), allowed: access.allowed(user) }
+  Me { name: name_of(db, user.id), role: roles.with_rank(user.role), allowed: state.allowed(user) }
 }
 
 // The page calls this twice: the first call mails a code, and the second brings it. Without that, a

@@ -2,7 +2,6 @@
 import calls
 import unicode
 import server/backend { Tx, User }
-import ./access
 import ./state { PlaceName, State }
 
 pub data LaneDetails { name: PlaceName, area: PlaceName }
@@ -13,12 +12,12 @@ pub fn Lane.new(id: Str, saved: state.Lane) -> Lane {
 }
 
 export query list(user: User, db: State) -> List<Lane> {
-  access.lanes(db, user).map(((id, saved)) => Lane(id, saved))
+  db.all_lanes(user).map(((id, saved)) => Lane(id, saved))
 }
 
 // Returns the new lane's id.
 export mutation add(user: User, edit db: State, edit tx: Tx, details: LaneDetails) -> Text {
-  access.permit(user, :add_lane)
+  state.permit(user, :add_lane)
   id = tx.new_id()
   lane = state.Lane { name: tidied(details.name), area: tidied(details.area) }
   check_address_is_free(db, id, lane)

@@ -1,9 +1,16 @@
-// What the server saves, and the rules that it follows. Rows are held in memory, and each change is
-// synced to a log on disk before the reply is sent.
+// What the server saves. rules.stet has what every change has to keep, and access.stet says who may
+// see and do what.
+part access
+part rules
+
+import calls
+import time { Date }
 import unicode
+import server/backend { User }
 import server/members
 import server/saved_state
 import server/store
+import ./calendar
 import ./roles { Role }
 
 // A form shows the message that follows each `where`.
@@ -28,10 +35,30 @@ pub LaneIndexes is store.Indexes<Text, Lane> {
   fn add_keys(edit self, _id: Text, lane: Lane) { @address.add_unique(lane.address()) }
 }
 
+// A count of fewer homes would come too close to saying what one household did.
+pub type HomesServed = Int
+  where 5 <= it <= 2_000, "Enter from 5 to 2,000 homes. Fewer could point to a household."
+
+pub type HomesSeparated = Int
+  where 0 <= it <= 2_000, "Enter from 0 up to the homes that you served."
+
+// Don't add any text to this, since someone would write a household's name in it.
+pub data Tally { served: HomesServed, separated: HomesSeparated } where separated <= served
+
+// The lane's id, the day, and the collector's id.
+type TallyKey = (Text, Date, Text)
+
+data TallyIndexes { collector: store.Index<Text> }
+
+TallyIndexes is store.Indexes<TallyKey, Tally> {
+  fn add_keys(edit self, key: TallyKey, _tally: Tally) { @collector.add(key.2) }
+}
+
 pub type State {
   // By user id. Show these to others, and not email addresses.
   pub names: store.Table<Text, UserName> = store.Table(),
   pub lanes: store.Table<Text, Lane, store.InMemory, LaneIndexes> = store.Table(),  // by id
+  tallies: store.Table<TallyKey, Tally, store.InMemory, TallyIndexes> = store.Table(),
 }
 
 pub State is store.Tables
@@ -46,37 +73,4 @@ pub const store_options: saved_state.Options = saved_state.Options {
     // So that a coordinator who leaves can be removed by another.
     top_role: Role.coordinator.rank(),
   },
-}
-
-pub State is saved_state.Stored {
-  keeps_members = true
-  keeps_jobs = true
-  staff_role = Role.coordinator.rank()  // The lowest rank for an export that takes `Staff`.
-
-  // This runs after every change, whichever mutation, job or sign-up made it. If a rule is broken,
-  // nothing is saved. `stet prove` shows that no change breaks a rule that has a `proved require`.
-  fn rules(before: State, after: State, edit tx: saved_state.Tx) {
-    State { names, lanes } = after
-    role = roles.with_rank(tx.role)
-
-    only_own_name = names.all_changes(before.names, (member_id, _, _) => member_id == tx.user_id)
-    tx.guard_rule(
-      "only a coordinator can set someone else's name",
-      only_own_name or role is :coordinator,
-    )
-
-    lanes_in_good_hands = lanes.all_changes(before.lanes, (_, old_lane, new_lane) => {
-      match (old_lane, new_lane) {
-        (_, none) => false
-        (none, _) => role is not :collector
-        else => role is :coordinator
-      }
-    })
-
-    kept_lanes = tx.keeps_rule(
-      "collectors don't add lanes, only a coordinator changes one, and none is removed",
-      lanes_in_good_hands,
-    )
-    proved require kept_lanes
-  }
 }

@@ -1,18 +1,22 @@
 // These tests break each rule on purpose. The mutations never do, so nothing else would notice if
 // a rule were weakened or removed.
 
+import ./calendar { days_ago, first_day }
+
+const tally = Tally { served: 40, separated: 10 }
 const temple_lane = Lane { name: "Temple Lane", area: "Kothrud" }
 
 fn sample_state() -> State {
   var sample = State {}
   sample.lanes.insert("temple", temple_lane)
+  sample.tallies.insert(("temple", days_ago(1), "asha"), tally)
   sample
 }
 
 // Returns whether the rules let this person make this edit to the sample.
 fn is_allowed(user_id: Str, role: Role, make_edit: fn(edit State)) -> Bool {
   before = sample_state()
-  var after = copy before, tx = saved_state.fake_tx(user_id, Moment.epoch(), role.rank())
+  var after = copy before, tx = saved_state.fake_tx(user_id, first_day.start_of_day(), role.rank())
   make_edit(edit after)
   saved_state.run_rules(before, after, edit tx)
   tx.broken_rule is none
@@ -31,4 +35,22 @@ test "collectors don't add lanes, only a coordinator changes one, and none is re
     expect is_allowed("ann", role, db => db.lanes.put("temple", other)) == (role == :coordinator)
     expect not is_allowed("ann", role, db => db.lanes.remove("temple"))
   }
+}
+
+test "a tally is only added, changed or deleted by its own collector" {
+  saved: TallyKey = ("temple", days_ago(1), "asha")
+  unsaved: TallyKey = ("temple", days_ago(2), "asha")
+  other = Tally { served: 40, separated: 30 }
+  (user_id, role) = (each("asha", "bo"), each(Role.collector, :outreach_worker, :coordinator))
+  is_hers = user_id == "asha" and role != :outreach_worker
+  expect is_allowed(user_id, role, db => db.tallies.put(unsaved, other)) == is_hers
+  expect is_allowed(user_id, role, db => db.tallies.put(saved, other)) == is_hers
+  expect is_allowed(user_id, role, db => db.tallies.remove(saved)) == is_hers
+}
+
+test "a tally is in a lane that exists, on a day that has come" {
+  expect is_allowed("bo", :collector, db => db.tallies.put(("temple", first_day, "bo"), tally))
+  expect not is_allowed("bo", :collector, db => db.tallies.put(("well", first_day, "bo"), tally))
+  tomorrow = days_ago(-1)
+  expect not is_allowed("bo", :collector, db => db.tallies.put(("temple", tomorrow, "bo"), tally))
 }

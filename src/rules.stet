@@ -1,0 +1,64 @@
+// What every change has to keep, whichever mutation or job makes it.
+part of state
+
+pub State is saved_state.Stored {
+  keeps_members = true
+  keeps_jobs = true
+  staff_role = Role.coordinator.rank()  // The lowest rank for an export that takes `Staff`.
+
+  // This runs after every change, whichever mutation, job or sign-up made it. If a rule is broken,
+  // nothing is saved. `stet prove` shows that no change breaks a rule that has a `proved require`.
+  fn rules(before: State, after: State, edit tx: saved_state.Tx) {
+    State { names, lanes, tallies } = after
+    role = roles.with_rank(tx.role)
+
+    only_own_name = names.all_changes(before.names, (member_id, _, _) => member_id == tx.user_id)
+    tx.guard_rule(
+      "only a coordinator can set someone else's name",
+      only_own_name or role is :coordinator,
+    )
+
+    lanes_in_good_hands = lanes.all_changes(before.lanes, (_, old_lane, new_lane) => {
+      match (old_lane, new_lane) {
+        (_, none) => false
+        (none, _) => role is not :collector
+        else => role is :coordinator
+      }
+    })
+
+    kept_lanes = tx.keeps_rule(
+      "collectors don't add lanes, only a coordinator changes one, and none is removed",
+      lanes_in_good_hands,
+    )
+    proved require kept_lanes
+
+    only_own_tallies = tallies.all_changes(before.tallies, (key, _, _) => {
+      key.2 == tx.user_id and role is not :outreach_worker
+    })
+
+    kept_own_tallies = tx.keeps_rule(
+      "a tally is only added, changed or deleted by its own collector",
+      only_own_tallies,
+    )
+    proved require kept_own_tallies
+
+    tallies_are_past = tallies.all_changes(before.tallies, (key, old_tally, _) => {
+      old_tally is not none or key.1 <= calendar.today(tx.now)
+    })
+
+    kept_past = tx.keeps_rule("nothing is recorded for a day that hasn't come", tallies_are_past)
+    proved require kept_past
+  }
+
+  // These also hold of the rows that a release starts with. No lane is ever removed, so it's enough
+  // to look at the rows that refer to one.
+  fn invariants(before: State, after: State, edit checks: saved_state.Checks) {
+    State { lanes, tallies, .. } = after
+    tallies_have_lanes = tallies.all_changes(before.tallies, (key, old_tally, _) => {
+      old_tally is not none or lanes.has(key.0)
+    })
+
+    kept_in_lanes = checks.keeps_rule("every record is in a lane that exists", tallies_have_lanes)
+    proved require kept_in_lanes
+  }
+}

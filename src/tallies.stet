@@ -1,0 +1,71 @@
+// A collector's own tallies. One is named by its lane and its day, and is always looked for under
+// the caller's id, so there's no way even to ask for someone else's.
+import calls { Edit, Seen }
+import time { Date }
+import server/backend { Tx, User }
+import ./calendar
+import ./state { HomesSeparated, HomesServed, State, Tally }
+
+// All that a collector reports.
+pub data Entry { lane_id: Text, day: Date, served: HomesServed, separated: HomesSeparated }
+
+pub fn Entry.new(lane_id: Str, day: Date, tally: Tally) -> Entry {
+  Entry { lane_id, day, served: tally.served, separated: tally.separated }
+}
+
+export query mine(user: User, db: State) -> List<Entry> {
+  db.own_tallies(user).map(((lane_id, day, tally)) => Entry(lane_id, day, tally))
+}
+
+export mutation add(user: User, edit db: State, edit tx: Tx, entry: Entry) {
+  state.permit(user, :tally)
+  check_is_new(db, user, entry, tx.now)
+  db.put_own_tally(user, entry.lane_id, entry.day, counts_of(entry))
+}
+
+// A correction may also move the tally to another lane or day.
+export mutation correct(
+  user: User,
+  edit db: State,
+  edit tx: Tx,
+  lane_id: Text,
+  day: Date,
+  change: Edit<Entry>,
+) -> Entry {
+  state.permit(user, :tally)
+  saved = db.own_tally(user, lane_id, day) else fail calls.not_found(no_such_tally)
+  entry = change.over(Entry(lane_id, day, saved))
+  if entry.lane_id != lane_id or entry.day != day {
+    check_is_new(db, user, entry, tx.now)
+    db.remove_own_tally(user, lane_id, day)
+  }
+
+  db.put_own_tally(user, entry.lane_id, entry.day, counts_of(entry))
+  entry
+}
+
+export mutation delete(user: User, edit db: State, seen: Seen<Entry>) {
+  state.permit(user, :tally)
+  Entry { lane_id, day, .. } = seen.value
+  saved = db.own_tally(user, lane_id, day) else fail calls.not_found(no_such_tally)
+  seen.check_unchanged(Entry(lane_id, day, saved))
+  db.remove_own_tally(user, lane_id, day)
+}
+
+const no_such_tally = "You have no tally for that lane and day. It may have been moved or deleted."
+
+fn check_is_new(db: State, user: User, entry: Entry, now: Moment) {
+  db.check_lane_is_open(entry.lane_id)
+  calendar.check_can_record(entry.day, now)
+  if db.own_tally(user, entry.lane_id, entry.day) is not none {
+    fail calls.invalid("You already have a tally for that lane and day. Correct that one instead.")
+  }
+}
+
+fn counts_of(entry: Entry) -> Tally {
+  if entry.separated > entry.served {
+    fail calls.invalid("That's more homes than you served.", field: "separated")
+  }
+
+  Tally { served: entry.served, separated: entry.separated }
+}
