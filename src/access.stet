@@ -63,3 +63,25 @@ pub fn State.put_own_tally(edit self, user: User, lane_id: Str, day: Date, tally
 pub fn State.remove_own_tally(edit self, user: User, lane_id: Str, day: Date) {
   @tallies.remove((lane_id, day, user.id))
 }
+
+// ## Visits
+// Everyone on the team sees every visit.
+
+pub fn State.all_visits(self, _user: User) -> List<((Text, Date), Visit)> {
+  @visits.all().to_list()
+}
+
+pub fn may_delete_visit(user: User, visit: Visit) -> Bool {
+  role = roles.with_rank(user.role)
+  may(role, :manage) or (may(role, :record_visit) and visit.worker_id == user.id)
+}
+
+pub fn State.visit_to_delete(self, user: User, lane_id: Str, day: Date) -> Visit {
+  permit(user, :record_visit)
+  visit = @visits.get((lane_id, day)) else fail calls.not_found("That visit has been deleted.")
+  if not may_delete_visit(user, visit) {
+    fail calls.forbidden("Only whoever recorded a visit, or a coordinator, can delete it.")
+  }
+
+  visit
+}

@@ -6,6 +6,7 @@ import ./lanes { add_lane }
 import ./main { play }
 import ./people { collector, invited, outreach_worker }
 import ./tallies { add_tally, correct_tally, entry }
+import ./visits { add_visit }
 
 // This finds each export by itself, and fails if one lets a user see or change what's another's,
 // or use what isn't for their role. `:shared` lists what the whole team is meant to see.
@@ -15,6 +16,7 @@ test "each route keeps users apart" with scenarios {
     :shared("/_calls/account/join"),
     :shared("/_calls/reset/*"),
     :shared("/_calls/lanes/*"),
+    :shared("/_calls/visits/*"),
     :shared_input("/_calls/tallies/*", "lane_id"),  // Any collector may tally in any lane.
   ])
 }
@@ -64,7 +66,9 @@ const not_for_visitors = """
   /_calls/sign_out
   """
 
-const not_for_collectors = "/_calls/lanes/* except /_calls/lanes/list"
+const not_for_collectors =
+  "/_calls/lanes/* /_calls/visits/* except /_calls/lanes/list /_calls/visits/list"
+
 const not_for_outreach_workers = "/_calls/people/* /_calls/tallies/* except /_calls/tallies/mine"
 
 // This is called for each of two users, on one server.
@@ -73,7 +77,9 @@ fn set_up_users(name: Str) -> Customer {
   (signed_out, (leaver, leaver_id)) = (joined("old-{name}"), invited("left-{name}", :coordinator))
   expect signed_out.post("/_calls/sign_out", "").status() == 204
   admin.send(Server.people.set_disabled(leaver_id, true))
-  add_tally(user, add_lane(admin, "Lane of {name}"), ago: 1, separated: 10)
+  lane = add_lane(admin, "Lane of {name}")
+  add_tally(user, lane, ago: 1, separated: 10)
+  add_visit(worker, lane, ago: 2)
   Customer {
     people: [copy user],
     staff: [admin, copy worker],

@@ -9,7 +9,7 @@ pub State is saved_state.Stored {
   // This runs after every change, whichever mutation, job or sign-up made it. If a rule is broken,
   // nothing is saved. `stet prove` shows that no change breaks a rule that has a `proved require`.
   fn rules(before: State, after: State, edit tx: saved_state.Tx) {
-    State { names, lanes, tallies } = after
+    State { names, lanes, visits, tallies } = after
     role = roles.with_rank(tx.role)
 
     only_own_name = names.all_changes(before.names, (member_id, _, _) => member_id == tx.user_id)
@@ -42,23 +42,37 @@ pub State is saved_state.Stored {
     )
     proved require kept_own_tallies
 
-    tallies_are_past = tallies.all_changes(before.tallies, (key, old_tally, _) => {
-      old_tally is not none or key.1 <= calendar.today(tx.now)
+    only_own_visits = visits.all_changes(before.visits, (_, old_visit, new_visit) => {
+      mine = Visit { worker_id: tx.user_id }
+      role is not :collector
+        and (old_visit is none or old_visit == mine or role is :coordinator)
+        and (new_visit is none or new_visit == mine)
     })
 
-    kept_past = tx.keeps_rule("nothing is recorded for a day that hasn't come", tallies_are_past)
+    kept_own_visits = tx.keeps_rule(
+      "a visit is recorded in one's own name, and only a coordinator deletes another's",
+      only_own_visits,
+    )
+    proved require kept_own_visits
+
+    today = calendar.today(tx.now)
+    none_in_future = tallies.all_changes(
+      before.tallies,
+      (key, was, _) => was is not none or key.1 <= today,
+    ) and visits.all_changes(before.visits, (key, was, _) => was is not none or key.1 <= today)
+    kept_past = tx.keeps_rule("nothing is recorded for a day that hasn't come", none_in_future)
     proved require kept_past
   }
 
   // These also hold of the rows that a release starts with. No lane is ever removed, so it's enough
   // to look at the rows that refer to one.
   fn invariants(before: State, after: State, edit checks: saved_state.Checks) {
-    State { lanes, tallies, .. } = after
-    tallies_have_lanes = tallies.all_changes(before.tallies, (key, old_tally, _) => {
-      old_tally is not none or lanes.has(key.0)
-    })
-
-    kept_in_lanes = checks.keeps_rule("every record is in a lane that exists", tallies_have_lanes)
+    State { lanes, visits, tallies, .. } = after
+    all_in_lanes = tallies.all_changes(
+      before.tallies,
+      (key, was, _) => was is not none or lanes.has(key.0),
+    ) and visits.all_changes(before.visits, (key, was, _) => was is not none or lanes.has(key.0))
+    kept_in_lanes = checks.keeps_rule("every record is in a lane that exists", all_in_lanes)
     proved require kept_in_lanes
   }
 }

@@ -54,10 +54,13 @@ TallyIndexes is store.Indexes<TallyKey, Tally> {
   fn add_keys(edit self, key: TallyKey, _tally: Tally) { @collector.add(key.2) }
 }
 
+pub data Visit { worker_id: Text }
+
 pub type State {
   // By user id. Show these to others, and not email addresses.
   pub names: store.Table<Text, UserName> = store.Table(),
   pub lanes: store.Table<Text, Lane, store.InMemory, LaneIndexes> = store.Table(),  // by id
+  pub visits: store.Table<(Text, Date), Visit> = store.Table(),  // by lane id and day
   tallies: store.Table<TallyKey, Tally, store.InMemory, TallyIndexes> = store.Table(),
 }
 

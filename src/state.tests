@@ -10,6 +10,7 @@ fn sample_state() -> State {
   var sample = State {}
   sample.lanes.insert("temple", temple_lane)
   sample.tallies.insert(("temple", days_ago(1), "asha"), tally)
+  sample.visits.insert(("temple", days_ago(1)), Visit { worker_id: "om" })
   sample
 }
 
@@ -53,4 +54,22 @@ test "a tally is in a lane that exists, on a day that has come" {
   expect not is_allowed("bo", :collector, db => db.tallies.put(("well", first_day, "bo"), tally))
   tomorrow = days_ago(-1)
   expect not is_allowed("bo", :collector, db => db.tallies.put(("temple", tomorrow, "bo"), tally))
+}
+
+test "a visit is recorded in one's own name, and only a coordinator deletes another's" {
+  (user_id, role) = (each("om", "bo"), each(Role.collector, :outreach_worker, :coordinator))
+  (visit, is_his) = (Visit { worker_id: "om" }, user_id == "om" and role != :collector)
+  expect is_allowed(user_id, role, db => db.visits.put(("temple", first_day), visit)) == is_his
+  expect is_allowed(user_id, role, db => db.visits.remove(("temple", days_ago(1))))
+    == (is_his or role == :coordinator)
+}
+
+test "a visit is to a lane that exists, on a day that has come" {
+  visit = Visit { worker_id: "om" }
+  expect not is_allowed("om", :outreach_worker, db => db.visits.put(("well", first_day), visit))
+  expect not is_allowed(
+    "om",
+    :outreach_worker,
+    db => db.visits.put(("temple", days_ago(-1)), visit),
+  )
 }

@@ -1,0 +1,71 @@
+// These call the server directly, as anyone could.
+import tasks
+import server/scenarios { TestClient }
+import ./account { signed_in }
+import ./calendar { days_ago }
+import ./lanes { add_lane }
+import ./main { play }
+import ./people { collector, outreach_worker }
+
+with scenarios
+
+pub fn add_visit(person: TestClient, lane_id: Str, ago: Int) {
+  person.send(Server.visits.record(lane_id, days_ago(ago)))
+}
+
+pub fn visits_seen_by(person: TestClient) -> List<Visit> { person.send(Server.visits.list()) }
+
+test "everyone sees who visited, newest first, but a collector can't record a visit" {
+  play(() => {
+    (om, asha) = (outreach_worker("om"), collector("asha"))
+    (temple, well) = (add_lane(om, "Temple Lane"), add_lane(om, "Well Lane"))
+    for (lane, ago) in [(temple, 9), (well, 5), (temple, 0)] { add_visit(om, lane, ago) }
+    expect visits_seen_by(asha).map(visit => "{visit.day} {visit.worker}")
+      == ["2027-03-01 om", "2027-02-24 om", "2027-02-20 om"]
+    expect add_visit(asha, temple, 1) fails e
+      and e.message == "Only outreach workers and coordinators record visits."
+  })
+}
+
+test "a visit can't be in the future, years ago or nowhere" {
+  play(() => {
+    om = outreach_worker("om")
+    temple = add_lane(om, "Temple Lane")
+    expect add_visit(om, temple, -1) fails e and e.message == "That day hasn't come yet."
+    expect add_visit(om, temple, 3650) fails e and e.message.contains("over a year ago")
+    expect add_visit(om, "nowhere", 0) fails e and e.message == "Choose a lane."
+  })
+}
+
+test "two workers who went together and both record it make one visit" {
+  play(() => {
+    simulate(only: [], () => {
+      pair = [outreach_worker("om"), outreach_worker("priya")]
+      recording = Server.visits.record(add_lane(pair[0], "Temple Lane"), days_ago(0))
+      replies = tasks.map_index(2, i => pair[i].post_call(recording))
+      [visit] = visits_seen_by(pair[0]) else panic("there should be one")
+      expect replies.count(reply => reply.status() == 200) == 1
+      expect replies.any(reply => reply.contains("{visit.worker} has already recorded a visit"))
+    })
+  })
+}
+
+test "its worker and a coordinator are offered Delete, and only they can delete a visit" {
+  play(() => {
+    om = outreach_worker("om")
+    add_visit(om, add_lane(om, "Temple Lane"), 0)
+    people = [copy om, signed_in("admin"), outreach_worker("priya"), collector("asha")]
+    turn = each(0..4)
+    seen = copy visits_seen_by(people[turn])[0]
+    expect seen.may_delete == (turn < 2)
+    deleting = Server.visits.delete(Seen.of(Visit { ..seen, may_delete: true }))
+    if turn < 2 {
+      people[turn].send(deleting)
+      expect people[turn].send(deleting) fails e and e.message == "That visit has been deleted."
+    } else {
+      expect people[turn].send(deleting) fails e and e.kind is :forbidden
+    }
+
+    expect visits_seen_by(om).is_empty() == (turn < 2)
+  })
+}
