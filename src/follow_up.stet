@@ -1,0 +1,91 @@
+// Lines up one lane's tallies with one of its visits. Nothing here depends on their order.
+import time { DayNumber }
+import ../share/levels { days_before_visit }
+
+// All that a lane's collectors counted on one day.
+pub data DayTotal { day: DayNumber, served: Int, separated: Int }
+  where 0 <= separated <= served and served > 0
+
+// All that they counted over some `days`.
+pub data Level { served: Int, separated: Int, days: Int }
+  where 0 <= separated <= served and served > 0 and days > 0
+
+pub fn Level.percent(self) -> Int { levels.percent(@separated, @served) }
+
+// `weeks[0]` is week 1, and a week that has no tallies is none. The last week has some.
+pub data FollowUp { start: Level?, weeks: List<Level?> }
+
+// The brief's rule: a tally belongs to the most recent visit before it.
+spec fn belongs_to(day: Int, visit: Int, visits: [DayNumber]) -> Bool {
+  visit < day and every other in visits { not (visit < other < day) }
+}
+
+spec fn adds_up(level: Level?, totals: [DayTotal]) -> Bool {
+  found = level else return totals.is_empty()
+  found.days == totals.size
+    and found.served == totals.sum(total => total.served)
+    and found.separated == totals.sum(total => total.separated)
+}
+
+// `visits` are the days of all the lane's visits.
+pub fn FollowUp.new(visit: DayNumber, visits: [DayNumber], totals: [DayTotal]) -> FollowUp {
+  claim adds_up(result.start, totals.filter(total => visit - 14 <= total.day < visit))
+
+  // Each week has just the tallies that belong to this visit and fall in that week.
+  claim every i in 0..result.weeks.size {
+    adds_up(
+      result.weeks[i],
+      totals
+        .filter(total => belongs_to(total.day, visit, visits))
+        .filter(total => 7 * i < total.day - visit <= 7 * (i + 1)),
+    )
+  }
+
+  // None of them is left out.
+  claim every total in totals {
+    if belongs_to(total.day, visit, visits) { total.day - visit <= 7 * result.weeks.size }
+  }
+
+  before = totals.filter(total => visit - days_before_visit <= total.day < visit)
+  FollowUp { start: pooled(before), weeks: by_week(visit, days_after(visit, visits, totals)) }
+}
+
+// A tally from the day of the next visit still belongs to this one, since waste is put out early.
+fn days_after(visit: DayNumber, visits: [DayNumber], totals: [DayTotal]) -> List<DayTotal> {
+  next_visit = visits.filter(other => other > visit).min()
+  totals.filter(total => visit < total.day and total.day <= (next_visit else total.day))
+}
+
+fn by_week(visit: DayNumber, totals: [DayTotal]) -> List<Level?> {
+  last_day = totals.map(total => total.day).max() else return []
+  List.filled_by(week_number(visit, last_day), i => {
+    pooled(totals.filter(total => 7 * i < total.day - visit <= 7 * (i + 1)))
+  })
+}
+
+// Week 1 is the 1st to the 7th day after a visit.
+pub fn week_number(visit: DayNumber, day: DayNumber) -> Int { (day - visit + 6) / 7 }
+
+fn pooled(totals: [DayTotal]) -> Level? {
+  claim adds_up(result, totals)
+
+  if totals.is_empty() { return none }
+  Level {
+    served: totals.sum(total => total.served),
+    separated: totals.sum(total => total.separated),
+    days: totals.size,
+  }
+}
+
+// No day's tallies are credited to two visits, even if the visits are a day apart.
+pub proof fn never_counted_twice(
+  a: DayNumber,
+  b: DayNumber,
+  visits: [DayNumber],
+  totals: [DayTotal],
+) {
+  require visits.has(a) and visits.has(b) and a != b
+  claim every total in days_after(a, visits, totals) {
+    not days_after(b, visits, totals).has(total)
+  }
+}
