@@ -7,6 +7,7 @@
 :root { --font-size: 16px; --font-heading: Georgia, "Noto Serif", serif }
 
 .short-form { max-width: 26rem }
+label [role=combobox] { width: 100% }
 
 .sign-in { width: 100%; max-width: 24rem; margin-inline: auto }
 .signed-out { visibility: hidden }

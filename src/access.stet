@@ -33,6 +33,10 @@ pub fn permit(user: User, action: Action) {
 
 pub fn State.all_lanes(self, _user: User) -> List<(Text, Lane)> { @lanes.all().to_list() }
 
+pub fn State.lane(self, _user: User, id: Str) -> Lane {
+  @lanes.get(id) else fail calls.not_found("There's no such lane.")
+}
+
 pub fn State.check_lane_is_open(self, id: Str) {
   lane = @lanes.get(id) else fail calls.invalid("Choose a lane.", field: "lane_id")
   if lane.is_closed {
@@ -48,9 +52,9 @@ pub fn State.own_tally(self, user: User, lane_id: Str, day: Date) -> Tally? {
   @tallies.get((lane_id, day, user.id))
 }
 
-// Each comes with its lane's id and its day.
+// Gives the newest first, each with its lane's id and its day.
 pub fn State.own_tallies(self, user: User) -> List<(Text, Date, Tally)> {
-  @tallies.all_with_key(it => it.collector, user.id).map(row => {
+  @tallies.all_by(it => it.collector_and_day).under(user.id).reversed().map(row => {
     (lane_id, day, _) = row.key()
     (lane_id, day, row.value())
   })

@@ -1,11 +1,14 @@
 // The lanes that the team works in.
 import calls
+import fields
 import unicode
 import server/backend { Tx, User }
 import ./state { PlaceName, State }
 
 pub data LaneDetails { name: PlaceName, area: PlaceName }
 pub data Lane { key id: Text, name: Text, area: Text, is_closed: Bool }
+
+pub Lane is fields.Fields
 
 pub fn Lane.new(id: Str, saved: state.Lane) -> Lane {
   Lane { id, name: saved.name, area: saved.area, is_closed: saved.is_closed }

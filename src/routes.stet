@@ -6,6 +6,7 @@ import ./account_mail
 import ./lanes
 import ./people
 import ./reset
+import ./rounds
 import ./state { database }
 import ./tallies
 import ./visits
@@ -23,6 +24,7 @@ pub fn add(edit router: backend.Router) {
   lanes.add_routes(edit router)
   people.add_routes(edit router)
   reset.add_routes(edit router)
+  rounds.add_routes(edit router)
   tallies.add_routes(edit router)
   visits.add_routes(edit router)
   backend.add_sign_out(edit router, database)

@@ -48,10 +48,10 @@ pub data Tally { served: HomesServed, separated: HomesSeparated } where separate
 // The lane's id, the day, and the collector's id.
 type TallyKey = (Text, Date, Text)
 
-data TallyIndexes { collector: store.Index<Text> }
+data TallyIndexes { collector_and_day: store.Index<(Text, Date)> }
 
 TallyIndexes is store.Indexes<TallyKey, Tally> {
-  fn add_keys(edit self, key: TallyKey, _tally: Tally) { @collector.add(key.2) }
+  fn add_keys(edit self, key: TallyKey, _tally: Tally) { @collector_and_day.add((key.2, key.1)) }
 }
 
 pub data Visit { worker_id: Text }

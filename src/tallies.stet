@@ -1,6 +1,7 @@
 // A collector's own tallies. One is named by its lane and its day, and is always looked for under
 // the caller's id, so there's no way even to ask for someone else's.
 import calls { Edit, Seen }
+import fields
 import time { Date }
 import server/backend { Tx, User }
 import ./calendar
@@ -9,12 +10,10 @@ import ./state { HomesSeparated, HomesServed, State, Tally }
 // All that a collector reports.
 pub data Entry { lane_id: Text, day: Date, served: HomesServed, separated: HomesSeparated }
 
+pub Entry is fields.Fields
+
 pub fn Entry.new(lane_id: Str, day: Date, tally: Tally) -> Entry {
   Entry { lane_id, day, served: tally.served, separated: tally.separated }
-}
-
-export query mine(user: User, db: State) -> List<Entry> {
-  db.own_tallies(user).map(((lane_id, day, tally)) => Entry(lane_id, day, tally))
 }
 
 export mutation add(user: User, edit db: State, edit tx: Tx, entry: Entry) {

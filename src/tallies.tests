@@ -1,11 +1,13 @@
 // These call the server directly, as anyone could.
 import tasks
+import extra/data_table { Query }
 import server/scenarios { TestClient, kill, start, wait }
 import ./account { signed_in }
 import ./calendar { days_ago }
 import ./lanes { add_lane }
 import ./main { play }
 import ./people { collector, outreach_worker }
+import ./rounds
 
 with scenarios
 
@@ -17,7 +19,9 @@ pub fn add_tally(person: TestClient, lane_id: Str, ago: Int, separated: Int, ser
   person.send(Server.tallies.add(entry(lane_id, ago, separated, served)))
 }
 
-pub fn tallies_of(person: TestClient) -> List<Entry> { person.send(Server.tallies.mine()) }
+pub fn tallies_of(person: TestClient) -> List<Entry> {
+  person.send(Server.rounds.history(Query {})).rows.map(own => own.entry)
+}
 
 pub fn correct_tally(person: TestClient, was: Entry, now: Entry) {
   _ = person.send(Server.tallies.correct(was.lane_id, was.day, Edit.of(was, now)))

@@ -37,6 +37,9 @@ pub view Shell(children: view()) in Layout {
     <header>
       <a class="brand" href="/"><Icon name={icons.recycle}/>"How Long a Talk Lasts"</a>
       <nav>
+        if @me.allowed.has(:tally) {
+          <NavLink to="tallies"><Icon name={icons.tally_5}/>"Tallies"</NavLink>
+        }
         if @me.allowed.has(:manage) {
           <NavLink to="people"><Icon name={icons.users}/>"People"</NavLink>
         }

@@ -1,0 +1,36 @@
+// A field for choosing an open lane by typing part of its name or its area.
+import locale
+import text_search
+import widgets/combobox { Option }
+import ../../src/lanes { Lane }
+
+pub fn full_name(lane: Lane) -> Text { "{lane.name}, {lane.area}" }
+
+fn option_for(lane: Lane) -> Option { Option { value: lane.id, label: full_name(lane) } }
+
+fn matching(all: [Lane], typed: Str) -> List<Option> {
+  var options = all.filter(lane => not lane.is_closed).map(option_for)
+  options.retain(option => text_search.contains(option.label, typed))
+  locale.sort_by(edit options, option => option.label)
+  options
+}
+
+pub view LanePicker(initial: Lane?) {
+  live all = Server.lanes.list()
+  var typed = ""
+  live options = @all.map(known => matching(known, @typed))
+
+  <div>
+    <label>
+      "Lane"
+      <combobox.SearchableSelect
+        name="lane_id"
+        options={@options}
+        initial={initial.map(option_for)}
+        no_options="No such lane. Ask your coordinator to add it."
+        required
+        on.search={@typed = value}
+      />
+    </label>
+  </div>
+}

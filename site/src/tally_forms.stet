@@ -1,0 +1,84 @@
+// The forms that add a tally and correct one.
+import calls
+import editing { Draft }
+import time { Date }
+import widgets/dialog
+import widgets/toasts
+import ../../src/lanes { Lane }
+import ../../src/rounds { OwnTally }
+import ../../src/tallies { Entry }
+import ./lane_picker { LanePicker, full_name }
+import ./layout { Field }
+
+// `last` is the collector's last tally in the lane, if they began by choosing one.
+pub view NewTallyDialog(last: OwnTally?, today: Date, on.close) {
+  fn save(entry: Entry) {
+    await Server.tallies.add(entry)
+    toasts.show("Saved: {entry.separated} of {entry.served} homes.", kind: :success)
+    await on.close()
+  }
+
+  <dialog.Dialog aria-label="New tally" on.close={on.close()}>
+    <h2>"New tally"</h2>
+    <form on.submit={await save(form)}>
+      <LanePicker initial={last?.lane}/>
+      <Field label="Day" name="day" type="date" value={today} max={today} required/>
+      <div class="counts">
+        <Count label="Homes served" name="served" value={last?.entry.served}/>
+        <Count label="Homes separating" name="separated" autofocus={last is not none}/>
+      </div>
+      <footer>
+        <button class="primary">"Save"</button>
+        <button type="button" on.click={on.close()}>"Cancel"</button>
+      </footer>
+    </form>
+  </dialog.Dialog>
+}
+
+// `round` has the lanes that the tally can be moved to.
+pub view CorrectionDialog(own: OwnTally, round: List<Lane>, today: Date, on.close) {
+  live saved = own.entry
+  live decision = calls.deciding_on(@saved)
+  live choices = if round.has(own.lane) { round } else { round + [own.lane] }
+  var draft = Draft.of(own.entry)
+
+  fn delete() {
+    if await dialog.confirm("Delete this tally?", accept: "Delete it", is_destructive: true) {
+      await Server.tallies.delete(@decision.seen)
+      await on.close()
+    }
+  }
+
+  <dialog.Dialog aria-label="Correct a tally" on.close={on.close()}>
+    <h2>"Correct a tally"</h2>
+    <form
+      edits={edit @draft}
+      key={(@saved.lane_id, @saved.day)}
+      on.submit={
+        await Server.tallies.correct(@saved.lane_id, @saved.day, form)
+        await on.close()
+      }
+    >
+      <label>
+        "Lane"
+        <select value={edit @draft.lane_id}>
+          for lane in @choices { <option value={lane.id}>{full_name(lane)}</option> }
+        </select>
+      </label>
+      <Field label="Day" type="date" value={edit @draft.day} max={today} required/>
+      <div class="counts">
+        <Count label="Homes served" value={edit @draft.served}/>
+        <Count label="Homes separating" value={edit @draft.separated} autofocus/>
+      </div>
+      <footer>
+        <button class="primary">"Save"</button>
+        <button type="button" on.click={on.close()}>"Cancel"</button>
+        <button type="button" class="ghost danger end" on.click={await delete()}>"Delete"</button>
+      </footer>
+    </form>
+  </dialog.Dialog>
+}
+
+view Count(label: Str, ...input) {
+  <div><label>{label} <input inputmode="numeric" autocomplete="off" required .../></label></div>
+}

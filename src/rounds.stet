@@ -1,0 +1,49 @@
+// What a collector's own screen shows: the lanes to tally today, and the tallies so far.
+import fields
+import text_search
+import time { Date }
+import extra/data_table { Query, ServerPage }
+import server/backend { Now, User }
+import ./calendar
+import ./lanes { Lane }
+import ./state { State }
+import ./tallies { Entry }
+
+pub data OwnTally { lane: Lane, entry: Entry }
+
+pub OwnTally is fields.Fields
+
+// `latest` has the newest tally for each open lane that the collector has served lately. Nobody has
+// to assign lanes, since the round follows what they tally.
+pub data Round { today: Date, latest: List<OwnTally> }
+
+const days_on_round = 28
+
+export query round(user: User, db: State, now: Now) -> Round {
+  today = calendar.today(now)
+  var by_lane = Map<Text, OwnTally>()
+  for (lane_id, day, tally) in db.own_tallies(user) {
+    if time.days_between(day, today) > days_on_round { break }
+    if by_lane.has(lane_id) { continue }
+    by_lane[lane_id] = described(db, user, Entry(lane_id, day, tally))
+  }
+
+  latest = by_lane.values().filter(own => not own.lane.is_closed)
+  Round { today, latest: latest.sorted_by(own => (own.lane.area[..], own.lane.name[..])) }
+}
+
+// Gives the newest first.
+export query history(user: User, db: State, query: Query) -> ServerPage<OwnTally> {
+  words = query.search_words()
+  var found = db.own_tallies(user)
+    .map(((lane_id, day, tally)) => { described(db, user, Entry(lane_id, day, tally)) })
+
+  found.retain(
+    own => words.all(word => text_search.contains("{own.lane.name} {own.lane.area}", word))
+  )
+  query.page_of(found)
+}
+
+fn described(db: State, user: User, entry: Entry) -> OwnTally {
+  OwnTally { lane: Lane(entry.lane_id, db.lane(user, entry.lane_id)), entry }
+}

@@ -1,0 +1,147 @@
+// A collector's screen.
+import test_tabs { BrowserTab, css, open_blank_tab }
+import server/scenarios { TestClient, becomes_true, wait }
+import ./account { sign_in_by_form, signed_in }
+import ./lanes { add_lane }
+import ./main { play }
+import ./people { collector, outreach_worker }
+import ./tallies { add_tally, correct_tally, entry, tallies_of }
+
+with scenarios, test_tabs
+
+// Returns Asha, who tallied 20 of 50 homes in Temple Lane yesterday, and that lane's id.
+fn asha_and_her_lane() -> (TestClient, Text) {
+  (asha, temple) = (collector("asha"), add_lane(signed_in("admin"), "Temple Lane"))
+  add_tally(asha, temple, ago: 1, separated: 20, served: 50)
+  (asha, temple)
+}
+
+fn results(tab: BrowserTab) -> List<Text> { tab.texts(css(".stop .result")) }
+
+test "a first tally puts its lane on the round" {
+  play(() => {
+    _ = add_lane(signed_in("admin"), "Temple Lane")
+    tab = collector("asha").open_tab("/tallies")
+    expect tab.is_visible("You have no tallies yet.")
+    tab.click("Add a tally")
+    tab.type("Lane", "temp")
+    tab.click("Temple Lane, Kothrud")
+    tab.type("Homes served", "48")
+    tab.type("Homes separating", "32")
+    tab.click("Save")
+    expect results(tab) == ["32 of 48 homes (67%)"] and tab.is_visible("Lanes done: 1 of 1")
+  })
+}
+
+test "the round has just the collector's own recent lanes, and needs one number for each" {
+  play(() => {
+    ((asha, temple), admin) = (asha_and_her_lane(), signed_in("admin"))
+    add_tally(asha, temple, ago: 2, separated: 20, served: 70)
+    add_tally(asha, add_lane(admin, "Banyan Lane"), ago: 28, separated: 1)
+    add_tally(asha, add_lane(admin, "Old Lane"), ago: 29, separated: 1)
+    add_tally(collector("bo"), temple, ago: 0, separated: 1)
+    tab = asha.open_tab("/tallies")
+    expect tab.texts(css(".stop strong")) == ["Banyan Lane", "Temple Lane"]
+    expect tab.is_visible("Lanes done: 0 of 2")
+
+    tab.click(css(".stop strong", text: "Temple Lane"))
+    tab.type("Homes separating", "25")
+    tab.click("Save")
+    expect results(tab) == ["Not counted yet", "25 of 50 homes (50%)"]
+    expect tab.is_visible("Lanes done: 1 of 2")
+  })
+}
+
+test "the round starts afresh at midnight in Pune, wherever the phone is" {
+  play(() => {
+    (asha, temple) = asha_and_her_lane()
+    add_tally(asha, temple, ago: 0, separated: 30)
+    wait(9h + 29m)
+    tab = open_blank_tab()
+    tab.set_time_zone("America/New_York")
+    tab.visit("/tallies")
+    sign_in_by_form(tab, "asha", "a-password")
+    expect results(tab) == ["30 of 100 homes (30%)"]
+    expect becomes_true(2m, () => results(tab) == ["Not counted yet"])
+    tab.click(css(".stop"))
+    expect tab.value("Day") == "2027-03-02"
+  })
+}
+
+test "a mistake is explained, and what was typed stays" {
+  play(() => {
+    tab = asha_and_her_lane().0.open_tab("/tallies")
+    tab.click(css(".stop"))
+    tab.type("Homes separating", "51")
+    tab.click("Save")
+    expect tab.is_visible("That's more homes than you served.")
+    expect tab.value("Homes separating") == "51"
+    tab.type("Homes served", "1")
+    tab.click("Save")
+    expect tab.is_visible("Enter from 5 to 2,000 homes. Fewer could point to a household.")
+  })
+}
+
+test "a tally is added once, whatever the network does" {
+  play(() => {
+    asha = asha_and_her_lane().0
+    tab = asha.open_tab("/tallies")
+    tab.click(css(".stop"))
+    tab.type("Homes separating", "25")
+    tab.set_network(each(:lost_request(1), :lost_reply(1), :repeat(5s)))
+    tab.click("Save")
+    wait(45s)
+    expect tallies_of(asha).size == 2 and results(tab) == ["25 of 50 homes (50%)"]
+    expect not tab.is_visible("Save")
+  })
+}
+
+test "a collector corrects a tally and then deletes it" {
+  play(() => {
+    tab = asha_and_her_lane().0.open_tab("/tallies")
+    tab.click("Correct Temple Lane, Feb 28, 2027")
+    tab.type("Homes separating", "35")
+    tab.type("Day", "2027-02-27")
+    tab.click("Save")
+    expect tab.texts(css("tbody td"))[..3]
+      == ["Feb 27, 2027", "Temple Lane, Kothrud", "35 of 50 homes (70%)"]
+    tab.click("Correct Temple Lane, Feb 27, 2027")
+    tab.click("Delete")
+    tab.click("Delete it")
+    expect tab.is_visible("You have no tallies yet.")
+  })
+}
+
+test "a correction doesn't overwrite one from another phone until the collector says so" {
+  play(() => {
+    (asha, temple) = asha_and_her_lane()
+    tab = asha.open_tab("/tallies")
+    tab.click("Correct Temple Lane, Feb 28, 2027")
+    tab.type("Homes separating", "35")
+    correct_tally(asha, entry(temple, 1, 20, served: 50), entry(temple, 1, 22, served: 50))
+    tab.click("Save")
+    expect tallies_of(asha)[0].separated == 22
+    tab.click("Keep mine")
+    tab.click("Save")
+    expect tallies_of(asha)[0].separated == 35
+  })
+}
+
+test "earlier tallies come a page at a time, newest first, and can be searched" {
+  play(() => {
+    (asha, well) = (asha_and_her_lane().0, add_lane(signed_in("admin"), "Well Lane"))
+    for ago in 2..=12 { add_tally(asha, well, ago, separated: ago) }
+    tab = asha.open_tab("/tallies?page=2")
+    expect tab.texts(css("tbody td:first-child")) == ["Feb 18, 2027", "Feb 17, 2027"]
+    tab.type("Search by lane", "temple")
+    expect becomes_true(2s, () => tab.texts(css("tbody td:first-child")) == ["Feb 28, 2027"])
+  })
+}
+
+test "an outreach worker isn't offered a tally" {
+  play(() => {
+    tab = outreach_worker("om").open_tab("/tallies")
+    expect tab.is_visible("Only collectors and coordinators keep tallies.")
+    expect not tab.is_visible("Add a tally") and not tab.is_visible("Tallies")
+  })
+}
