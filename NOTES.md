@@ -42,7 +42,7 @@ Nobody gets in without an invitation, and someone who isn't signed in sees no da
 ## Other rules that a user would notice
 - A level is all the homes that separated over all the homes served, to the nearest whole percent, so a large tally weighs more than a small one. Two collectors' tallies for one lane and day are added together.
 - Week 1 is the 1st to the 7th day after a visit. A week with no tallies is a gap, and not a zero.
-- A lane's level now is that of its latest week with any tallies, even if that week isn't over.
+- A lane's level now is that of its latest week with any tallies, even if that week isn't over. In a lane that has never been visited, it's from the seven days up to its latest tally.
 - A visit with no tallies in the 14 days before it has no starting level, and is left out of the curve.
 - A tally covers at most 2,000 homes, and a new tally or visit is at most 365 days old. Both limits catch slips of the finger.
 - Two lanes in one area can't have the same name, whatever their capitals or spaces.

@@ -45,8 +45,30 @@ pub fn State.check_lane_is_open(self, id: Str) {
 }
 
 // ## Tallies
-// The table is private to this module. A tally leaves it only for its own collector, so nobody can
-// be marked down for an honest count.
+// The table is private to this module. Others get only a lane's total for each day, so that no
+// collector is marked down for an honest count.
+
+// Gives the oldest first.
+pub fn State.day_totals(self, _user: User, lane_id: Str) -> List<DayTotal> {
+  var totals = List<DayTotal>()
+  for row in @tallies.all().under(lane_id) {
+    (day, tally) = (row.key().1.day_number(), row.value())
+    var total = DayTotal { day, served: tally.served, separated: tally.separated }
+
+    // The rows are in order of their day, so another collector's tally can only be the last one.
+    if totals.last()?.day == day and totals.pop() is some(other) {
+      total = DayTotal {
+        day,
+        served: other.served + total.served,
+        separated: other.separated + total.separated,
+      }
+    }
+
+    totals.push(total)
+  }
+
+  totals
+}
 
 pub fn State.own_tally(self, user: User, lane_id: Str, day: Date) -> Tally? {
   @tallies.get((lane_id, day, user.id))
@@ -73,6 +95,11 @@ pub fn State.remove_own_tally(edit self, user: User, lane_id: Str, day: Date) {
 
 pub fn State.all_visits(self, _user: User) -> List<((Text, Date), Visit)> {
   @visits.all().to_list()
+}
+
+// Gives the oldest first.
+pub fn State.visit_days(self, _user: User, lane_id: Str) -> List<Date> {
+  @visits.all().under(lane_id).map(row => row.key().1)
 }
 
 pub fn may_delete_visit(user: User, visit: Visit) -> Bool {

@@ -1,16 +1,10 @@
 // Lines up one lane's tallies with one of its visits. Nothing here depends on their order.
 import time { DayNumber }
-import ../share/levels { days_before_visit }
+import ../share/levels { Level, days_before_visit }
 
 // All that a lane's collectors counted on one day.
 pub data DayTotal { day: DayNumber, served: Int, separated: Int }
   where 0 <= separated <= served and served > 0
-
-// All that they counted over some `days`.
-pub data Level { served: Int, separated: Int, days: Int }
-  where 0 <= separated <= served and served > 0 and days > 0
-
-pub fn Level.percent(self) -> Int { levels.percent(@separated, @served) }
 
 // `weeks[0]` is week 1, and a week that has no tallies is none. The last week has some.
 pub data FollowUp { start: Level?, weeks: List<Level?> }
@@ -66,7 +60,7 @@ fn by_week(visit: DayNumber, totals: [DayTotal]) -> List<Level?> {
 // Week 1 is the 1st to the 7th day after a visit.
 pub fn week_number(visit: DayNumber, day: DayNumber) -> Int { (day - visit + 6) / 7 }
 
-fn pooled(totals: [DayTotal]) -> Level? {
+pub fn pooled(totals: [DayTotal]) -> Level? {
   claim adds_up(result, totals)
 
   if totals.is_empty() { return none }

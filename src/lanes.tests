@@ -13,11 +13,14 @@ pub fn add_lane(person: TestClient, name: PlaceName, area: PlaceName = "Kothrud"
 
 test "a lane is added, without its stray spaces" with test_tabs {
   play(() => {
-    tab = signed_in("admin").open_tab("/")
-    tab.type("Name", " Temple   Lane ")
-    tab.type("Area", "Kothrud")
+    tab = signed_in("admin").open_tab("/lanes")
+    expect tab.is_visible("There are no lanes yet.")
+    tab.click("Add a lane")
+    tab.type("Lane name", " Temple   Lane ")
+    tab.type("Area or ward", "Kothrud")
     tab.click("Add lane")
-    expect tab.texts(css("li")) == ["Temple Lane, Kothrud"]
+    expect tab.texts(css("tbody td"))[..3] == ["Temple Lane", "Kothrud", "Not visited"]
+    expect signed_in("admin").send(Server.lanes.list())[0].name == "Temple Lane"
     expect anonymous().send(Server.lanes.list()) fails e and e.kind is :signed_out
   })
 }
@@ -36,7 +39,7 @@ test "two lanes can share a name only if they're in different areas" {
 test "a collector isn't offered a way to add a lane, and is refused one" with test_tabs {
   play(() => {
     asha = collector("asha")
-    expect not asha.open_tab("/").is_visible("Add lane")
+    expect not asha.open_tab("/lanes").is_visible("Add a lane")
     expect add_lane(asha, "Temple Lane") fails e
       and e.message == "Only outreach workers and coordinators add lanes."
   })

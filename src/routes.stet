@@ -5,6 +5,7 @@ import ./account
 import ./account_mail
 import ./lanes
 import ./people
+import ./reports
 import ./reset
 import ./rounds
 import ./state { database }
@@ -23,6 +24,7 @@ pub fn add(edit router: backend.Router) {
   account.add_routes(edit router)
   lanes.add_routes(edit router)
   people.add_routes(edit router)
+  reports.add_routes(edit router)
   reset.add_routes(edit router)
   rounds.add_routes(edit router)
   tallies.add_routes(edit router)

@@ -11,6 +11,7 @@ import server/members
 import server/saved_state
 import server/store
 import ./calendar
+import ./follow_up { DayTotal }
 import ./roles { Role }
 
 // A form shows the message that follows each `where`.

@@ -1,8 +1,10 @@
 // The page. Each screen is a view with an address. To add one, write it in a file of its own and
 // import that file here.
 import calls { CallError }
+import router
 import site
-import ./layout { Layout }
+import ../../src/account
+import ./layout { Layout, Shell }
 import ./account_screen
 import ./lanes_screen
 import ./people_screen
@@ -12,6 +14,15 @@ import ./welcome { Welcome }
 
 // The page's settings, which an ordinary app leaves as they are.
 const config = site.Config {}
+
+// Each person starts at the screen that they use most.
+view Start() at "/" in Shell {
+  live me = await Server.account.me()
+
+  task go_on {
+    router.replace(if @me.role is :collector { "/tallies" } else { "/lanes" })
+  }
+}
 
 // This takes a screen's place if there's no such address, or if a query that the screen awaits is
 // refused.

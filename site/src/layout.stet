@@ -40,6 +40,7 @@ pub view Shell(children: view()) in Layout {
         if @me.allowed.has(:tally) {
           <NavLink to="tallies"><Icon name={icons.tally_5}/>"Tallies"</NavLink>
         }
+        <NavLink to="lanes"><Icon name={icons.signpost}/>"Lanes"</NavLink>
         if @me.allowed.has(:manage) {
           <NavLink to="people"><Icon name={icons.users}/>"People"</NavLink>
         }

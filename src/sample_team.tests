@@ -1,0 +1,44 @@
+// A team with one lane of each standing. The tests of the results compare what's shown with figures
+// that were worked out by hand from this.
+import test_tabs { BrowserTab, css }
+import server/scenarios { TestClient }
+import ./lanes { add_lane }
+import ./people { collector, outreach_worker }
+import ./tallies { add_tally }
+import ./visits { add_visit }
+
+pub type Team { pub asha: TestClient, pub om: TestClient, pub temple: Text, pub well: Text }
+
+// Each tally is how many days ago it was, and how many of 100 homes separated.
+fn Team.fill(self, lane_id: Str, visits: [Int], tallies: [(Int, Int)]) {
+  for ago in visits { add_visit(@om, lane_id, ago) }
+  for (ago, separated) in tallies { add_tally(@asha, lane_id, ago, separated) }
+}
+
+pub fn sample_team() -> Team {
+  (asha, om) = (collector("asha"), outreach_worker("om"))
+  (temple, well) = (add_lane(om, "Temple Lane"), add_lane(om, "Well Lane"))
+  team = Team { asha, om: copy om, temple, well }
+
+  // From 40%: 70%, 60%, a gap, and 41%. The first tally is a day too early to count, and the last
+  // week has a second collector's too, which makes 123 of 300 homes.
+  team.fill(team.temple, [28], [(43, 0), (42, 30), (29, 50), (28, 99), (27, 70), (20, 60), (3, 43)])
+  add_tally(collector("bo"), team.temple, ago: 3, separated: 80, served: 200)
+
+  // From 20%: 60%, 31% and 20%. Then a second visit, from 20%: 45% and 35%.
+  team.fill(team.well, [40, 10], [(45, 20), (35, 60), (30, 31), (20, 20), (8, 45), (1, 35)])
+
+  // From 50%: 52% and 44%.
+  team.fill(add_lane(om, "Station Road", "Aundh"), [30], [(31, 50), (25, 52), (20, 44)])
+  team.fill(add_lane(om, "Market Lane", "Aundh"), [2], [(5, 33)])
+  team.fill(add_lane(om, "Canal Road", "Aundh"), [9], [(4, 90)])
+  team.fill(add_lane(om, "Banyan Lane"), [], [(8, 90), (7, 20), (1, 30)])
+  team
+}
+
+// Returns each row of the screen's table, with a bar between its cells.
+pub fn table_rows(tab: BrowserTab) -> List<Text> {
+  List.filled_by(tab.count(css("tbody tr")), i => {
+    tab.texts(css("tbody td")).chunks(tab.count(css("thead th"))).list()[i].join(" | ")
+  })
+}
