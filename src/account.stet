@@ -1,8 +1,10 @@
 // Joining, signing in, and a user's own account.
 import calls
-import server/backend { Password, Session, User }
+import time { Date }
+import server/backend { Now, Password, Session, User }
 import ../share/joining { anyone_may_join }
 import ./account_mail
+import ./calendar
 import ./roles { Role }
 import ./state { Action, database, State }
 
@@ -10,10 +12,16 @@ pub type UserName = state.UserName
 
 pub fn name_of(db: State, user_id: Str) -> Text { db.names.get(user_id) else "" }
 
-pub data Me { name: Text, role: Role, allowed: List<Action> }
+// `today` is in Pune, and comes from here because a phone's clock may be wrong.
+pub data Me { name: Text, role: Role, allowed: List<Action>, today: Date }
 
-export query me(user: User, db: State) -> Me {
-  Me { name: name_of(db, user.id), role: roles.with_rank(user.role), allowed: state.allowed(user) }
+export query me(user: User, db: State, now: Now) -> Me {
+  Me {
+    name: name_of(db, user.id),
+    role: roles.with_rank(user.role),
+    allowed: state.allowed(user),
+    today: calendar.today(now),
+  }
 }
 
 // The page calls this twice: the first call mails a code, and the second brings it. Without that, a

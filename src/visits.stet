@@ -1,26 +1,38 @@
 // The days that outreach workers went door to door.
 import calls { Seen }
+import fields
 import time { Date }
 import server/backend { Tx, User }
 import ./account
 import ./calendar
+import ./history { History }
+import ./lanes { Lane }
 import ./state { State }
 
-pub data Visit { lane_id: Text, day: Date, worker: Text, may_delete: Bool }
+// This is what someone saw when they chose to delete a visit.
+pub data Visit { lane_id: Text, day: Date, worker: Text }
+pub data ListedVisit { visit: Visit, lane: Lane, may_delete: Bool }
 
-pub fn Visit.new(db: State, user: User, lane_id: Str, day: Date, saved: state.Visit) -> Visit {
-  worker = account.name_of(db, saved.worker_id)
-  Visit { lane_id, day, worker, may_delete: state.may_delete_visit(user, saved) }
+pub Visit is fields.Fields
+pub ListedVisit is fields.Fields
+
+fn Visit.new(db: State, lane_id: Str, day: Date, saved: state.Visit) -> Visit {
+  Visit { lane_id, day, worker: account.name_of(db, saved.worker_id) }
 }
 
 // Gives the newest first.
-export query list(user: User, db: State) -> List<Visit> {
-  visits =
-    db.all_visits(user).map((((lane_id, day), saved)) => Visit(db, user, lane_id, day, saved))
-  visits.sorted_by(visit => visit.day).reversed()
+export query list(user: User, db: State) -> List<ListedVisit> {
+  visits = db.all_visits(user).map((((lane_id, day), saved)) => ListedVisit {
+    visit: Visit(db, lane_id, day, saved),
+    lane: Lane(lane_id, db.lane(user, lane_id)),
+    may_delete: state.may_delete_visit(user, saved),
+  })
+
+  visits.sorted_by(listed => listed.visit.day).reversed()
 }
 
-export mutation record(user: User, edit db: State, edit tx: Tx, lane_id: Text, day: Date) {
+// Returns the visit's starting level, if it has one.
+export mutation record(user: User, edit db: State, edit tx: Tx, lane_id: Text, day: Date) -> Int? {
   state.permit(user, :record_visit)
   db.check_lane_is_open(lane_id)
   calendar.check_can_record(day, tx.now)
@@ -30,12 +42,13 @@ export mutation record(user: User, edit db: State, edit tx: Tx, lane_id: Text, d
   }
 
   db.visits.insert((lane_id, day), state.Visit { worker_id: user.id })
+  History(db, user, lane_id).outcomes.first_where(outcome => outcome.day == day)?.start?.percent()
 }
 
 // The tallies that followed it then belong to the visit before, if there is one.
 export mutation delete(user: User, edit db: State, seen: Seen<Visit>) {
   Visit { lane_id, day, .. } = seen.value
   saved = db.visit_to_delete(user, lane_id, day)
-  seen.check_unchanged(Visit(db, user, lane_id, day, saved))
+  seen.check_unchanged(Visit(db, lane_id, day, saved))
   db.visits.remove((lane_id, day))
 }

@@ -10,6 +10,7 @@ import ./lanes_screen
 import ./people_screen
 import ./reset_screens
 import ./tallies_screen
+import ./visits_screen
 import ./welcome { Welcome }
 
 // The page's settings, which an ordinary app leaves as they are.

@@ -41,6 +41,9 @@ pub view Shell(children: view()) in Layout {
           <NavLink to="tallies"><Icon name={icons.tally_5}/>"Tallies"</NavLink>
         }
         <NavLink to="lanes"><Icon name={icons.signpost}/>"Lanes"</NavLink>
+        if @me.allowed.has(:record_visit) {
+          <NavLink to="visits"><Icon name={icons.door_open}/>"Visits"</NavLink>
+        }
         if @me.allowed.has(:manage) {
           <NavLink to="people"><Icon name={icons.users}/>"People"</NavLink>
         }

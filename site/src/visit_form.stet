@@ -1,0 +1,47 @@
+// The form that records a visit, which several screens open.
+import time { Date }
+import widgets/dialog
+import widgets/toasts
+import ../../src/lanes { Lane }
+import ../../src/visits
+import ./lane_picker { LanePicker }
+import ./layout { Field }
+
+pub view VisitDialog(lane: Lane?, today: Date, on.close) {
+  <dialog.Dialog aria-label="New visit" on.close={on.close()}>
+    <h2>"New visit"</h2>
+    <form
+      on.submit={
+        start = await Server.visits.record(form)
+        announce(start)
+        await on.close()
+      }
+    >
+      <LanePicker initial={lane}/>
+      <Field
+        label="Day you went door to door"
+        name="day"
+        type="date"
+        value={today}
+        max={today}
+        required
+      />
+      <footer>
+        <button class="primary">"Record visit"</button>
+        <button type="button" on.click={on.close()}>"Cancel"</button>
+      </footer>
+    </form>
+  </dialog.Dialog>
+}
+
+fn announce(start: Int?) {
+  if start is some(percent) {
+    toasts.show("Visit recorded. The lane starts from {percent}%.", kind: :success)
+  } else {
+    toasts.show(
+      "Visit recorded. It can't be measured until someone adds tallies from the two weeks before it.",
+      kind: :warning,
+      duration: 12s,
+    )
+  }
+}

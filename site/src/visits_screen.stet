@@ -1,0 +1,68 @@
+// The log of visits.
+import calls
+import icons { Icon }
+import locale
+import extra/data_table { column }
+import widgets/dialog
+import ../../src/account
+import ../../src/visits { ListedVisit }
+import ./layout { Shell }
+import ./visit_form { VisitDialog }
+
+view VisitsScreen() at "/visits" in Shell {
+  live me = await Server.account.me()
+  live all = await Server.visits.list()
+  live columns = [
+    column("visit.day", "Day"),
+    column("lane.name", "Lane"),
+    column("lane.area", "Area", filter: true),
+    column("visit.worker", "Recorded by", filter: true),
+    data_table.actions_column("Changes"),
+  ]
+  live table = data_table.table(
+    @all,
+    it => "{it.lane.id} {it.visit.day}",
+    @columns,
+    default_sort: "-visit.day",
+  )
+  var is_recording = false
+
+  <title>"Visits"</title>
+  <header>
+    <hgroup><h1>"Visits"</h1><p>"The days that someone went door to door, explaining."</p></hgroup>
+    if @me.allowed.has(:record_visit) {
+      <button class="primary" on.click={@is_recording = true}>
+        <Icon name={icons.plus}/>"Record a visit"
+      </button>
+    }
+  </header>
+  <data_table.DataTable table={@table} label="Visits" empty="There have been no visits yet.">
+    view cell(listed, field) {
+      match field {
+        "visit.day" => "{locale.date(listed.visit.day)}"
+        "lane.name" => <a href="/lanes/{listed.lane.id}">{listed.lane.name}</a>
+        "actions" => if listed.may_delete { <DeleteButton listed={listed}/> }
+        else => "{@table.cell_text(listed, field)}"
+      }
+    }
+  </data_table.DataTable>
+  if @is_recording {
+    <VisitDialog lane={none} today={@me.today} on.close={@is_recording = false}/>
+  }
+}
+
+view DeleteButton(listed: ListedVisit) {
+  live decision = calls.deciding_on(listed.visit)
+  live which = "the visit to {listed.lane.name} on {locale.date(listed.visit.day)}"
+
+  fn delete() {
+    detail = "The tallies that followed it will count toward the visit before, if there was one."
+    if await dialog.confirm("Delete {@which}?", detail, accept: "Delete it", is_destructive: true) {
+      await Server.visits.delete(@decision.seen)
+    }
+  }
+
+  <button class="ghost icon" aria-label="Delete {@which}" on.click={await delete()}>
+    <Icon name={icons.trash_2}/>
+  </button>
+}
