@@ -17,6 +17,7 @@ test "each route keeps users apart" with scenarios {
     :shared("/_calls/reset/*"),
     :shared("/_calls/lanes/*"),
     :shared("/_calls/reports/*"),
+    :shared("/_calls/revisits/*"),
     :shared("/_calls/visits/*"),
     :shared_input("/_calls/tallies/*", "lane_id"),  // Any collector may tally in any lane.
   ])

@@ -7,6 +7,7 @@ import ./lanes
 import ./people
 import ./reports
 import ./reset
+import ./revisits
 import ./rounds
 import ./state { database }
 import ./tallies
@@ -26,6 +27,7 @@ pub fn add(edit router: backend.Router) {
   people.add_routes(edit router)
   reports.add_routes(edit router)
   reset.add_routes(edit router)
+  revisits.add_routes(edit router)
   rounds.add_routes(edit router)
   tallies.add_routes(edit router)
   visits.add_routes(edit router)

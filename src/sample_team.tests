@@ -10,7 +10,7 @@ import ./visits { add_visit }
 pub type Team { pub asha: TestClient, pub om: TestClient, pub temple: Text, pub well: Text }
 
 // Each tally is how many days ago it was, and how many of 100 homes separated.
-fn Team.fill(self, lane_id: Str, visits: [Int], tallies: [(Int, Int)]) {
+pub fn Team.fill(self, lane_id: Str, visits: [Int], tallies: [(Int, Int)]) {
   for ago in visits { add_visit(@om, lane_id, ago) }
   for (ago, separated) in tallies { add_tally(@asha, lane_id, ago, separated) }
 }

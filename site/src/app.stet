@@ -9,6 +9,7 @@ import ./account_screen
 import ./lanes_screen
 import ./people_screen
 import ./reset_screens
+import ./slipped_screen
 import ./tallies_screen
 import ./visits_screen
 import ./welcome { Welcome }
@@ -21,7 +22,7 @@ view Start() at "/" in Shell {
   live me = await Server.account.me()
 
   task go_on {
-    router.replace(if @me.role is :collector { "/tallies" } else { "/lanes" })
+    router.replace(if @me.role is :collector { "/tallies" } else { "/slipped" })
   }
 }
 

@@ -40,6 +40,7 @@ pub view Shell(children: view()) in Layout {
         if @me.allowed.has(:tally) {
           <NavLink to="tallies"><Icon name={icons.tally_5}/>"Tallies"</NavLink>
         }
+        <NavLink to="slipped"><Icon name={icons.trending_down}/>"Slipped"</NavLink>
         <NavLink to="lanes"><Icon name={icons.signpost}/>"Lanes"</NavLink>
         if @me.allowed.has(:record_visit) {
           <NavLink to="visits"><Icon name={icons.door_open}/>"Visits"</NavLink>

@@ -1,0 +1,93 @@
+// Where outreach workers should go next.
+import locale
+import time { Date }
+import ../../share/levels { days_before_visit, margin }
+import ../../src/account { Me }
+import ../../src/lanes { Lane }
+import ../../src/revisits { Revisit }
+import ./layout { Shell }
+import ./standing_views { Sparkline, percent_text }
+import ./visit_form { VisitDialog }
+
+view SlippedScreen() at "/slipped" in Shell {
+  live me = await Server.account.me()
+  live found = await Server.revisits.list()
+  var visiting: Lane? = none
+
+  <title>"Slipped back"</title>
+  <hgroup>
+    <h1>"Slipped back"</h1>
+    <p>
+      "These lanes rose after their latest visit, and are now within {margin} points of where they started, or lower. Those that have lost the most homes come first."
+    </p>
+  </hgroup>
+  if @found.slipped.is_empty() {
+    <p class="empty">
+      "No lane has slipped back."
+      if @found.holding_count > 0 {
+        " {@found.holding_count.with_noun("lane is", "lanes are")} holding."
+      }
+    </p>
+  } else {
+    <Cards id="slipped" revisits={@found.slipped} me={@me} on.visit={@visiting = value}/>
+  }
+
+  if not @found.no_rise.is_empty() {
+    <section>
+      <hgroup>
+        <h2>"No rise"</h2>
+        <p>
+          "These haven't risen since their latest visit, so may need something other than a talk."
+        </p>
+      </hgroup>
+      <Cards id="no-rise" revisits={@found.no_rise} me={@me} on.visit={@visiting = value}/>
+    </section>
+  }
+
+  if @visiting is some(lane) {
+    <VisitDialog key={lane.id} lane={lane} today={@me.today} on.close={@visiting = none}/>
+  }
+}
+
+view Cards(revisits: List<Revisit>, me: Me, on.visit: Lane, ...ul) {
+  <ul class="cards" ...>
+    for revisit in revisits key revisit.summary.lane.id {
+      lane = revisit.summary.lane
+      <li class="card">
+        <hgroup><h3><a href="/lanes/{lane.id}">{lane.name}</a></h3><p>{lane.area}</p></hgroup>
+        <Evidence revisit={revisit} today={me.today}/>
+        if me.allowed.has(:record_visit) {
+          <button aria-label="Record a visit to {lane.name}" on.click={on.visit(lane)}>
+            "Record a visit"
+          </button>
+        }
+      </li>
+    }
+  </ul>
+}
+
+view Evidence(revisit: Revisit, today: Date) {
+  live summary = revisit.summary
+
+  <Sparkline gains={@summary.gains}/>
+  <dl>
+    <div><dt>"Start"</dt><dd>{percent_text(@summary.start)}</dd></div>
+    <div><dt>"Best week"</dt><dd>{percent_text(@summary.best)}</dd></div>
+    <div><dt>"Now"</dt><dd class="danger">{percent_text(@summary.now)}</dd></div>
+  </dl>
+  if revisit.back_by_week is some(week) {
+    <p class="loss">
+      "Back by week {week}. About {revisit.homes_lost.with_noun("home has", "homes have")} gone back to mixing."
+    </p>
+  }
+  if @summary.last_visit is some(visit) and @summary.last_tally is some(tally) {
+    <p class="basis">
+      "Visited {locale.date(visit)}. “Now” is from {revisit.now.days.with_noun("day", "days")} of tallies, up to {locale.date(tally)}."
+    </p>
+    if time.days_between(tally, today) > days_before_visit {
+      <p class="alert warning">
+        "Ask for a fresh tally first, or a new visit will have no starting level."
+      </p>
+    }
+  }
+}

@@ -1,0 +1,64 @@
+import test_tabs { css }
+import server/scenarios { wait }
+import ./lanes { add_lane }
+import ./main { play }
+import ./people { collector }
+import ./sample_team { sample_team }
+import ./tallies { add_tally }
+
+with scenarios, test_tabs
+
+test "just the lanes that are back where they started are listed, with the evidence" {
+  play(() => {
+    tab = sample_team().om.open_tab("/")
+    expect tab.address() == "/slipped"
+    expect tab.texts(css("#slipped h3")) == ["Temple Lane"]
+    expect tab.texts(css("#slipped dd")) == ["40%", "70%", "41%"]
+
+    // That's 29% of its 300 homes.
+    expect tab.texts(css(".loss")) == ["Back by week 4. About 87 homes have gone back to mixing."]
+    expect tab.texts(css("#slipped .basis"))
+      == ["Visited Feb 1, 2027. “Now” is from 1 day of tallies, up to Feb 26, 2027."]
+    expect tab.texts(css("#no-rise h3")) == ["Station Road"]
+    expect tab.texts(css("#no-rise dd")) == ["50%", "52%", "44%"]
+
+    // Only Station Road has gone two weeks without a tally.
+    expect tab.count(css("#no-rise .alert")) == 1 and tab.count(css("#slipped .alert")) == 0
+  })
+}
+
+test "the lane that has lost the most homes on a day comes first, and then the lowest" {
+  play(() => {
+    team = sample_team()
+
+    // It falls 50 points from its best, and has 200 homes on each of two days.
+    large = add_lane(team.om, "Long Lane")
+    team.fill(large, [20], [(22, 10), (18, 60)])
+    for ago in [1, 2] { add_tally(team.asha, large, ago, separated: 20, served: 200) }
+    team.fill(add_lane(team.om, "Low Lane"), [5], [(6, 12), (1, 11)])
+    tab = team.om.open_tab("/slipped")
+    expect tab.texts(css("h3")) == ["Long Lane", "Temple Lane", "Low Lane", "Station Road"]
+    expect tab.texts(css(".loss"))[0] == "Back by week 3. About 100 homes have gone back to mixing."
+  })
+}
+
+test "a new visit takes a lane off the list" {
+  play(() => {
+    tab = sample_team().om.open_tab("/slipped")
+    tab.click("Record a visit to Temple Lane")
+    wait(1s)
+    tab.click("Record visit")
+    expect tab.is_visible("Visit recorded. The lane starts from 41%.")
+    expect tab.is_visible("No lane has slipped back. 1 lane is holding.")
+  })
+}
+
+test "a collector sees the list, even an empty one, but isn't offered a visit" {
+  play(() => {
+    tab = collector("cy").open_tab("/slipped")
+    expect tab.is_visible("No lane has slipped back.")
+    _ = sample_team()
+    wait(2s)
+    expect tab.is_visible("Temple Lane") and not tab.is_visible("Record a visit to Temple Lane")
+  })
+}
