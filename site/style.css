@@ -16,3 +16,8 @@ label [role=combobox] { width: 100% }
 .sign-in-again > .row { order: -1 }
 .sign-in-again::backdrop { background: var(--background) }
 fieldset[name=code] { display: contents }
+
+/* A chart's legend. Each chart draws its own samples. */
+figcaption { display: flex; flex-wrap: wrap; gap: 0.25rem 1.25rem; justify-content: center; margin-top: 0.75rem }
+.key { display: flex; gap: 0.4rem; align-items: center; font-size: 0.85rem; color: var(--muted-foreground) }
+.key::before { content: ""; width: 1.25rem; box-sizing: border-box }

@@ -16,6 +16,7 @@ test "each route keeps users apart" with scenarios {
     :shared("/_calls/account/join"),
     :shared("/_calls/reset/*"),
     :shared("/_calls/lanes/*"),
+    :shared("/_calls/overview/*"),
     :shared("/_calls/reports/*"),
     :shared("/_calls/revisits/*"),
     :shared("/_calls/visits/*"),

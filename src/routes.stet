@@ -4,6 +4,7 @@ import server/http
 import ./account
 import ./account_mail
 import ./lanes
+import ./overview
 import ./people
 import ./reports
 import ./reset
@@ -24,6 +25,7 @@ pub fn config() -> http.Config {
 pub fn add(edit router: backend.Router) {
   account.add_routes(edit router)
   lanes.add_routes(edit router)
+  overview.add_routes(edit router)
   people.add_routes(edit router)
   reports.add_routes(edit router)
   reset.add_routes(edit router)

@@ -28,7 +28,7 @@ pub data Lane { name: PlaceName, area: PlaceName, is_closed: Bool = false }
 // Two lanes have the same address if their names differ only in capitals and spaces.
 pub fn Lane.address(self) -> (Text, Text) { (plain_spelling(@area), plain_spelling(@name)) }
 
-fn plain_spelling(name: Str) -> Text { unicode.name_key(name).replace(" ", "") }
+pub fn plain_spelling(name: Str) -> Text { unicode.name_key(name).replace(" ", "") }
 
 pub data LaneIndexes { address: store.Index<(Text, Text)> }
 

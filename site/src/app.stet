@@ -6,6 +6,7 @@ import site
 import ../../src/account
 import ./layout { Layout, Shell }
 import ./account_screen
+import ./curve_screen
 import ./lanes_screen
 import ./people_screen
 import ./reset_screens
@@ -22,7 +23,11 @@ view Start() at "/" in Shell {
   live me = await Server.account.me()
 
   task go_on {
-    router.replace(if @me.role is :collector { "/tallies" } else { "/slipped" })
+    match @me.role {
+      :collector => router.replace("/tallies")
+      :outreach_worker => router.replace("/slipped")
+      :coordinator => router.replace("/curve")
+    }
   }
 }
 

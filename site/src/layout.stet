@@ -3,6 +3,7 @@ import icons { Icon }
 import router
 import widgets/dialog
 import widgets/toasts
+import widgets/tooltips
 import ../../src/account
 import ../../src/roles { Role }
 import ./sign_in { SignInAgain }
@@ -17,6 +18,7 @@ pub view Layout(children: view()) {
     children()
     <dialog.ConfirmDialog/>
     <toasts.ToastList/>
+    <tooltips.Tooltips/>
   </div>
 
   // The last title wins, and the screen's may be private.
@@ -40,6 +42,7 @@ pub view Shell(children: view()) in Layout {
         if @me.allowed.has(:tally) {
           <NavLink to="tallies"><Icon name={icons.tally_5}/>"Tallies"</NavLink>
         }
+        <NavLink to="curve"><Icon name={icons.chart_spline}/>"Curve"</NavLink>
         <NavLink to="slipped"><Icon name={icons.trending_down}/>"Slipped"</NavLink>
         <NavLink to="lanes"><Icon name={icons.signpost}/>"Lanes"</NavLink>
         if @me.allowed.has(:record_visit) {

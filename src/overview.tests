@@ -1,0 +1,82 @@
+import test_tabs { BrowserTab, css }
+import server/scenarios
+import ./lanes { add_lane }
+import ./main { play }
+import ./people { collector }
+import ./sample_team { sample_team, table_rows }
+
+with scenarios, test_tabs
+
+fn headline(tab: BrowserTab) -> List<Text> { tab.texts(css("main > header :is(h1, p)")) }
+
+test "every visit that can be measured is lined up by its own weeks" {
+  play(() => {
+    tab = sample_team().asha.open_tab("/curve")
+    expect table_rows(tab).map(row => row.replace(" | ", "|")) == [
+      "Well Lane Kothrud|Jan 20, 2027|20%|+40|+11|0|||||",
+      "Station Road Aundh|Jan 30, 2027|50%|+2|−6||||||",
+      "Temple Lane Kothrud|Feb 1, 2027|40%|+30|+20||+1||||",
+      "Well Lane Kothrud|Feb 19, 2027|20%|+25|+15||||||",
+    ]
+    expect tab.texts(css(".gain.level")) == ["0", "+2", "+1"]
+    expect tab.texts(css(".gain.below")) == ["−6"]
+    expect tab.texts(css("#basis"))
+      == ["4 visits in 3 lanes. 2 more have no tallies before or after to compare."]
+  })
+}
+
+test "the curve is their average, and the headline says when it's back" {
+  play(() => {
+    tab = sample_team().asha.open_tab("/curve")
+    expect headline(tab) == [
+      "A talk lasts about 2 weeks",
+      "Separation peaks 24 points up in week 1, and is back where it started by week 3.",
+    ]
+    expect tab.is_visible("Treat that as a first guess. Week 3 rests on only 1 visit.")
+
+    // It has 8 weeks across, and runs from +40 at the top to −10, so the starting level is 80%
+    // down.
+    expect tab.texts(css(".plot .down")) == ["−10", "0", "+10", "+20", "+30", "+40"]
+    expect tab.texts(css(".plot .across")) == ["0", "1", "2", "3", "4", "5", "6", "7", "8"]
+    expect tab.attribute(css("line.start"), "y1") == "80"
+    expect tab.attribute(css("polyline.average"), "points") == "0,80 12.5,32 25,60 37.5,80 50,78"
+    expect tab.count(css(`polyline.one[points="0,80 12.5,20 25,40 50,78"]`)) == 1
+    expect tab.count(css("polyline.one")) == 4 and tab.count(css("circle.thin")) == 2
+    expect tab.attribute(css(`circle[cx="25%"][cy="60%"]`), "aria-label")
+      == "Week 2: +10, from 4 visits"
+  })
+}
+
+test "the curve can be of one area, and of first or repeat visits" {
+  play(() => {
+    tab = sample_team().om.open_tab("/curve")
+    tab.type("Which visits", "Repeat visits")
+    expect headline(tab) == [
+      "A talk lasts at least 2 weeks",
+      "Separation peaks 25 points up in week 1, and is still 15 up in week 2.",
+    ]
+    tab.type("Which visits", "First visits")
+    tab.type("Area", "Kothrud")
+    expect headline(tab)[1].starts_with("Separation peaks 35 points up in week 1")
+    expect tab.texts(css("#basis")) == ["2 visits in 2 lanes."]
+    tab.type("Area", "Aundh")
+    expect headline(tab)[0] == "No rise so far"
+  })
+}
+
+test "an area is one area, however it's spelled" {
+  play(() => {
+    team = sample_team()
+    team.fill(add_lane(team.om, "Long Lane", "AUNDH"), [5], [(6, 10), (1, 20)])
+    expect team.om.send(Server.overview.areas()) == ["Aundh", "Kothrud"]
+    expect team.om.send(Server.overview.of("Aundh", :all)).visits.size == 2
+  })
+}
+
+test "with no data, it says what's needed" {
+  play(() => {
+    tab = collector("asha").open_tab("/curve")
+    expect headline(tab) == ["How long does a talk last?", "It's too soon to say."]
+    expect tab.count(css(".plot")) == 0
+  })
+}
