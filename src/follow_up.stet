@@ -57,6 +57,17 @@ fn by_week(visit: DayNumber, totals: [DayTotal]) -> List<Level?> {
   })
 }
 
+// Returns the visit that a day's tallies belong to.
+pub fn visit_before(day: DayNumber, visits: [DayNumber]) -> DayNumber? {
+  claim if result is some(visit) {
+    visits.has(visit) and belongs_to(day, visit, visits)
+  } else {
+    every visit in visits { visit >= day }
+  }
+
+  visits.filter(visit => visit < day).max()
+}
+
 // Week 1 is the 1st to the 7th day after a visit.
 pub fn week_number(visit: DayNumber, day: DayNumber) -> Int { (day - visit + 6) / 7 }
 

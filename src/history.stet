@@ -1,4 +1,5 @@
 // Puts one lane's saved tallies and visits through follow_up.stet and standing.stet.
+import fields
 import time { Date }
 import server/backend { User }
 import ../share/levels { Level }
@@ -40,4 +41,24 @@ pub fn History.level_now(self) -> Level? {
   if @outcomes.last() is some(latest) { return try latest.weeks.last() }
   last_day = (try @totals.last()).day
   follow_up.pooled(@totals.filter(total => total.day > last_day - 7))
+}
+
+// One day's total, with the visit that it belongs to and its week since then.
+pub data Day { day: Date, served: Int, separated: Int, percent: Int, visit: Date?, week: Int? }
+
+pub Day is fields.Fields
+
+pub fn History.days(self) -> List<Day> {
+  visits = @outcomes.map(outcome => outcome.day.day_number())
+  @totals.map(total => {
+    visit = follow_up.visit_before(total.day, visits)
+    Day {
+      day: Date.from_day_number(total.day),
+      served: total.served,
+      separated: total.separated,
+      percent: levels.percent(total.separated, total.served),
+      visit: visit.map(day => Date.from_day_number(day)),
+      week: visit.map(day => follow_up.week_number(day, total.day)),
+    }
+  })
 }

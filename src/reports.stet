@@ -3,7 +3,7 @@ import fields
 import time { Date }
 import server/backend { User }
 import ./curve { Gains }
-import ./history { History }
+import ./history { Day, History, Outcome }
 import ./lanes { Lane }
 import ./standing { Standing }
 import ./state { State }
@@ -38,4 +38,13 @@ pub fn Summary.new(lane: Lane, past: History) -> Summary {
 
 export query summaries(user: User, db: State) -> List<Summary> {
   db.all_lanes(user).map(((id, saved)) => Summary(Lane(id, saved), History(db, user, id)))
+}
+
+// Both lists have the oldest first.
+pub data LaneReport { summary: Summary, outcomes: List<Outcome>, days: List<Day> }
+
+export query of_lane(user: User, db: State, lane_id: Text) -> LaneReport {
+  lane = Lane(lane_id, db.lane(user, lane_id))
+  past = History(db, user, lane_id)
+  LaneReport { summary: Summary(lane, past), days: past.days(), outcomes: past.outcomes }
 }

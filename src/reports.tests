@@ -1,5 +1,6 @@
 import test_tabs { css }
 import server/scenarios { becomes_true }
+import ./lanes { add_lane }
 import ./main { play }
 import ./sample_team { sample_team, table_rows }
 import ./tallies { add_tally }
@@ -33,5 +34,67 @@ test "a collector's tally reaches an outreach worker's open screen" {
       2s,
       () => table_rows(tab)[5].contains("Slipped back | Feb 19, 2027 | 20% | 22%"),
     )
+  })
+}
+
+test "a lane's screen shows its levels, and which visit each day belongs to" {
+  play(() => {
+    tab = sample_team().asha.open_tab("/lanes")
+    tab.click("Temple Lane")
+    expect tab.texts(css(".stats dd")) == ["40%", "70%", "41%"]
+    expect tab.is_visible("Started at 40%, from 2 days of tallies.")
+    expect tab.texts(css(".visit li")) == ["Wk 1 70%", "Wk 2 60%", "Wk 4 41%"]
+    expect table_rows(tab) == [
+      "Feb 26, 2027 | 123 of 300 (41%) | Week 4 from Feb 1",
+      "Feb 9, 2027 | 60 of 100 (60%) | Week 2 from Feb 1",
+      "Feb 2, 2027 | 70 of 100 (70%) | Week 1 from Feb 1",
+      "Feb 1, 2027 | 99 of 100 (99%) | –",
+      "Jan 31, 2027 | 50 of 100 (50%) | –",
+      "Jan 18, 2027 | 30 of 100 (30%) | –",
+      "Jan 17, 2027 | 0 of 100 (0%) | –",
+    ]
+
+    // The chart spans 40 days, so each is 2.5% across. The visit is on the 15th.
+    expect tab.texts(css(".plot .across")) == ["Jan 17", "Jan 30", "Feb 12", "Feb 26"]
+    expect tab.attribute(css("line.visit"), "x1") == "37.5%"
+    expect tab.attribute(css("polyline.start"), "points") == "2.5,60 100,60"
+    expect tab.count(css("polyline.week")) == 3
+    for week in ["37.5,30 55,30", "55,40 72.5,40", "90,59 100,59"] {
+      expect tab.count(css("polyline.week[points='{week}']")) == 1
+    }
+
+    expect tab.count(css(".plot circle")) == 7
+    expect tab.attribute(css(`circle[cx="40%"]`), "cy") == "30%"
+  })
+}
+
+test "a lane with two visits shows each with its own weeks" {
+  play(() => {
+    team = sample_team()
+    tab = team.om.open_tab("/lanes/{team.well}")
+    expect tab.texts(css(".stats dd")) == ["20%", "45%", "35%"]
+    expect tab.texts(css(".visit .badge")) == ["Holding", "Slipped back"]
+    expect tab.texts(css(".visit li"))
+      == ["Wk 1 45%", "Wk 2 35%", "Wk 1 60%", "Wk 2 31%", "Wk 3 20%"]
+    expect table_rows(tab)[1..3] == [
+      "Feb 21, 2027 | 45 of 100 (45%) | Week 1 from Feb 19",
+      "Feb 9, 2027 | 20 of 100 (20%) | Week 3 from Jan 20",
+    ]
+  })
+}
+
+test "a lane can have no tallies, just one, or more than the chart has room for" {
+  play(() => {
+    team = sample_team()
+    lane = add_lane(team.om, "New Lane")
+    tab = team.om.open_tab("/lanes/{lane}")
+    expect tab.is_visible("Nobody has visited yet.") and tab.count(css(".plot")) == 0
+    team.fill(lane, [], [(0, 10)])
+    expect becomes_true(2s, () => tab.count(css(".plot circle")) == 1)
+    team.fill(lane, [300], [(301, 10), (183, 20), (182, 30)])
+    expect becomes_true(2s, () => table_rows(tab).size == 4)
+    expect tab.count(css(".plot circle")) == 2 and tab.count(css("line.visit")) == 0
+    tab.visit("/lanes/nowhere")
+    expect tab.is_visible("There's no such lane.")
   })
 }

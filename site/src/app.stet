@@ -7,6 +7,7 @@ import ../../src/account
 import ./layout { Layout, Shell }
 import ./account_screen
 import ./curve_screen
+import ./lane_screen
 import ./lanes_screen
 import ./people_screen
 import ./reset_screens

@@ -1,0 +1,111 @@
+// One lane's whole story.
+import locale
+import extra/data_table { column }
+import ../../share/levels { Level }
+import ../../src/account
+import ../../src/history { Day, Outcome }
+import ../../src/reports { Summary }
+import ./layout { Shell }
+import ./standing_views { StandingBadge, percent_text }
+import ./timeline_chart { TimelineChart }
+import ./visit_form { VisitDialog }
+
+view LaneScreen(id: Text) at "/lanes/{id}" in Shell {
+  live me = await Server.account.me()
+  live report = await Server.reports.of_lane(id)
+  live lane = @report.summary.lane
+  var is_recording = false
+
+  <title>{@lane.name}</title>
+  <header>
+    <hgroup>
+      <h1>{@lane.name}</h1>
+      <p>"{@lane.area} " <StandingBadge standing={@report.summary.standing}/></p>
+    </hgroup>
+    if @me.allowed.has(:record_visit) and not @lane.is_closed {
+      <button class="primary" on.click={@is_recording = true}>"Record a visit"</button>
+    }
+  </header>
+  if @report.days.is_empty() {
+    <p class="empty">
+      "There are no tallies yet. A visit needs some from the two weeks before it."
+    </p>
+  } else {
+    <Figures summary={@report.summary}/>
+    <TimelineChart days={@report.days} outcomes={@report.outcomes}/>
+  }
+
+  <div class="columns">
+    <section>
+      <h2>"Visits"</h2>
+      if @report.outcomes.is_empty() { <p class="muted">"Nobody has visited yet."</p> }
+      <ul class="list">
+        for outcome in @report.outcomes.reversed() key outcome.day { <VisitRow outcome={outcome}/> }
+      </ul>
+    </section>
+    <section><h2>"Day by day"</h2><DayTable days={@report.days}/></section>
+  </div>
+  if @is_recording {
+    <VisitDialog lane={@lane} today={@me.today} on.close={@is_recording = false}/>
+  }
+}
+
+view Figures(summary: Summary) {
+  <dl class="stats">
+    <div><dt>"Before the latest visit"</dt><dd>{percent_text(summary.start)}</dd></div>
+    <div><dt>"Best week since"</dt><dd>{percent_text(summary.best)}</dd></div>
+    <div><dt>"Now"</dt><dd>{percent_text(summary.now)}</dd></div>
+  </dl>
+}
+
+view VisitRow(outcome: Outcome) {
+  <li class="visit">
+    <p>
+      <strong>{locale.date(outcome.day)}</strong>" "<StandingBadge standing={outcome.standing}/>
+    </p>
+    <p class="muted">{start_text(outcome.start)}</p>
+    <ol>
+      for i, week in outcome.weeks key i {
+        level = week else continue
+        <li><small>"Wk {i + 1} "</small>"{level.percent()}%"</li>
+      }
+    </ol>
+  </li>
+}
+
+fn start_text(start: Level?) -> Text {
+  level = start else return "There were no tallies in the two weeks before."
+  "Started at {level.percent()}%, from {level.days.with_noun("day", "days")} of tallies."
+}
+
+view DayTable(days: List<Day>) {
+  live columns = [
+    column("day", "Day"),
+    column("percent", "Separated"),
+    column("week", "After a visit", sortable: false),
+  ]
+  var query = data_table.Query { page_size: 10 }
+  live table = data_table.table(
+    days,
+    it => "{it.day}",
+    @columns,
+    @query,
+    default_sort: "-day",
+    on.query: @query = value,
+  )
+
+  <data_table.Table table={@table} label="Day by day" empty="There are no tallies yet.">
+    view cell(it, field) {
+      match field {
+        "day" => "{locale.date(it.day)}"
+        "percent" => "{it.separated} of {it.served} ({it.percent}%)"
+        else => if it.visit is some(visit) and it.week is some(week) {
+          "Week {week} from {locale.date(visit, :month_and_day)}"
+        } else {
+          "–"
+        }
+      }
+    }
+  </data_table.Table>
+  <data_table.Footer table={@table}/>
+}
