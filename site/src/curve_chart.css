@@ -1,5 +1,5 @@
 figure { margin-inline: 0 }
-.axis { margin: 0; font-size: 0.85rem; color: var(--muted-foreground) }
+.axis { max-width: none; margin: 0; font-size: 0.85rem; color: var(--muted-foreground) }
 .axis.across { text-align: center }
 
 polygon { fill: var(--chart-1); opacity: 0.13 }

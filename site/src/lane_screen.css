@@ -1,3 +1,4 @@
+.stats { display: grid; grid-template-columns: repeat(3, 1fr) }
 .columns { --column-width: 22rem }
 .list > .visit { display: grid; gap: 0.35rem; justify-content: stretch }
 .visit ol { display: flex; flex-wrap: wrap; gap: 0.35rem; margin: 0; padding: 0; list-style: none }

@@ -52,8 +52,8 @@ view LaneScreen(id: Text) at "/lanes/{id}" in Shell {
 
 view Figures(summary: Summary) {
   <dl class="stats">
-    <div><dt>"Before the latest visit"</dt><dd>{percent_text(summary.start)}</dd></div>
-    <div><dt>"Best week since"</dt><dd>{percent_text(summary.best)}</dd></div>
+    <div><dt>"Starting level"</dt><dd>{percent_text(summary.start)}</dd></div>
+    <div><dt>"Best week"</dt><dd>{percent_text(summary.best)}</dd></div>
     <div><dt>"Now"</dt><dd>{percent_text(summary.now)}</dd></div>
   </dl>
 }

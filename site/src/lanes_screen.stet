@@ -17,12 +17,12 @@ view LanesScreen() at "/lanes" in Shell {
   live columns = [
     column("lane.name", "Lane"),
     column("lane.area", "Area", filter: true),
-    column("standing", "Status", options: @standings),
+    column("standing", "Status", options: @standings, cell_class: "card-top"),
     column("last_visit", "Last visit"),
     column("start", "Start"),
     column("now", "Now"),
     column("trend", "Since the visit", cell_class: "wide-only", has_data: false),
-    column("last_tally", "Last tally"),
+    column("last_tally", "Last tally", cell_class: "wide-only"),
   ]
   live table =
     data_table.table(@summaries, it => it.lane.id, @columns, default_sort: "lane.area,lane.name")

@@ -1,4 +1,11 @@
-.lined-up :global(.week) { width: 2.6rem; padding: 0 1px; text-align: center }
+.lined-up :global(:is(td.week, th:nth-child(n + 4))) { width: 2.6rem; padding: 0 1px; text-align: center }
+
+/* A phone needs the room for the weeks, so the visit's day goes under the lane's name. */
+@media (max-width: 40rem) {
+  .lined-up :global(tr > :is(:nth-child(2), :nth-child(3))) { display: none }
+  a { display: block; width: 7rem; font-size: 0.85rem; white-space: normal }
+}
+
 a { text-decoration: none }
 small { color: var(--muted-foreground) }
 

@@ -7,7 +7,7 @@ import ./standing_views { signed }
 
 pub view LinedUpTable(visits: List<LinedUp>, weeks: Int) {
   live week_columns = List.filled_by(weeks, i => {
-    column("{i + 1}", if i == 0 { "Wk 1" } else { "{i + 1}" }, cell_class: "week", has_data: false)
+    column("{i + 1}", "{i + 1}", cell_class: "week", has_data: false)
   })
 
   live columns = [
@@ -31,7 +31,7 @@ pub view LinedUpTable(visits: List<LinedUp>, weeks: Int) {
 view Cell(visit: LinedUp, field: Text) {
   match field {
     "lane.name" => <a href="/lanes/{visit.lane.id}">
-      {visit.lane.name}" "<small>{visit.lane.area}</small>
+      {visit.lane.name}" "<small class="wide-only">{visit.lane.area}</small><small class="narrow-only">{locale.date(visit.day)}</small>
     </a>
     "day" => "{locale.date(visit.day)}"
     "start" => "{visit.start}%"

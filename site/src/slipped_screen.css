@@ -6,6 +6,7 @@
   list-style: none;
 }
 .card { display: flex; flex-direction: column; gap: 0.75rem; margin: 0; --spark-width: 100%; --spark-height: 4rem }
+.card p { margin: 0 }
 .card h3 { font-size: 1.15rem; overflow-wrap: anywhere }
 .card button { margin-top: auto }
 
