@@ -37,6 +37,11 @@ pub fn State.lane(self, _user: User, id: Str) -> Lane {
   @lanes.get(id) else fail calls.not_found("There's no such lane.")
 }
 
+pub fn State.lane_to_change(self, user: User, id: Str) -> Lane {
+  permit(user, :manage)
+  @lane(user, id)
+}
+
 pub fn State.check_lane_is_open(self, id: Str) {
   lane = @lanes.get(id) else fail calls.invalid("Choose a lane.", field: "lane_id")
   if lane.is_closed {

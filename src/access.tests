@@ -72,7 +72,9 @@ const not_for_visitors = """
 const not_for_collectors =
   "/_calls/lanes/* /_calls/visits/* except /_calls/lanes/list /_calls/visits/list"
 
-const not_for_outreach_workers = "/_calls/people/* /_calls/tallies/*"
+const not_for_outreach_workers = """
+  /_calls/people/* /_calls/tallies/* /_calls/lanes/* except /_calls/lanes/list /_calls/lanes/add
+  """
 
 // This is called for each of two users, on one server.
 fn set_up_users(name: Str) -> Customer {

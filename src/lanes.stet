@@ -1,12 +1,12 @@
 // The lanes that the team works in.
-import calls
+import calls { Edit, Seen }
 import fields
 import unicode
 import server/backend { Tx, User }
 import ./state { PlaceName, State }
 
 pub data LaneDetails { name: PlaceName, area: PlaceName }
-pub data Lane { key id: Text, name: Text, area: Text, is_closed: Bool }
+pub data Lane { key id: Text, name: PlaceName, area: PlaceName, is_closed: Bool }
 
 pub Lane is fields.Fields
 
@@ -26,6 +26,28 @@ export mutation add(user: User, edit db: State, edit tx: Tx, details: LaneDetail
   check_address_is_free(db, id, lane)
   db.lanes.insert(id, lane)
   id
+}
+
+export mutation rename(
+  user: User,
+  edit db: State,
+  id: Text,
+  change: Edit<LaneDetails>,
+) -> LaneDetails {
+  saved = db.lane_to_change(user, id)
+  typed = change.over(LaneDetails { name: saved.name, area: saved.area })
+  lane = state.Lane { ..saved, name: tidied(typed.name), area: tidied(typed.area) }
+  check_address_is_free(db, id, lane)
+  db.lanes.put(id, lane)
+  LaneDetails { name: lane.name, area: lane.area }
+}
+
+// A lane is closed, and not deleted, since that would take other people's tallies with it.
+export mutation set_closed(user: User, edit db: State, seen: Seen<Lane>, is_closed: Bool) {
+  id = seen.value.id
+  saved = db.lane_to_change(user, id)
+  seen.check_unchanged(Lane(id, saved))
+  db.lanes.put(id, state.Lane { ..saved, is_closed })
 }
 
 fn tidied(name: PlaceName) -> PlaceName {

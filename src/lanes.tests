@@ -1,8 +1,14 @@
 import test_tabs { css }
-import server/scenarios { TestClient, anonymous }
+import server/scenarios { TestClient, anonymous, wait }
 import ./account { signed_in }
 import ./main { play }
-import ./people { collector }
+import ./people { collector, outreach_worker }
+import ./sample_team { sample_team }
+import ./tallies { add_tally, correct_tally, entry }
+import ./visits { add_visit }
+import ./rounds
+import ./revisits
+import ./overview
 
 with scenarios
 
@@ -42,5 +48,62 @@ test "a collector isn't offered a way to add a lane, and is refused one" with te
     expect not asha.open_tab("/lanes").is_visible("Add a lane")
     expect add_lane(asha, "Temple Lane") fails e
       and e.message == "Only outreach workers and coordinators add lanes."
+  })
+}
+
+test "a coordinator renames a lane, but not to another's name" with test_tabs {
+  play(() => {
+    admin = signed_in("admin")
+    _ = add_lane(admin, "Well Lane", "Aundh")
+    tab = admin.open_tab("/lanes/{add_lane(admin, "Temple Lane")}")
+    tab.click("Change this lane")
+    tab.click("Rename")
+    tab.type("Lane name", "well lane")
+    tab.type("Area or ward", "au")
+    tab.click("Aundh")
+    tab.click("Save")
+    expect tab.is_visible("Aundh already has a lane called Well Lane.")
+    tab.type("Lane name", "Mandir Lane")
+    tab.click("Save")
+    expect tab.texts(css("hgroup > *")) == ["Mandir Lane", "Aundh Not visited"]
+  })
+}
+
+test "only a coordinator is offered changes to a lane, or can make them" with test_tabs {
+  play(() => {
+    om = outreach_worker("om")
+    id = add_lane(om, "Temple Lane")
+    details = LaneDetails { name: "Temple Lane", area: "Kothrud" }
+    for person in [collector("asha"), om] {
+      expect not person.open_tab("/lanes/{id}").is_visible("Change this lane")
+      closing = Server.lanes.set_closed(Seen.of(person.send(Server.lanes.list())[0]), true)
+      expect person.send(closing) fails e and e.message == "Only a coordinator can do that."
+      expect person.send(Server.lanes.rename(id, Edit.of(details, details))) fails e
+        and e.kind is :forbidden
+    }
+  })
+}
+
+test "a closed lane takes nothing new and isn't listed, but its past still counts" with test_tabs {
+  play(() => {
+    team = sample_team()
+    tab = signed_in("admin").open_tab("/lanes/{team.temple}")
+    tab.click("Change this lane")
+    tab.click("Close this lane")
+    tab.click("Close it")
+    expect not tab.is_visible("Record a visit")
+    expect add_tally(team.asha, team.temple, 0, 40) fails e
+      and e.message == "That lane has been closed."
+    expect add_visit(team.om, team.temple, 0) fails e and e.message == "That lane has been closed."
+    expect team.asha.send(Server.rounds.round()).latest.all(own => own.lane.id != team.temple)
+    expect team.om.send(Server.revisits.list()).slipped.is_empty()
+    expect team.om.send(Server.overview.of("", :all)).visits.size == 4
+    correct_tally(team.asha, entry(team.temple, 3, 43), entry(team.temple, 3, 42))
+
+    wait(2s)
+    tab.click("Change this lane")
+    tab.click("Reopen")
+    expect tab.is_visible("Record a visit")
+      and team.om.send(Server.revisits.list()).slipped.size == 1
   })
 }

@@ -33,7 +33,13 @@ view CurveScreen(edit area: Text = "", edit visits: VisitKind = :all) at "/curve
     if @found.rise is some(rise) { <Caution rise={rise}/> }
     <CurveChart found={@found}/>
     <section>
-      <hgroup><h2>"Every visit, lined up"</h2><p>"Points above the starting level in week 1, 2, 3 and so on. " <span id="basis">{basis(@found)}</span></p></hgroup>
+      <hgroup>
+        <h2>"Every visit, lined up"</h2>
+        <p>
+          "Points above the starting level in week 1, 2, 3 and so on. "
+          <span id="basis">{basis(@found)}</span>
+        </p>
+      </hgroup>
       <LinedUpTable visits={@found.visits} weeks={weeks_shown(@found)}/>
     </section>
   }

@@ -5,6 +5,7 @@ import ../../share/levels { Level }
 import ../../src/account
 import ../../src/history { Day, Outcome }
 import ../../src/reports { Summary }
+import ./lane_forms { LaneMenu }
 import ./layout { Shell }
 import ./standing_views { StandingBadge, percent_text }
 import ./timeline_chart { TimelineChart }
@@ -25,7 +26,11 @@ view LaneScreen(id: Text) at "/lanes/{id}" in Shell {
     if @me.allowed.has(:record_visit) and not @lane.is_closed {
       <button class="primary" on.click={@is_recording = true}>"Record a visit"</button>
     }
+    if @me.allowed.has(:manage) { <LaneMenu lane={@lane}/> }
   </header>
+  if @lane.is_closed {
+    <p class="alert">"This lane is closed, so it takes no new tallies or visits."</p>
+  }
   if @report.days.is_empty() {
     <p class="empty">
       "There are no tallies yet. A visit needs some from the two weeks before it."

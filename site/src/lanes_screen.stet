@@ -53,7 +53,10 @@ view LanesScreen() at "/lanes" in Shell {
 
 view LaneCell(summary: Summary, field: Text) {
   match field {
-    "lane.name" => <a class="row-link" href="/lanes/{summary.lane.id}">{summary.lane.name}</a>
+    "lane.name" => <a class="row-link" href="/lanes/{summary.lane.id}">
+      {summary.lane.name}
+      if summary.lane.is_closed { <span class="muted">" (closed)"</span> }
+    </a>
     "lane.area" => "{summary.lane.area}"
     "standing" => <StandingBadge standing={summary.standing}/>
     "last_visit" => "{summary.last_visit.map(day => locale.date(day)) else "–"}"

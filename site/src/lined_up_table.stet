@@ -31,7 +31,9 @@ pub view LinedUpTable(visits: List<LinedUp>, weeks: Int) {
 view Cell(visit: LinedUp, field: Text) {
   match field {
     "lane.name" => <a href="/lanes/{visit.lane.id}">
-      {visit.lane.name}" "<small class="wide-only">{visit.lane.area}</small><small class="narrow-only">{locale.date(visit.day)}</small>
+      {visit.lane.name}" "
+      <small class="wide-only">{visit.lane.area}</small>
+      <small class="narrow-only">{locale.date(visit.day)}</small>
     </a>
     "day" => "{locale.date(visit.day)}"
     "start" => "{visit.start}%"
