@@ -20,6 +20,7 @@ test "each route keeps users apart" with scenarios {
     :shared("/_calls/reports/*"),
     :shared("/_calls/revisits/*"),
     :shared("/_calls/visits/*"),
+    :shared("/daily-totals.csv"),
     :shared_input("/_calls/tallies/*", "lane_id"),  // Any collector may tally in any lane.
   ])
 }

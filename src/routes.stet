@@ -10,6 +10,7 @@ import ./reports
 import ./reset
 import ./revisits
 import ./rounds
+import ./spreadsheet
 import ./state { database }
 import ./tallies
 import ./visits
@@ -33,6 +34,7 @@ pub fn add(edit router: backend.Router) {
   rounds.add_routes(edit router)
   tallies.add_routes(edit router)
   visits.add_routes(edit router)
+  spreadsheet.add_route(edit router)
   backend.add_sign_out(edit router, database)
   router.background(() => account_mail.send_codes(database))
   router.background(() => account_mail.send_links(database))

@@ -36,6 +36,9 @@ view LanesScreen() at "/lanes" in Shell {
         "The share of homes that separate their waste, before each lane's latest visit and now."
       </p>
     </hgroup>
+    <a class="button ghost wide-only" href="/daily-totals.csv" download="">
+      <Icon name={icons.download}/>"Daily totals"
+    </a>
     if @me.allowed.has(:add_lane) {
       <button class="primary" on.click={@is_adding = true}>
         <Icon name={icons.plus}/>"Add a lane"
