@@ -6,6 +6,10 @@
 /* Collectors read this on a phone, outdoors. */
 :root { --font-size: 16px; --font-heading: Georgia, "Noto Serif", serif }
 
+/* A phone's top bar has room for just the icons. */
+.shell > header > .row { --gap: 0; flex-wrap: nowrap }
+@media (max-width: 70rem) { .shell .language { display: none } }
+
 .short-form { max-width: 26rem }
 label [role=combobox] { width: 100% }
 

@@ -145,3 +145,21 @@ test "an outreach worker isn't offered a tally" {
     expect not tab.is_visible("Add a tally") and not tab.is_visible("Tallies")
   })
 }
+
+test "a collector can tally in Marathi, with its own digits" {
+  play(() => {
+    asha = asha_and_her_lane().0
+    tab = asha.open_tab("/tallies")
+    tab.click("Marathi")
+    expect tab.is_visible("आजची फेरी")
+    tab.click(css(".stop"))
+    tab.type("वेगळा देणारी घरे", "५१")
+    tab.click("जतन करा")
+    expect tab.is_visible("हा आकडा कचरा घेतलेल्या घरांपेक्षा जास्त आहे.")
+    tab.type("वेगळा देणारी घरे", "२५")
+    tab.click("जतन करा")
+    expect tallies_of(asha)[0].separated == 25
+    tab.click("English")
+    expect results(tab) == ["25 of 50 homes (50%)"]
+  })
+}

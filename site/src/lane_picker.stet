@@ -3,6 +3,7 @@ import locale
 import text_search
 import widgets/combobox { Option }
 import ../../src/lanes { Lane }
+import ./words { say }
 
 pub fn full_name(lane: Lane) -> Text { "{lane.name}, {lane.area}" }
 
@@ -22,12 +23,12 @@ pub view LanePicker(initial: Lane?) {
 
   <div>
     <label>
-      "Lane"
+      {say(:lane)}
       <combobox.SearchableSelect
         name="lane_id"
         options={@options}
         initial={initial.map(option_for)}
-        no_options="No such lane. Ask your coordinator to add it."
+        no_options={say(:no_such_lane)}
         required
         on.search={@typed = value}
       />

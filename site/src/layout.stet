@@ -1,5 +1,6 @@
 // What the screens share.
 import icons { Icon }
+import locale
 import router
 import widgets/dialog
 import widgets/toasts
@@ -7,10 +8,11 @@ import widgets/tooltips
 import ../../src/account
 import ../../src/roles { Role }
 import ./sign_in { SignInAgain }
+import ./words { say }
 
 // Goes around every screen, including the sign-in form.
 pub view Layout(children: view()) {
-  <title>"How Long a Talk Lasts"</title>
+  <title>{say(:app_name)}</title>
   if Server.session_ended { <SignInAgain/> }
 
   // An invisible screen keeps its typing and its scroll position.
@@ -37,28 +39,42 @@ pub view Shell(children: view()) in Layout {
 
   <div class="shell">
     <header>
-      <a class="brand" href="/"><Icon name={icons.recycle}/>"How Long a Talk Lasts"</a>
+      <a class="brand" href="/"><Icon name={icons.recycle}/>{say(:app_name)}</a>
       <nav>
         if @me.allowed.has(:tally) {
-          <NavLink to="tallies"><Icon name={icons.tally_5}/>"Tallies"</NavLink>
+          <NavLink to="tallies"><Icon name={icons.tally_5}/>{say(:tallies)}</NavLink>
         }
-        <NavLink to="curve"><Icon name={icons.chart_spline}/>"Curve"</NavLink>
-        <NavLink to="slipped"><Icon name={icons.trending_down}/>"Slipped"</NavLink>
-        <NavLink to="lanes"><Icon name={icons.signpost}/>"Lanes"</NavLink>
+        <NavLink to="curve"><Icon name={icons.chart_spline}/>{say(:curve)}</NavLink>
+        <NavLink to="slipped"><Icon name={icons.trending_down}/>{say(:slipped)}</NavLink>
+        <NavLink to="lanes"><Icon name={icons.signpost}/>{say(:lanes)}</NavLink>
         if @me.allowed.has(:record_visit) {
-          <NavLink to="visits"><Icon name={icons.door_open}/>"Visits"</NavLink>
+          <NavLink to="visits"><Icon name={icons.door_open}/>{say(:visits)}</NavLink>
         }
         if @me.allowed.has(:manage) {
-          <NavLink to="people"><Icon name={icons.users}/>"People"</NavLink>
+          <NavLink to="people"><Icon name={icons.users}/>{say(:people)}</NavLink>
         }
       </nav>
-      <a class="button ghost" href="/account" aria-label="Account">
-        <Icon name={icons.circle_user}/>
-        <span class="wide-only">{@me.name}</span>
-      </a>
+      <div class="row">
+        <LanguageLink/>
+        <a class="button ghost" href="/account" aria-label="Account">
+          <Icon name={icons.circle_user}/>
+          <span class="wide-only">{@me.name}</span>
+        </a>
+      </div>
     </header>
     <main class="flow">children()</main>
   </div>
+}
+
+// Each language is named in English, since some office computers have no font for Marathi.
+pub view LanguageLink() {
+  live is_marathi = locale.language() == "mr"
+  live other = if @is_marathi { "English" } else { "Marathi" }
+
+  <a class="button ghost" href="?lang={if @is_marathi { "en" } else { "mr" }}" aria-label={@other}>
+    <Icon name={icons.languages}/>
+    <span class="language">{@other}</span>
+  </a>
 }
 
 view NavLink(to: Str, children: view()) {

@@ -3,27 +3,28 @@ import calls
 import ../../share/joining { anyone_may_join }
 import ../../src/account
 import ./layout { Field }
+import ./words { say }
 
 pub view SignInForm() {
   var is_joining = false
 
   <div class="card stack sign-in">
-    <h2>"Welcome"</h2>
+    <h2>{say(:welcome)}</h2>
     if @is_joining {
       <JoinForm/>
     } else {
       <form on.submit={await Server.account.sign_in(form)}>
-        <Field label="Email" name="email" type="email" required autocomplete="username"/>
+        <Field label={say(:email)} name="email" type="email" required autocomplete="username"/>
         <Field
-          label="Password"
+          label={say(:password)}
           name="password"
           type="password"
           required
           autocomplete="current-password"
         />
-        <button class="primary">"Sign in"</button>
+        <button class="primary">{say(:sign_in)}</button>
         // This loads a new page, so that SignInAgain doesn't stay over it.
-        <a href="/forgot-password" rel="external">"Forgot your password?"</a>
+        <a href="/forgot-password" rel="external">{say(:forgot_password)}</a>
       </form>
     }
     if anyone_may_join {

@@ -9,6 +9,7 @@ import ../../src/tallies { Entry }
 import ./lane_picker { full_name }
 import ./layout { Shell }
 import ./tally_forms { CorrectionDialog, NewTallyDialog }
+import ./words { say }
 
 type Form = adding(OwnTally?) | correcting(OwnTally)
 
@@ -30,7 +31,7 @@ view TalliesScreen(
     shown.first_where(own => id_of(own) == id_of(opened)) else opened
   }
 
-  <title>"My tallies"</title>
+  <title>{say(:my_tallies)}</title>
   if not @me.allowed.has(:tally) {
     <h1>"Only collectors and coordinators keep tallies."</h1>
     return
@@ -38,20 +39,18 @@ view TalliesScreen(
 
   <header>
     <hgroup>
-      <h1>"Today's round"</h1>
+      <h1>{say(:todays_round)}</h1>
       <p>{locale.date(@round.today, :full)}</p>
     </hgroup>
     <button class="primary" on.click={@open_form = :adding(none)}>
       <Icon name={icons.plus}/>
-      "Add a tally"
+      {say(:add_tally)}
     </button>
   </header>
   if @round.latest.is_empty() {
-    <p class="empty">
-      "Add a tally for each lane that you serve. Your lanes will then wait here each day."
-    </p>
+    <p class="empty">{say(:empty_round)}</p>
   } else {
-    <p role="status">"Lanes done: {@done} of {@round.latest.size}"</p>
+    <p role="status">{say(:lanes_done(@done, @round.latest.size))}</p>
     <ul class="round">
       for own in @round.latest key own.lane.id {
         is_done = own.entry.day == @round.today
@@ -66,8 +65,8 @@ view TalliesScreen(
 
   <section>
     <hgroup>
-      <h2>"My tallies"</h2>
-      <p>"Only you can change these. Others see each lane's totals, without your name."</p>
+      <h2>{say(:my_tallies)}</h2>
+      <p>{say(:only_yours)}</p>
     </hgroup>
     <History
       found={@history}
@@ -96,7 +95,7 @@ view TalliesScreen(
 fn id_of(own: OwnTally) -> Text { "{own.entry.lane_id} {own.entry.day}" }
 
 fn counts_text(entry: Entry) -> Text {
-  "{entry.separated} of {entry.served} homes ({levels.percent(entry.separated, entry.served)}%)"
+  say(:counts(entry.separated, entry.served, levels.percent(entry.separated, entry.served)))
 }
 
 view Stop(own: OwnTally, is_done: Bool, on.open) {
@@ -107,7 +106,7 @@ view Stop(own: OwnTally, is_done: Bool, on.open) {
       </span>
       <span class="lane"><strong>{own.lane.name}</strong><small>{own.lane.area}</small></span>
       <span class="result">
-        if is_done { "{counts_text(own.entry)}" } else { "Not counted yet" }
+        if is_done { "{counts_text(own.entry)}" } else { "{say(:not_counted)}" }
       </span>
     </button>
   </li>
@@ -120,9 +119,9 @@ view History(
   on.correct: OwnTally,
 ) {
   live columns = [
-    column("day", "Day", sortable: false),
-    column("lane", "Lane", sortable: false),
-    column("counts", "Separated", sortable: false),
+    column("day", say(:day), sortable: false),
+    column("lane", say(:lane), sortable: false),
+    column("counts", say(:separated), sortable: false),
     data_table.actions_column("Changes"),
   ]
   live table = data_table.table(
@@ -134,8 +133,8 @@ view History(
     on.query: on.query(value),
   )
 
-  <data_table.Search table={@table} label="Search by lane"/>
-  <data_table.Table table={@table} label="My tallies" empty="You have no tallies yet.">
+  <data_table.Search table={@table} label={say(:search_by_lane)}/>
+  <data_table.Table table={@table} label={say(:my_tallies)} empty={say(:no_tallies)}>
     view cell(own, field) {
       day = locale.date(own.entry.day)
       match field {
@@ -144,7 +143,7 @@ view History(
         "counts" => "{counts_text(own.entry)}"
         else => <button
           class="ghost icon"
-          aria-label="Correct {own.lane.name}, {day}"
+          aria-label={say(:correct(own.lane.name, day))}
           on.click={on.correct(own)}
         >
           <Icon name={icons.pencil}/>

@@ -9,27 +9,29 @@ import ../../src/rounds { OwnTally }
 import ../../src/tallies { Entry }
 import ./lane_picker { LanePicker, full_name }
 import ./layout { Field }
+import ./words { say }
 
 // `last` is the collector's last tally in the lane, if they began by choosing one.
 pub view NewTallyDialog(last: OwnTally?, today: Date, on.close) {
   fn save(entry: Entry) {
     await Server.tallies.add(entry)
-    toasts.show("Saved: {entry.separated} of {entry.served} homes.", kind: :success)
+    toasts.show(say(:saved(entry.separated, entry.served)), kind: :success)
     await on.close()
   }
 
-  <dialog.Dialog aria-label="New tally" on.close={on.close()}>
-    <h2>"New tally"</h2>
+  <dialog.Dialog aria-label={say(:new_tally)} on.close={on.close()}>
+    <h2>{say(:new_tally)}</h2>
+    // allow(unchecked-edit): It only adds a tally, and its first values are suggestions.
     <form on.submit={await save(form)}>
       <LanePicker initial={last?.lane}/>
-      <Field label="Day" name="day" type="date" value={today} max={today} required/>
+      <Field label={say(:day)} name="day" type="date" value={today} max={today} required/>
       <div class="counts">
-        <Count label="Homes served" name="served" value={last?.entry.served}/>
-        <Count label="Homes separating" name="separated" autofocus={last is not none}/>
+        <Count label={say(:homes_served)} name="served" value={last?.entry.served}/>
+        <Count label={say(:homes_separating)} name="separated" autofocus={last is not none}/>
       </div>
       <footer>
-        <button class="primary">"Save"</button>
-        <button type="button" on.click={on.close()}>"Cancel"</button>
+        <button class="primary">{say(:save)}</button>
+        <button type="button" on.click={on.close()}>{say(:cancel)}</button>
       </footer>
     </form>
   </dialog.Dialog>
@@ -43,14 +45,14 @@ pub view CorrectionDialog(own: OwnTally, round: List<Lane>, today: Date, on.clos
   var draft = Draft.of(own.entry)
 
   fn delete() {
-    if await dialog.confirm("Delete this tally?", accept: "Delete it", is_destructive: true) {
+    if await dialog.confirm(say(:confirm_delete), accept: say(:delete_it), is_destructive: true) {
       await Server.tallies.delete(@decision.seen)
       await on.close()
     }
   }
 
-  <dialog.Dialog aria-label="Correct a tally" on.close={on.close()}>
-    <h2>"Correct a tally"</h2>
+  <dialog.Dialog aria-label={say(:correct_tally)} on.close={on.close()}>
+    <h2>{say(:correct_tally)}</h2>
     <form
       edits={edit @draft}
       key={(@saved.lane_id, @saved.day)}
@@ -60,20 +62,22 @@ pub view CorrectionDialog(own: OwnTally, round: List<Lane>, today: Date, on.clos
       }
     >
       <label>
-        "Lane"
+        {say(:lane)}
         <select value={edit @draft.lane_id}>
           for lane in @choices { <option value={lane.id}>{full_name(lane)}</option> }
         </select>
       </label>
-      <Field label="Day" type="date" value={edit @draft.day} max={today} required/>
+      <Field label={say(:day)} type="date" value={edit @draft.day} max={today} required/>
       <div class="counts">
-        <Count label="Homes served" value={edit @draft.served}/>
-        <Count label="Homes separating" value={edit @draft.separated} autofocus/>
+        <Count label={say(:homes_served)} value={edit @draft.served}/>
+        <Count label={say(:homes_separating)} value={edit @draft.separated} autofocus/>
       </div>
       <footer>
-        <button class="primary">"Save"</button>
-        <button type="button" on.click={on.close()}>"Cancel"</button>
-        <button type="button" class="ghost danger end" on.click={await delete()}>"Delete"</button>
+        <button class="primary">{say(:save)}</button>
+        <button type="button" on.click={on.close()}>{say(:cancel)}</button>
+        <button type="button" class="ghost danger end" on.click={await delete()}>
+          {say(:delete)}
+        </button>
       </footer>
     </form>
   </dialog.Dialog>

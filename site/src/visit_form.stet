@@ -10,6 +10,7 @@ import ./layout { Field }
 pub view VisitDialog(lane: Lane?, today: Date, on.close) {
   <dialog.Dialog aria-label="New visit" on.close={on.close()}>
     <h2>"New visit"</h2>
+    // allow(unchecked-edit): It only adds a visit, and its first values are suggestions.
     <form
       on.submit={
         start = await Server.visits.record(form)

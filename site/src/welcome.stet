@@ -1,18 +1,19 @@
 // What a visitor sees.
+import ./layout { LanguageLink }
 import ./sign_in { SignInForm }
+import ./words { say }
 
 pub view Welcome() {
   <main class="welcome">
     <div class="stack">
-      <h1>"How Long a Talk Lasts"</h1>
-      <p>
-        "Collectors count the homes that separate wet and dry waste. Outreach workers note the days they go door to door. Together they show which lanes need another visit."
-      </p>
+      <h1>{say(:app_name)}</h1>
+      <p>{say(:about)}</p>
       <Sketch/>
     </div>
     <div class="stack">
       <SignInForm/>
-      <p class="muted">"New here? Ask your coordinator for an invitation."</p>
+      <p class="muted">{say(:ask_for_invitation)}</p>
+      <p class="muted"><LanguageLink/></p>
     </div>
   </main>
 }
