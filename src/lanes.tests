@@ -107,3 +107,12 @@ test "a closed lane takes nothing new and isn't listed, but its past still count
       and team.om.send(Server.revisits.list()).slipped.size == 1
   })
 }
+
+test "a name can be in any script, up to its limit" {
+  play(() => {
+    admin = signed_in("admin")
+    name = PlaceName.of(each("ग", "🌳", "İ", "ﷺ").repeat(60)) else never
+    _ = add_lane(admin, name, name)
+    expect admin.send(Server.lanes.list())[0].name == name
+  })
+}

@@ -62,6 +62,17 @@ pub State is saved_state.Stored {
     ) and visits.all_changes(before.visits, (key, was, _) => was is not none or key.1 <= today)
     kept_past = tx.keeps_rule("nothing is recorded for a day that hasn't come", none_in_future)
     proved require kept_past
+
+    in_open_lanes = tallies.all_changes(
+      before.tallies,
+      (key, was, _) => was is not none or after.is_open(key.0),
+    )
+      and visits.all_changes(
+        before.visits,
+        (key, was, _) => was is not none or after.is_open(key.0),
+      )
+    kept_closed = tx.keeps_rule("a closed lane takes nothing new", in_open_lanes)
+    proved require kept_closed
   }
 
   // These also hold of the rows that a release starts with. No lane is ever removed, so it's enough
@@ -76,3 +87,5 @@ pub State is saved_state.Stored {
     proved require kept_in_lanes
   }
 }
+
+fn State.is_open(self, lane_id: Str) -> Bool { @lanes.get(lane_id)?.is_closed == false }

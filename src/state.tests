@@ -9,6 +9,7 @@ const temple_lane = Lane { name: "Temple Lane", area: "Kothrud" }
 fn sample_state() -> State {
   var sample = State {}
   sample.lanes.insert("temple", temple_lane)
+  sample.lanes.insert("old", Lane { name: "Old Lane", area: "Kothrud", is_closed: true })
   sample.tallies.insert(("temple", days_ago(1), "asha"), tally)
   sample.visits.insert(("temple", days_ago(1)), Visit { worker_id: "om" })
   sample
@@ -72,4 +73,11 @@ test "a visit is to a lane that exists, on a day that has come" {
     :outreach_worker,
     db => db.visits.put(("temple", days_ago(-1)), visit),
   )
+}
+
+test "a closed lane takes nothing new" {
+  expect not is_allowed("bo", :coordinator, db => db.tallies.put(("old", first_day, "bo"), tally))
+  expect not is_allowed("bo", :coordinator, db => db.visits.put(("old", first_day), Visit {
+    worker_id: "bo",
+  }))
 }
