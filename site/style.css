@@ -6,9 +6,13 @@
 /* Collectors read this on a phone, outdoors. */
 :root { --font-size: 16px; --font-heading: Georgia, "Noto Serif", serif }
 
-/* A phone's top bar has room for just the icons. */
+/* The top bar drops words as it narrows. On a phone the nav leaves it, which makes room again. */
 .shell > header > .row { --gap: 0; flex-wrap: nowrap }
-@media (max-width: 70rem) { .shell .language { display: none } }
+.brand { white-space: nowrap }
+.user-name { max-width: 8rem; overflow: hidden; text-overflow: ellipsis }
+@media (width < 78rem) { .shell :is(.language, .user-name) { display: none } }
+@media (48rem <= width < 66rem) { .shell > header > nav svg { display: none } }
+@media (48rem <= width < 56rem) { .brand span { display: none } }
 
 .short-form { max-width: 26rem }
 label [role=combobox] { width: 100% }

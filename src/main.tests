@@ -31,8 +31,8 @@ test "each person starts at their own screen, and is offered just the ones for t
   })
 }
 
-test "every screen fits a small phone" with scenarios, test_tabs {
-  set_time_limit(2m)
+test "every screen fits a small phone, and the top bar fits any window" with scenarios, test_tabs {
+  set_time_limit(5m)
   play(() => {
     team = sample_team()
     tab = signed_in("admin").open_tab("/")
@@ -43,12 +43,15 @@ test "every screen fits a small phone" with scenarios, test_tabs {
     }
 
     tab.visit("/lanes/{team.well}")
-    expect not tab.overflows_horizontally(css("html"))
+    for width in [360, 660, 750, 770, 900, 1060, 1250] {
+      tab.resize(width, 740)
+      expect not tab.overflows_horizontally(css("html"))
+    }
   })
 }
 
 test "clicking and typing at random never breaks a screen" with scenarios, test_tabs {
-  set_time_limit(2m)
+  set_time_limit(5m)
   play(() => {
     team = sample_team()
     (each(team.asha, team.om, signed_in("admin"))).open_tab("/").run_random_steps(80)

@@ -14,15 +14,17 @@ view CurveScreen(edit area: Text = "", edit visits: VisitKind = :all) at "/curve
   <title>"Rise and fade"</title>
   <header>
     <Headline found={@found}/>
-    <select aria-label="Area" value={edit @area}>
-      <option value="">"All areas"</option>
-      for name in @areas { <option value={name}>{name}</option> }
-    </select>
-    <select aria-label="Which visits" value={edit @visits}>
-      <option value="all">"All visits"</option>
-      <option value="first">"First visits"</option>
-      <option value="repeat">"Repeat visits"</option>
-    </select>
+    <div class="row">
+      <select aria-label="Area" value={edit @area}>
+        <option value="">"All areas"</option>
+        for name in @areas { <option value={name}>{name}</option> }
+      </select>
+      <select aria-label="Which visits" value={edit @visits}>
+        <option value="all">"All visits"</option>
+        <option value="first">"First visits"</option>
+        <option value="repeat">"Repeat visits"</option>
+      </select>
+    </div>
   </header>
   if @found.points.is_empty() {
     <div class="empty">

@@ -39,7 +39,7 @@ pub view Shell(children: view()) in Layout {
 
   <div class="shell">
     <header>
-      <a class="brand" href="/"><Icon name={icons.recycle}/>{say(:app_name)}</a>
+      <a class="brand" href="/" aria-label={say(:app_name)}><Icon name={icons.recycle}/><span>{say(:app_name)}</span></a>
       <nav>
         if @me.allowed.has(:tally) {
           <NavLink to="tallies"><Icon name={icons.tally_5}/>{say(:tallies)}</NavLink>
@@ -58,7 +58,7 @@ pub view Shell(children: view()) in Layout {
         <LanguageLink/>
         <a class="button ghost" href="/account" aria-label="Account">
           <Icon name={icons.circle_user}/>
-          <span class="wide-only">{@me.name}</span>
+          <span class="user-name">{@me.name}</span>
         </a>
       </div>
     </header>

@@ -1,3 +1,2 @@
 .counts { display: grid; gap: 0.75rem }
-.counts label { grid-template-columns: 1fr 7.5rem; align-items: center }
 .counts input { min-width: 0; height: 3.5rem; font-size: 1.75rem; text-align: center }
