@@ -9,6 +9,7 @@ The brief leaves these open. Each says what the app does for now.
 4. **What does a repeat visit start from?** Its own two weeks before, as the brief says, even if an earlier visit had lifted them. So going back a week after a visit sets a high bar. Going door to door on two days running is two visits, and the later one gets the tallies that follow.
 5. **How few homes would identify a household?** A tally has to cover at least 5. It can still say that all of a lane's homes separated, or that none did.
 6. **Does every collector have an email address?** Signing in needs one. A coordinator can enter paper tallies for someone who hasn't, and those are then the coordinator's own.
+7. **Who mends a wrong tally once its collector has left?** Nobody can, since collectors edit only their own.
 
 ## Rules that must always hold
 
@@ -44,6 +45,10 @@ Nobody gets in without an invitation, and someone who isn't signed in sees no da
 - Week 1 is the 1st to the 7th day after a visit. A week with no tallies is a gap, and not a zero.
 - A lane's level now is that of its latest week with any tallies, even if that week isn't over. In a lane that has never been visited, it's from the seven days up to its latest tally.
 - A visit with no tallies in the 14 days before it has no starting level, and is left out of the curve.
+- The curve covers 26 weeks. Each week is the average gain of the visits that have tallies in it, and each visit counts once, whatever its lane's size.
+- A talk "lasts" until the last week of the curve's first stretch that's more than 2 points up. The page calls that a first guess if the deciding week has fewer than 3 visits.
+- The homes that a slipped lane has lost are the fall from its best week, times the homes served on an average day of its latest week.
+- A collector's round has the open lanes that they've tallied in the last 28 days.
 - A tally covers at most 2,000 homes, and a new tally or visit is at most 365 days old. Both limits catch slips of the finger.
 - Two lanes in one area can't have the same name, whatever their capitals or spaces.
 - A closed lane takes no new tallies or visits. Its past still counts in the curve, and can still be corrected.
