@@ -80,6 +80,11 @@ test "a lane with two visits shows each with its own weeks" {
       "Feb 21, 2027 | 45 of 100 (45%) | Week 1 from Feb 19",
       "Feb 9, 2027 | 20 of 100 (20%) | Week 3 from Jan 20",
     ]
+
+    // The chart spans 53 days. The first visit's starting level ends at the second, on the 44th.
+    for start in ["0,80 83,80", "56.6,80 100,80"] {
+      expect tab.count(css("polyline.start[points='{start}']")) == 1
+    }
   })
 }
 
