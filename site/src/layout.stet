@@ -39,7 +39,9 @@ pub view Shell(children: view()) in Layout {
 
   <div class="shell">
     <header>
-      <a class="brand" href="/" aria-label={say(:app_name)}><Icon name={icons.recycle}/><span>{say(:app_name)}</span></a>
+      <a class="brand" href="/" aria-label={say(:app_name)}>
+        <Icon name={icons.recycle}/><span>{say(:app_name)}</span>
+      </a>
       <nav>
         if @me.allowed.has(:tally) {
           <NavLink to="tallies"><Icon name={icons.tally_5}/>{say(:tallies)}</NavLink>
