@@ -6,7 +6,7 @@ import ../share/levels { Level, days_before_visit }
 pub data DayTotal { day: DayNumber, served: Int, separated: Int }
   where 0 <= separated <= served and served > 0
 
-// `weeks[0]` is week 1, and a week that has no tallies is none. The last week has some.
+// `weeks[0]` is week 1, and a week that has no tallies is none.
 pub data FollowUp { start: Level?, weeks: List<Level?> }
 
 // The brief's rule: a tally belongs to the most recent visit before it.
@@ -39,6 +39,9 @@ pub fn FollowUp.new(visit: DayNumber, visits: [DayNumber], totals: [DayTotal]) -
   claim every total in totals {
     if belongs_to(total.day, visit, visits) { total.day - visit <= 7 * result.weeks.size }
   }
+
+  // The last week says where the lane is now, so an empty one would take it off the slipped list.
+  claim if result.weeks.last() is some(week) { week is not none }
 
   before = totals.filter(total => visit - days_before_visit <= total.day < visit)
   FollowUp { start: pooled(before), weeks: by_week(visit, days_after(visit, visits, totals)) }
