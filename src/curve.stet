@@ -10,9 +10,40 @@ pub type Gains = List<Int?>
 // `gain` is the average over the `visits` that have tallies in this week.
 pub data Point { key week: Int, gain: Int, visits: Int }
 
+// The gains of the visits that have tallies in this week.
+spec fn gains_in(week: Int, visits: [Gains]) -> [Int] {
+  visits.filter_map(gains => if 1 <= week <= gains.size { gains[week - 1] } else { none })
+}
+
+// A point is for each of the 26 weeks that has any tallies, in order, and is that week's average to
+// the nearest whole number.
+pub spec fn is_average(points: [Point], visits: [Gains]) -> Bool {
+  (every i in 1..points.size { points[i - 1].week < points[i].week })
+    and (every point in points {
+      1 <= point.week <= 26 and is_average_of_its_week(point, visits)
+    })
+    and every week in 1..=26 {
+      gains_in(week, visits).is_empty() or any point in points { point.week == week }
+    }
+}
+
+spec fn is_average_of_its_week(point: Point, visits: [Gains]) -> Bool {
+  gains = gains_in(point.week, visits)
+  point.visits == gains.size
+    and -gains.size < 2 * (point.gain * gains.size - gains.sum()) <= gains.size
+}
+
 // Each visit counts once, and against its own starting level. So the curve doesn't move just
 // because a large lane, or one that always did well, has no tallies for a week.
 pub fn average(visits: [Gains]) -> List<Point> {
+  claim is_average(result, visits)
+
+  // The curve never shows more of a rise, or more of a fall, than some lane really had that week.
+  claim every point in result {
+    (any gain in gains_in(point.week, visits) { gain >= point.gain })
+      and any gain in gains_in(point.week, visits) { gain <= point.gain }
+  }
+
   var points = List<Point>()
   for week in 1..=max_weeks {
     gains = visits.filter_map(visit => visit.get(week - 1) else none)
@@ -26,12 +57,38 @@ pub fn average(visits: [Gains]) -> List<Point> {
 // The curve's first stretch above the starting level. `gone` is the point after that, if any.
 pub data Rise { peak: Point, last_up: Point, gone: Point? }
 
+pub spec fn is_first_rise(rise: Rise, points: [Point]) -> Bool {
+  any from in 0..points.size {
+    any to in from + 1..=points.size { is_stretch(rise, points, from, to) }
+  }
+}
+
+// No point is up before `from`, all are from there until `to`, and the one at `to` isn't. If two
+// tie for the peak, it's the earlier.
+spec fn is_stretch(rise: Rise, points: [Point], from: Int, to: Int) -> Bool {
+  require 0 <= from < to <= points.size
+
+  (every i in 0..from { points[i].gain <= 2 })
+    and (every i in from..to { 2 < points[i].gain <= rise.peak.gain })
+    and (any i in from..to {
+      points[i] == rise.peak and every j in from..i { points[j].gain < rise.peak.gain }
+    })
+    and rise.last_up == points[to - 1]
+    and if to < points.size {
+      rise.gone == points[to] and points[to].gain <= 2
+    } else {
+      rise.gone is none
+    }
+}
+
 // A later bump doesn't count, since the last weeks rest on the fewest lanes.
 pub fn first_rise(points: [Point]) -> Rise? {
   claim (result is none) == every point in points { point.gain <= 2 }
   claim if result is some(rise) {
     rise.peak.gain >= rise.last_up.gain > 2 and (rise.gone?.gain else 0) <= 2
   }
+
+  claim if result is some(rise) { is_first_rise(rise, points) }
 
   from_rise = points[try points.find_where(point => is_up(point.gain))..]
   end = from_rise.find_where(point => not is_up(point.gain)) else from_rise.size
