@@ -53,26 +53,48 @@ pub fn State.check_lane_is_open(self, id: Str) {
 // The table is private to this module. Others get only a lane's total for each day, so that no
 // collector is marked down for an honest count.
 
-// Gives the oldest first.
+// Every tally that's saved for a lane, without who made it. Only claims can call this.
+pub spec fn State.saved_tallies(self, lane_id: Str) -> [DayTotal] {
+  @tallies.entries().filter(row => row.0.0 == lane_id).map(unsigned)
+}
+
+fn unsigned(row: (TallyKey, Tally)) -> DayTotal {
+  claim result.day == row.0.1.day_number()
+  claim result.served == row.1.served and result.separated == row.1.separated
+
+  ((_, day, _), tally) = row
+  DayTotal { day: day.day_number(), served: tally.served, separated: tally.separated }
+}
+
 pub fn State.day_totals(self, _user: User, lane_id: Str) -> List<DayTotal> {
-  var totals = List<DayTotal>()
-  for row in @tallies.all().under(lane_id) {
-    (day, tally) = (row.key().1.day_number(), row.value())
-    var total = DayTotal { day, served: tally.served, separated: tally.separated }
+  claim follow_up.are_totals_of(result, @saved_tallies(lane_id))
 
-    // The rows are in order of their day, so another collector's tally can only be the last one.
-    if totals.last()?.day == day and totals.pop() is some(other) {
-      total = DayTotal {
-        day,
-        served: other.served + total.served,
-        separated: other.separated + total.separated,
-      }
-    }
+  follow_up.by_day(@tally_rows(lane_id).map(unsigned))
+}
 
-    totals.push(total)
+fn State.tally_rows(self, lane_id: Str) -> List<(TallyKey, Tally)> {
+  claim result == @tallies.entries().filter(row => row.0.0 == lane_id)
+  claim every i in 1..result.size { result[i - 1].0.1.day_number() <= result[i].0.1.day_number() }
+
+  rows = @tallies.all().under(lane_id).to_list()
+  spec all = @tallies.entries()
+  spec expected = all.filter(row => row.0.0 == lane_id)
+  prove every i in 0..all.size {
+    every j in 0..i { all[j].0 < all[i].0 }
   }
 
-  totals
+  prove every i in 0..rows.size {
+    every j in 0..i { rows[j].0 < rows[i].0 }
+  }
+
+  prove every i in 0..expected.size {
+    every j in 0..i { expected[j].0 < expected[i].0 }
+  }
+
+  prove every row in rows { expected.has(row) }
+  prove every row in expected { rows.has(row) }
+  proof same_members_sorted(rows, expected, (a, b) => a.0 < b.0)
+  rows
 }
 
 pub fn State.own_tally(self, user: User, lane_id: Str, day: Date) -> Tally? {
@@ -104,7 +126,10 @@ pub fn State.all_visits(self, _user: User) -> List<((Text, Date), Visit)> {
 
 // Gives the oldest first.
 pub fn State.visit_days(self, _user: User, lane_id: Str) -> List<Date> {
-  @visits.all().under(lane_id).map(row => row.key().1)
+  claim every day: Date { result.has(day) == (@visits.row((lane_id, day)) is not none) }
+  claim every i in 1..result.size { result[i - 1].day_number() < result[i].day_number() }
+
+  @visits.all().under(lane_id).keys().map(key => key.1)
 }
 
 pub fn may_delete_visit(user: User, visit: Visit) -> Bool {

@@ -6,6 +6,47 @@ import ../share/levels { Level, days_before_visit }
 pub data DayTotal { day: DayNumber, served: Int, separated: Int }
   where 0 <= separated <= served and served > 0
 
+// There's one total for each day that has tallies, oldest first, and it adds up just that day's.
+pub spec fn are_totals_of(totals: [DayTotal], tallies: [DayTotal]) -> Bool {
+  (every i in 1..totals.size { totals[i - 1].day < totals[i].day }) and every day: Int {
+    served_on(day, totals) == served_on(day, tallies)
+      and separated_on(day, totals) == separated_on(day, tallies)
+  }
+}
+
+spec fn served_on(day: Int, totals: [DayTotal]) -> Int {
+  totals.sum(total => if total.day == day { total.served } else { 0 })
+}
+
+spec fn separated_on(day: Int, totals: [DayTotal]) -> Int {
+  totals.sum(total => if total.day == day { total.separated } else { 0 })
+}
+
+// Adds together the tallies that several collectors made on one day.
+pub fn by_day(tallies: [DayTotal]) -> List<DayTotal> {
+  proved require every i in 1..tallies.size { tallies[i - 1].day <= tallies[i].day }
+  claim are_totals_of(result, tallies)
+
+  var totals = List<DayTotal>()
+  for at, tally in tallies {
+    invariant are_totals_of(totals, tallies[..at])
+    invariant totals.last()?.day == tallies[..at].last()?.day
+
+    var total = tally
+    if totals.last()?.day == tally.day and totals.pop() is some(other) {
+      total = DayTotal {
+        day: tally.day,
+        served: other.served + tally.served,
+        separated: other.separated + tally.separated,
+      }
+    }
+
+    totals.push(total)
+  }
+
+  totals
+}
+
 // `weeks[0]` is week 1, and a week that has no tallies is none.
 pub data FollowUp { start: Level?, weeks: List<Level?> }
 

@@ -4,6 +4,12 @@ fn on_day(day: DayNumber, separated: Int, served: Int = 100) -> DayTotal {
 
 fn percents(result: FollowUp) -> List<Int?> { result.weeks.map(week => week?.percent()) }
 
+test "the tallies of three collectors on one day make one total" {
+  tallies = [on_day(1, 10), on_day(3, 20), on_day(3, 5, served: 50), on_day(3, 1), on_day(4, 30)]
+  expect by_day(tallies) == [on_day(1, 10), on_day(3, 26, served: 250), on_day(4, 30)]
+  expect by_day([]).is_empty()
+}
+
 test "the starting level is from the 14 days before, and not the 15th or the day itself" {
   totals = [on_day(85, 100), on_day(86, 20), on_day(99, 40), on_day(100, 100)]
   result = FollowUp(100, [100], totals)
