@@ -29,7 +29,11 @@ pub fn percent(separated: Int, served: Int) -> Int {
 pub data Level { served: Int, separated: Int, days: Int }
   where 0 <= separated <= served and served > 0 and days > 0
 
-pub fn Level.percent(self) -> Int { percent(@separated, @served) }
+pub fn Level.percent(self) -> Int {
+  claim -@served < 2 * (result * @served - 100 * @separated) <= @served
+
+  percent(@separated, @served)
+}
 
 expect percent(1, 3) == 33 and percent(2, 3) == 67 and percent(1, 8) == 13
 expect rounded(-5, 2) == -2 and rounded(-5, 3) == -2

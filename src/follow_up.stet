@@ -1,6 +1,7 @@
 // Lines up one lane's tallies with one of its visits. Nothing here depends on their order.
 import time { DayNumber }
 import ../share/levels { Level, days_before_visit }
+import ./definitions { belongs_to, is_in_week }
 
 // All that a lane's collectors counted on one day.
 pub data DayTotal { day: DayNumber, served: Int, separated: Int }
@@ -14,11 +15,11 @@ pub spec fn are_totals_of(totals: [DayTotal], tallies: [DayTotal]) -> Bool {
   }
 }
 
-spec fn served_on(day: Int, totals: [DayTotal]) -> Int {
+pub spec fn served_on(day: Int, totals: [DayTotal]) -> Int {
   totals.sum(total => if total.day == day { total.served } else { 0 })
 }
 
-spec fn separated_on(day: Int, totals: [DayTotal]) -> Int {
+pub spec fn separated_on(day: Int, totals: [DayTotal]) -> Int {
   totals.sum(total => if total.day == day { total.separated } else { 0 })
 }
 
@@ -50,51 +51,61 @@ pub fn by_day(tallies: [DayTotal]) -> List<DayTotal> {
 // `weeks[0]` is week 1, and a week that has no tallies is none.
 pub data FollowUp { start: Level?, weeks: List<Level?> }
 
-// The brief's rule: a tally belongs to the most recent visit before it.
-spec fn belongs_to(day: Int, visit: Int, visits: [DayNumber]) -> Bool {
-  visit < day and every other in visits { not (visit < other < day) }
-}
-
-spec fn adds_up(level: Level?, totals: [DayTotal]) -> Bool {
+pub spec fn adds_up(level: Level?, totals: [DayTotal]) -> Bool {
   found = level else return totals.is_empty()
   found.days == totals.size
     and found.served == totals.sum(total => total.served)
     and found.separated == totals.sum(total => total.separated)
 }
 
+pub spec fn is_lined_up(
+  start: Level?,
+  weeks: [Level?],
+  visit: Int,
+  visits: [DayNumber],
+  totals: [DayTotal],
+) -> Bool {
+  adds_up(start, totals.filter(total => visit - 14 <= total.day < visit))
+    // Each week has just the tallies that belong to this visit and fall in that week.
+    and (every i in 0..weeks.size {
+      adds_up(weeks[i], totals.filter(total => is_in_week(total.day, i + 1, visit, visits)))
+    })
+    // None of them is left out.
+    and (every total in totals {
+      if belongs_to(total.day, visit, visits) { total.day - visit <= 7 * weeks.size }
+    })
+    // The last week says where the lane is now, so an empty one would take it off the slipped list.
+    and if weeks.last() is some(week) { week is not none }
+}
+
 // `visits` are the days of all the lane's visits.
 pub fn FollowUp.new(visit: DayNumber, visits: [DayNumber], totals: [DayTotal]) -> FollowUp {
-  claim adds_up(result.start, totals.filter(total => visit - 14 <= total.day < visit))
-
-  // Each week has just the tallies that belong to this visit and fall in that week.
-  claim every i in 0..result.weeks.size {
-    adds_up(
-      result.weeks[i],
-      totals
-        .filter(total => belongs_to(total.day, visit, visits))
-        .filter(total => 7 * i < total.day - visit <= 7 * (i + 1)),
-    )
-  }
-
-  // None of them is left out.
-  claim every total in totals {
-    if belongs_to(total.day, visit, visits) { total.day - visit <= 7 * result.weeks.size }
-  }
-
-  // The last week says where the lane is now, so an empty one would take it off the slipped list.
-  claim if result.weeks.last() is some(week) { week is not none }
+  claim is_lined_up(result.start, result.weeks, visit, visits, totals)
 
   before = totals.filter(total => visit - days_before_visit <= total.day < visit)
-  FollowUp { start: pooled(before), weeks: by_week(visit, days_after(visit, visits, totals)) }
+  weeks = by_week(visit, days_after(visit, visits, totals))
+  prove every i in 0..weeks.size {
+    adds_up(weeks[i], totals.filter(total => is_in_week(total.day, i + 1, visit, visits)))
+  } by {
+    week_of_days_after(i, visit, visits, totals)
+  }
+
+  FollowUp { start: pooled(before), weeks }
 }
 
 // A tally from the day of the next visit still belongs to this one, since waste is put out early.
 fn days_after(visit: DayNumber, visits: [DayNumber], totals: [DayTotal]) -> List<DayTotal> {
+  claim result == totals.filter(total => belongs_to(total.day, visit, visits))
+
   next_visit = visits.filter(other => other > visit).min()
   totals.filter(total => visit < total.day and total.day <= (next_visit else total.day))
 }
 
 fn by_week(visit: DayNumber, totals: [DayTotal]) -> List<Level?> {
+  claim every i in 0..result.size {
+    adds_up(result[i], totals.filter(total => 7 * i < total.day - visit <= 7 * (i + 1)))
+  }
+
   last_day = totals.map(total => total.day).max() else return []
   List.filled_by(week_number(visit, last_day), i => {
     pooled(totals.filter(total => 7 * i < total.day - visit <= 7 * (i + 1)))
@@ -137,4 +148,13 @@ pub proof fn never_counted_twice(
   claim every total in days_after(a, visits, totals) {
     not days_after(b, visits, totals).has(total)
   }
+}
+
+proof fn week_of_days_after(i: Int, visit: Int, visits: [DayNumber], totals: [DayTotal]) {
+  claim identical(
+    totals
+      .filter(total => belongs_to(total.day, visit, visits))
+      .filter(total => 7 * i < total.day - visit <= 7 * (i + 1)),
+    totals.filter(total => is_in_week(total.day, i + 1, visit, visits)),
+  )
 }

@@ -1,9 +1,12 @@
 // Puts one lane's saved tallies and visits through follow_up.stet and standing.stet.
+part proofs/history
+
 import fields
-import time { Date }
+import time { Date, DayNumber }
 import server/backend { User }
 import ../share/levels { Level }
 import ./curve { Gains }
+import ./definitions
 import ./follow_up { DayTotal, FollowUp }
 import ./standing { Standing }
 import ./state { State }
@@ -14,14 +17,50 @@ pub data Outcome { day: Date, start: Level?, weeks: List<Level?>, standing: Stan
 // Both lists have the oldest first.
 pub data History { totals: List<DayTotal>, outcomes: List<Outcome> }
 
+pub spec fn History.visits(self) -> [DayNumber] { @outcomes.map(outcome => outcome.day.day_number()) }
+
+// Its levels and its standing are those that definitions.stet gives for these visits and tallies.
+pub spec fn Outcome.is_as_defined(self, visits: [DayNumber], tallies: [DayTotal]) -> Bool {
+  visit = @day.day_number()
+  @start?.percent() == definitions.starting_level(visit, tallies)
+    and (every week: Int { percent_in(week, @weeks) == definitions.week_level(week, visit, visits, tallies) })
+    and @standing == definitions.standing_after(visit, visits, tallies)
+}
+
+spec fn percent_in(week: Int, weeks: [Level?]) -> Int? {
+  if 1 <= week <= weeks.size { weeks[week - 1]?.percent() } else { none }
+}
+
+fn Outcome.new(day: Date, visits: [DayNumber], totals: [DayTotal]) -> Outcome {
+  claim result.day == day
+  claim follow_up.is_lined_up(result.start, result.weeks, day.day_number(), visits, totals)
+  claim result.is_as_defined(visits, totals)
+
+  FollowUp { start, weeks } = FollowUp(day.day_number(), visits, totals)
+  outcome = Outcome { day, standing: standing.after_visit(start?.percent(), percents(weeks)), start, weeks }
+  spec visit = day.day_number()
+  proof percent_is_level(outcome.start, totals.filter(total => visit - 14 <= total.day < visit))
+  prove every week: Int {
+    percent_in(week, outcome.weeks) == definitions.week_level(week, visit, visits, totals)
+  } by { week_is_as_defined(week, outcome, visits, totals) }
+  proof standing_is_as_defined(outcome, visits, totals)
+  outcome
+}
+
 pub fn History.new(db: State, user: User, lane_id: Str) -> History {
+  claim result.visits() == db.saved_visits(lane_id)
+  claim follow_up.are_totals_of(result.totals, db.saved_tallies(lane_id))
+  claim every outcome in result.outcomes {
+    outcome.is_as_defined(db.saved_visits(lane_id), db.saved_tallies(lane_id))
+  }
+
   totals = db.day_totals(user, lane_id)
   visit_days = db.visit_days(user, lane_id)
   visits = visit_days.map(day => day.day_number())
-  outcomes = visit_days.map(day => {
-    FollowUp { start, weeks } = FollowUp(day.day_number(), visits, totals)
-    Outcome { day, standing: standing.after_visit(start?.percent(), percents(weeks)), start, weeks }
-  })
+  outcomes = visit_days.map(day => Outcome(day, visits, totals))
+  prove every outcome in outcomes { outcome.is_as_defined(visits, db.saved_tallies(lane_id)) } by {
+    holds_of_tallies(outcome, visits, totals, db.saved_tallies(lane_id))
+  }
 
   History { totals, outcomes }
 }

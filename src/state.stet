@@ -4,7 +4,7 @@ part access
 part rules
 
 import calls
-import time { Date }
+import time { Date, DayNumber }
 import unicode
 import server/backend { User }
 import server/members

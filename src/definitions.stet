@@ -1,0 +1,58 @@
+// The figures as the brief and NOTES.md define them, for one lane's visits and tallies. None of this
+// runs, and it calls none of the code that's proved against it.
+import time { DayNumber }
+import ./follow_up { DayTotal }
+import ./standing { Standing }
+
+// A tally belongs to the most recent visit before it.
+pub spec fn belongs_to(day: Int, visit: Int, visits: [DayNumber]) -> Bool {
+  visit < day and every other in visits { not (visit < other < day) }
+}
+
+// The homes that separated over the homes served, to the nearest whole percent.
+pub spec fn level(tallies: [DayTotal]) -> Int? {
+  served = tallies.sum(tally => tally.served)
+  if served <= 0 { return none }
+  (200 * tallies.sum(tally => tally.separated) + served).floor_div(2 * served)
+}
+
+pub spec fn starting_level(visit: Int, tallies: [DayTotal]) -> Int? {
+  level(tallies.filter(tally => visit - 14 <= tally.day < visit))
+}
+
+// Week 1 is the 1st to the 7th day after a visit.
+pub spec fn is_in_week(day: Int, week: Int, visit: Int, visits: [DayNumber]) -> Bool {
+  belongs_to(day, visit, visits) and 7 * (week - 1) < day - visit <= 7 * week
+}
+
+pub spec fn week_level(week: Int, visit: Int, visits: [DayNumber], tallies: [DayTotal]) -> Int? {
+  level(tallies.filter(tally => is_in_week(tally.day, week, visit, visits)))
+}
+
+// In points above the starting level.
+pub spec fn gain(week: Int, visit: Int, visits: [DayNumber], tallies: [DayTotal]) -> Int? {
+  (try week_level(week, visit, visits, tallies)) - (try starting_level(visit, tallies))
+}
+
+// What has become of the lane since this visit.
+pub spec fn standing_after(visit: Int, visits: [DayNumber], tallies: [DayTotal]) -> Standing {
+  if starting_level(visit, tallies) is none { return :no_start }
+  if every week: Int { gain(week, visit, visits, tallies) is none } { return :waiting }
+  if every week: Int { not was_up(week, visit, visits, tallies) } { return :no_rise }
+  is_still_up = any week: Int {
+    was_up(week, visit, visits, tallies)
+      and every later: Int { if later > week { gain(later, visit, visits, tallies) is none } }
+  }
+
+  if is_still_up { :holding } else { :slipped }
+}
+
+pub spec fn was_up(week: Int, visit: Int, visits: [DayNumber], tallies: [DayTotal]) -> Bool {
+  gain(week, visit, visits, tallies) is some(points) and points > 2
+}
+
+// A lane stands where its latest visit has left it.
+pub spec fn standing(visits: [DayNumber], tallies: [DayTotal]) -> Standing {
+  latest = visits.max() else return :unvisited
+  standing_after(latest, visits, tallies)
+}
