@@ -126,6 +126,8 @@ pub fn State.all_visits(self, _user: User) -> List<((Text, Date), Visit)> {
 
 // The days of all the visits that are saved for a lane.
 pub spec fn State.saved_visits(self, lane_id: Str) -> [DayNumber] {
+  claim every i in 1..result.size { result[i - 1] < result[i] }
+
   @visits.entries().filter(row => row.0.0 == lane_id).map(row => row.0.1.day_number())
 }
 
@@ -138,9 +140,18 @@ pub fn State.visit_days(self, _user: User, lane_id: Str) -> List<Date> {
   rows = @visits.all().under(lane_id).to_list()
   spec all = @visits.entries()
   spec expected = all.filter(row => row.0.0 == lane_id)
-  prove every i in 0..all.size { every j in 0..i { all[j].0 < all[i].0 } }
-  prove every i in 0..rows.size { every j in 0..i { rows[j].0 < rows[i].0 } }
-  prove every i in 0..expected.size { every j in 0..i { expected[j].0 < expected[i].0 } }
+  prove every i in 0..all.size {
+    every j in 0..i { all[j].0 < all[i].0 }
+  }
+
+  prove every i in 0..rows.size {
+    every j in 0..i { rows[j].0 < rows[i].0 }
+  }
+
+  prove every i in 0..expected.size {
+    every j in 0..i { expected[j].0 < expected[i].0 }
+  }
+
   prove every row in rows { expected.has(row) }
   prove every row in expected { rows.has(row) }
   proof same_members_sorted(rows, expected, (a, b) => a.0 < b.0)

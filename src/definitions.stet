@@ -1,5 +1,5 @@
-// The figures as the brief and NOTES.md define them, for one lane's visits and tallies. None of this
-// runs, and it calls none of the code that's proved against it.
+// The figures as the brief and NOTES.md define them, for one lane's visits and tallies. None of
+// this runs, and it calls none of the code that's proved against it.
 import time { DayNumber }
 import ./follow_up { DayTotal }
 import ./standing { Standing }
@@ -29,6 +29,36 @@ pub spec fn week_level(week: Int, visit: Int, visits: [DayNumber], tallies: [Day
   level(tallies.filter(tally => is_in_week(tally.day, week, visit, visits)))
 }
 
+// Whether this is the level of the last week that has tallies, or none if no week has.
+pub spec fn is_latest_level(
+  found: Int?,
+  visit: Int,
+  visits: [DayNumber],
+  tallies: [DayTotal],
+) -> Bool {
+  if found is none {
+    return every week: Int { week_level(week, visit, visits, tallies) is none }
+  }
+
+  any week: Int {
+    week_level(week, visit, visits, tallies) == found and every later: Int {
+      if later > week { week_level(later, visit, visits, tallies) is none }
+    }
+  }
+}
+
+// The same for the highest week.
+pub spec fn is_best_level(
+  found: Int?,
+  visit: Int,
+  visits: [DayNumber],
+  tallies: [DayTotal],
+) -> Bool {
+  best = found else return every week: Int { week_level(week, visit, visits, tallies) is none }
+  (any week: Int { week_level(week, visit, visits, tallies) == best })
+    and every week: Int { (week_level(week, visit, visits, tallies) else best) <= best }
+}
+
 // In points above the starting level.
 pub spec fn gain(week: Int, visit: Int, visits: [DayNumber], tallies: [DayTotal]) -> Int? {
   (try week_level(week, visit, visits, tallies)) - (try starting_level(visit, tallies))
@@ -40,8 +70,9 @@ pub spec fn standing_after(visit: Int, visits: [DayNumber], tallies: [DayTotal])
   if every week: Int { gain(week, visit, visits, tallies) is none } { return :waiting }
   if every week: Int { not was_up(week, visit, visits, tallies) } { return :no_rise }
   is_still_up = any week: Int {
-    was_up(week, visit, visits, tallies)
-      and every later: Int { if later > week { gain(later, visit, visits, tallies) is none } }
+    was_up(week, visit, visits, tallies) and every later: Int {
+      if later > week { gain(later, visit, visits, tallies) is none }
+    }
   }
 
   if is_still_up { :holding } else { :slipped }
@@ -51,8 +82,8 @@ pub spec fn was_up(week: Int, visit: Int, visits: [DayNumber], tallies: [DayTota
   gain(week, visit, visits, tallies) is some(points) and points > 2
 }
 
-// A lane stands where its latest visit has left it.
+// A lane stands where its latest visit has left it. `visits` has the oldest first.
 pub spec fn standing(visits: [DayNumber], tallies: [DayTotal]) -> Standing {
-  latest = visits.max() else return :unvisited
+  latest = visits.last() else return :unvisited
   standing_after(latest, visits, tallies)
 }

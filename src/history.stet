@@ -15,15 +15,33 @@ import ./state { State }
 pub data Outcome { day: Date, start: Level?, weeks: List<Level?>, standing: Standing }
 
 // Both lists have the oldest first.
-pub data History { totals: List<DayTotal>, outcomes: List<Outcome> }
+pub type History { pub readonly totals: List<DayTotal>, pub readonly outcomes: List<Outcome> }
+  claim every i in 1..@outcomes.size {
+    @outcomes[i - 1].day.day_number() < @outcomes[i].day.day_number()
+  }
+  claim every outcome in @outcomes {
+    follow_up.is_lined_up(
+      outcome.start,
+      outcome.weeks,
+      outcome.day.day_number(),
+      days_of(@outcomes),
+      @totals,
+    )
+  }
 
-pub spec fn History.visits(self) -> [DayNumber] { @outcomes.map(outcome => outcome.day.day_number()) }
+pub spec fn days_of(outcomes: [Outcome]) -> [DayNumber] {
+  outcomes.map(outcome => outcome.day.day_number())
+}
 
 // Its levels and its standing are those that definitions.stet gives for these visits and tallies.
 pub spec fn Outcome.is_as_defined(self, visits: [DayNumber], tallies: [DayTotal]) -> Bool {
   visit = @day.day_number()
   @start?.percent() == definitions.starting_level(visit, tallies)
-    and (every week: Int { percent_in(week, @weeks) == definitions.week_level(week, visit, visits, tallies) })
+    and (every week: Int {
+      percent_in(week, @weeks) == definitions.week_level(week, visit, visits, tallies)
+    })
+    and definitions.is_latest_level(percent_in(@weeks.size, @weeks), visit, visits, tallies)
+    and definitions.is_best_level(percents(@weeks).max(), visit, visits, tallies)
     and @standing == definitions.standing_after(visit, visits, tallies)
 }
 
@@ -37,18 +55,27 @@ fn Outcome.new(day: Date, visits: [DayNumber], totals: [DayTotal]) -> Outcome {
   claim result.is_as_defined(visits, totals)
 
   FollowUp { start, weeks } = FollowUp(day.day_number(), visits, totals)
-  outcome = Outcome { day, standing: standing.after_visit(start?.percent(), percents(weeks)), start, weeks }
+  outcome = Outcome {
+    day,
+    standing: standing.after_visit(start?.percent(), percents(weeks)),
+    start,
+    weeks,
+  }
+
   spec visit = day.day_number()
   proof percent_is_level(outcome.start, totals.filter(total => visit - 14 <= total.day < visit))
   prove every week: Int {
     percent_in(week, outcome.weeks) == definitions.week_level(week, visit, visits, totals)
-  } by { week_is_as_defined(week, outcome, visits, totals) }
+  } by {
+    week_is_as_defined(week, outcome, visits, totals)
+  }
+
   proof standing_is_as_defined(outcome, visits, totals)
   outcome
 }
 
 pub fn History.new(db: State, user: User, lane_id: Str) -> History {
-  claim result.visits() == db.saved_visits(lane_id)
+  claim days_of(result.outcomes) == db.saved_visits(lane_id)
   claim follow_up.are_totals_of(result.totals, db.saved_tallies(lane_id))
   claim every outcome in result.outcomes {
     outcome.is_as_defined(db.saved_visits(lane_id), db.saved_tallies(lane_id))

@@ -2,9 +2,11 @@
 import server/backend { User }
 import ../share/levels { Level, is_up, rounded }
 import ./curve { Gains }
+import ./definitions
 import ./history { History }
 import ./lanes { Lane }
 import ./reports { Summary }
+import ./standing { Standing }
 import ./state { State }
 
 // - `now` is the latest week, so that a reader can see how much the verdict rests on.
@@ -14,12 +16,61 @@ pub data Revisit { summary: Summary, now: Level, back_by_week: Int?, homes_lost:
 // In `slipped`, the lane that has lost the most homes is first. In `no_rise`, it's the lowest.
 pub data Revisits { slipped: List<Revisit>, no_rise: List<Revisit>, holding_count: Int }
 
+// The ids of the open lanes whose saved visits and tallies give them this standing.
+spec fn open_lanes(db: State, lanes: [(Text, state.Lane)], standing: Standing) -> [Text] {
+  lanes
+    .filter(
+      row => not row.1.is_closed
+        and definitions.standing(db.saved_visits(row.0), db.saved_tallies(row.0)) == standing
+    )
+    .map(row => row.0)
+}
+
+spec fn lane_ids(revisits: [Revisit]) -> [Text] { revisits.map(revisit => revisit.summary.lane.id) }
+
+spec fn is_worth_a_visit(summary: Summary) -> Bool {
+  not summary.lane.is_closed
+    and summary.now is some(now)
+    and summary.start is some(start)
+    and now <= start + 2
+}
+
 export query list(user: User, db: State) -> Revisits {
+  claim succeeds
+    and is_permutation(lane_ids(result.slipped), open_lanes(db, db.lanes.entries(), :slipped))
+  claim succeeds
+    and is_permutation(lane_ids(result.no_rise), open_lanes(db, db.lanes.entries(), :no_rise))
+  claim succeeds and result.holding_count == open_lanes(db, db.lanes.entries(), :holding).size
+  claim succeeds
+    and every revisit in result.slipped + result.no_rise { revisit.summary.is_as_saved(db) }
+  claim succeeds and every i in 1..result.slipped.size {
+    result.slipped[i - 1].homes_lost >= result.slipped[i].homes_lost
+  }
+
+  // Nobody is sent to a lane that's closed, or whose own card shows that it's still up.
+  claim succeeds
+    and every revisit in result.slipped + result.no_rise { is_worth_a_visit(revisit.summary) }
+
   var found = Revisits { slipped: [], no_rise: [], holding_count: 0 }
-  for (id, saved) in db.all_lanes(user) {
+  all_lanes = db.all_lanes(user)
+  for at, (id, saved) in all_lanes {
+    invariant lane_ids(found.slipped) == open_lanes(db, all_lanes[..at], :slipped)
+    invariant lane_ids(found.no_rise) == open_lanes(db, all_lanes[..at], :no_rise)
+    invariant found.holding_count == open_lanes(db, all_lanes[..at], :holding).size
+    invariant every revisit in found.slipped {
+      revisit.summary.is_as_saved(db) and is_worth_a_visit(revisit.summary)
+    }
+
+    invariant every revisit in found.no_rise {
+      revisit.summary.is_as_saved(db) and is_worth_a_visit(revisit.summary)
+    }
+
     if saved.is_closed { continue }
     past = History(db, user, id)
     summary = Summary(Lane(id, saved), past)
+    prove summary.is_as_saved(db)
+    prove if summary.standing is :slipped | :no_rise | :holding { past.level_now() is not none }
+    prove if summary.standing is :slipped | :no_rise { is_worth_a_visit(summary) }
     now = past.level_now() else continue
     match summary.standing {
       :slipped => found.slipped.push(Revisit(summary, now))
@@ -35,6 +86,12 @@ export query list(user: User, db: State) -> Revisits {
 }
 
 fn Revisit.new(summary: Summary, now: Level) -> Revisit {
+  claim result.summary == summary and result.now == now
+  claim summary.best is some(best)
+    and -100 * now.days
+      < 2 * (result.homes_lost * 100 * now.days - (best - now.percent()) * now.served)
+      <= 100 * now.days
+
   best = summary.best else panic("the latest week is one of its weeks")
   homes_lost = rounded((best - now.percent()) * now.served, 100 * now.days)
   Revisit { summary, now, back_by_week: back_by_week(summary.gains), homes_lost }

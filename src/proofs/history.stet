@@ -10,7 +10,9 @@ proof fn percent_is_level(level: Level?, totals: [DayTotal]) {
 // The weeks that the list doesn't reach have no tallies.
 proof fn week_is_as_defined(week: Int, outcome: Outcome, visits: [DayNumber], totals: [DayTotal]) {
   spec visit = outcome.day.day_number()
+
   require follow_up.is_lined_up(outcome.start, outcome.weeks, visit, visits, totals)
+
   claim percent_in(week, outcome.weeks) == definitions.week_level(week, visit, visits, totals)
 
   spec in_week = totals.filter(total => definitions.is_in_week(total.day, week, visit, visits))
@@ -24,19 +26,35 @@ proof fn week_is_as_defined(week: Int, outcome: Outcome, visits: [DayNumber], to
 proof fn standing_is_as_defined(outcome: Outcome, visits: [DayNumber], totals: [DayTotal]) {
   spec visit = outcome.day.day_number()
   spec weeks = outcome.weeks
+
   require outcome.start?.percent() == definitions.starting_level(visit, totals)
-  require every week: Int { percent_in(week, weeks) == definitions.week_level(week, visit, visits, totals) }
+  require every week: Int {
+    percent_in(week, weeks) == definitions.week_level(week, visit, visits, totals)
+  }
+
   require if weeks.last() is some(week) { week is not none }
   require outcome.standing == standing.after_visit(outcome.start?.percent(), percents(weeks))
+
   claim outcome.standing == definitions.standing_after(visit, visits, totals)
 
   if outcome.start?.percent() is some(start) {
-    prove every week: Int { definitions.gain(week, visit, visits, totals) == percent_in(week, weeks).map(level => level - start) }
+    prove every week: Int {
+      definitions.gain(week, visit, visits, totals)
+        == percent_in(week, weeks).map(level => level - start)
+    }
+
     prove percents(weeks).last() == percent_in(weeks.size, weeks)
     prove every i in 0..weeks.size { percent_in(i + 1, weeks) == weeks[i]?.percent() }
-    prove every week: Int { if percent_in(week, weeks) is some(level) { percents(weeks).has(level) } }
-    prove every level in percents(weeks) { any i in 0..weeks.size { percent_in(i + 1, weeks) == level } }
-    prove definitions.gain(weeks.size, visit, visits, totals) == percents(weeks).last().map(level => level - start)
+    prove every week: Int {
+      if percent_in(week, weeks) is some(level) { percents(weeks).has(level) }
+    }
+
+    prove every level in percents(weeks) {
+      any i in 0..weeks.size { percent_in(i + 1, weeks) == level }
+    }
+
+    prove definitions.gain(weeks.size, visit, visits, totals)
+      == percents(weeks).last().map(level => level - start)
   }
 }
 
@@ -58,7 +76,12 @@ proof fn all_are_before_the_end(totals: [DayTotal], is_counted: fn(Int) -> Bool)
     == totals.sum(it => if it.day < 2_932_897 and is_counted(it.day) { it.separated } else { 0 })
 }
 
-proof fn sums_are_same_before(end: Int, totals: [DayTotal], tallies: [DayTotal], is_counted: fn(Int) -> Bool) {
+proof fn sums_are_same_before(
+  end: Int,
+  totals: [DayTotal],
+  tallies: [DayTotal],
+  is_counted: fn(Int) -> Bool,
+) {
   require follow_up.are_totals_of(totals, tallies) and end <= 2_932_897
   decreases end + 719_528
   claim totals.sum(it => if it.day < end and is_counted(it.day) { it.served } else { 0 })
@@ -82,15 +105,24 @@ proof fn adds_one_day(day: Int, totals: [DayTotal], is_counted: fn(Int) -> Bool)
       + if is_counted(day) { follow_up.separated_on(day, totals) } else { 0 }
 }
 
-proof fn holds_of_tallies(outcome: Outcome, visits: [DayNumber], totals: [DayTotal], tallies: [DayTotal]) {
+proof fn holds_of_tallies(
+  outcome: Outcome,
+  visits: [DayNumber],
+  totals: [DayTotal],
+  tallies: [DayTotal],
+) {
   require follow_up.are_totals_of(totals, tallies) and outcome.is_as_defined(visits, totals)
   claim outcome.is_as_defined(visits, tallies)
 
   spec visit = outcome.day.day_number()
   level_is_same(totals, tallies, day => visit - 14 <= day < visit)
   prove every week: Int {
-    definitions.week_level(week, visit, visits, totals) == definitions.week_level(week, visit, visits, tallies)
-  } by { level_is_same(totals, tallies, day => definitions.is_in_week(day, week, visit, visits)) }
+    definitions.week_level(week, visit, visits, totals)
+      == definitions.week_level(week, visit, visits, tallies)
+  } by {
+    level_is_same(totals, tallies, day => definitions.is_in_week(day, week, visit, visits))
+  }
+
   prove every week: Int {
     definitions.gain(week, visit, visits, totals) == definitions.gain(week, visit, visits, tallies)
   }
