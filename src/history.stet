@@ -114,17 +114,68 @@ pub data Day { day: Date, served: Int, separated: Int, percent: Int, visit: Date
 
 pub Day is fields.Fields
 
-pub fn History.days(self) -> List<Day> {
-  visits = @outcomes.map(outcome => outcome.day.day_number())
-  @totals.map(total => {
-    visit = follow_up.visit_before(total.day, visits)
-    Day {
-      day: Date.from_day_number(total.day),
-      served: total.served,
-      separated: total.separated,
-      percent: levels.percent(total.separated, total.served),
-      visit: visit.map(day => Date.from_day_number(day)),
-      week: visit.map(day => follow_up.week_number(day, total.day)),
+// Each week of each visit adds up just the days that are shown with that visit and that week, and
+// no day is shown with a week that isn't there.
+pub spec fn are_counted_as_shown(days: [Day], outcomes: [Outcome]) -> Bool {
+  (every outcome in outcomes {
+    every i in 0..outcome.weeks.size {
+      is_sum_of(
+        outcome.weeks[i],
+        days.filter(day => day.visit == outcome.day and day.week == i + 1),
+      )
     }
   })
+    and every day in days {
+      (day.visit is none) == (day.week is none)
+        and if day.week is some(week) {
+          any outcome in outcomes { day.visit == outcome.day and 1 <= week <= outcome.weeks.size }
+        }
+    }
+}
+
+spec fn is_sum_of(week: Level?, days: [Day]) -> Bool {
+  level = week else return days.is_empty()
+  level.days == days.size
+    and level.served == days.sum(day => day.served)
+    and level.separated == days.sum(day => day.separated)
+}
+
+// It has this total's counts, and the one visit and week that definitions.stet puts its day in.
+pub spec fn Day.shows(self, total: DayTotal, visits: [DayNumber]) -> Bool {
+  @day.day_number() == total.day
+    and @served == total.served
+    and @separated == total.separated
+    and -@served < 2 * (@percent * @served - 100 * @separated) <= @served
+    and if @visit is some(visit) {
+      visits.has(visit.day_number())
+        and @week is some(week)
+        and definitions.is_in_week(total.day, week, visit.day_number(), visits)
+    } else {
+      @week is none and every visit in visits { visit >= total.day }
+    }
+}
+
+pub fn History.days(self) -> List<Day> {
+  claim result.size == @totals.size
+  claim every i, day in result { day.shows(@totals[i], days_of(@outcomes)) }
+  claim are_counted_as_shown(result, @outcomes)
+
+  visits = @outcomes.map(outcome => outcome.day.day_number())
+  days = @totals.map(total => Day(total, visits))
+  proof counted_as_shown(self, days)
+  days
+}
+
+fn Day.new(total: DayTotal, visits: [DayNumber]) -> Day {
+  claim result.shows(total, visits)
+
+  visit = follow_up.visit_before(total.day, visits)
+  Day {
+    day: Date.from_day_number(total.day),
+    served: total.served,
+    separated: total.separated,
+    percent: levels.percent(total.separated, total.served),
+    visit: visit.map(day => Date.from_day_number(day)),
+    week: visit.map(day => follow_up.week_number(day, total.day)),
+  }
 }

@@ -75,6 +75,15 @@ export query of_lane(user: User, db: State, lane_id: Text) -> LaneReport {
     result.summary.lane.id == lane_id and result.summary.is_as_saved(db)
   }
 
+  claim if succeeds { history.days_of(result.outcomes) == db.saved_visits(lane_id) }
+  claim if succeeds {
+    every outcome in result.outcomes {
+      outcome.is_as_defined(db.saved_visits(lane_id), db.saved_tallies(lane_id))
+    }
+  }
+
+  claim if succeeds { history.are_counted_as_shown(result.days, result.outcomes) }
+
   lane = Lane(lane_id, db.lane(user, lane_id))
   past = History(db, user, lane_id)
   LaneReport { summary: Summary(lane, past), days: past.days(), outcomes: past.outcomes }

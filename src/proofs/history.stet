@@ -127,3 +127,59 @@ proof fn holds_of_tallies(
     definitions.gain(week, visit, visits, totals) == definitions.gain(week, visit, visits, tallies)
   }
 }
+
+proof fn counted_as_shown(past: History, days: [Day]) {
+  spec visits = days_of(past.outcomes)
+
+  require days.size == past.totals.size
+  require every i, day in days { day.shows(past.totals[i], visits) }
+
+  claim are_counted_as_shown(days, past.outcomes)
+
+  prove every outcome in past.outcomes {
+    every i in 0..outcome.weeks.size {
+      is_sum_of(
+        outcome.weeks[i],
+        days.filter(day => day.visit == outcome.day and day.week == i + 1),
+      )
+    }
+  } by {
+    week_has_its_days(i + 1, outcome.day, visits, past.totals, days)
+  }
+}
+
+proof fn week_has_its_days(
+  week: Int,
+  visit: Date,
+  visits: [DayNumber],
+  totals: [DayTotal],
+  days: [Day],
+) {
+  require visits.has(visit.day_number()) and days.size == totals.size
+  require every i, day in days { day.shows(totals[i], visits) }
+
+  spec shown = days.filter(day => day.visit == visit and day.week == week)
+  spec counted =
+    totals.filter(total => definitions.is_in_week(total.day, week, visit.day_number(), visits))
+  claim shown.size == counted.size
+  claim shown.sum(day => day.served) == counted.sum(total => total.served)
+  claim shown.sum(day => day.separated) == counted.sum(total => total.separated)
+
+  if days.size > 0 {
+    spec last = days.size - 1
+    week_has_its_days(week, visit, visits, totals[..last], days[..last])
+    shown_where_counted(week, visit, visits, totals[last], days[last])
+  }
+}
+
+proof fn shown_where_counted(
+  week: Int,
+  visit: Date,
+  visits: [DayNumber],
+  total: DayTotal,
+  day: Day,
+) {
+  require visits.has(visit.day_number()) and day.shows(total, visits)
+  claim (day.visit == visit and day.week == week)
+    == definitions.is_in_week(total.day, week, visit.day_number(), visits)
+}
