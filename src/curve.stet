@@ -11,8 +11,12 @@ pub type Gains = List<Int?>
 pub data Point { key week: Int, gain: Int, visits: Int }
 
 // The gains of the visits that have tallies in this week.
-spec fn gains_in(week: Int, visits: [Gains]) -> [Int] {
-  visits.filter_map(gains => if 1 <= week <= gains.size { gains[week - 1] } else { none })
+pub spec fn gains_in(week: Int, visits: [Gains]) -> [Int] {
+  visits.filter_map(gains => gain_in(week, gains))
+}
+
+pub spec fn gain_in(week: Int, gains: [Int?]) -> Int? {
+  if 1 <= week <= gains.size { gains[week - 1] } else { none }
 }
 
 // A point is for each of the 26 weeks that has any tallies, in order, and is that week's average to

@@ -97,6 +97,15 @@ pub fn percents(weeks: [Level?]) -> List<Int> { weeks.filter_map(week => week?.p
 
 // It's empty if there's no starting level to compare with.
 pub fn Outcome.gains(self) -> Gains {
+  claim every week: Int {
+    curve.gain_in(week, result)
+      == if @start is some(start) {
+        percent_in(week, @weeks).map(level => level - start.percent())
+      } else {
+        none
+      }
+  }
+
   start = @start?.percent() else return []
   @weeks.map(week => week.map(level => level.percent() - start))
 }

@@ -1,9 +1,12 @@
 // All the lanes, lined up by weeks since a visit.
+part proofs/overview
+
 import fields
-import time { Date }
+import time { Date, DayNumber }
 import unicode
 import server/backend { User }
 import ./curve { Gains, Point, Rise, max_weeks }
+import ./definitions
 import ./history { History }
 import ./lanes { Lane }
 import ./state { State }
@@ -26,21 +29,85 @@ export query areas(user: User, db: State) -> List<Text> {
   by_spelling.values().sorted_by(area => unicode.lower(area))
 }
 
+// The gain in this week of every saved visit that was asked for and has one. Closed lanes count
+// too.
+spec fn saved_gains(
+  week: Int,
+  db: State,
+  lanes: [(Text, state.Lane)],
+  area: Str,
+  kind: VisitKind,
+) -> [Int] {
+  lanes
+    .filter(
+      row => area.is_empty() or state.plain_spelling(row.1.area) == state.plain_spelling(area)
+    )
+    .flat_map(row => lane_gains(week, db, row.0, of_kind(kind, db.saved_visits(row.0))))
+}
+
+spec fn lane_gains(week: Int, db: State, lane_id: Str, visits: [DayNumber]) -> [Int] {
+  visits.filter_map(
+    visit => definitions.gain(week, visit, db.saved_visits(lane_id), db.saved_tallies(lane_id))
+  )
+}
+
+spec fn of_kind(kind: VisitKind, visits: [DayNumber]) -> [DayNumber] {
+  match kind {
+    :all => visits
+    :first => visits[..min(1, visits.size)]
+    :repeat => visits[min(1, visits.size)..]
+  }
+}
+
+spec fn lined_up_gains(week: Int, visits: [LinedUp]) -> [Int] {
+  curve.gains_in(week, visits.map(visit => visit.gains))
+}
+
 // An empty `area` stands for all of them.
 export query of(user: User, db: State, area: Text, kind: VisitKind) -> Overview {
+  claim succeeds and every week in 1..=26 {
+    lined_up_gains(week, result.visits) == saved_gains(week, db, db.lanes.entries(), area, kind)
+  }
+
+  claim succeeds and curve.is_average(result.points, result.visits.map(visit => visit.gains))
+  claim succeeds
+    and if result.rise is some(rise) {
+      curve.is_first_rise(rise, result.points)
+    } else {
+      every point in result.points { point.gain <= 2 }
+    }
+
   var visits = List<LinedUp>(), left_out = 0
-  for (id, lane) in db.all_lanes(user) {
+  all_lanes = db.all_lanes(user)
+  for at, (id, lane) in all_lanes {
+    invariant every week in 1..=26 {
+      lined_up_gains(week, visits) == saved_gains(week, db, all_lanes[..at], area, kind)
+    }
+
     if not area.is_empty() and lane.address().0 != state.plain_spelling(area) { continue }
     for i, outcome in History(db, user, id).outcomes {
+      invariant every week in 1..=26 {
+        lined_up_gains(week, visits)
+          == saved_gains(week, db, all_lanes[..at], area, kind)
+            + lane_gains(week, db, id, of_kind(kind, db.saved_visits(id)[..i]))
+      }
+
+      proof one_more_visit(db, id, kind, i)
       if not includes(kind, is_first: i == 0) { continue }
       gains = within_curve(outcome.gains())
+      prove every week in 1..=26 {
+        curve.gain_in(week, gains) == definitions.gain(
+          week,
+          db.saved_visits(id)[i],
+          db.saved_visits(id),
+          db.saved_tallies(id),
+        )
+      }
+
       if outcome.start is some(start) and not gains.is_empty() {
-        visits.push(LinedUp {
-          lane: Lane(id, lane),
-          day: outcome.day,
-          start: start.percent(),
-          gains,
-        })
+        visit = LinedUp { lane: Lane(id, lane), day: outcome.day, start: start.percent(), gains }
+        proof one_more_row(visits, visit)
+        visits.push(visit)
       } else {
         left_out += 1
       }
@@ -60,6 +127,10 @@ table includes(kind: VisitKind, is_first: Bool) -> Bool {
 
 // Ends at the last of the curve's weeks that has tallies.
 fn within_curve(take gains: Gains) -> Gains {
+  claim every week in 1..=26 {
+    curve.gain_in(week, result) == curve.gain_in(week, old gains)
+  }
+
   gains.truncate(max_weeks)
   last = gains.find_last_where(gain => gain is not none) else return []
   gains[..last + 1]
