@@ -97,6 +97,23 @@ fn State.tally_rows(self, lane_id: Str) -> List<(TallyKey, Tally)> {
   rows
 }
 
+pub spec fn State.tally_of(self, collector_id: Str, lane_id: Str, day: Date) -> Tally? {
+  @tallies.row((lane_id, day, collector_id))
+}
+
+// Nothing at all is different, but for this collector's tallies in these lanes on these days.
+pub spec fn State.differs_only_in_tallies(
+  self,
+  before: State,
+  collector_id: Str,
+  places: [(Text, Date)],
+) -> Bool {
+  identical(self, State { ..before, tallies: @tallies }) and every key: TallyKey {
+    (key.2 == collector_id and places.has((key.0, key.1)))
+      or @tallies.row(key) == before.tallies.row(key)
+  }
+}
+
 pub fn State.own_tally(self, user: User, lane_id: Str, day: Date) -> Tally? {
   @tallies.get((lane_id, day, user.id))
 }

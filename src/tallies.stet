@@ -5,6 +5,7 @@ import fields
 import time { Date }
 import server/backend { Tx, User }
 import ./calendar
+import ./roles
 import ./state { HomesSeparated, HomesServed, State, Tally }
 
 // All that a collector reports.
@@ -16,7 +17,27 @@ pub fn Entry.new(lane_id: Str, day: Date, tally: Tally) -> Entry {
   Entry { lane_id, day, served: tally.served, separated: tally.separated }
 }
 
+// Whether this person could report this now, in a place where they have no tally yet.
+spec fn can_add(db: State, user: User, entry: Entry, now: Moment) -> Bool {
+  db.lanes.row(entry.lane_id)?.is_closed == false
+    and calendar.can_record(entry.day, now)
+    and db.tally_of(user.id, entry.lane_id, entry.day) is none
+}
+
+spec fn is_saved(db: State, user: User, entry: Entry) -> Bool {
+  db.tally_of(user.id, entry.lane_id, entry.day) is some(tally)
+    and tally.served == entry.served
+    and tally.separated == entry.separated
+}
+
 export mutation add(user: User, edit db: State, edit tx: Tx, entry: Entry) {
+  claim succeeds
+    == (roles.with_rank(user.role) is not :outreach_worker
+      and can_add(old db, user, entry, old tx.now)
+      and entry.separated <= entry.served)
+  claim if succeeds { is_saved(db, user, entry) }
+  claim db.differs_only_in_tallies(old db, user.id, [(entry.lane_id, entry.day)])
+
   state.permit(user, :tally)
   check_is_new(db, user, entry, tx.now)
   db.put_own_tally(user, entry.lane_id, entry.day, counts_of(entry))
@@ -31,6 +52,16 @@ export mutation correct(
   day: Date,
   change: Edit<Entry>,
 ) -> Entry {
+  claim if succeeds { is_saved(db, user, result) }
+  claim if succeeds {
+    db.differs_only_in_tallies(old db, user.id, [(lane_id, day), (result.lane_id, result.day)])
+  }
+
+  // A tally that's moved isn't counted twice, and doesn't replace another.
+  claim if succeeds and (result.lane_id, result.day) != (lane_id, day) {
+    db.tally_of(user.id, lane_id, day) is none and can_add(old db, user, result, old tx.now)
+  }
+
   state.permit(user, :tally)
   saved = db.own_tally(user, lane_id, day) else fail calls.not_found(no_such_tally)
   entry = change.over(Entry(lane_id, day, saved))
@@ -44,6 +75,12 @@ export mutation correct(
 }
 
 export mutation delete(user: User, edit db: State, seen: Seen<Entry>) {
+  claim if succeeds {
+    db.tally_of(user.id, seen.value.lane_id, seen.value.day) is none
+  }
+
+  claim db.differs_only_in_tallies(old db, user.id, [(seen.value.lane_id, seen.value.day)])
+
   state.permit(user, :tally)
   Entry { lane_id, day, .. } = seen.value
   saved = db.own_tally(user, lane_id, day) else fail calls.not_found(no_such_tally)

@@ -7,6 +7,7 @@ import ./account
 import ./calendar
 import ./history { History }
 import ./lanes { Lane }
+import ./roles
 import ./state { State }
 
 // This is what someone saw when they chose to delete a visit.
@@ -33,6 +34,17 @@ export query list(user: User, db: State) -> List<ListedVisit> {
 
 // Returns the visit's starting level, if it has one.
 export mutation record(user: User, edit db: State, edit tx: Tx, lane_id: Text, day: Date) -> Int? {
+  claim succeeds
+    == (roles.with_rank(user.role) is not :collector
+      and (old db).lanes.row(lane_id)?.is_closed == false
+      and calendar.can_record(day, old tx.now)
+      and (old db).visits.row((lane_id, day)) is none)
+  claim if succeeds {
+    db.visits.row((lane_id, day)) == state.Visit { worker_id: user.id }
+  }
+
+  claim db.visits.differs_only_at(old db.visits, (lane_id, day))
+
   state.permit(user, :record_visit)
   db.check_lane_is_open(lane_id)
   calendar.check_can_record(day, tx.now)
@@ -47,6 +59,9 @@ export mutation record(user: User, edit db: State, edit tx: Tx, lane_id: Text, d
 
 // The tallies that followed it then belong to the visit before, if there is one.
 export mutation delete(user: User, edit db: State, seen: Seen<Visit>) {
+  claim if succeeds { db.visits.row((seen.value.lane_id, seen.value.day)) is none }
+  claim db.visits.differs_only_at(old db.visits, (seen.value.lane_id, seen.value.day))
+
   Visit { lane_id, day, .. } = seen.value
   saved = db.visit_to_delete(user, lane_id, day)
   seen.check_unchanged(Visit(db, lane_id, day, saved))
