@@ -43,8 +43,14 @@ pub type HomesServed = Int
 pub type HomesSeparated = Int
   where 0 <= it <= 2_000, "Enter from 0 up to the homes that you served."
 
-// Don't add any text to this, since someone would write a household's name in it.
 pub data Tally { served: HomesServed, separated: HomesSeparated } where separated <= served
+
+// Given anywhere else to write, someone would put a household's name there. Adding any field to a
+// Tally breaks this proof.
+pub proof fn tally_is_just_two_counts(a: Tally, b: Tally) {
+  claim if a.served == b.served and a.separated == b.separated { identical(a, b) }
+  claim 5 <= a.served <= 2_000 and 0 <= a.separated <= a.served
+}
 
 // The lane's id, the day, and the collector's id.
 type TallyKey = (Text, Date, Text)

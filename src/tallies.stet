@@ -13,6 +13,13 @@ pub data Entry { lane_id: Text, day: Date, served: HomesServed, separated: Homes
 
 pub Entry is fields.Fields
 
+// Nor can a collector send anything more, to be saved somewhere else. The lane has to be one that
+// exists, so its id can't carry a name either.
+pub proof fn entry_has_nothing_more(a: Entry, b: Entry) {
+  require a.lane_id == b.lane_id and a.day == b.day
+  claim if a.served == b.served and a.separated == b.separated { identical(a, b) }
+}
+
 pub fn Entry.new(lane_id: Str, day: Date, tally: Tally) -> Entry {
   Entry { lane_id, day, served: tally.served, separated: tally.separated }
 }

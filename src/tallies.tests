@@ -1,7 +1,8 @@
 // These call the server directly, as anyone could.
+import json
 import tasks
 import extra/data_table { Query }
-import server/scenarios { TestClient, kill, start, wait }
+import server/scenarios { TestClient, checkpoint, count_writes_containing, kill, start, wait }
 import ./account { signed_in }
 import ./calendar { days_ago }
 import ./lanes { add_lane }
@@ -88,6 +89,37 @@ test "a tally of a few homes is refused, even from a caller who skips the page" 
       asha.post("/_calls/tallies/add", "\{\"entry\":\{\"lane_id\":\"{temple}\",{counts}{served}}}")
     expect reply.contains("Fewer could point to a household.") == (served < 5)
     expect tallies_of(asha).size == if served < 5 { 0 } else { 1 }
+  })
+}
+
+test "a household's name that's sent with a tally is refused, and isn't saved or logged" {
+  play(() => {
+    (admin, asha) = (signed_in("admin"), collector("asha"))
+    (temple, since) = (add_lane(admin, "Temple Lane"), checkpoint())
+    bodies = [
+      json.fill(
+        `{"entry":{"lane_id":?,"day":"2027-03-01","served":9,"separated":8,"note":"Joshi"}}`,
+        temple,
+      ),
+      json.fill(
+        `{"entry":{"lane_id":?,"day":"2027-02-28","served":9,"separated":8},"note":"Joshi"}`,
+        temple,
+      ),
+      json.fill(`{"entry":{"lane_id":?,"day":"2027-02-27","served":9,"separated":8}}`, "Joshi"),
+      json.fill(
+        `{"entry":{"lane_id":?,"day":"2027-02-26","served":9,"separated":"Joshi"}}`,
+        temple,
+      ),
+    ]
+
+    expect bodies.map(body => asha.post("/_calls/tallies/add", body).text_at("field"))
+      == ["entry.note", "note", "lane_id", "entry.separated"]
+    expect tallies_of(asha).is_empty()
+    wait(10s)
+    expect count_writes_containing("Joshi") == 0 and since.places_reached("Joshi").is_empty()
+
+    // The search does find a text that was saved.
+    expect count_writes_containing("Temple Lane") > 0
   })
 }
 
