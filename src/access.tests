@@ -37,6 +37,11 @@ test "only a coordinator can tell what a member's email address is" with scenari
       () => admin.post_call(Server.people.invite("Ann", "ann@example.com", :collector)),
       () => admin.post_call(Server.people.invite("Ann", "amy@example.com", :collector)),
     )
+
+    // A correction's arguments have to agree with a saved tally, so the test can't make them up.
+    own = entry(add_lane(admin, "Temple Lane"), ago: 1, separated: 10)
+    bo.send(Server.tallies.add(own))
+    correct_tally(bo, own, entry(own.lane_id, ago: 2, separated: 20))
   })
 }
 
