@@ -120,10 +120,19 @@ pub fn State.own_tally(self, user: User, lane_id: Str, day: Date) -> Tally? {
 
 // Gives the newest first, each with its lane's id and its day.
 pub fn State.own_tallies(self, user: User) -> List<(Text, Date, Tally)> {
-  @tallies.all_by(it => it.collector_and_day).under(user.id).reversed().map(row => {
-    (lane_id, day, _) = row.key()
-    (lane_id, day, row.value())
-  })
+  claim every (lane_id, day, tally) in result { @tally_of(user.id, lane_id, day) == tally }
+  claim every lane_id: Text, day: Date {
+    if @tally_of(user.id, lane_id, day) is some(tally) { result.has((lane_id, day, tally)) }
+  }
+
+  rows = @tallies.all_by(it => it.collector_and_day).under(user.id).reversed().to_list()
+  prove every lane_id: Text, day: Date {
+    if @tally_of(user.id, lane_id, day) is some(tally) {
+      rows.has(((lane_id, day, user.id), tally))
+    }
+  }
+
+  rows.map(row => (row.0.0, row.0.1, row.1))
 }
 
 pub fn State.put_own_tally(edit self, user: User, lane_id: Str, day: Date, tally: Tally) {

@@ -1,6 +1,8 @@
 // What the server saves. rules.stet has what every change has to keep, and access.stet says who may
 // see and do what.
 part access
+part privacy
+part proofs/privacy
 part rules
 
 import calls
