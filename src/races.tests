@@ -1,0 +1,170 @@
+// Several people act on one lane at once. Whatever they're told has to be what they would have been
+// told if they had taken turns.
+import calls { Edit, Seen }
+import concurrency_check { Call, Timing }
+import random { Rng }
+import tasks
+import server/scenarios { TestClient }
+import ./account { signed_in }
+import ./calendar { days_ago }
+import ./lanes { Lane, add_lane }
+import ./main { play }
+import ./people { collector }
+import ./reports
+import ./tallies { add_tally, correct_tally, entry }
+import ./visits { Visit, add_visit }
+
+with scenarios
+
+type Person = asha | bo | coordinator
+
+// A tally of 100 homes, of which `separated` did. With two of each, calls often collide.
+data Count { ago: Int, separated: Int }
+
+type Act =
+  | add(Count)
+  | correct(was: Count, now: Count)
+  | delete(Count)
+  | record_visit(ago: Int)
+  | delete_visit(ago: Int)
+  | set_closed(Bool)
+  | look
+
+data Step { person: Person, act: Act }
+
+// `separated` is the lane's total for each day, today's first.
+type Answer = done | refused | seen(separated: List<Int>, visits: Int)
+
+// One lane, as NOTES.md describes it.
+data Model {
+  tallies: Map<(Person, Int), Int> = Map(),
+  visits: Set<Int> = Set(),
+  is_closed: Bool = false,
+}
+
+fn Model.answer(edit self, step: Step) -> Answer {
+  person = step.person
+  match step.act {
+    :add(count) => {
+      if @is_closed or @tallies.has((person, count.ago)) { return :refused }
+      @tallies[(person, count.ago)] = count.separated
+    }
+    :correct(was, now) => {
+      saved = copy @tallies.get((person, was.ago)) else return :refused
+      if saved != was.separated { return :refused }
+      if now.ago != was.ago and (@is_closed or @tallies.has((person, now.ago))) { return :refused }
+      _ = @tallies.swap_remove((person, was.ago))
+      @tallies[(person, now.ago)] = now.separated
+    }
+    :delete(count) => {
+      if @tallies.get((person, count.ago)) != count.separated { return :refused }
+      _ = @tallies.swap_remove((person, count.ago))
+    }
+    :record_visit(ago) => {
+      if person != :coordinator or @is_closed or @visits.has(ago) { return :refused }
+      @visits.add(ago)
+    }
+    :delete_visit(ago) => {
+      if person != :coordinator or not @visits.has(ago) { return :refused }
+      _ = @visits.swap_remove(ago)
+    }
+    :set_closed(is_closed) => {
+      if person != :coordinator or @is_closed == is_closed { return :refused }
+      @is_closed = is_closed
+    }
+    :look => {
+      separated = List.filled_by(2, ago => Person.all.sum(who => @tallies.get((who, ago)) else 0))
+      return :seen(separated, @visits.size)
+    }
+  }
+
+  :done
+}
+
+fn send(client: TestClient, lane: Lane, act: Act) -> Answer {
+  id = lane.id
+  {
+    match act {
+      :add(count) => add_tally(client, id, count.ago, count.separated)
+      :correct(was, now) =>
+        correct_tally(client, entry(id, was.ago, was.separated), entry(id, now.ago, now.separated))
+      :delete(count) =>
+        client.send(Server.tallies.delete(Seen.of(entry(id, count.ago, count.separated))))
+      :record_visit(ago) => add_visit(client, id, ago)
+      :delete_visit(ago) => client.send(Server.visits.delete(Seen.of(Visit {
+        lane_id: id,
+        day: days_ago(ago),
+        worker: "Coordinator",
+      })))
+      :set_closed(is_closed) => client.send(
+        Server.lanes.set_closed(Seen.of(Lane { ..lane, is_closed: not is_closed }), is_closed)
+      )
+      :look => {
+        report = client.send(Server.reports.of_lane(id))
+        separated = List.filled_by(
+          2,
+          ago => report.days.first_where(it => it.day == days_ago(ago))?.separated else 0,
+        )
+        return :seen(separated, report.outcomes.size)
+      }
+    }
+  } catch e {
+    expect e.status is some(400..=409)
+    return :refused
+  }
+
+  :done
+}
+
+fn any_count(edit rng: Rng) -> Count {
+  Count { ago: rng.below(2), separated: 10 + 30 * rng.below(2) }
+}
+
+fn any_act(edit rng: Rng, person: Person) -> Act {
+  match rng.below(if person is :coordinator { 12 } else { 8 }) {
+    0..=2 => :add(any_count(edit rng))
+    3..=5 => :correct(any_count(edit rng), any_count(edit rng))
+    6 => :delete(any_count(edit rng))
+    7 => :look
+    8 | 9 => :record_visit(rng.below(2))
+    10 => :delete_visit(rng.below(2))
+    else => :set_closed(rng.below(2) == 0)
+  }
+}
+
+// Starting the server takes most of a run, so each run has many races, in a new lane each.
+test "calls that overlap get the answers that taking turns would give" (seed: u64) {
+  set_time_limit(5m)
+  play(() => {
+    clients = [collector("asha"), collector("bo"), signed_in("admin")]
+    phones = [Person.asha, :asha, :bo, :coordinator, :coordinator]
+    var rng = random.new(seed)
+    for round in 0..10 {
+      name = "Lane {round}"
+      lane = Lane { id: add_lane(clients[2], name), name, area: "Kothrud", is_closed: false }
+      plans = phones.map(person => List.filled_by(4, _ => Step {
+        person,
+        act: any_act(edit rng, person),
+      }))
+
+      var made = tasks.map(plans, plan => plan.map(step => {
+        concurrency_check.call(
+          step,
+          Timing { gaps: [0s, 0s, 1ms] },
+          it => send(clients[Int(it.person)], lane, it.act),
+        )
+      }))
+
+      last_look = Step { person: :bo, act: :look }
+      made.push([
+        concurrency_check.call(last_look, Timing {}, it => send(clients[1], lane, it.act)),
+      ])
+      history = concurrency_check.merge(made)
+      unexplained = concurrency_check.find_violation(Model {}, history, (model, call) => {
+        call.result == model.answer(call.request)
+      })
+
+      expect unexplained is none
+    }
+  })
+}
