@@ -145,13 +145,14 @@ test "a screen that's out of date can't overwrite or delete a correction" {
   })
 }
 
-test "when two collectors each send a tally twice at once, each keeps one" {
+// With a parameter, this runs a few hundred times. A scene without one gets only a few orders.
+test "when two collectors each send a tally twice at once, each keeps one" (ago: u8) {
   play(() => {
     simulate(only: [], () => {
       temple = add_lane(signed_in("admin"), "Temple Lane")
       team = [collector("asha"), collector("bo")]
       replies = tasks.map_index(4, i => {
-        team[i % 2].post_call(Server.tallies.add(entry(temple, 0, 40 + i)))
+        team[i % 2].post_call(Server.tallies.add(entry(temple, ago, 40 + i)))
       })
 
       expect replies.count(reply => reply.status() == 200) == 2

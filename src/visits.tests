@@ -38,11 +38,12 @@ test "a visit can't be in the future, years ago or nowhere" {
   })
 }
 
-test "two workers who went together and both record it make one visit" {
+// With a parameter, this runs a few hundred times. A scene without one gets only a few orders.
+test "two workers who went together and both record it make one visit" (ago: u8) {
   play(() => {
     simulate(only: [], () => {
       pair = [outreach_worker("om"), outreach_worker("priya")]
-      recording = Server.visits.record(add_lane(pair[0], "Temple Lane"), days_ago(0))
+      recording = Server.visits.record(add_lane(pair[0], "Temple Lane"), days_ago(ago))
       replies = tasks.map_index(2, i => pair[i].post_call(recording))
       [only] = visits_seen_by(pair[0]) else panic("there should be one")
       expect replies.count(reply => reply.status() == 200) == 1
