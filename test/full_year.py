@@ -1,14 +1,17 @@
 #!/usr/bin/env python3
-"""Gives the built server a year of tallies for 120 lanes, from 16 phones at once, and restarts it.
+"""Gives the built server a team's year in 120 lanes, from 16 phones at once, and restarts it.
 
-Its curve and its list of slipped lanes then have to match a plain model that's written from
-NOTES.md, and shares no code with the server.
+Collectors share lanes, and correct, move and delete tallies. Some visits are deleted, and some
+lanes closed. The curves, the lists, the download and each collector's own tallies then have to
+match a plain model that's written from NOTES.md, and shares no code with the server.
 """
+import csv
 import http.client
 import json
 import math
 import os
 import random
+import re
 import subprocess
 import tempfile
 import time
@@ -16,82 +19,36 @@ import uuid
 from collections import defaultdict
 from concurrent.futures import ThreadPoolExecutor
 from contextlib import contextmanager
+from dataclasses import dataclass
 from datetime import datetime, timedelta, timezone
 from fractions import Fraction
+from pathlib import Path
 
 LANES = 120
 DAYS = 360
+AREAS = ["Kothrud", "Aundh", "Karve Nagar", "KARVENAGAR"]  # The last two are one area.
+COLLECTORS = ["asha", "bo", "cy", "admin"]
+WORKERS = ["om", "priya"]
 PORT = int(os.environ["PORT"])
 TODAY = datetime.now(timezone(timedelta(hours=5, minutes=30))).date()
-ADMIN = {"email": "admin@example.com", "password": "a-long-password"}
+PASSWORD = "a-long-password"
 
 
-class Phone:
-    def __init__(self, cookie=""):
-        self.connection = http.client.HTTPConnection("127.0.0.1", PORT, timeout=60)
-        self.cookie = cookie
-
-    def call(self, name, **arguments):
-        headers = {
-            "content-type": "application/json",
-            "origin": f"http://127.0.0.1:{PORT}",
-            "cookie": self.cookie,
-            "idempotency-key": str(uuid.uuid4()),
-        }
-        self.connection.request("POST", f"/_calls/{name}", json.dumps(arguments), headers)
-        reply = self.connection.getresponse()
-        body = reply.read()
-        assert reply.status == 200, (name, reply.status, body)
-        if cookies := reply.headers.get_all("set-cookie"):
-            self.cookie = "; ".join(cookie.split(";")[0] for cookie in cookies)
-        return json.loads(body)
+# ## The model. A day is a number, and today is 0.
 
 
-@contextmanager
-def signed_in_to_server(folder):
-    settings = {"DATA": folder, "ADMIN_EMAIL": ADMIN["email"], "ADMIN_PASSWORD": ADMIN["password"]}
-    server = subprocess.Popen(
-        [os.environ["PROGRAM"]], env=os.environ | settings, stderr=subprocess.DEVNULL
-    )
-    try:
-        yield sign_in_when_ready()
-    finally:
-        server.kill()
-        server.wait()
+@dataclass
+class Lane:
+    name: str
+    area: str
+    visits: dict  # who went, by day
+    tallies: dict  # (separated, served), by (day, collector)
+    is_closed: bool = False
+    id: str = ""
 
 
-def sign_in_when_ready():
-    for _ in range(300):
-        try:
-            phone = Phone()
-            phone.call("account/sign_in", **ADMIN)
-            return phone
-        except ConnectionError:
-            time.sleep(0.1)
-    raise TimeoutError("the server didn't start")
-
-
-def make_up_lane(rng):
-    """Returns its visits' days, and (separated, served) by day. Today is day 0."""
-    visits = rng.sample(range(-DAYS, 1), rng.randrange(6))
-    base, lift, fade = rng.uniform(0.1, 0.6), rng.uniform(0, 0.35), rng.uniform(10, 50)
-    tallies = {}
-    for day in rng.sample(range(-DAYS, 1), rng.choice([20, 200, DAYS, DAYS])):
-        since = min((day - visit for visit in visits if visit < day), default=math.inf)
-        share = base + lift * math.exp(-since / fade) + rng.uniform(-0.04, 0.04)
-        served = rng.randrange(5, 300)
-        tallies[day] = (round(share * served), served)
-    return visits, tallies
-
-
-def send_lane(cookie, name, visits, tallies):
-    phone = Phone(cookie)
-    lane_id = phone.call("lanes/add", details={"name": name, "area": "Kothrud"})
-    for day in visits:
-        phone.call("visits/record", lane_id=lane_id, day=str(TODAY + timedelta(day)))
-    for day, (separated, served) in tallies.items():
-        counts = {"served": served, "separated": separated}
-        phone.call("tallies/add", entry={"lane_id": lane_id, "day": str(TODAY + timedelta(day))} | counts)
+def date(day):
+    return str(TODAY + timedelta(day))
 
 
 def nearest(total, count):
@@ -102,30 +59,227 @@ def level(counts):
     return nearest(100 * sum(count[0] for count in counts), sum(count[1] for count in counts))
 
 
-def gains_by_week(visit, visits, tallies):
-    before = [counts for day, counts in tallies.items() if 1 <= visit - day <= 14]
+def daily_totals(lane):
+    totals = defaultdict(lambda: (0, 0))
+    for (day, _), (separated, served) in lane.tallies.items():
+        totals[day] = (totals[day][0] + separated, totals[day][1] + served)
+    return dict(sorted(totals.items()))
+
+
+def visit_and_week(lane, day):
+    visit = max((other for other in lane.visits if other < day), default=None)
+    return (None, None) if visit is None else (visit, math.ceil((day - visit) / 7))
+
+
+def follow_up(lane, visit):
+    """Returns the starting level, the daily totals by week, and the gains by week."""
+    totals = daily_totals(lane)
+    before = [counts for day, counts in totals.items() if 1 <= visit - day <= 14]
+    start = level(before) if before else None
     weeks = defaultdict(list)
-    for day, counts in tallies.items():
-        if max((other for other in visits if other < day), default=None) == visit:
-            weeks[math.ceil((day - visit) / 7)].append(counts)
-    return {week: level(counts) - level(before) for week, counts in weeks.items() if before}
+    for day, counts in totals.items():
+        its_visit, week = visit_and_week(lane, day)
+        if its_visit == visit:
+            weeks[week].append(counts)
+    return start, weeks, {week: level(counts) - start for week, counts in weeks.items() if before}
 
 
-def expected_results(lanes):
-    by_week, slipped = defaultdict(list), set()
-    for name, (visits, tallies) in lanes.items():
-        for visit in visits:
-            gains = gains_by_week(visit, visits, tallies)
+def expected_curve(lanes, area, kind):
+    """Returns its points, the visits that are lined up, and how many are left out."""
+    by_week, lined_up, left_out = defaultdict(list), [], 0
+    for lane in lanes:
+        if area and lane.area.replace(" ", "").lower() != area.replace(" ", "").lower():
+            continue
+        visits = sorted(lane.visits)
+        for visit in {"all": visits, "first": visits[:1], "repeat": visits[1:]}[kind]:
+            start, _, gains = follow_up(lane, visit)
+            gains = {week: gain for week, gain in gains.items() if week <= 26}
             for week, gain in gains.items():
                 by_week[week].append(gain)
-            if visit == max(visits) and gains and gains[max(gains)] <= 2 < max(gains.values()):
-                slipped.add(name)
-    curve = [
+            if gains:
+                lined_up.append((lane.name, date(visit), start, gains))
+            else:
+                left_out += 1
+    points = [
         {"week": week, "gain": nearest(sum(gains), len(gains)), "visits": len(gains)}
         for week, gains in sorted(by_week.items())
-        if week <= 26
     ]
-    return curve, slipped
+    return points, lined_up, left_out
+
+
+def expected_standing(lane):
+    if not lane.visits:
+        return "unvisited"
+    start, _, gains = follow_up(lane, max(lane.visits))
+    if not gains:
+        return "no_start" if start is None else "waiting"
+    if gains[max(gains)] > 2:
+        return "holding"
+    return "slipped" if max(gains.values()) > 2 else "no_rise"
+
+
+def expected_card(lane):
+    """Returns the gains, the level now, the homes lost, and the week by which it was back."""
+    start, weeks, gains = follow_up(lane, max(lane.visits))
+    latest, now = weeks[max(weeks)], gains[max(gains)]
+    homes_a_day = Fraction(sum(served for _, served in latest), len(latest))
+    lost = nearest((max(gains.values()) - now) * homes_a_day, 100)
+    last_up = max((week for week, gain in gains.items() if gain > 2), default=math.inf)
+    return gains, start + now, lost, min((week for week in gains if week > last_up), default=None)
+
+
+# ## The server
+
+
+class Phone:
+    def __init__(self, cookie=""):
+        self.connection = http.client.HTTPConnection("127.0.0.1", PORT, timeout=60)
+        self.cookie = cookie
+
+    def request(self, method, path, body=None):
+        headers = {
+            "content-type": "application/json",
+            "origin": f"http://127.0.0.1:{PORT}",
+            "cookie": self.cookie,
+            "idempotency-key": str(uuid.uuid4()),
+        }
+        self.connection.request(method, path, body, headers)
+        reply = self.connection.getresponse()
+        body = reply.read()
+        assert reply.status == 200, (path, reply.status, body)
+        if cookies := reply.headers.get_all("set-cookie"):
+            self.cookie = "; ".join(cookie.split(";")[0] for cookie in cookies)
+        return body
+
+    def call(self, name, /, **arguments):
+        return json.loads(self.request("POST", f"/_calls/{name}", json.dumps(arguments)))
+
+
+@contextmanager
+def running_server(folder):
+    """Yields the path of its log, where its mail is printed."""
+    log = Path(folder, "log")
+    settings = {
+        "DATA": f"{folder}/data",
+        "ADMIN_EMAIL": "admin@example.com",
+        "ADMIN_PASSWORD": PASSWORD,
+        "SMTP": "log",
+    }
+    with log.open("w") as errors:
+        server = subprocess.Popen([os.environ["PROGRAM"]], env=os.environ | settings, stderr=errors)
+    try:
+        yield log
+    finally:
+        server.kill()
+        server.wait()
+
+
+def sign_in(name):
+    """Waits for the server to start, and returns the session's cookie."""
+    for _ in range(300):
+        try:
+            phone = Phone()
+            phone.call("account/sign_in", email=f"{name}@example.com", password=PASSWORD)
+            return phone.cookie
+        except ConnectionError:
+            time.sleep(0.1)
+    raise TimeoutError("the server didn't start")
+
+
+def invite(admin, log, name):
+    role = "outreach_worker" if name in WORKERS else "collector"
+    admin.call("people/invite", name=name, email=f"{name}@example.com", role=role)
+    for _ in range(300):
+        if link := re.search(rf'to "{name}@example.com".*?/reset#(\w+)"', log.read_text(), re.S):
+            Phone().call("reset/set_password", code=link[1], password=PASSWORD)
+            return sign_in(name)
+        time.sleep(0.1)
+    raise TimeoutError("the invitation wasn't mailed")
+
+
+# ## The year. Each step changes both the model and the server.
+
+
+def make_up_lane(rng, number):
+    visits = {day: rng.choice(WORKERS) for day in rng.sample(range(-DAYS, 1), rng.randrange(7))}
+    base, lift, fade = rng.uniform(0.1, 0.6), rng.uniform(0, 0.35), rng.uniform(10, 50)
+    tallies = {}
+    for day in rng.sample(range(-DAYS, 1), rng.choice([20, 200, DAYS, DAYS])):
+        since = min((day - visit for visit in visits if visit < day), default=math.inf)
+        for collector in rng.sample(COLLECTORS, rng.choice([1, 1, 1, 1, 1, 1, 2, 3])):
+            share = base + lift * math.exp(-since / fade) + rng.uniform(-0.04, 0.04)
+            served = rng.randrange(5, 300)
+            tallies[day, collector] = (round(share * served), served)
+    return Lane(f"Lane {number}", rng.choice(AREAS), visits, tallies)
+
+
+def entry(lane, day, collector):
+    separated, served = lane.tallies[day, collector]
+    return {"lane_id": lane.id, "day": date(day), "served": served, "separated": separated}
+
+
+def send_lane(cookies, lane):
+    phone = Phone(cookies["om"])
+    lane.id = phone.call("lanes/add", details={"name": lane.name, "area": lane.area})
+    for day, worker in lane.visits.items():
+        phone.cookie = cookies[worker]
+        phone.call("visits/record", lane_id=lane.id, day=date(day))
+    for day, collector in lane.tallies:
+        phone.cookie = cookies[collector]
+        phone.call("tallies/add", entry=entry(lane, day, collector))
+
+
+def delete_visits_and_close_lanes(cookies, lanes, rng):
+    for lane in lanes:
+        if lane.visits and rng.random() < 0.3:
+            day = rng.choice(list(lane.visits))
+            worker = lane.visits.pop(day)
+            seen = {"lane_id": lane.id, "day": date(day), "worker": worker}
+            Phone(cookies[rng.choice([worker, "admin"])]).call("visits/delete", seen=seen)
+        if rng.random() < 0.15:
+            seen = {"id": lane.id, "name": lane.name, "area": lane.area, "is_closed": False}
+            Phone(cookies["admin"]).call("lanes/set_closed", seen=seen, is_closed=True)
+            lane.is_closed = True
+
+
+def change_tallies(cookie, collector, places, lanes):
+    phone, rng = Phone(cookie), random.Random(collector)
+    for lane, day in rng.sample(places, 500):
+        was = entry(lane, day, collector)
+        separated, served = lane.tallies.pop((day, collector))
+        change = rng.choice(["delete", "recount", "other day", "other lane"])
+        if change == "delete":
+            phone.call("tallies/delete", seen=was)
+            continue
+        to_lane = rng.choice(lanes) if change == "other lane" else lane
+        to_day = rng.randrange(-DAYS, 1) if change == "other day" else day
+        if to_lane.is_closed or (to_day, collector) in to_lane.tallies:
+            to_lane, to_day = lane, day
+        if (to_lane.id, to_day) == (lane.id, day):
+            separated = rng.randrange(served + 1)
+        to_lane.tallies[to_day, collector] = (separated, served)
+        edit = {"was": was, "now": entry(to_lane, to_day, collector)}
+        phone.call("tallies/correct", lane_id=lane.id, day=date(day), change=edit)
+
+
+def own_places(lanes, collector):
+    return [(lane, day) for lane in lanes for day, who in lane.tallies if who == collector]
+
+
+def play_year(log, lanes, rng):
+    """Returns each person's cookie."""
+    cookies = {"admin": sign_in("admin")}
+    for name in COLLECTORS[:-1] + WORKERS:
+        cookies[name] = invite(Phone(cookies["admin"]), log, name)
+    with ThreadPoolExecutor(16) as pool:
+        list(pool.map(lambda lane: send_lane(cookies, lane), lanes))
+        delete_visits_and_close_lanes(cookies, lanes, rng)
+        places = {name: own_places(lanes, name) for name in COLLECTORS}
+        list(pool.map(lambda who: change_tallies(cookies[who], who, places[who], lanes), places))
+    return cookies
+
+
+# ## The checks
 
 
 def timed(phone, name, **arguments):
@@ -135,23 +289,86 @@ def timed(phone, name, **arguments):
     return result
 
 
+def by_week(gains):
+    return {week: gain for week, gain in enumerate(gains, 1) if gain is not None}
+
+
+def card(revisit):
+    gains, now = by_week(revisit["summary"]["gains"]), revisit["summary"]["now"]
+    return gains, now, revisit["homes_lost"], revisit.get("back_by_week")
+
+
+def check_curves(phone, lanes):
+    assert len(timed(phone, "overview/of", area="", kind="all")["points"]) == 26
+    assert len(phone.call("overview/areas")) == 3
+    for area in ["", "Kothrud", "aundh", "Karve Nagar", "Nowhere"]:
+        for kind in ["all", "first", "repeat"]:
+            found = phone.call("overview/of", area=area, kind=kind)
+            points, lined_up, left_out = expected_curve(lanes, area, kind)
+            assert bool(points) == (area != "Nowhere")
+            assert (found["points"], found["left_out"]) == (points, left_out), (area, kind)
+            assert sorted(lined_up) == sorted(
+                (row["lane"]["name"], row["day"], row["start"], by_week(row["gains"]))
+                for row in found["visits"]
+            ), (area, kind)
+
+
+def check_lists(phone, lanes):
+    standings = {lane.name: expected_standing(lane) for lane in lanes}
+    summaries = timed(phone, "reports/summaries")
+    assert len(summaries) == LANES
+    assert {it["lane"]["name"]: it["standing"] for it in summaries} == standings
+
+    # Otherwise the year wouldn't try every case.
+    assert len(set(standings.values())) == 6
+    assert 10 < list(standings.values()).count("slipped") < LANES - 10
+    assert any(lane.is_closed and standings[lane.name] == "slipped" for lane in lanes)
+
+    found = timed(phone, "revisits/list")
+    open_lanes = [lane for lane in lanes if not lane.is_closed]
+    assert found["holding_count"] == sum(standings[lane.name] == "holding" for lane in open_lanes)
+    for standing in ["slipped", "no_rise"]:
+        cards = [(it["summary"]["lane"]["name"], card(it)) for it in found[standing]]
+        listed = [lane for lane in open_lanes if standings[lane.name] == standing]
+        assert sorted(cards) == sorted((it.name, expected_card(it)) for it in listed), standing
+        order = [-lost if standing == "slipped" else now for _, (_, now, lost, _) in cards]
+        assert order == sorted(order), standing
+
+
+def check_download(phone, lanes):
+    expected = []
+    for lane in lanes:
+        for day, (separated, served) in daily_totals(lane).items():
+            visit, week = visit_and_week(lane, day)
+            after = ["", ""] if visit is None else [date(visit), str(week)]
+            expected.append([lane.area, lane.name, date(day), str(served), str(separated)] + after)
+    sheet = phone.request("GET", "/daily-totals.csv").decode("utf-8-sig")
+    assert sorted(csv.reader(sheet.splitlines()[1:])) == sorted(expected)
+
+
+def check_own_tallies(phone, collector, lanes):
+    own = [entry(lane, day, collector) for lane, day in own_places(lanes, collector)]
+    history = timed(phone, "rounds/history", query={})
+    assert history["total"] == len(own)
+    assert all(row["entry"] in own for row in history["rows"])
+    newest_days = sorted((it["day"] for it in own), reverse=True)[:25]
+    assert [row["entry"]["day"] for row in history["rows"]] == newest_days
+
+
 def main():
     rng = random.Random(1)
-    lanes = {f"Lane {number}": make_up_lane(rng) for number in range(LANES)}
-    curve, slipped = expected_results(lanes)
-    assert len(curve) == 26 and 10 < len(slipped) < LANES - 10
-
+    lanes = [make_up_lane(rng, number) for number in range(LANES)]
     with tempfile.TemporaryDirectory() as folder:
-        with signed_in_to_server(folder) as phone, ThreadPoolExecutor(16) as pool:
-            list(pool.map(lambda name: send_lane(phone.cookie, name, *lanes[name]), lanes))
-        with signed_in_to_server(folder) as phone:
-            assert timed(phone, "overview/of", area="", kind="all")["points"] == curve
-            listed = timed(phone, "revisits/list")["slipped"]
-            assert {revisit["summary"]["lane"]["name"] for revisit in listed} == slipped
-            assert len(timed(phone, "reports/summaries")) == LANES
-            history = timed(phone, "rounds/history", query={})
-            assert history["total"] == sum(len(tallies) for _, tallies in lanes.values())
-    print(f"{history['total']} tallies gave the model's curve and its {len(slipped)} slipped lanes")
+        with running_server(folder) as log:
+            cookies = play_year(log, lanes, rng)
+        with running_server(folder):
+            phone = Phone(sign_in("om"))
+            check_curves(phone, lanes)
+            check_lists(phone, lanes)
+            check_download(phone, lanes)
+            for name in cookies:
+                check_own_tallies(Phone(cookies[name]), name, lanes)
+    print(f"{sum(len(lane.tallies) for lane in lanes)} tallies gave the model's results")
 
 
 main()
