@@ -47,6 +47,20 @@ test "the curve is their average, and the headline says when it's back" {
   })
 }
 
+test "the headline is a first guess until its deciding week has 3 visits" {
+  play(() => {
+    team = sample_team()
+    tab = team.om.open_tab("/curve")
+    team.fill(add_lane(team.om, "Long Lane"), [20], [(21, 10), (1, 10)])
+    tab.reload()
+    expect tab.is_visible("Treat that as a first guess. Week 3 rests on only 2 visits.")
+    team.fill(add_lane(team.om, "Low Lane"), [20], [(21, 10), (1, 10)])
+    tab.reload()
+    expect headline(tab)[0] == "A talk lasts about 2 weeks"
+    expect not tab.screen().contains("first guess")
+  })
+}
+
 test "the curve can be of one area, and of first or repeat visits" {
   play(() => {
     tab = sample_team().om.open_tab("/curve")
