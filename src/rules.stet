@@ -13,10 +13,11 @@ pub State is saved_state.Stored {
     role = roles.with_rank(tx.role)
 
     only_own_name = names.all_changes(before.names, (member_id, _, _) => member_id == tx.user_id)
-    tx.guard_rule(
+    kept_names = tx.keeps_rule(
       "only a coordinator can set someone else's name",
       only_own_name or role is :coordinator,
     )
+    proved require kept_names
 
     lanes_in_good_hands = lanes.all_changes(before.lanes, (_, old_lane, new_lane) => {
       match (old_lane, new_lane) {
