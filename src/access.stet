@@ -77,23 +77,7 @@ fn State.tally_rows(self, lane_id: Str) -> List<(TallyKey, Tally)> {
   claim every i in 1..result.size { result[i - 1].0.1.day_number() <= result[i].0.1.day_number() }
 
   rows = @tallies.all().under(lane_id).to_list()
-  spec all = @tallies.entries()
-  spec expected = all.filter(row => row.0.0 == lane_id)
-  prove every i in 0..all.size {
-    every j in 0..i { all[j].0 < all[i].0 }
-  }
-
-  prove every i in 0..rows.size {
-    every j in 0..i { rows[j].0 < rows[i].0 }
-  }
-
-  prove every i in 0..expected.size {
-    every j in 0..i { expected[j].0 < expected[i].0 }
-  }
-
-  prove every row in rows { expected.has(row) }
-  prove every row in expected { rows.has(row) }
-  proof same_members_sorted(rows, expected, (a, b) => a.0 < b.0)
+  proof walk_is_filter(rows, @tallies.entries(), row => row.0.0 == lane_id, (a, b) => a.0 < b.0)
   rows
 }
 
@@ -164,23 +148,7 @@ pub fn State.visit_days(self, _user: User, lane_id: Str) -> List<Date> {
   claim every i in 1..result.size { result[i - 1].day_number() < result[i].day_number() }
 
   rows = @visits.all().under(lane_id).to_list()
-  spec all = @visits.entries()
-  spec expected = all.filter(row => row.0.0 == lane_id)
-  prove every i in 0..all.size {
-    every j in 0..i { all[j].0 < all[i].0 }
-  }
-
-  prove every i in 0..rows.size {
-    every j in 0..i { rows[j].0 < rows[i].0 }
-  }
-
-  prove every i in 0..expected.size {
-    every j in 0..i { expected[j].0 < expected[i].0 }
-  }
-
-  prove every row in rows { expected.has(row) }
-  prove every row in expected { rows.has(row) }
-  proof same_members_sorted(rows, expected, (a, b) => a.0 < b.0)
+  proof walk_is_filter(rows, @visits.entries(), row => row.0.0 == lane_id, (a, b) => a.0 < b.0)
   rows.map(row => row.0.1)
 }
 

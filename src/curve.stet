@@ -19,7 +19,7 @@ pub spec fn gain_in(week: Int, gains: [Int?]) -> Int? {
   if 1 <= week <= gains.size { gains[week - 1] } else { none }
 }
 
-// A point is for each of the 26 weeks that has any tallies, in order, and is that week's average to
+// Each of the 26 weeks that has any tallies has a point, in order, which is that week's average to
 // the nearest whole number.
 pub spec fn is_average(points: [Point], visits: [Gains]) -> Bool {
   (every i in 1..points.size { points[i - 1].week < points[i].week })

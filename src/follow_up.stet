@@ -58,6 +58,7 @@ pub spec fn adds_up(level: Level?, totals: [DayTotal]) -> Bool {
     and found.separated == totals.sum(total => total.separated)
 }
 
+// The starting level adds up just the 14 days before the visit.
 pub spec fn is_lined_up(
   start: Level?,
   weeks: [Level?],
@@ -150,6 +151,7 @@ pub proof fn never_counted_twice(
   }
 }
 
+// Picking a visit's days, and then a week of those, is the same as doing both at once.
 proof fn week_of_days_after(i: Int, visit: Int, visits: [DayNumber], totals: [DayTotal]) {
   claim identical(
     totals

@@ -1,6 +1,6 @@
-// Proves that nothing which this module gives out says who made someone else's tally. The table is
-// private, and is only read by `day_totals`, `own_tally` and `own_tallies`. Nothing calls this
-// code.
+// Who made someone else's tally stays in this module. Other code can only read the table through
+// `day_totals` and `own_tally`, which this file covers, and `own_tallies`, which has its own
+// claims. Add any new way of reading it here. Nothing calls this code.
 part of state
 
 // Putting a tally in another collector's name makes no difference to any lane's totals, or to what

@@ -86,6 +86,7 @@ export query list(user: User, db: State) -> Revisits {
 }
 
 fn Revisit.new(summary: Summary, now: Level) -> Revisit {
+  proved require summary.best is not none
   claim result.summary == summary and result.now == now
   claim summary.best is some(best)
     and -100 * now.days

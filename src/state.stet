@@ -2,6 +2,7 @@
 // see and do what.
 part access
 part privacy
+part proofs/access
 part proofs/privacy
 part rules
 
