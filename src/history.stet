@@ -19,15 +19,13 @@ pub type History { pub readonly totals: List<DayTotal>, pub readonly outcomes: L
   claim every i in 1..@outcomes.size {
     @outcomes[i - 1].day.day_number() < @outcomes[i].day.day_number()
   }
-  claim every outcome in @outcomes {
-    follow_up.is_lined_up(
-      outcome.start,
-      outcome.weeks,
-      outcome.day.day_number(),
-      days_of(@outcomes),
-      @totals,
-    )
+  claim are_lined_up(@outcomes, days_of(@outcomes), @totals)
+
+spec fn are_lined_up(outcomes: [Outcome], visits: [DayNumber], totals: [DayTotal]) -> Bool {
+  every outcome in outcomes {
+    follow_up.is_lined_up(outcome.start, outcome.weeks, outcome.day.day_number(), visits, totals)
   }
+}
 
 pub spec fn days_of(outcomes: [Outcome]) -> [DayNumber] {
   outcomes.map(outcome => outcome.day.day_number())
@@ -85,6 +83,9 @@ pub fn History.new(db: State, user: User, lane_id: Str) -> History {
   visit_days = db.visit_days(user, lane_id)
   visits = visit_days.map(day => day.day_number())
   outcomes = visit_days.map(day => Outcome(day, visits, totals))
+  prove identical(days_of(outcomes), visits)
+  prove are_lined_up(outcomes, visits, totals)
+  prove are_lined_up(outcomes, days_of(outcomes), totals)
   prove every outcome in outcomes { outcome.is_as_defined(visits, db.saved_tallies(lane_id)) } by {
     holds_of_tallies(outcome, visits, totals, db.saved_tallies(lane_id))
   }
