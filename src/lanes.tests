@@ -42,6 +42,26 @@ test "two lanes can share a name only if they're in different areas" {
   })
 }
 
+// A name that's pasted from a chat or a spreadsheet often has one of these.
+test "a no-break space or an invisible mark doesn't make another lane, or another area" {
+  play(() => {
+    admin = signed_in("admin")
+    _ = add_lane(admin, "Lane 4", "Karve Nagar")
+    expect add_lane(admin, each("Lane\u{a0}4", "Lane 4\u{200e}"), "Karve Nagar") fails e
+      and e.message == "Karve Nagar already has a lane called Lane 4."
+    _ = add_lane(admin, "Lane 5", "Karve\u{a0}Nagar")
+    expect admin.send(Server.overview.areas()) == ["Karve Nagar"]
+  })
+}
+
+test "a lane or an area can't have a name that nobody can see" {
+  play(() => {
+    admin = signed_in("admin")
+    expect add_lane(admin, "\u{200b}", "Kothrud") fails e and e.field == "name"
+    expect add_lane(admin, "Lane 4", "\u{200b}") fails e and e.field == "area"
+  })
+}
+
 test "a collector isn't offered a way to add a lane, and is refused one" with test_tabs {
   play(() => {
     asha = collector("asha")
