@@ -81,3 +81,33 @@ test "a closed lane takes nothing new" {
     worker_id: "bo",
   }))
 }
+
+// ## Spelling
+
+fn chars_with(property: Str) -> List<Char> {
+  ranges = unicode.property_ranges(property) else panic("Unicode has that property")
+  var chars = List<Char>()
+  for range in ranges.chunks(2) {
+    for code in range[0]..=range[1] {
+      chars.push(Char.of(u32(code)) else panic("it's a character"))
+    }
+  }
+
+  chars
+}
+
+test "a character that can't be seen never makes another name, wherever it is" {
+  // The last has an accent that's typed after its letter.
+  name = each("Lane 4", "गल्ली ४", "Cafe\u{301} Road")
+  for unseen in chars_with("White_Space") + chars_with("Default_Ignorable_Code_Point") {
+    for (at, _) in unicode.char_indices("{name} ") {
+      expect plain_spelling("{name[..at]}{unseen}{name[at..]}") == plain_spelling(name)
+    }
+  }
+}
+
+test "any digit, and any of Marathi's letters and signs, makes another name" {
+  for seen in chars_with("Nd") + chars_with("Devanagari") {
+    expect plain_spelling("Lane 4{seen}") != plain_spelling("Lane 4")
+  }
+}
