@@ -23,7 +23,7 @@ export mutation add(user: User, edit db: State, edit tx: Tx, details: LaneDetail
   state.permit(user, :add_lane)
   id = tx.new_id()
   lane = state.Lane { name: tidied(details.name), area: tidied(details.area) }
-  check_address_is_free(db, id, lane)
+  check_address(db, id, lane)
   db.lanes.insert(id, lane)
   id
 }
@@ -37,7 +37,7 @@ export mutation rename(
   saved = db.lane_to_change(user, id)
   typed = change.over(LaneDetails { name: saved.name, area: saved.area })
   lane = state.Lane { ..saved, name: tidied(typed.name), area: tidied(typed.area) }
-  check_address_is_free(db, id, lane)
+  check_address(db, id, lane)
   db.lanes.put(id, lane)
   LaneDetails { name: lane.name, area: lane.area }
 }
@@ -51,12 +51,22 @@ export mutation set_closed(user: User, edit db: State, seen: Seen<Lane>, is_clos
 }
 
 fn tidied(name: PlaceName) -> PlaceName {
-  PlaceName.of(unicode.trim(name).words().list().join(" ")) else panic("only spaces were removed")
+  PlaceName.of(unicode.words(name).join(" ")) else panic("only spaces were removed")
 }
 
-fn check_address_is_free(db: State, id: Str, lane: state.Lane) {
-  (other_id, other) = db.lanes.find(it => it.address, lane.address()) else return
-  if other_id != id {
-    fail calls.invalid("{other.area} already has a lane called {other.name}.", field: "name")
+fn check_address(db: State, id: Str, lane: state.Lane) {
+  (area, name) = lane.address()
+  if name.is_empty() {
+    fail calls.invalid("Enter a name that can be read.", field: "name")
+  }
+
+  if area.is_empty() {
+    fail calls.invalid("Enter a name that can be read.", field: "area")
+  }
+
+  for (other_id, other) in db.lanes.all_with_key(it => it.address, (area, name)).to_list() {
+    if other_id != id {
+      fail calls.invalid("{other.area} already has a lane called {other.name}.", field: "name")
+    }
   }
 }

@@ -33,6 +33,14 @@ pub State is saved_state.Stored {
     )
     proved require kept_lanes
 
+    addresses_are_free = lanes.all_new_values(
+      before.lanes,
+      lane => lane.address(),
+      address => lanes.count_by(it => it.address, address) == 1,
+    )
+
+    tx.guard_rule("a lane isn't given the name of another in its area", addresses_are_free)
+
     only_own_tallies = tallies.all_changes(before.tallies, (key, _, _) => {
       key.2 == tx.user_id and role is not :outreach_worker
     })

@@ -28,15 +28,21 @@ pub type PlaceName = Text
 // `area` is the neighborhood or ward, since many of them have a "Lane 4".
 pub data Lane { name: PlaceName, area: PlaceName, is_closed: Bool = false }
 
-// Two lanes have the same address if their names differ only in capitals and spaces.
+// Two lanes have the same address if their names differ only in capitals, spaces of any kind, and
+// marks that can't be seen.
 pub fn Lane.address(self) -> (Text, Text) { (plain_spelling(@area), plain_spelling(@name)) }
 
-pub fn plain_spelling(name: Str) -> Text { unicode.name_key(name).replace(" ", "") }
+pub fn plain_spelling(name: Str) -> Text {
+  seen = unicode.split_where(name, c => c.is_space() or unicode.is_default_ignorable(c))
+  unicode.name_key(seen.join(""))
+}
 
 pub data LaneIndexes { address: store.Index<(Text, Text)> }
 
 pub LaneIndexes is store.Indexes<Text, Lane> {
-  fn add_keys(edit self, _id: Text, lane: Lane) { @address.add_unique(lane.address()) }
+  // A rule keeps new addresses apart. With a unique index, the server wouldn't start if two lanes
+  // that were saved under a narrower `plain_spelling` had come to share one.
+  fn add_keys(edit self, _id: Text, lane: Lane) { @address.add(lane.address()) }
 }
 
 // A count of fewer homes would come too close to saying what one household did.

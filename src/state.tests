@@ -39,6 +39,19 @@ test "collectors don't add lanes, only a coordinator changes one, and none is re
   }
 }
 
+test "a lane isn't given another's name, but two that already share one can still be mended" {
+  twin = Lane { ..temple_lane, name: "temple\u{a0}lane" }
+  expect not is_allowed("ann", :coordinator, db => db.lanes.put(each("well", "old"), twin))
+
+  var before = sample_state()
+  before.lanes.insert("twin", twin)
+  var after = copy before
+  after.lanes.put("twin", each(Lane { ..twin, is_closed: true }, Lane { ..twin, name: "Lane 2" }))
+  var tx = saved_state.fake_tx("ann", first_day.start_of_day(), Role.coordinator.rank())
+  saved_state.run_rules(before, after, edit tx)
+  expect tx.broken_rule is none
+}
+
 test "a tally is only added, changed or deleted by its own collector" {
   saved: TallyKey = ("temple", days_ago(1), "asha")
   unsaved: TallyKey = ("temple", days_ago(2), "asha")
