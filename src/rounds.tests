@@ -68,6 +68,23 @@ test "the round starts afresh at midnight in Pune, wherever the phone is" {
   })
 }
 
+test "a tally that couldn't be sent until after midnight is saved for the day it was typed" {
+  play(() => {
+    (asha, temple) = asha_and_her_lane()
+    wait(9h + 28m)
+    tab = asha.open_tab("/tallies")
+    tab.click(css(".stop"))
+    tab.type("Homes separating", "25")
+    tab.set_network(:offline)
+    tab.click("Save")
+    wait(3m)
+    tab.set_network(:ok)
+    wait(1m)
+    tab.click("Save")
+    expect tallies_of(asha)[0] == entry(temple, ago: 0, separated: 25, served: 50)
+  })
+}
+
 test "a mistake is explained, and what was typed stays" {
   play(() => {
     tab = asha_and_her_lane().0.open_tab("/tallies")
