@@ -1,8 +1,9 @@
 // Scenes run the real main on a simulated network, disk and clock.
 import test_tabs { css }
-import server/scenarios
+import server/scenarios { wait }
 import ./account { signed_in }
 import ./sample_team { sample_team }
+import ./tallies { add_tally }
 
 // Starts the server and runs a scene.
 pub fn play(scene: fn()) {
@@ -28,6 +29,31 @@ test "each person starts at their own screen, and is offered just the ones for t
       "Curve Slipped Lanes Visits",
       "Tallies Curve Slipped Lanes Visits People",
     ]
+  })
+}
+
+// Add any other form that has a day.
+test "every form keeps the day that it was opened with, past midnight" with scenarios, test_tabs {
+  play(() => {
+    (team, admin) = (sample_team(), signed_in("admin"))
+    add_tally(admin, team.well, ago: 0, separated: 10)
+    add_tally(admin, team.temple, ago: 1, separated: 10)
+    forms: List<(Text, Text)> = [
+      ("/tallies", "main > header .primary"),
+      ("/tallies", ".stop:not(.done)"),
+      ("/tallies", ".stop.done"),
+      ("/visits", "main > header .primary"),
+      ("/slipped", "#slipped button"),
+      ("/lanes/{team.well}", "main > header .primary"),
+    ]
+
+    (screen, button) = forms[each(0..forms.size)]
+    wait(9h + 28m)
+    tab = admin.open_tab(screen)
+    tab.click(css(button))
+    wait(3m)
+    expect tab.attribute(css("[type=date]"), "max") == "2027-03-02"
+    expect tab.value(css("[type=date]")) == "2027-03-01"
   })
 }
 
