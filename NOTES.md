@@ -49,6 +49,7 @@ Nobody gets in without an invitation, and someone who isn't signed in sees no da
 - A talk "lasts" until the last week of the curve's first stretch that's more than 2 points up. The page calls that a first guess if the deciding week has fewer than 3 visits.
 - The homes that a slipped lane has lost are the fall from its best week, times the homes served on an average day of its latest week.
 - A collector's round has the open lanes that they've tallied in the last 28 days.
+- A form keeps the day that it was opened with. If a new day begins while it's open, it says so.
 - A tally covers at most 2,000 homes, and a new tally or visit is at most 365 days old. Both limits catch slips of the finger.
 - Two lanes in one area can't have the same name, whatever their capitals, spaces or invisible marks, and areas are matched in the same way. Two that were already saved like that stay, until a coordinator renames or closes one.
 - A closed lane takes no new tallies or visits. Its past still counts in the curve, and can still be corrected.

@@ -78,8 +78,10 @@ test "a tally that couldn't be sent until after midnight is saved for the day it
     tab.set_network(:offline)
     tab.click("Save")
     wait(3m)
+    expect not tab.screen().contains("A new day")
     tab.set_network(:ok)
     wait(1m)
+    expect tab.is_visible("A new day has begun. Check the day before you save.")
     tab.click("Save")
     expect tallies_of(asha)[0] == entry(temple, ago: 0, separated: 25, served: 50)
   })

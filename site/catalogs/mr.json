@@ -59,6 +59,7 @@
   "site/src/words.Say.lane: Lane": "गल्ली",
   "site/src/words.Say.no_such_lane: No such lane. Ask your coordinator to add it.": "अशी गल्ली नाही. समन्वयकांना ती जोडायला सांगा.",
   "site/src/words.Say.day: Day": "तारीख",
+  "site/src/words.Say.new_day: A new day has begun. Check the day before you save.": "नवा दिवस सुरू झाला आहे. जतन करण्यापूर्वी तारीख तपासा.",
   "site/src/words.Say.separated: Separated": "कचरा वेगळा दिला",
   "site/src/words.Say.homes_served: Homes served": "कचरा घेतलेली घरे",
   "site/src/words.Say.homes_separating: Homes separating": "वेगळा देणारी घरे",

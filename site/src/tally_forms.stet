@@ -7,6 +7,7 @@ import widgets/toasts
 import ../../src/lanes { Lane }
 import ../../src/rounds { OwnTally }
 import ../../src/tallies { Entry }
+import ./day_field { DayField }
 import ./lane_picker { LanePicker, full_name }
 import ./layout { Field }
 import ./words { say }
@@ -24,7 +25,7 @@ pub view NewTallyDialog(last: OwnTally?, today: Date, on.close) {
     // allow(unchecked-edit): It only adds a tally, and its first values are suggestions.
     <form on.submit={await save(form)}>
       <LanePicker initial={last?.lane}/>
-      <Field label={say(:day)} name="day" type="date" value={today} max={today} required/>
+      <DayField label={say(:day)} today={today}/>
       <div class="counts">
         <Count label={say(:homes_served)} name="served" value={last?.entry.served}/>
         <Count label={say(:homes_separating)} name="separated" autofocus={last is not none}/>

@@ -4,8 +4,8 @@ import widgets/dialog
 import widgets/toasts
 import ../../src/lanes { Lane }
 import ../../src/visits
+import ./day_field { DayField }
 import ./lane_picker { LanePicker }
-import ./layout { Field }
 
 pub view VisitDialog(lane: Lane?, today: Date, on.close) {
   <dialog.Dialog aria-label="New visit" on.close={on.close()}>
@@ -19,14 +19,7 @@ pub view VisitDialog(lane: Lane?, today: Date, on.close) {
       }
     >
       <LanePicker initial={lane}/>
-      <Field
-        label="Day you went door to door"
-        name="day"
-        type="date"
-        value={today}
-        max={today}
-        required
-      />
+      <DayField label="Day you went door to door" today={today}/>
       <footer>
         <button class="primary">"Record visit"</button>
         <button type="button" on.click={on.close()}>"Cancel"</button>

@@ -31,6 +31,7 @@ pub table Say                        | text: Literal? {
   lane                               | `Lane`
   no_such_lane                       | `No such lane. Ask your coordinator to add it.`
   day                                | `Day`
+  new_day                            | `A new day has begun. Check the day before you save.`
   separated                          | `Separated`
   homes_served                       | `Homes served`
   homes_separating                   | `Homes separating`
