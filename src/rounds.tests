@@ -33,6 +33,15 @@ test "a first tally puts its lane on the round" {
   })
 }
 
+test "a lane is still offered after the space that a phone's keyboard adds to its name" {
+  play(() => {
+    tab = asha_and_her_lane().0.open_tab("/tallies")
+    tab.click("Add a tally")
+    tab.type("Lane", "Temple Lane ")
+    expect tab.texts(css("dialog [role=option]")) == ["Temple Lane, Kothrud"]
+  })
+}
+
 test "the round has just the collector's own recent lanes, and needs one number for each" {
   play(() => {
     ((asha, temple), admin) = (asha_and_her_lane(), signed_in("admin"))
