@@ -42,6 +42,36 @@ test "a lane is still offered after the space that a phone's keyboard adds to it
   })
 }
 
+test "the picker and the search both find just the lane whose name and area are typed" {
+  play(() => {
+    (asha, admin) = (collector("asha"), signed_in("admin"))
+    add_tally(asha, add_lane(admin, "Lane 4", "Karve Nagar"), ago: 1, separated: 1)
+    add_tally(asha, add_lane(admin, "Lane 4", "Aundh"), ago: 1, separated: 1)
+    add_tally(asha, add_lane(admin, "Lane 5", "Karve Nagar"), ago: 1, separated: 1)
+    var texts = List<Text>()
+    for (first, second) in [("Lane 4", "Karve Nagar"), ("karve nagar", "LANE 4"), ("4", "kar")] {
+      for gap in [" ", "  ", ", ", ","] {
+        for end in ["", " "] { texts.push("{first}{gap}{second}{end}") }
+      }
+    }
+
+    tab = asha.open_tab("/tallies")
+    if each(true, false) {
+      for typed in texts {
+        tab.type("Search by lane", typed)
+        wait(2s)
+        expect tab.texts(css("tbody td:nth-child(2)")) == ["Lane 4, Karve Nagar"]
+      }
+    } else {
+      tab.click("Add a tally")
+      for typed in texts {
+        tab.type("Lane", typed)
+        expect tab.texts(css("dialog [role=option]")) == ["Lane 4, Karve Nagar"]
+      }
+    }
+  })
+}
+
 test "the round has just the collector's own recent lanes, and needs one number for each" {
   play(() => {
     ((asha, temple), admin) = (asha_and_her_lane(), signed_in("admin"))
