@@ -1,9 +1,9 @@
 // What a collector's own screen shows: the lanes to tally today, and the tallies so far.
 import fields
-import text_search
 import time { Date }
 import extra/data_table { Query, ServerPage }
 import server/backend { Now, User }
+import ../share/lane_search
 import ./calendar
 import ./lanes { Lane }
 import ./state { State }
@@ -34,13 +34,11 @@ export query round(user: User, db: State, now: Now) -> Round {
 
 // Gives the newest first.
 export query history(user: User, db: State, query: Query) -> ServerPage<OwnTally> {
-  words = query.search_words()
+  words = lane_search.words_in(query.search)
   var found = db.own_tallies(user)
     .map(((lane_id, day, tally)) => { described(db, user, Entry(lane_id, day, tally)) })
 
-  found.retain(
-    own => words.all(word => text_search.contains("{own.lane.name} {own.lane.area}", word))
-  )
+  found.retain(own => lane_search.is_found(own.lane.name, own.lane.area, words))
   query.page_of(found)
 }
 

@@ -1,7 +1,7 @@
 // A field for choosing an open lane by typing part of its name or its area.
 import locale
-import text_search
 import widgets/combobox { Option }
+import ../../share/lane_search
 import ../../src/lanes { Lane }
 import ./words { say }
 
@@ -10,8 +10,10 @@ pub fn full_name(lane: Lane) -> Text { "{lane.name}, {lane.area}" }
 fn option_for(lane: Lane) -> Option { Option { value: lane.id, label: full_name(lane) } }
 
 fn matching(all: [Lane], typed: Str) -> List<Option> {
-  var options = all.filter(lane => not lane.is_closed).map(option_for)
-  options.retain(option => text_search.contains(option.label, typed))
+  words = lane_search.words_in(typed)
+  var options = all
+    .filter(lane => not lane.is_closed and lane_search.is_found(lane.name, lane.area, words))
+    .map(option_for)
   locale.sort_by(edit options, option => option.label)
   options
 }
