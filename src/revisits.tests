@@ -62,3 +62,11 @@ test "a collector sees the list, even an empty one, but isn't offered a visit" {
     expect tab.is_visible("Temple Lane") and not tab.is_visible("Record a visit to Temple Lane")
   })
 }
+
+test "a tally from today doesn't end the warning, since a visit today can't start from it" {
+  play(() => {
+    team = sample_team()
+    team.fill(add_lane(team.om, "Quiet Lane"), [40], [(41, 20), (35, 60), (0, 20)])
+    expect team.om.open_tab("/slipped").count(css("#slipped .alert")) == 1
+  })
+}
