@@ -1,10 +1,12 @@
 import test_tabs { css }
 import server/scenarios { wait }
+import ./calendar { days_ago }
 import ./lanes { add_lane }
 import ./main { play }
-import ./people { collector }
+import ./people { collector, outreach_worker }
 import ./sample_team { sample_team }
 import ./tallies { add_tally }
+import ./visits
 
 with scenarios, test_tabs
 
@@ -68,5 +70,25 @@ test "a tally from today doesn't end the warning, since a visit today can't star
     team = sample_team()
     team.fill(add_lane(team.om, "Quiet Lane"), [40], [(41, 20), (35, 60), (0, 20)])
     expect team.om.open_tab("/slipped").count(css("#slipped .alert")) == 1
+  })
+}
+
+test "a card has a warning exactly when a visit today would have no starting level" {
+  play(() => {
+    (asha, om) = (collector("asha"), outreach_worker("om"))
+    lane = add_lane(om, "Quiet Lane")
+    _ = om.send(Server.visits.record(lane, days_ago(40)))
+    for (ago, separated) in [(41, 20), (35, each(60, 20)), (30, 20)] {
+      add_tally(asha, lane, ago, separated)
+    }
+
+    for ago in [0, 1, 14, 15] {
+      if each(false, true) { add_tally(asha, lane, ago, separated: 20) }
+    }
+
+    tab = om.open_tab("/slipped")
+    expect tab.texts(css("h3")) == ["Quiet Lane"]
+    is_warned = tab.count(css(".card .alert")) == 1
+    expect is_warned == (om.send(Server.visits.record(lane, days_ago(0))) is none)
   })
 }

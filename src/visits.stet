@@ -5,6 +5,7 @@ import time { Date }
 import server/backend { Tx, User }
 import ./account
 import ./calendar
+import ./definitions
 import ./history { History }
 import ./lanes { Lane }
 import ./roles
@@ -44,6 +45,9 @@ export mutation record(user: User, edit db: State, edit tx: Tx, lane_id: Text, d
   }
 
   claim db.visits.differs_only_at(old db.visits, (lane_id, day))
+  claim if succeeds {
+    result == definitions.starting_level(day.day_number(), db.saved_tallies(lane_id))
+  }
 
   state.permit(user, :record_visit)
   db.check_lane_is_open(lane_id)
@@ -54,7 +58,11 @@ export mutation record(user: User, edit db: State, edit tx: Tx, lane_id: Text, d
   }
 
   db.visits.insert((lane_id, day), state.Visit { worker_id: user.id })
-  History(db, user, lane_id).outcomes.first_where(outcome => outcome.day == day)?.start?.percent()
+  past = History(db, user, lane_id)
+  prove db.visit_days(user, lane_id).has(day)
+  prove db.saved_visits(lane_id).has(day.day_number())
+  prove any outcome in past.outcomes { outcome.day.day_number() == day.day_number() }
+  past.outcomes.first_where(outcome => outcome.day == day)?.start?.percent()
 }
 
 // The tallies that followed it then belong to the visit before, if there is one.
