@@ -1,4 +1,5 @@
 // The lanes that need another visit.
+import time { Date }
 import server/backend { User }
 import ../share/levels { Level, is_up, rounded }
 import ./curve { Gains }
@@ -11,7 +12,15 @@ import ./state { State }
 
 // - `now` is the latest week, so that a reader can see how much the verdict rests on.
 // - `homes_lost` is how many fewer homes separate on a day than did in the lane's best week.
-pub data Revisit { summary: Summary, now: Level, back_by_week: Int?, homes_lost: Int }
+// - `last_days` are the last two days that have tallies. One may be today, so it takes two to tell
+//   whether a visit today would have a starting level.
+pub data Revisit {
+  summary: Summary,
+  now: Level,
+  back_by_week: Int?,
+  homes_lost: Int,
+  last_days: List<Date>,
+}
 
 // In `slipped`, the lane that has lost the most homes is first. In `no_rise`, it's the lowest.
 pub data Revisits { slipped: List<Revisit>, no_rise: List<Revisit>, holding_count: Int }
@@ -73,8 +82,8 @@ export query list(user: User, db: State) -> Revisits {
     prove if summary.standing is :slipped | :no_rise { is_worth_a_visit(summary) }
     now = past.level_now() else continue
     match summary.standing {
-      :slipped => found.slipped.push(Revisit(summary, now))
-      :no_rise => found.no_rise.push(Revisit(summary, now))
+      :slipped => found.slipped.push(Revisit(summary, now, last_two_days(past)))
+      :no_rise => found.no_rise.push(Revisit(summary, now, last_two_days(past)))
       :holding => found.holding_count += 1
       :waiting | :no_start | :unvisited => {}
     }
@@ -85,7 +94,7 @@ export query list(user: User, db: State) -> Revisits {
   found
 }
 
-fn Revisit.new(summary: Summary, now: Level) -> Revisit {
+fn Revisit.new(summary: Summary, now: Level, take last_days: List<Date>) -> Revisit {
   proved require summary.best is not none
   claim result.summary == summary and result.now == now
   claim summary.best is some(best)
@@ -95,7 +104,11 @@ fn Revisit.new(summary: Summary, now: Level) -> Revisit {
 
   best = summary.best else panic("the latest week is one of its weeks")
   homes_lost = rounded((best - now.percent()) * now.served, 100 * now.days)
-  Revisit { summary, now, back_by_week: back_by_week(summary.gains), homes_lost }
+  Revisit { summary, now, back_by_week: back_by_week(summary.gains), homes_lost, last_days }
+}
+
+fn last_two_days(past: History) -> List<Date> {
+  past.totals[max(0, past.totals.size - 2)..].map(total => Date.from_day_number(total.day))
 }
 
 // The first week with tallies after the last one that was up.

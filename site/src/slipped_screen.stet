@@ -84,10 +84,10 @@ view Evidence(revisit: Revisit, today: Date) {
     <p class="basis">
       "Visited {locale.date(visit)}. “Now” is from {revisit.now.days.with_noun("day", "days")} of tallies, up to {locale.date(tally)}."
     </p>
-    if time.days_between(tally, today) > days_before_visit {
-      <p class="alert warning">
-        "Ask for a fresh tally first, or a new visit will have no starting level."
-      </p>
-    }
+  }
+  if not revisit.last_days.any(day => 1 <= time.days_between(day, today) <= days_before_visit) {
+    <p class="alert warning">
+      "A visit today would have no starting level. Go a day or more after a fresh tally."
+    </p>
   }
 }
