@@ -355,6 +355,22 @@ def check_own_tallies(phone, collector, lanes):
     assert [row["entry"]["day"] for row in history["rows"]] == newest_days
 
 
+def check_is_quick(phone, name, **arguments):
+    """It has three tries, in case the machine is busy. An ordinary call takes some 15 ms."""
+    body = json.dumps(arguments, ensure_ascii=False).encode()
+    for _ in range(3):
+        start = time.monotonic()
+        phone.request("POST", f"/_calls/{name}", body)
+        seconds = time.monotonic() - start
+        if seconds < 1:
+            return
+    raise AssertionError(f"{name} took {seconds:.1f} s for a request of {len(body):,} bytes")
+
+
+def check_long_texts(phone):
+    check_is_quick(phone, "overview/of", area="É" * 900_000, kind="all")
+
+
 def main():
     rng = random.Random(1)
     lanes = [make_up_lane(rng, number) for number in range(LANES)]
@@ -366,6 +382,7 @@ def main():
             check_curves(phone, lanes)
             check_lists(phone, lanes)
             check_download(phone, lanes)
+            check_long_texts(Phone(cookies["asha"]))
             for name in cookies:
                 check_own_tallies(Phone(cookies[name]), name, lanes)
     print(f"{sum(len(lane.tallies) for lane in lanes)} tallies gave the model's results")
