@@ -368,7 +368,12 @@ def check_is_quick(phone, name, **arguments):
 
 
 def check_long_texts(phone):
-    check_is_quick(phone, "overview/of", area="É" * 900_000, kind="all")
+    """Fills each text that a list is narrowed or sorted by, to nearly the limit on a request."""
+    for unit in ["É", "ग", "a", "a ", "a,", "\u200b"]:
+        text = unit * (1_800_000 // len(unit.encode()))
+        for field in ["search", "filter", "sort"]:
+            check_is_quick(phone, "rounds/history", query={field: text})
+        check_is_quick(phone, "overview/of", area=text, kind="all")
 
 
 def main():
