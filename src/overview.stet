@@ -78,13 +78,14 @@ export query of(user: User, db: State, area: Text, kind: VisitKind) -> Overview 
     }
 
   var visits = List<LinedUp>(), left_out = 0
+  area_spelling = state.plain_spelling(area)
   all_lanes = db.all_lanes(user)
   for at, (id, lane) in all_lanes {
     invariant every week in 1..=26 {
       lined_up_gains(week, visits) == saved_gains(week, db, all_lanes[..at], area, kind)
     }
 
-    if not area.is_empty() and lane.address().0 != state.plain_spelling(area) { continue }
+    if not area.is_empty() and lane.address().0 != area_spelling { continue }
     for i, outcome in History(db, user, id).outcomes {
       invariant every week in 1..=26 {
         lined_up_gains(week, visits)
