@@ -87,6 +87,17 @@ test "an area is one area, however it's spelled" {
   })
 }
 
+// A saved link keeps an area's old name after it's been respelled or renamed.
+test "the curve always says which area it's of, whatever its link has" {
+  play(() => {
+    area = each("Aundh", "aundh", "Old Aundh")
+    tab = sample_team().om.open_tab("/curve?area={area.replace(" ", "%20")}")
+    expect tab.value("Area") == area
+    tab.type("Area", "All areas")
+    expect headline(tab)[0] == "A talk lasts about 2 weeks"
+  })
+}
+
 test "with no data, it says what's needed" {
   play(() => {
     tab = collector("asha").open_tab("/curve")
