@@ -11,13 +11,16 @@ view CurveScreen(edit area: Text = "", edit visits: VisitKind = :all) at "/curve
   live areas = await Server.overview.areas()
   live found = await Server.overview.of(@area, @visits)
 
+  // A saved link may have a name or a spelling that's no longer listed.
+  live choices = if @area.is_empty() or @areas.has(@area) { @areas } else { @areas + [@area] }
+
   <title>"Rise and fade"</title>
   <header>
     <Headline found={@found}/>
     <div class="row">
       <select aria-label="Area" value={edit @area}>
         <option value="">"All areas"</option>
-        for name in @areas { <option value={name}>{name}</option> }
+        for name in @choices { <option value={name}>{name}</option> }
       </select>
       <select aria-label="Which visits" value={edit @visits}>
         <option value="all">"All visits"</option>
