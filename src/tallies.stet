@@ -50,6 +50,13 @@ export mutation add(user: User, edit db: State, edit tx: Tx, entry: Entry) {
   db.put_own_tally(user, entry.lane_id, entry.day, counts_of(entry))
 }
 
+// What was typed, if this person has a tally there and it's still as they saw it.
+spec fn typed_over(db: State, user: User, lane_id: Str, day: Date, change: Edit<Entry>) -> Entry? {
+  saved = try db.tally_of(user.id, lane_id, day)
+  seen = Entry { lane_id, day, served: saved.served, separated: saved.separated }
+  change.over(seen) catch _ { return none }
+}
+
 // A correction may also move the tally to another lane or day.
 export mutation correct(
   user: User,
@@ -59,7 +66,14 @@ export mutation correct(
   day: Date,
   change: Edit<Entry>,
 ) -> Entry {
-  claim if succeeds { is_saved(db, user, result) }
+  spec typed = typed_over(old db, user, lane_id, day, change)
+  claim succeeds
+    == (roles.with_rank(user.role) is not :outreach_worker
+      and typed is some(wanted)
+      and wanted.separated <= wanted.served
+      and ((wanted.lane_id, wanted.day) == (lane_id, day)
+        or can_add(old db, user, wanted, old tx.now)))
+  claim if succeeds { typed == result and is_saved(db, user, result) }
   claim if succeeds {
     db.differs_only_in_tallies(old db, user.id, [(lane_id, day), (result.lane_id, result.day)])
   }
@@ -82,6 +96,8 @@ export mutation correct(
 }
 
 export mutation delete(user: User, edit db: State, seen: Seen<Entry>) {
+  claim succeeds
+    == (roles.with_rank(user.role) is not :outreach_worker and is_saved(old db, user, seen.value))
   claim if succeeds {
     db.tally_of(user.id, seen.value.lane_id, seen.value.day) is none
   }

@@ -67,6 +67,11 @@ export mutation record(user: User, edit db: State, edit tx: Tx, lane_id: Text, d
 
 // The tallies that followed it then belong to the visit before, if there is one.
 export mutation delete(user: User, edit db: State, seen: Seen<Visit>) {
+  spec role = roles.with_rank(user.role)
+  claim succeeds
+    == ((old db).visits.row((seen.value.lane_id, seen.value.day)) is some(recorded)
+      and (role is :coordinator or (role is :outreach_worker and recorded.worker_id == user.id))
+      and seen.value.worker == account.name_of(old db, recorded.worker_id))
   claim if succeeds { db.visits.row((seen.value.lane_id, seen.value.day)) is none }
   claim db.visits.differs_only_at(old db.visits, (seen.value.lane_id, seen.value.day))
 
