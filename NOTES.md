@@ -6,10 +6,13 @@ The brief leaves these open. Each says what the app does for now.
 1. **How close is "back to where they started"?** A fade seldom lands exactly on its starting level, so a lane is back when its latest week is no more than 2 points above it.
 2. **Has a lane slipped back if it never rose?** No. It's listed under those that have, as "No rise".
 3. **Where does a tally from the day of a visit belong?** Waste is put out before anyone knocks, so it doesn't follow that visit. It belongs to the visit before, if there is one, and isn't one of the 14 days that give the starting level.
-4. **What does a repeat visit start from?** Its own two weeks before, as the brief says, even if an earlier visit had lifted them. So going back a week after a visit sets a high bar. Going door to door on two days running is two visits, and the later one gets the tallies that follow.
-5. **How few homes would identify a household?** A tally has to cover at least 5. It can still say that all of a lane's homes separated, or that none did.
-6. **Does every collector have an email address?** Signing in needs one. A coordinator can enter paper tallies for someone who hasn't, and those are then the coordinator's own.
-7. **Who mends a wrong tally once its collector has left?** Nobody can, since collectors edit only their own.
+4. **What does a repeat visit start from?** Its own two weeks before, as the brief says, even if an earlier visit had lifted them. So a lane that goes from 40% to 70%, is visited again and falls to 40% is listed as "No rise", and not as slipped. If those two weeks have no tallies, it isn't listed at all. Going door to door on two days running is two visits, and the later one gets the tallies that follow, so the rise counts under "Repeat visits". The alternative is to treat visits that are close together as one.
+5. **How few homes would identify a household?** A tally has to cover at least 5. It can still say that all of a lane's homes separated, or that none did, which tells the team about each home in it. A lane's name is free text too, and only a hint keeps a household's name out of it. The alternative is a higher minimum, or hiding such days' totals.
+6. **Does every collector have an email address?** Signing in needs one. A coordinator can enter paper tallies for someone who hasn't, and those are then the coordinator's own. Two sheets for one lane and day have to be added up by hand, and a sheet that its collector also enters is counted twice.
+7. **Who mends a wrong tally once its collector has left, or if nobody knows whose it is?** Nobody can, since collectors edit only their own. Any collector may tally in any lane, and one stray tally can take a lane off the slipped list. The alternative is to let a coordinator strike out a lane's day, without seeing who tallied it.
+8. **Is one day enough to say that a lane has slipped?** Yes. A lane's level now is from its latest week, even if that has only just begun, and its card says how many days that is. The alternative is to wait for a few days' tallies.
+9. **Which rise is the headline about?** The first. A curve of +3, +2, +30 and +30 is headed "A talk lasts about 1 week", with a peak of 3. The alternative is the stretch that has the highest week.
+10. **Should a coordinator's invitations end when they're disabled?** They don't, so one who had invited another address of their own can come back within the week. People lists it as invited, and another coordinator can withdraw it.
 
 ## Rules that must always hold
 
