@@ -8,10 +8,24 @@ import ./roles { Role }
 
 // Returns someone whom the admin has invited, and their account's id.
 pub fn invited(name: Str, role: Role = :collector) -> (TestClient, Text) {
-  (admin, since) = (signed_in("admin"), checkpoint())
-  admin.send(Server.people.invite(name, "{name}@example.com", role))
-  anonymous().send(Server.reset.set_password(mailed_code(name, since), "a-password"))
+  admin = signed_in("admin")
+  accept(send_invitation(admin, name, role))
   (signed_in(name), id_of(admin, name))
+}
+
+// Returns the code in their link.
+fn send_invitation(staff: TestClient, name: Str, role: Role) -> Text {
+  since = checkpoint()
+  staff.send(Server.people.invite(name, "{name}@example.com", role))
+  mailed_code(name, since)
+}
+
+fn accept(code: Str) {
+  anonymous().send(Server.reset.set_password(code, "a-password"))
+}
+
+fn names_in_people(staff: TestClient) -> List<Text> {
+  staff.send(Server.people.list()).map(person => person.name).sorted()
 }
 
 fn id_of(staff: TestClient, name: Str) -> Text {
@@ -61,5 +75,39 @@ test "a coordinator can disable another, even the first, but not themselves" wit
     ann.send(Server.people.set_disabled(id_of(ann, "admin"), true))
     expect first.send(Server.people.list()) fails e and e.kind is :signed_out
     expect ann.send(Server.people.set_disabled(ann_id, true)) fails e and e.kind is :forbidden
+  })
+}
+
+// ## Whose invitations end
+
+test "a coordinator who's disabled or given another role can't come back by their own invitation"
+    with scenarios {
+  play(() => {
+    ((ann, ann_id), admin) = (invited("ann", :coordinator), signed_in("admin"))
+    (x_link, y_link) =
+      (send_invitation(ann, "x", :coordinator), send_invitation(ann, "y", :collector))
+    z_link = send_invitation(admin, "z", :collector)
+    accept(y_link)
+    if each(true, false) {
+      admin.send(Server.people.set_disabled(ann_id, true))
+    } else {
+      admin.send(Server.people.set_role(ann_id, :collector))
+    }
+
+    expect accept(x_link) fails _
+    expect names_in_people(admin) == ["Coordinator", "ann", "y", "z"]
+    expect signed_in("y").send(Server.account.me()).name == "y"
+    accept(z_link)
+  })
+}
+
+test "an invitation belongs to whoever sent it last" with scenarios {
+  play(() => {
+    ((ann, ann_id), admin) = (invited("ann", :coordinator), signed_in("admin"))
+    older_link = send_invitation(ann, "x", :coordinator)
+    newer_link = send_invitation(admin, "x", :coordinator)
+    admin.send(Server.people.set_disabled(ann_id, true))
+    expect accept(older_link) fails _
+    accept(newer_link)
   })
 }
