@@ -14,13 +14,13 @@ pub fn invited(name: Str, role: Role = :collector) -> (TestClient, Text) {
 }
 
 // Returns the code in their link.
-fn send_invitation(staff: TestClient, name: Str, role: Role) -> Text {
+pub fn send_invitation(staff: TestClient, name: Str, role: Role) -> Text {
   since = checkpoint()
   staff.send(Server.people.invite(name, "{name}@example.com", role))
   mailed_code(name, since)
 }
 
-fn accept(code: Str) {
+pub fn accept(code: Str) {
   anonymous().send(Server.reset.set_password(code, "a-password"))
 }
 
@@ -28,7 +28,7 @@ fn names_in_people(staff: TestClient) -> List<Text> {
   staff.send(Server.people.list()).map(person => person.name).sorted()
 }
 
-fn id_of(staff: TestClient, name: Str) -> Text {
+pub fn id_of(staff: TestClient, name: Str) -> Text {
   everyone = staff.send(Server.people.list())
   copy (everyone.first_where(it => it.email == "{name}@example.com") else panic("not listed")).id
 }
