@@ -1,3 +1,4 @@
+import tasks
 import test_tabs { open_tab }
 import server/scenarios { TestClient, anonymous, checkpoint, wait }
 import ./account { mailed_code, signed_in }
@@ -109,5 +110,27 @@ test "an invitation belongs to whoever sent it last" with scenarios {
     admin.send(Server.people.set_disabled(ann_id, true))
     expect accept(older_link) fails _
     accept(newer_link)
+  })
+}
+
+test "inviting or accepting just as the sender is disabled leaves no link that works" (delay: u8)
+    with scenarios {
+  play(() => {
+    ((ann, ann_id), admin) = (invited("ann", :coordinator), signed_in("admin"))
+    x_link = send_invitation(ann, "x", :coordinator)
+    statuses = tasks.map_index(3, i => {
+      wait(Duration.from_ms((delay >> (2 * i)) & 3))
+      reply = match i {
+        0 => admin.post_call(Server.people.set_disabled(ann_id, true))
+        1 => anonymous().post_call(Server.reset.set_password(x_link, "a-password"))
+        else => ann.post_call(Server.people.invite("y", "y@example.com", :coordinator))
+      }
+
+      reply.status()
+    })
+
+    expect statuses[0] == 200 and statuses[1] is 200 | 400 and statuses[2] is 200 | 401 | 403
+    expect names_in_people(admin).has("x") == (statuses[1] == 200)
+    expect not admin.send(Server.people.list()).any(person => person.is_invited)
   })
 }

@@ -9,7 +9,7 @@ pub State is saved_state.Stored {
   // This runs after every change, whichever mutation, job or sign-up made it. If a rule is broken,
   // nothing is saved. `stet prove` shows that no change breaks a rule that has a `proved require`.
   fn rules(before: State, after: State, edit tx: saved_state.Tx) {
-    State { names, lanes, visits, tallies } = after
+    State { names, lanes, visits, invitations, tallies } = after
     role = roles.with_rank(tx.role)
 
     only_own_name = names.all_changes(before.names, (member_id, _, _) => member_id == tx.user_id)
@@ -18,6 +18,17 @@ pub State is saved_state.Stored {
       only_own_name or role is :coordinator,
     )
     proved require kept_names
+
+    // people.stet ends a sender's invitations as they leave. This is for code that forgets to.
+    senders_in_charge = invitations.all_changes(before.invitations, (invited_id, was, _) => {
+      accepted = was else return true
+      invited_id != tx.user_id or is_in_charge(tx.members.get(accepted.sender_id))
+    })
+
+    tx.guard_rule(
+      "an invitation is only accepted while its sender is a coordinator",
+      senders_in_charge,
+    )
 
     lanes_in_good_hands = lanes.all_changes(before.lanes, (_, old_lane, new_lane) => {
       match (old_lane, new_lane) {
@@ -95,6 +106,10 @@ pub State is saved_state.Stored {
     kept_in_lanes = checks.keeps_rule("every record is in a lane that exists", all_in_lanes)
     proved require kept_in_lanes
   }
+}
+
+fn is_in_charge(member: members.Member?) -> Bool {
+  member is some(found) and not found.disabled and roles.with_rank(found.role) is :coordinator
 }
 
 fn State.is_open(self, lane_id: Str) -> Bool { @lanes.get(lane_id)?.is_closed == false }

@@ -72,11 +72,15 @@ TallyIndexes is store.Indexes<TallyKey, Tally> {
 
 pub data Visit { worker_id: Text }
 
+// One that hasn't been accepted, and whoever sent it last.
+pub data Invitation { sender_id: Text }
+
 pub type State {
   // By user id. Show these to others, and not email addresses.
   pub names: store.Table<Text, UserName> = store.Table(),
   pub lanes: store.Table<Text, Lane, store.InMemory, LaneIndexes> = store.Table(),  // by id
   pub visits: store.Table<(Text, Date), Visit> = store.Table(),  // by lane id and day
+  pub invitations: store.Table<Text, Invitation> = store.Table(),  // by the invited person's id
   tallies: store.Table<TallyKey, Tally, store.InMemory, TallyIndexes> = store.Table(),
 }
 

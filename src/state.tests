@@ -12,6 +12,7 @@ fn sample_state() -> State {
   sample.lanes.insert("old", Lane { name: "Old Lane", area: "Kothrud", is_closed: true })
   sample.tallies.insert(("temple", days_ago(1), "asha"), tally)
   sample.visits.insert(("temple", days_ago(1)), Visit { worker_id: "om" })
+  sample.invitations.insert("invited", Invitation { sender_id: "nobody" })
   sample
 }
 
@@ -28,6 +29,16 @@ test "only a coordinator can set someone else's name" {
   expect is_allowed("ann", :collector, db => db.names.put("ann", "Ann"))
   expect not is_allowed("bo", each(:collector, :outreach_worker), db => db.names.put("ann", "Ann"))
   expect is_allowed("bo", :coordinator, db => db.names.put("ann", "Ann"))
+}
+
+test "an invitation whose sender isn't a coordinator can be withdrawn, but not accepted" {
+  expect not is_allowed("invited", :collector, db => db.invitations.remove("invited"))
+  expect is_allowed("ann", :coordinator, db => db.invitations.remove("invited"))
+  for role in Role.all {
+    sender = members.Member { id: "ann", name: "ann@example.com", role: role.rank() }
+    expect is_in_charge(sender) == (role == :coordinator)
+    expect not is_in_charge(members.Member { ..sender, disabled: true })
+  }
 }
 
 test "collectors don't add lanes, only a coordinator changes one, and none is removed" {

@@ -80,7 +80,9 @@ view InviteDialog(on.close) {
           for role in Role.all key role { <option value={role}>{role_title(role)}</option> }
         </select>
       </label>
-      <p class="muted">"A coordinator can demote or disable any other, including you."</p>
+      <p class="muted">
+        "A coordinator can demote or disable any other, including you. That ends the invitations that they've sent and nobody has accepted."
+      </p>
       <footer>
         <button class="primary">"Invite"</button>
         <button type="button" on.click={on.close()}>"Cancel"</button>
