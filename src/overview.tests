@@ -3,7 +3,7 @@ import server/scenarios
 import ./lanes { add_lane }
 import ./main { play }
 import ./people { collector }
-import ./sample_team { sample_team, table_rows }
+import ./sample_team { empty_team, sample_team, table_rows }
 
 with scenarios, test_tabs
 
@@ -57,6 +57,38 @@ test "the headline is a first guess until its deciding week has 3 visits" {
     team.fill(add_lane(team.om, "Low Lane"), [20], [(21, 10), (1, 10)])
     tab.reload()
     expect headline(tab)[0] == "A talk lasts about 2 weeks"
+    expect not tab.screen().contains("first guess")
+  })
+}
+
+test "the headline is about the real rise, and not a small one before it" {
+  play(() => {
+    team = empty_team()
+    weeks = [(34, 43), (27, 42), (20, 70), (13, 70), (6, 41)]
+    team.fill(add_lane(team.om, "Long Lane"), [35], [(36, 40)] + weeks)
+    tab = team.om.open_tab("/curve")
+    expect headline(tab) == [
+      "A talk lasts about 4 weeks",
+      "Separation peaks 30 points up in week 3, and is back where it started by week 5.",
+    ]
+    expect tab.is_visible("Treat that as a first guess. Week 5 rests on only 1 visit.")
+  })
+}
+
+test "one lane's late rise doesn't take the headline from ten lanes' early one" {
+  play(() => {
+    team = empty_team()
+    lanes = List.filled_by(10, i => add_lane(team.om, "Lane {i}"))
+    for lane in lanes {
+      team.fill(lane, [42], [(43, 40), (41, 60), (34, 50), (27, 42)])
+    }
+
+    team.fill(lanes[0], [], [(20, 80), (13, 80), (6, 80)])
+    tab = team.om.open_tab("/curve")
+    expect headline(tab) == [
+      "A talk lasts about 2 weeks",
+      "Separation peaks 20 points up in week 1, and is back where it started by week 3.",
+    ]
     expect not tab.screen().contains("first guess")
   })
 }

@@ -15,10 +15,16 @@ pub fn Team.fill(self, lane_id: Str, visits: [Int], tallies: [(Int, Int)]) {
   for (ago, separated) in tallies { add_tally(@asha, lane_id, ago, separated) }
 }
 
-pub fn sample_team() -> Team {
+// Its two lanes have no tallies or visits.
+pub fn empty_team() -> Team {
   (asha, om) = (collector("asha"), outreach_worker("om"))
   (temple, well) = (add_lane(om, "Temple Lane"), add_lane(om, "Well Lane"))
-  team = Team { asha, om: copy om, temple, well }
+  Team { asha, om, temple, well }
+}
+
+pub fn sample_team() -> Team {
+  team = empty_team()
+  om = team.om
 
   // From 40%: 70%, 60%, a gap, and 41%. The first tally is a day too early to count, and the last
   // week has a second collector's too, which makes 123 of 300 homes.
