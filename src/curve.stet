@@ -97,6 +97,16 @@ pub fn first_rise(points: [Point]) -> Rise? {
 
   claim if result is some(rise) { is_first_rise(rise, points) }
 
+  // A week that's higher than the headline's peak is only passed over if it rests on fewer visits
+  // than a lower one that's up.
+  claim if result is some(rise) {
+    every point in points {
+      if point.gain > rise.peak.gain and point.visits > 0 {
+        any other in points { 2 < other.gain <= rise.peak.gain and other.visits > point.visits }
+      }
+    }
+  }
+
   from_rise = points[try points.find_where(point => is_up(point.gain))..]
   end = from_rise.find_where(point => not is_up(point.gain)) else from_rise.size
   up = from_rise[..end]
