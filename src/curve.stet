@@ -61,21 +61,35 @@ pub fn average(visits: [Gains]) -> List<Point> {
   points
 }
 
-// The curve's first stretch above the starting level. `gone` is the point after that, if any.
+// A stretch of the curve that's above the starting level. `gone` is the point after it, if any.
 pub data Rise { peak: Point, last_up: Point, gone: Point? }
 
-pub spec fn is_first_rise(rise: Rise, points: [Point]) -> Bool {
+pub spec fn is_main_rise(rise: Rise, points: [Point]) -> Bool {
   any from in 0..points.size {
-    any to in from + 1..=points.size { is_stretch(rise, points, from, to) }
+    any to in from + 1..=points.size {
+      is_stretch(rise, points, from, to) and any at in from..to { weighs_most(at, points) }
+    }
   }
 }
 
-// No point is up before `from`, all are from there until `to`, and the one at `to` isn't. If two
-// tie for the peak, it's the earlier.
+// Of the points that are up, it has the greatest gain times visits, and is the earlier on a tie.
+spec fn weighs_most(at: Int, points: [Point]) -> Bool {
+  require 0 <= at < points.size
+
+  most = points[at].gain * points[at].visits
+  every i, point in points {
+    point.gain <= 2
+      or point.gain * point.visits < most
+      or (point.gain * point.visits == most and i >= at)
+  }
+}
+
+// All the points are up from `from` until `to`, and those on either side aren't. If two tie for the
+// peak, it's the earlier.
 spec fn is_stretch(rise: Rise, points: [Point], from: Int, to: Int) -> Bool {
   require 0 <= from < to <= points.size
 
-  (every i in 0..from { points[i].gain <= 2 })
+  (from == 0 or points[from - 1].gain <= 2)
     and (every i in from..to { 2 < points[i].gain <= rise.peak.gain })
     and (any i in from..to {
       points[i] == rise.peak and every j in from..i { points[j].gain < rise.peak.gain }
@@ -88,31 +102,50 @@ spec fn is_stretch(rise: Rise, points: [Point], from: Int, to: Int) -> Bool {
     }
 }
 
-// A later bump doesn't count, since the last weeks rest on the fewest lanes.
-pub fn first_rise(points: [Point]) -> Rise? {
+// The stretch that the headline is about.
+pub fn main_rise(points: [Point]) -> Rise? {
   claim (result is none) == every point in points { point.gain <= 2 }
   claim if result is some(rise) {
     rise.peak.gain >= rise.last_up.gain > 2 and (rise.gone?.gain else 0) <= 2
   }
 
-  claim if result is some(rise) { is_first_rise(rise, points) }
+  claim if result is some(rise) { is_main_rise(rise, points) }
 
   // A week that's higher than the headline's peak is only passed over if it rests on fewer visits
   // than a lower one that's up.
   claim if result is some(rise) {
     every point in points {
       if point.gain > rise.peak.gain and point.visits > 0 {
-        any other in points { 2 < other.gain <= rise.peak.gain and other.visits > point.visits }
+        any other in points {
+          2 < other.gain <= rise.peak.gain and other.visits > point.visits
+        }
       }
     }
   }
 
-  from_rise = points[try points.find_where(point => is_up(point.gain))..]
-  end = from_rise.find_where(point => not is_up(point.gain)) else from_rise.size
-  up = from_rise[..end]
-  Rise {
+  at = try heaviest_up(points)
+  from = (points[..at].find_last_where(point => not is_up(point.gain)) else -1) + 1
+  to = at + (points[at..].find_where(point => not is_up(point.gain)) else points.size - at)
+  up = points[from..to]
+  rise = Rise {
     peak: try up.max_by(point => point.gain),
     last_up: try up.last(),
-    gone: from_rise.get(end),
+    gone: points.get(to),
   }
+
+  prove from <= at < to and is_stretch(rise, points, from, to)
+  rise
+}
+
+// A week is weighed by its visits, since the last weeks rest on the fewest lanes.
+fn heaviest_up(points: [Point]) -> Size? {
+  claim if result is some(at) {
+    at < points.size and points[at].gain > 2 and weighs_most(at, points)
+  } else {
+    every point in points { point.gain <= 2 }
+  }
+
+  heaviest =
+    try points.filter(point => is_up(point.gain)).max_by(point => point.gain * point.visits)
+  points.find(heaviest)
 }

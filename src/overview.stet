@@ -72,7 +72,7 @@ export query of(user: User, db: State, area: Text, kind: VisitKind) -> Overview 
   claim succeeds and curve.is_average(result.points, result.visits.map(visit => visit.gains))
   claim succeeds
     and if result.rise is some(rise) {
-      curve.is_first_rise(rise, result.points)
+      curve.is_main_rise(rise, result.points)
     } else {
       every point in result.points { point.gain <= 2 }
     }
@@ -116,7 +116,7 @@ export query of(user: User, db: State, area: Text, kind: VisitKind) -> Overview 
   }
 
   points = curve.average(visits.map(visit => visit.gains))
-  Overview { visits, left_out, rise: curve.first_rise(points), points }
+  Overview { visits, left_out, rise: curve.main_rise(points), points }
 }
 
 table includes(kind: VisitKind, is_first: Bool) -> Bool {

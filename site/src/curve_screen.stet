@@ -105,6 +105,9 @@ view Method() {
         "The curve averages the visits that have tallies in each week. Within {margin} points counts as back at the start."
       </li>
       <li>
+        "If the curve rises more than once, the headline is about the rise that has the week with the greatest gain times visits."
+      </li>
+      <li>
         "Lanes that slip early get visited again, which ends their line. So the later weeks lean toward the lanes that held on."
       </li>
     </ul>
