@@ -1,9 +1,9 @@
-import test_tabs { css }
+import test_tabs { css, role }
 import server/scenarios { TestClient, anonymous, wait }
 import ./account { signed_in }
 import ./main { play }
 import ./people { collector, outreach_worker }
-import ./sample_team { sample_team }
+import ./sample_team { sample_team, table_rows }
 import ./tallies { add_tally, correct_tally, entry }
 import ./visits { add_visit }
 import ./rounds
@@ -51,6 +51,26 @@ test "a no-break space or an invisible mark doesn't make another lane, or anothe
       and e.message == "Karve Nagar already has a lane called Lane 4."
     _ = add_lane(admin, "Lane 5", "Karve\u{a0}Nagar")
     expect admin.send(Server.overview.areas()) == ["Karve Nagar"]
+  })
+}
+
+test "two spellings of an area are one entry in its filter, which finds both" with test_tabs {
+  play(() => {
+    om = outreach_worker("om")
+    for (name, area) in [("Lane 1", "Aundh"), ("Lane 2", "AUNDH"), ("Lane 3", "Kothrud")] {
+      add_visit(
+        om,
+        add_lane(om, PlaceName.of(name) else never, PlaceName.of(area) else never),
+        ago: 1,
+      )
+    }
+
+    tab = om.open_tab(each("/lanes", "/visits"))
+    tab.click("Filter by Area")
+    expect not tab.is_visible(role(:checkbox, "AUNDH"))
+    tab.click(role(:checkbox, "Aundh"))
+    expect tab.texts(css("tbody a")).sorted() == ["Lane 1", "Lane 2"]
+    expect table_rows(tab).any(row => row.contains("Lane 2 | AUNDH"))
   })
 }
 
