@@ -24,9 +24,18 @@ pub data Overview { visits: List<LinedUp>, left_out: Int, points: List<Point>, r
 
 // Gives each area once, however its lanes spell it.
 export query areas(user: User, db: State) -> List<Text> {
-  var by_spelling = Map<Text, Text>()
-  for (_, lane) in db.all_lanes(user) { _ = by_spelling.get_or_insert(lane.address().0, lane.area) }
-  by_spelling.values().sorted_by(area => unicode.lower(area))
+  names = area_names(user, db).filter((spelling, name) => spelling == name)
+  names.values().sorted_by(area => unicode.lower(area))
+}
+
+// Gives the area's name for each spelling that a lane has. The name is its oldest lane's spelling.
+export query area_names(user: User, db: State) -> Map<Text, Text> {
+  var by_plain_spelling = Map<Text, Text>(), names = Map<Text, Text>()
+  for (_, lane) in db.all_lanes(user) {
+    names[lane.area] = by_plain_spelling.get_or_insert(lane.address().0, lane.area)
+  }
+
+  names
 }
 
 // The gain in this week of every saved visit that was asked for and has one. Closed lanes count

@@ -3,8 +3,10 @@ import icons { Icon }
 import locale
 import extra/data_table { FilterOption, column }
 import ../../src/account
+import ../../src/overview
 import ../../src/reports { Summary }
 import ../../src/standing { Standing }
+import ./area_filter { InArea }
 import ./lane_forms { NewLaneDialog }
 import ./layout { Shell }
 import ./standing_views { Sparkline, StandingBadge, percent_text, standing_title }
@@ -12,20 +14,22 @@ import ./standing_views { Sparkline, StandingBadge, percent_text, standing_title
 view LanesScreen() at "/lanes" in Shell {
   live me = await Server.account.me()
   live summaries = await Server.reports.summaries()
+  live areas = await Server.overview.area_names()
+  live rows = @summaries.map(summary => InArea(summary, summary.lane.area, @areas))
   live standings =
     Standing.all.map(it => FilterOption { value: it.name, label: standing_title(it) })
   live columns = [
-    column("lane.name", "Lane"),
-    column("lane.area", "Area", filter: true),
-    column("standing", "Status", options: @standings, cell_class: "card-top"),
-    column("last_visit", "Last visit"),
-    column("start", "Start"),
-    column("now", "Now"),
+    column("row.lane.name", "Lane"),
+    column("area", "Area", filter: true, also_shows: ["row.lane.area"]),
+    column("row.standing", "Status", options: @standings, cell_class: "card-top"),
+    column("row.last_visit", "Last visit"),
+    column("row.start", "Start"),
+    column("row.now", "Now"),
     column("trend", "Since the visit", cell_class: "wide-only", has_data: false),
-    column("last_tally", "Last tally", cell_class: "wide-only"),
+    column("row.last_tally", "Last tally", cell_class: "wide-only"),
   ]
   live table =
-    data_table.table(@summaries, it => it.lane.id, @columns, default_sort: "lane.area,lane.name")
+    data_table.table(@rows, it => it.row.lane.id, @columns, default_sort: "area,row.lane.name")
   var is_adding = false
 
   <title>"Lanes"</title>
@@ -54,17 +58,19 @@ view LanesScreen() at "/lanes" in Shell {
   if @is_adding { <NewLaneDialog on.close={@is_adding = false}/> }
 }
 
-view LaneCell(summary: Summary, field: Text) {
+view LaneCell(listed: InArea<Summary>, field: Text) {
+  summary = listed.row
+
   match field {
-    "lane.name" => <a class="row-link" href="/lanes/{summary.lane.id}">
+    "row.lane.name" => <a class="row-link" href="/lanes/{summary.lane.id}">
       {summary.lane.name}
       if summary.lane.is_closed { <span class="muted">" (closed)"</span> }
     </a>
-    "lane.area" => "{summary.lane.area}"
-    "standing" => <StandingBadge standing={summary.standing}/>
-    "last_visit" => "{summary.last_visit.map(day => locale.date(day)) else "–"}"
-    "start" => "{percent_text(summary.start)}"
-    "now" => "{percent_text(summary.now)}"
+    "area" => "{summary.lane.area}"
+    "row.standing" => <StandingBadge standing={summary.standing}/>
+    "row.last_visit" => "{summary.last_visit.map(day => locale.date(day)) else "–"}"
+    "row.start" => "{percent_text(summary.start)}"
+    "row.now" => "{percent_text(summary.now)}"
     "trend" => <Sparkline gains={summary.gains}/>
     else => "{summary.last_tally.map(day => locale.date(day)) else "–"}"
   }

@@ -5,25 +5,29 @@ import locale
 import extra/data_table { column }
 import widgets/dialog
 import ../../src/account
+import ../../src/overview
 import ../../src/visits { ListedVisit }
+import ./area_filter { InArea }
 import ./layout { Shell }
 import ./visit_form { VisitDialog }
 
 view VisitsScreen() at "/visits" in Shell {
   live me = await Server.account.me()
   live all = await Server.visits.list()
+  live areas = await Server.overview.area_names()
+  live rows = @all.map(listed => InArea(listed, listed.lane.area, @areas))
   live columns = [
-    column("visit.day", "Day"),
-    column("lane.name", "Lane"),
-    column("lane.area", "Area", filter: true),
-    column("visit.worker", "Recorded by", filter: true),
+    column("row.visit.day", "Day"),
+    column("row.lane.name", "Lane"),
+    column("area", "Area", filter: true, also_shows: ["row.lane.area"]),
+    column("row.visit.worker", "Recorded by", filter: true),
     data_table.actions_column("Changes"),
   ]
   live table = data_table.table(
-    @all,
-    it => "{it.lane.id} {it.visit.day}",
+    @rows,
+    it => "{it.row.lane.id} {it.row.visit.day}",
     @columns,
-    default_sort: "-visit.day",
+    default_sort: "-row.visit.day",
   )
   var is_recording = false
 
@@ -37,12 +41,14 @@ view VisitsScreen() at "/visits" in Shell {
     }
   </header>
   <data_table.DataTable table={@table} label="Visits" empty="There have been no visits yet.">
-    view cell(listed, field) {
+    view cell(it, field) {
+      listed = it.row
       match field {
-        "visit.day" => "{locale.date(listed.visit.day)}"
-        "lane.name" => <a href="/lanes/{listed.lane.id}">{listed.lane.name}</a>
+        "row.visit.day" => "{locale.date(listed.visit.day)}"
+        "row.lane.name" => <a href="/lanes/{listed.lane.id}">{listed.lane.name}</a>
+        "area" => "{listed.lane.area}"
         "actions" => if listed.may_delete { <DeleteButton listed={listed}/> }
-        else => "{@table.cell_text(listed, field)}"
+        else => "{@table.cell_text(it, field)}"
       }
     }
   </data_table.DataTable>
