@@ -3,6 +3,9 @@
 
 pub const days_before_visit = 14
 
+// A week that isn't over needs tallies from this many days before it says where a lane stands.
+pub const days_to_count = 3
+
 // A lane that's no more than this many points above its starting level is back where it started.
 pub const margin = 2
 

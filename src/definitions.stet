@@ -82,6 +82,23 @@ pub spec fn was_up(week: Int, visit: Int, visits: [DayNumber], tallies: [DayTota
   gain(week, visit, visits, tallies) is some(points) and points > 2
 }
 
+// The tallies that say where a lane stands today. Until the week that today falls in, after the
+// latest visit, has tallies from 3 different days, they're those from before that week.
+pub spec fn counted_on(today: Int, visits: [DayNumber], tallies: [DayTotal]) -> [DayTotal] {
+  latest = visits.last() else return tallies
+  first_day = today - (today - latest - 1).floor_mod(7)
+  if today <= latest or has_three_days(first_day, tallies) { return tallies }
+  tallies.filter(tally => tally.day < first_day)
+}
+
+pub spec fn has_three_days(first_day: Int, tallies: [DayTotal]) -> Bool {
+  any a in tallies {
+    any b in tallies {
+      any c in tallies { first_day <= a.day < b.day < c.day < first_day + 7 }
+    }
+  }
+}
+
 // A lane stands where its latest visit has left it. `visits` has the oldest first.
 pub spec fn standing(visits: [DayNumber], tallies: [DayTotal]) -> Standing {
   latest = visits.last() else return :unvisited

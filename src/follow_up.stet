@@ -1,6 +1,6 @@
 // Lines up one lane's tallies with one of its visits. Nothing here depends on their order.
 import time { DayNumber }
-import ../share/levels { Level, days_before_visit }
+import ../share/levels { Level, days_before_visit, days_to_count }
 import ./definitions { belongs_to, is_in_week }
 
 // All that a lane's collectors counted on one day.
@@ -126,6 +126,16 @@ pub fn visit_before(day: DayNumber, visits: [DayNumber]) -> DayNumber? {
 
 // Week 1 is the 1st to the 7th day after a visit.
 pub fn week_number(visit: DayNumber, day: DayNumber) -> Int { (day - visit + 6) / 7 }
+
+// Leaves out the week that today falls in after the latest visit, if it has too few days so far.
+// `visits` has the oldest first.
+pub fn counted_on(today: DayNumber, visits: [DayNumber], totals: [DayTotal]) -> List<DayTotal> {
+  latest = visits.last() else return totals
+  first_day = latest + 7 * week_number(latest, today) - 6
+  days = totals.count(total => first_day <= total.day < first_day + 7)
+  if today <= latest or days >= days_to_count { return totals }
+  totals.filter(total => total.day < first_day)
+}
 
 pub fn pooled(totals: [DayTotal]) -> Level? {
   claim adds_up(result, totals)

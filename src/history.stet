@@ -72,25 +72,64 @@ fn Outcome.new(day: Date, visits: [DayNumber], totals: [DayTotal]) -> Outcome {
   outcome
 }
 
+// It has an outcome for each of these visits, and the figures that these tallies give.
+pub spec fn History.is_of(self, visits: [DayNumber], tallies: [DayTotal]) -> Bool {
+  days_of(@outcomes) == visits
+    and follow_up.are_totals_of(@totals, tallies)
+    and every outcome in @outcomes { outcome.is_as_defined(visits, tallies) }
+}
+
 pub fn History.new(db: State, user: User, lane_id: Str) -> History {
-  claim days_of(result.outcomes) == db.saved_visits(lane_id)
-  claim follow_up.are_totals_of(result.totals, db.saved_tallies(lane_id))
-  claim every outcome in result.outcomes {
-    outcome.is_as_defined(db.saved_visits(lane_id), db.saved_tallies(lane_id))
+  claim result.is_of(db.saved_visits(lane_id), db.saved_tallies(lane_id))
+
+  past = lined_up(db.visit_days(user, lane_id), db.day_totals(user, lane_id))
+  proof is_of_tallies(past, db.saved_tallies(lane_id))
+  past
+}
+
+fn lined_up(visit_days: [Date], take totals: List<DayTotal>) -> History {
+  proved require every i in 1..visit_days.size {
+    visit_days[i - 1].day_number() < visit_days[i].day_number()
   }
 
-  totals = db.day_totals(user, lane_id)
-  visit_days = db.visit_days(user, lane_id)
+  claim result.totals == old totals
+  claim days_of(result.outcomes) == visit_days.map(day => day.day_number())
+  claim every outcome in result.outcomes {
+    outcome.is_as_defined(days_of(result.outcomes), result.totals)
+  }
+
   visits = visit_days.map(day => day.day_number())
   outcomes = visit_days.map(day => Outcome(day, visits, totals))
   prove identical(days_of(outcomes), visits)
   prove are_lined_up(outcomes, visits, totals)
   prove are_lined_up(outcomes, days_of(outcomes), totals)
-  prove every outcome in outcomes { outcome.is_as_defined(visits, db.saved_tallies(lane_id)) } by {
-    holds_of_tallies(outcome, visits, totals, db.saved_tallies(lane_id))
-  }
-
   History { totals, outcomes }
+}
+
+// A lane as it is today. Where it stands is from `counted`, which is `all` without a week that has
+// only just begun.
+pub data Present { all: History, counted: History }
+
+pub fn Present.new(db: State, user: User, lane_id: Str, today: Date) -> Present {
+  claim result.all.is_of(db.saved_visits(lane_id), db.saved_tallies(lane_id))
+  claim result.counted.is_of(db.saved_visits(lane_id), counted_tallies(db, lane_id, today))
+
+  all = History(db, user, lane_id)
+  visit_days = all.outcomes.map(outcome => outcome.day)
+  totals =
+    follow_up.counted_on(today.day_number(), visit_days.map(day => day.day_number()), all.totals)
+  counted = if totals == all.totals { copy all } else { lined_up(visit_days, totals) }
+  Present { all, counted }
+}
+
+pub spec fn counted_tallies(db: State, lane_id: Str, today: Date) -> [DayTotal] {
+  definitions.counted_on(today.day_number(), db.saved_visits(lane_id), db.saved_tallies(lane_id))
+}
+
+// The week since the latest visit that has tallies, but too few to count yet.
+pub fn Present.week_not_counted(self) -> Int? {
+  first_left_out = try @all.totals.get(@counted.totals.size)
+  follow_up.week_number((try @all.outcomes.last()).day.day_number(), first_left_out.day)
 }
 
 // Leaves out the weeks that have no tallies.
@@ -117,6 +156,11 @@ pub fn History.level_now(self) -> Level? {
   if @outcomes.last() is some(latest) { return try latest.weeks.last() }
   last_day = (try @totals.last()).day
   follow_up.pooled(@totals.filter(total => total.day > last_day - 7))
+}
+
+// The last few days that have tallies, oldest first.
+pub fn History.last_days(self, count: Size) -> List<Date> {
+  @totals[max(0, @totals.size - count)..].map(total => Date.from_day_number(total.day))
 }
 
 // One day's total, with the visit that it belongs to and its week since then.

@@ -1,16 +1,18 @@
 // Where each lane stands.
 import fields
 import time { Date, DayNumber }
-import server/backend { User }
+import server/backend { Now, User }
+import ./calendar
 import ./curve { Gains }
 import ./definitions
 import ./follow_up { DayTotal }
-import ./history { Day, History, Outcome }
+import ./history { Day, Outcome, Present }
 import ./lanes { Lane }
 import ./standing { Standing }
 import ./state { State }
 
-// The levels are percents. `start`, `best` and `gains` are about the latest visit.
+// The levels are percents. `start`, `best` and `gains` are about the latest visit. They leave out
+// any `week_not_counted`, and so do `standing` and `now`.
 pub data Summary {
   lane: Lane,
   standing: Standing,
@@ -20,27 +22,29 @@ pub data Summary {
   best: Int?,
   now: Int?,
   gains: Gains,
+  week_not_counted: Int?,
 }
 
 pub Summary is fields.Fields
 
-pub fn Summary.new(lane: Lane, past: History) -> Summary {
-  latest = past.outcomes.last()
+pub fn Summary.new(lane: Lane, present: Present) -> Summary {
+  latest = present.counted.outcomes.last()
   Summary {
     lane,
     standing: latest?.standing else :unvisited,
     last_visit: latest?.day,
-    last_tally: past.totals.last().map(total => Date.from_day_number(total.day)),
+    last_tally: present.all.last_days(1).first(),
     start: latest?.start?.percent(),
     best: if latest is some(outcome) { history.percents(outcome.weeks).max() } else { none },
-    now: past.level_now()?.percent(),
+    now: present.counted.level_now()?.percent(),
     gains: latest?.gains() else [],
+    week_not_counted: present.week_not_counted(),
   }
 }
 
 // It names the lane as it's saved, and has the figures that definitions.stet gives for that lane.
-pub spec fn Summary.is_as_saved(self, db: State) -> Bool {
-  (visits, tallies) = (db.saved_visits(@lane.id), db.saved_tallies(@lane.id))
+pub spec fn Summary.is_as_saved(self, db: State, today: Date) -> Bool {
+  (visits, tallies) = (db.saved_visits(@lane.id), history.counted_tallies(db, @lane.id, today))
   db.lanes.row(@lane.id)
       == state.Lane { name: @lane.name, area: @lane.area, is_closed: @lane.is_closed }
     and @standing == definitions.standing(visits, tallies)
@@ -59,20 +63,22 @@ spec fn Summary.has_levels_after(
     and definitions.is_best_level(@best, visit, visits, tallies)
 }
 
-export query summaries(user: User, db: State) -> List<Summary> {
+export query summaries(user: User, db: State, now: Now) -> List<Summary> {
   claim succeeds and result.map(summary => summary.lane.id) == db.lanes.entries().map(row => row.0)
-  claim succeeds and every summary in result { summary.is_as_saved(db) }
+  claim succeeds and every summary in result { summary.is_as_saved(db, calendar.today(now)) }
 
-  db.all_lanes(user).map(((id, saved)) => Summary(Lane(id, saved), History(db, user, id)))
+  today = calendar.today(now)
+  db.all_lanes(user).map(((id, saved)) => Summary(Lane(id, saved), Present(db, user, id, today)))
 }
 
-// Both lists have the oldest first.
+// Both lists have the oldest first. They include a week that isn't counted yet, so where the latest
+// visit stands today is in `summary`.
 pub data LaneReport { summary: Summary, outcomes: List<Outcome>, days: List<Day> }
 
-export query of_lane(user: User, db: State, lane_id: Text) -> LaneReport {
+export query of_lane(user: User, db: State, now: Now, lane_id: Text) -> LaneReport {
   claim succeeds == (db.lanes.row(lane_id) is not none)
   claim if succeeds {
-    result.summary.lane.id == lane_id and result.summary.is_as_saved(db)
+    result.summary.lane.id == lane_id and result.summary.is_as_saved(db, calendar.today(now))
   }
 
   claim if succeeds { history.days_of(result.outcomes) == db.saved_visits(lane_id) }
@@ -85,6 +91,10 @@ export query of_lane(user: User, db: State, lane_id: Text) -> LaneReport {
   claim if succeeds { history.are_counted_as_shown(result.days, result.outcomes) }
 
   lane = Lane(lane_id, db.lane(user, lane_id))
-  past = History(db, user, lane_id)
-  LaneReport { summary: Summary(lane, past), days: past.days(), outcomes: past.outcomes }
+  present = Present(db, user, lane_id, calendar.today(now))
+  LaneReport {
+    summary: Summary(lane, present),
+    days: present.all.days(),
+    outcomes: present.all.outcomes,
+  }
 }

@@ -16,7 +16,7 @@ test "each lane shows where it stands since its latest visit" {
       "Station Road | Aundh | No rise | Jan 30, 2027 | 50% | 44% |  | Feb 9, 2027",
       "Banyan Lane | Kothrud | Not visited | – | – | 25% |  | Feb 28, 2027",
       "Temple Lane | Kothrud | Slipped back | Feb 1, 2027 | 40% | 41% |  | Feb 26, 2027",
-      "Well Lane | Kothrud | Holding | Feb 19, 2027 | 20% | 35% |  | Feb 28, 2027",
+      "Well Lane | Kothrud | Holding | Feb 19, 2027 | 20% | 45% |  | Feb 28, 2027",
     ]
 
     // In a drawing, y goes down.
@@ -29,6 +29,7 @@ test "a collector's tally reaches an outreach worker's open screen" {
   play(() => {
     team = sample_team()
     tab = team.om.open_tab("/lanes")
+    add_tally(team.asha, team.well, ago: 2, separated: 22)
     add_tally(team.asha, team.well, ago: 0, separated: 9)
     expect becomes_true(
       2s,
@@ -46,6 +47,8 @@ test "a lane's screen shows its levels, and which visit each day belongs to" {
     expect tab.texts(css(".visit li")) == ["Wk 1 70%", "Wk 2 60%", "Wk 4 41%"]
     expect table_rows(tab) == [
       "Feb 26, 2027 | 123 of 300 (41%) | Week 4 from Feb 1",
+      "Feb 25, 2027 | 123 of 300 (41%) | Week 4 from Feb 1",
+      "Feb 24, 2027 | 123 of 300 (41%) | Week 4 from Feb 1",
       "Feb 9, 2027 | 60 of 100 (60%) | Week 2 from Feb 1",
       "Feb 2, 2027 | 70 of 100 (70%) | Week 1 from Feb 1",
       "Feb 1, 2027 | 99 of 100 (99%) | –",
@@ -63,7 +66,7 @@ test "a lane's screen shows its levels, and which visit each day belongs to" {
       expect tab.count(css("polyline.week[points='{week}']")) == 1
     }
 
-    expect tab.count(css(".plot circle")) == 7
+    expect tab.count(css(".plot circle")) == 9
     expect tab.attribute(css(`circle[cx="40%"]`), "cy") == "30%"
   })
 }
@@ -72,10 +75,10 @@ test "a lane with two visits shows each with its own weeks" {
   play(() => {
     team = sample_team()
     tab = team.om.open_tab("/lanes/{team.well}")
-    expect tab.texts(css(".stats dd")) == ["20%", "45%", "35%"]
+    expect tab.texts(css(".stats dd")) == ["20%", "45%", "45%"]
     expect tab.texts(css(".visit .badge")) == ["Holding", "Slipped back"]
     expect tab.texts(css(".visit li"))
-      == ["Wk 1 45%", "Wk 2 35%", "Wk 1 60%", "Wk 2 31%", "Wk 3 20%"]
+      == ["Wk 1 45%", "Wk 2 35% not counted yet", "Wk 1 60%", "Wk 2 31%", "Wk 3 20%"]
     expect table_rows(tab)[1..3] == [
       "Feb 21, 2027 | 45 of 100 (45%) | Week 1 from Feb 19",
       "Feb 9, 2027 | 20 of 100 (20%) | Week 3 from Jan 20",

@@ -1,22 +1,25 @@
 // The lanes that need another visit.
 import time { Date }
-import server/backend { User }
+import server/backend { Now, User }
 import ../share/levels { Level, is_up, rounded }
+import ./calendar
 import ./curve { Gains }
 import ./definitions
-import ./history { History }
+import ./history { Present }
 import ./lanes { Lane }
 import ./reports { Summary }
 import ./standing { Standing }
 import ./state { State }
 
-// - `now` is the latest week, so that a reader can see how much the verdict rests on.
+// - `now` is the latest week that counts, and `now_until` is its last day with tallies. They let a
+//   reader see how much the verdict rests on.
 // - `homes_lost` is how many fewer homes separate on a day than did in the lane's best week.
 // - `last_days` are the last two days that have tallies. One may be today, so it takes two to tell
 //   whether a visit today would have a starting level.
 pub data Revisit {
   summary: Summary,
   now: Level,
+  now_until: Date?,
   back_by_week: Int?,
   homes_lost: Int,
   last_days: List<Date>,
@@ -26,11 +29,17 @@ pub data Revisit {
 pub data Revisits { slipped: List<Revisit>, no_rise: List<Revisit>, holding_count: Int }
 
 // The ids of the open lanes whose saved visits and tallies give them this standing.
-spec fn open_lanes(db: State, lanes: [(Text, state.Lane)], standing: Standing) -> [Text] {
+spec fn open_lanes(
+  db: State,
+  today: Date,
+  lanes: [(Text, state.Lane)],
+  standing: Standing,
+) -> [Text] {
   lanes
     .filter(
       row => not row.1.is_closed
-        and definitions.standing(db.saved_visits(row.0), db.saved_tallies(row.0)) == standing
+        and definitions.standing(db.saved_visits(row.0), history.counted_tallies(db, row.0, today))
+          == standing
     )
     .map(row => row.0)
 }
@@ -44,14 +53,22 @@ spec fn is_worth_a_visit(summary: Summary) -> Bool {
     and now <= start + 2
 }
 
-export query list(user: User, db: State) -> Revisits {
+export query list(user: User, db: State, asked_at: Now) -> Revisits {
+  spec today = calendar.today(asked_at)
   claim succeeds
-    and is_permutation(lane_ids(result.slipped), open_lanes(db, db.lanes.entries(), :slipped))
+    and is_permutation(
+      lane_ids(result.slipped),
+      open_lanes(db, today, db.lanes.entries(), :slipped),
+    )
   claim succeeds
-    and is_permutation(lane_ids(result.no_rise), open_lanes(db, db.lanes.entries(), :no_rise))
-  claim succeeds and result.holding_count == open_lanes(db, db.lanes.entries(), :holding).size
+    and is_permutation(
+      lane_ids(result.no_rise),
+      open_lanes(db, today, db.lanes.entries(), :no_rise),
+    )
   claim succeeds
-    and every revisit in result.slipped + result.no_rise { revisit.summary.is_as_saved(db) }
+    and result.holding_count == open_lanes(db, today, db.lanes.entries(), :holding).size
+  claim succeeds
+    and every revisit in result.slipped + result.no_rise { revisit.summary.is_as_saved(db, today) }
   claim succeeds and every i in 1..result.slipped.size {
     result.slipped[i - 1].homes_lost >= result.slipped[i].homes_lost
   }
@@ -63,27 +80,30 @@ export query list(user: User, db: State) -> Revisits {
   var found = Revisits { slipped: [], no_rise: [], holding_count: 0 }
   all_lanes = db.all_lanes(user)
   for at, (id, saved) in all_lanes {
-    invariant lane_ids(found.slipped) == open_lanes(db, all_lanes[..at], :slipped)
-    invariant lane_ids(found.no_rise) == open_lanes(db, all_lanes[..at], :no_rise)
-    invariant found.holding_count == open_lanes(db, all_lanes[..at], :holding).size
+    invariant lane_ids(found.slipped) == open_lanes(db, today, all_lanes[..at], :slipped)
+    invariant lane_ids(found.no_rise) == open_lanes(db, today, all_lanes[..at], :no_rise)
+    invariant found.holding_count == open_lanes(db, today, all_lanes[..at], :holding).size
     invariant every revisit in found.slipped {
-      revisit.summary.is_as_saved(db) and is_worth_a_visit(revisit.summary)
+      revisit.summary.is_as_saved(db, today) and is_worth_a_visit(revisit.summary)
     }
 
     invariant every revisit in found.no_rise {
-      revisit.summary.is_as_saved(db) and is_worth_a_visit(revisit.summary)
+      revisit.summary.is_as_saved(db, today) and is_worth_a_visit(revisit.summary)
     }
 
     if saved.is_closed { continue }
-    past = History(db, user, id)
-    summary = Summary(Lane(id, saved), past)
-    prove summary.is_as_saved(db)
-    prove if summary.standing is :slipped | :no_rise | :holding { past.level_now() is not none }
+    present = Present(db, user, id, calendar.today(asked_at))
+    summary = Summary(Lane(id, saved), present)
+    prove summary.is_as_saved(db, today)
+    prove if summary.standing is :slipped | :no_rise | :holding {
+      present.counted.level_now() is not none
+    }
+
     prove if summary.standing is :slipped | :no_rise { is_worth_a_visit(summary) }
-    now = past.level_now() else continue
+    now = present.counted.level_now() else continue
     match summary.standing {
-      :slipped => found.slipped.push(Revisit(summary, now, last_two_days(past)))
-      :no_rise => found.no_rise.push(Revisit(summary, now, last_two_days(past)))
+      :slipped => found.slipped.push(Revisit(summary, now, present))
+      :no_rise => found.no_rise.push(Revisit(summary, now, present))
       :holding => found.holding_count += 1
       :waiting | :no_start | :unvisited => {}
     }
@@ -94,7 +114,7 @@ export query list(user: User, db: State) -> Revisits {
   found
 }
 
-fn Revisit.new(summary: Summary, now: Level, take last_days: List<Date>) -> Revisit {
+fn Revisit.new(summary: Summary, now: Level, present: Present) -> Revisit {
   proved require summary.best is not none
   claim result.summary == summary and result.now == now
   claim summary.best is some(best)
@@ -104,11 +124,14 @@ fn Revisit.new(summary: Summary, now: Level, take last_days: List<Date>) -> Revi
 
   best = summary.best else panic("the latest week is one of its weeks")
   homes_lost = rounded((best - now.percent()) * now.served, 100 * now.days)
-  Revisit { summary, now, back_by_week: back_by_week(summary.gains), homes_lost, last_days }
-}
-
-fn last_two_days(past: History) -> List<Date> {
-  past.totals[max(0, past.totals.size - 2)..].map(total => Date.from_day_number(total.day))
+  Revisit {
+    summary,
+    now,
+    now_until: present.counted.last_days(1).first(),
+    back_by_week: back_by_week(summary.gains),
+    homes_lost,
+    last_days: present.all.last_days(2),
+  }
 }
 
 // The first week with tallies after the last one that was up.

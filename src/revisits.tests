@@ -20,7 +20,7 @@ test "just the lanes that are back where they started are listed, with the evide
     // That's 29% of its 300 homes.
     expect tab.texts(css(".loss")) == ["Back by week 4. About 87 homes have gone back to mixing."]
     expect tab.texts(css("#slipped .basis"))
-      == ["Visited Feb 1, 2027. “Now” is from 1 day of tallies, up to Feb 26, 2027."]
+      == ["Visited Feb 1, 2027. “Now” is from 3 days of tallies, up to Feb 26, 2027."]
     expect tab.texts(css("#no-rise h3")) == ["Station Road"]
     expect tab.texts(css("#no-rise dd")) == ["50%", "52%", "44%"]
 
@@ -33,11 +33,11 @@ test "the lane that has lost the most homes on a day comes first, and then the l
   play(() => {
     team = sample_team()
 
-    // It falls 50 points from its best, and has 200 homes on each of two days.
+    // It falls 50 points from its best, and has 200 homes on each of three days.
     large = add_lane(team.om, "Long Lane")
     team.fill(large, [20], [(22, 10), (18, 60)])
-    for ago in [1, 2] { add_tally(team.asha, large, ago, separated: 20, served: 200) }
-    team.fill(add_lane(team.om, "Low Lane"), [5], [(6, 12), (1, 11)])
+    for ago in [1, 2, 3] { add_tally(team.asha, large, ago, separated: 20, served: 200) }
+    team.fill(add_lane(team.om, "Low Lane"), [8], [(9, 12), (1, 11)])
     tab = team.om.open_tab("/slipped")
     expect tab.texts(css("h3")) == ["Long Lane", "Temple Lane", "Low Lane", "Station Road"]
     expect tab.texts(css(".loss"))[0] == "Back by week 3. About 100 homes have gone back to mixing."
@@ -68,7 +68,7 @@ test "a collector sees the list, even an empty one, but isn't offered a visit" {
 test "a tally from today doesn't end the warning, since a visit today can't start from it" {
   play(() => {
     team = sample_team()
-    team.fill(add_lane(team.om, "Quiet Lane"), [40], [(41, 20), (35, 60), (0, 20)])
+    team.fill(add_lane(team.om, "Quiet Lane"), [40], [(41, 20), (35, 60), (30, 20), (0, 20)])
     expect team.om.open_tab("/slipped").count(css("#slipped .alert")) == 1
   })
 }

@@ -29,9 +29,14 @@ pub fn sample_team() -> Team {
   // From 40%: 70%, 60%, a gap, and 41%. The first tally is a day too early to count, and the last
   // week has a second collector's too, which makes 123 of 300 homes.
   team.fill(team.temple, [28], [(43, 0), (42, 30), (29, 50), (28, 99), (27, 70), (20, 60), (3, 43)])
-  add_tally(collector("bo"), team.temple, ago: 3, separated: 80, served: 200)
+  bo = collector("bo")
+  add_tally(bo, team.temple, ago: 3, separated: 80, served: 200)
 
-  // From 20%: 60%, 31% and 20%. Then a second visit, from 20%: 45% and 35%.
+  // That week isn't over, so it needs two more days to count.
+  for ago in [4, 5] { add_tally(bo, team.temple, ago, separated: 123, served: 300) }
+
+  // From 20%: 60%, 31% and 20%. Then a second visit, from 20%: 45%, and a day of 35% that isn't
+  // counted yet.
   team.fill(team.well, [40, 10], [(45, 20), (35, 60), (30, 31), (20, 20), (8, 45), (1, 35)])
 
   // From 50%: 52% and 44%.

@@ -108,6 +108,6 @@ test "deleting a visit gives its tallies back to the one before" with test_tabs 
     tab.click("Delete it")
     tab.click("Lanes")
     expect table_rows(tab)[5]
-      .starts_with("Well Lane | Kothrud | Holding | Jan 20, 2027 | 20% | 35%")
+      .starts_with("Well Lane | Kothrud | Holding | Jan 20, 2027 | 20% | 45%")
   })
 }

@@ -19,9 +19,10 @@ import uuid
 from collections import defaultdict
 from concurrent.futures import ThreadPoolExecutor
 from contextlib import contextmanager
-from dataclasses import dataclass
+from dataclasses import dataclass, replace
 from datetime import datetime, timedelta, timezone
 from fractions import Fraction
+from itertools import groupby
 from pathlib import Path
 
 LANES = 120
@@ -30,7 +31,8 @@ AREAS = ["Kothrud", "Aundh", "Karve Nagar", "KARVENAGAR"]  # The last two are on
 COLLECTORS = ["asha", "bo", "cy", "admin"]
 WORKERS = ["om", "priya"]
 PORT = int(os.environ["PORT"])
-TODAY = datetime.now(timezone(timedelta(hours=5, minutes=30))).date()
+PUNE = timezone(timedelta(hours=5, minutes=30))
+TODAY = datetime.now(PUNE).date()
 PASSWORD = "a-long-password"
 
 
@@ -105,6 +107,27 @@ def expected_curve(lanes, area, kind):
         for week, gains in sorted(by_week.items())
     ]
     return points, lined_up, left_out
+
+
+def expected_rise(points):
+    """Returns the points of the headline's peak and last week, and the one after, if any."""
+    stretches = [list(run) for is_up, run in groupby(points, lambda it: it["gain"] > 2) if is_up]
+    if not stretches:
+        return None
+    stretch = max(stretches, key=lambda run: max(it["gain"] * it["visits"] for it in run))
+    after = [it for it in points if it["week"] > stretch[-1]["week"]]
+    return max(stretch, key=lambda it: it["gain"]), stretch[-1], after[0] if after else None
+
+
+def as_counted(lane, today):
+    """Returns the lane without this week's tallies, if they're from fewer than 3 days."""
+    visit, week = visit_and_week(lane, today)
+    if visit != max(lane.visits, default=0):
+        return lane
+    days = [day for day in daily_totals(lane) if visit_and_week(lane, day) == (visit, week)]
+    if len(days) >= 3:
+        return lane
+    return replace(lane, tallies={key: it for key, it in lane.tallies.items() if key[0] not in days})
 
 
 def expected_standing(lane):
@@ -307,15 +330,25 @@ def check_curves(phone, lanes):
             points, lined_up, left_out = expected_curve(lanes, area, kind)
             assert bool(points) == (area != "Nowhere")
             assert (found["points"], found["left_out"]) == (points, left_out), (area, kind)
+            rise = found.get("rise")
+            assert (rise and (rise["peak"], rise["last_up"], rise.get("gone"))) == expected_rise(points)
             assert sorted(lined_up) == sorted(
                 (row["lane"]["name"], row["day"], row["start"], by_week(row["gains"]))
                 for row in found["visits"]
             ), (area, kind)
 
 
-def check_lists(phone, lanes):
+def lists_of_one_day(phone):
+    """Returns the day, which is 1 if midnight has passed since the start, and that day's lists."""
+    day = datetime.now(PUNE).date()
+    lists = timed(phone, "reports/summaries"), timed(phone, "revisits/list")
+    return ((day - TODAY).days, *lists) if day == datetime.now(PUNE).date() else lists_of_one_day(phone)
+
+
+def check_lists(phone, all_tallied):
+    today, summaries, found = lists_of_one_day(phone)
+    lanes = [as_counted(lane, today) for lane in all_tallied]
     standings = {lane.name: expected_standing(lane) for lane in lanes}
-    summaries = timed(phone, "reports/summaries")
     assert len(summaries) == LANES
     assert {it["lane"]["name"]: it["standing"] for it in summaries} == standings
 
@@ -323,8 +356,10 @@ def check_lists(phone, lanes):
     assert len(set(standings.values())) == 6
     assert 10 < list(standings.values()).count("slipped") < LANES - 10
     assert any(lane.is_closed and standings[lane.name] == "slipped" for lane in lanes)
+    assert any(expected_standing(lane) != standings[lane.name] for lane in all_tallied)
 
-    found = timed(phone, "revisits/list")
+    not_counted = {it.name for it, counted in zip(all_tallied, lanes) if it != counted}
+    assert {it["lane"]["name"] for it in summaries if it.get("week_not_counted")} == not_counted
     open_lanes = [lane for lane in lanes if not lane.is_closed]
     assert found["holding_count"] == sum(standings[lane.name] == "holding" for lane in open_lanes)
     for standing in ["slipped", "no_rise"]:

@@ -1,13 +1,13 @@
 // One lane's whole story.
 import locale
 import extra/data_table { column }
-import ../../share/levels { Level }
+import ../../share/levels { Level, days_to_count }
 import ../../src/account
 import ../../src/history { Day, Outcome }
 import ../../src/reports { Summary }
 import ./lane_forms { LaneMenu }
 import ./layout { Shell }
-import ./standing_views { StandingBadge, percent_text }
+import ./standing_views { LaneBadge, StandingBadge, percent_text }
 import ./timeline_chart { TimelineChart }
 import ./visit_form { VisitDialog }
 
@@ -21,7 +21,7 @@ view LaneScreen(id: Text) at "/lanes/{id}" in Shell {
   <header>
     <hgroup>
       <h1>{@lane.name}</h1>
-      <p>"{@lane.area} " <StandingBadge standing={@report.summary.standing}/></p>
+      <p>"{@lane.area} " <LaneBadge summary={@report.summary}/></p>
     </hgroup>
     if @me.allowed.has(:record_visit) and not @lane.is_closed {
       <button class="primary" on.click={@is_recording = true}>"Record a visit"</button>
@@ -37,6 +37,11 @@ view LaneScreen(id: Text) at "/lanes/{id}" in Shell {
     </p>
   } else {
     <Figures summary={@report.summary}/>
+    if @report.summary.week_not_counted is some(week) {
+      <p class="alert" id="not-counted">
+        "Week {week} isn't counted yet. It will be once it has tallies from {days_to_count} days, or when it's over."
+      </p>
+    }
     <TimelineChart days={@report.days} outcomes={@report.outcomes}/>
   }
 
@@ -45,7 +50,9 @@ view LaneScreen(id: Text) at "/lanes/{id}" in Shell {
       <h2>"Visits"</h2>
       if @report.outcomes.is_empty() { <p class="muted">"Nobody has visited yet."</p> }
       <ul class="list">
-        for outcome in @report.outcomes.reversed() key outcome.day { <VisitRow outcome={outcome}/> }
+        for outcome in @report.outcomes.reversed() key outcome.day {
+          <VisitRow outcome={outcome} summary={@report.summary}/>
+        }
       </ul>
     </section>
     <section><h2>"Day by day"</h2><DayTable days={@report.days}/></section>
@@ -63,16 +70,26 @@ view Figures(summary: Summary) {
   </dl>
 }
 
-view VisitRow(outcome: Outcome) {
+view VisitRow(outcome: Outcome, summary: Summary) {
+  live is_latest = outcome.day == summary.last_visit
+
   <li class="visit">
     <p>
-      <strong>{locale.date(outcome.day)}</strong>" "<StandingBadge standing={outcome.standing}/>
+      <strong>{locale.date(outcome.day)}</strong>" "
+      if @is_latest {
+        <LaneBadge summary={summary}/>
+      } else {
+        <StandingBadge standing={outcome.standing}/>
+      }
     </p>
     <p class="muted">{start_text(outcome.start)}</p>
     <ol>
       for i, week in outcome.weeks key i {
         level = week else continue
-        <li><small>"Wk {i + 1} "</small>"{level.percent()}%"</li>
+        <li>
+          <small>"Wk {i + 1} "</small>"{level.percent()}%"
+          if @is_latest and summary.week_not_counted == i + 1 { <small>" not counted yet"</small> }
+        </li>
       }
     </ol>
   </li>

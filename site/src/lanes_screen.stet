@@ -9,15 +9,18 @@ import ../../src/standing { Standing }
 import ./area_filter { InArea }
 import ./lane_forms { NewLaneDialog }
 import ./layout { Shell }
-import ./standing_views { Sparkline, StandingBadge, percent_text, standing_title }
+import ./standing_views { LaneBadge, Sparkline, percent_text, standing_title }
 
 view LanesScreen() at "/lanes" in Shell {
   live me = await Server.account.me()
   live summaries = await Server.reports.summaries()
   live areas = await Server.overview.area_names()
   live rows = @summaries.map(summary => InArea(summary, summary.lane.area, @areas))
-  live standings =
-    Standing.all.map(it => FilterOption { value: it.name, label: standing_title(it) })
+  live standings = Standing.all.map(it => FilterOption {
+    value: it.name,
+    label: if it is :waiting { "Waiting, or no tallies since" } else { standing_title(it) },
+  })
+
   live columns = [
     column("row.lane.name", "Lane"),
     column("area", "Area", filter: true, also_shows: ["row.lane.area"]),
@@ -67,7 +70,7 @@ view LaneCell(listed: InArea<Summary>, field: Text) {
       if summary.lane.is_closed { <span class="muted">" (closed)"</span> }
     </a>
     "area" => "{summary.lane.area}"
-    "row.standing" => <StandingBadge standing={summary.standing}/>
+    "row.standing" => <LaneBadge summary={summary}/>
     "row.last_visit" => "{summary.last_visit.map(day => locale.date(day)) else "–"}"
     "row.start" => "{percent_text(summary.start)}"
     "row.now" => "{percent_text(summary.now)}"

@@ -80,7 +80,7 @@ view Evidence(revisit: Revisit, today: Date) {
       "Back by week {week}. About {revisit.homes_lost.with_noun("home has", "homes have")} gone back to mixing."
     </p>
   }
-  if @summary.last_visit is some(visit) and @summary.last_tally is some(tally) {
+  if @summary.last_visit is some(visit) and revisit.now_until is some(tally) {
     <p class="basis">
       "Visited {locale.date(visit)}. “Now” is from {revisit.now.days.with_noun("day", "days")} of tallies, up to {locale.date(tally)}."
     </p>

@@ -1,5 +1,6 @@
 // Small pictures of where a lane stands, which several screens use.
 import ../../src/curve { Gains }
+import ../../src/reports { Summary }
 import ../../src/standing { Standing }
 
 pub table standing_title(standing: Standing) -> Str {
@@ -20,6 +21,15 @@ pub view StandingBadge(standing: Standing) {
   >
     {standing_title(standing)}
   </span>
+}
+
+// A lane that's waiting may have tallies, in a week that isn't counted yet.
+pub view LaneBadge(summary: Summary) {
+  if summary.standing is :waiting and summary.week_not_counted is not none {
+    <span class="badge">"Waiting"</span>
+  } else {
+    <StandingBadge standing={summary.standing}/>
+  }
 }
 
 pub fn percent_text(percent: Int?) -> Text { percent.map(known => "{known}%") else "–" }

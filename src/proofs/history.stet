@@ -128,6 +128,19 @@ proof fn holds_of_tallies(
   }
 }
 
+proof fn is_of_tallies(past: History, tallies: [DayTotal]) {
+  spec visits = days_of(past.outcomes)
+
+  require follow_up.are_totals_of(past.totals, tallies)
+  require every outcome in past.outcomes { outcome.is_as_defined(visits, past.totals) }
+
+  claim past.is_of(visits, tallies)
+
+  prove every outcome in past.outcomes { outcome.is_as_defined(visits, tallies) } by {
+    holds_of_tallies(outcome, visits, past.totals, tallies)
+  }
+}
+
 proof fn counted_as_shown(past: History, days: [Day]) {
   spec visits = days_of(past.outcomes)
 
