@@ -127,6 +127,37 @@ pub fn State.remove_own_tally(edit self, user: User, lane_id: Str, day: Date) {
   @tallies.remove((lane_id, day, user.id))
 }
 
+// ## Days that are set aside
+// Everyone on the team sees which they are.
+
+// A lane's saved tallies, but for those on a day that's set aside. Every figure comes from these.
+pub spec fn State.kept_tallies(self, lane_id: Str) -> [DayTotal] {
+  @saved_tallies(lane_id)
+    .filter(tally => @days_aside.row((lane_id, Date.from_day_number(tally.day))) is none)
+}
+
+pub fn State.kept_totals(self, user: User, lane_id: Str) -> List<DayTotal> {
+  claim follow_up.are_totals_of(result, @kept_tallies(lane_id))
+
+  aside = Set.of(@days_set_aside(user, lane_id).map(day => day.day_number()))
+  @day_totals(user, lane_id).filter(total => not aside.has(total.day))
+}
+
+// Gives the oldest first.
+pub fn State.days_set_aside(self, _user: User, lane_id: Str) -> List<Date> {
+  claim every day: Date {
+    result.has(day) == (@days_aside.row((lane_id, day)) is not none)
+  }
+
+  @days_aside.all().under(lane_id).keys().map(key => key.1)
+}
+
+// Nothing at all is different, but for whether this one day is set aside.
+pub spec fn State.differs_only_in_day_aside(self, before: State, lane_id: Str, day: Date) -> Bool {
+  identical(self, State { ..before, days_aside: @days_aside })
+    and @days_aside.differs_only_at(before.days_aside, (lane_id, day))
+}
+
 // ## Visits
 // Everyone on the team sees every visit.
 

@@ -2,6 +2,7 @@ import server/access_test { Customer }
 import server/scenarios { anonymous }
 import server/two_worlds
 import ./account { joined, signed_in }
+import ./days_aside { set_aside }
 import ./lanes { add_lane }
 import ./main { play }
 import ./people { collector, invited, outreach_worker }
@@ -15,6 +16,7 @@ test "each route keeps users apart" with scenarios {
   access_test.run(play, set_up_users, [
     :shared("/_calls/account/join"),
     :shared("/_calls/reset/*"),
+    :shared("/_calls/days_aside/*"),
     :shared("/_calls/lanes/*"),
     :shared("/_calls/overview/*"),
     :shared("/_calls/reports/*"),
@@ -60,6 +62,8 @@ test "nobody else can tell which collector made a tally, not even a coordinator"
 
     for outsider in outsiders { expect correct_tally(outsider, secret, secret) fails _ }
 
+    set_aside(admin, secret.lane_id, ago: 1)
+
     // They try to move a tally of their own onto it, too.
     own = entry(secret.lane_id, ago: 2, separated: 20)
     for outsider in outsiders[..2] {
@@ -75,11 +79,11 @@ const not_for_visitors = """
   /_calls/sign_out
   """
 
-const not_for_collectors =
-  "/_calls/lanes/* /_calls/visits/* except /_calls/lanes/list /_calls/visits/list"
+const not_for_collectors = "/_calls/days_aside/* /_calls/lanes/* /_calls/visits/* except /_calls/lanes/list /_calls/visits/list"
 
 const not_for_outreach_workers = """
-  /_calls/people/* /_calls/tallies/* /_calls/lanes/* except /_calls/lanes/list /_calls/lanes/add
+  /_calls/days_aside/* /_calls/people/* /_calls/tallies/* /_calls/lanes/*
+  except /_calls/lanes/list /_calls/lanes/add
   """
 
 // This is called for each of two users, on one server.

@@ -1,4 +1,5 @@
-// Puts one lane's saved tallies and visits through follow_up.stet and standing.stet.
+// Puts one lane's saved tallies and visits through follow_up.stet and standing.stet. It never sees
+// a day that's set aside.
 part proofs/history
 
 import fields
@@ -80,10 +81,10 @@ pub spec fn History.is_of(self, visits: [DayNumber], tallies: [DayTotal]) -> Boo
 }
 
 pub fn History.new(db: State, user: User, lane_id: Str) -> History {
-  claim result.is_of(db.saved_visits(lane_id), db.saved_tallies(lane_id))
+  claim result.is_of(db.saved_visits(lane_id), db.kept_tallies(lane_id))
 
-  past = lined_up(db.visit_days(user, lane_id), db.day_totals(user, lane_id))
-  proof is_of_tallies(past, db.saved_tallies(lane_id))
+  past = lined_up(db.visit_days(user, lane_id), db.kept_totals(user, lane_id))
+  proof is_of_tallies(past, db.kept_tallies(lane_id))
   past
 }
 
@@ -111,7 +112,7 @@ fn lined_up(visit_days: [Date], take totals: List<DayTotal>) -> History {
 pub data Present { all: History, counted: History }
 
 pub fn Present.new(db: State, user: User, lane_id: Str, today: Date) -> Present {
-  claim result.all.is_of(db.saved_visits(lane_id), db.saved_tallies(lane_id))
+  claim result.all.is_of(db.saved_visits(lane_id), db.kept_tallies(lane_id))
   claim result.counted.is_of(db.saved_visits(lane_id), counted_tallies(db, lane_id, today))
 
   all = History(db, user, lane_id)
@@ -123,7 +124,7 @@ pub fn Present.new(db: State, user: User, lane_id: Str, today: Date) -> Present 
 }
 
 pub spec fn counted_tallies(db: State, lane_id: Str, today: Date) -> [DayTotal] {
-  definitions.counted_on(today.day_number(), db.saved_visits(lane_id), db.saved_tallies(lane_id))
+  definitions.counted_on(today.day_number(), db.saved_visits(lane_id), db.kept_tallies(lane_id))
 }
 
 // The week since the latest visit that has tallies, but too few to count yet.

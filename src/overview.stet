@@ -56,7 +56,7 @@ spec fn saved_gains(
 
 spec fn lane_gains(week: Int, db: State, lane_id: Str, visits: [DayNumber]) -> [Int] {
   visits.filter_map(
-    visit => definitions.gain(week, visit, db.saved_visits(lane_id), db.saved_tallies(lane_id))
+    visit => definitions.gain(week, visit, db.saved_visits(lane_id), db.kept_tallies(lane_id))
   )
 }
 
@@ -110,7 +110,7 @@ export query of(user: User, db: State, area: Text, kind: VisitKind) -> Overview 
           week,
           db.saved_visits(id)[i],
           db.saved_visits(id),
-          db.saved_tallies(id),
+          db.kept_tallies(id),
         )
       }
 

@@ -7,6 +7,7 @@ import tasks
 import server/scenarios { TestClient }
 import ./account { signed_in }
 import ./calendar { days_ago }
+import ./days_aside { LaneDay }
 import ./lanes { Lane, add_lane }
 import ./main { play }
 import ./people { collector }
@@ -28,19 +29,23 @@ type Act =
   | record_visit(ago: Int)
   | delete_visit(ago: Int)
   | set_closed(Bool)
+  | set_aside(Count, is_aside: Bool)
   | look
 
 data Step { person: Person, act: Act }
 
-// `separated` is the lane's total for each day, today's first.
-type Answer = done | refused | seen(separated: List<Int>, visits: Int)
+// `days` has the lane's total for each day, today's first, and whether it's set aside.
+type Answer = done | refused | seen(days: List<(Int, Bool)>, visits: Int)
 
 // One lane, as NOTES.md describes it.
 data Model {
   tallies: Map<(Person, Int), Int> = Map(),
   visits: Set<Int> = Set(),
+  days_aside: Set<Int> = Set(),
   is_closed: Bool = false,
 }
+
+fn Model.separated(self, ago: Int) -> Int { Person.all.sum(who => @tallies.get((who, ago)) else 0) }
 
 fn Model.answer(edit self, step: Step) -> Answer {
   person = step.person
@@ -72,9 +77,18 @@ fn Model.answer(edit self, step: Step) -> Answer {
       if person != :coordinator or @is_closed == is_closed { return :refused }
       @is_closed = is_closed
     }
+    :set_aside(seen, is_aside) => {
+      if person != :coordinator or @days_aside.has(seen.ago) == is_aside { return :refused }
+      if @separated(seen.ago) != seen.separated
+          or Person.all.count(who => @tallies.has((who, seen.ago))) != 1 {
+        return :refused
+      }
+
+      if is_aside { @days_aside.add(seen.ago) } else { _ = @days_aside.swap_remove(seen.ago) }
+    }
     :look => {
-      separated = List.filled_by(2, ago => Person.all.sum(who => @tallies.get((who, ago)) else 0))
-      return :seen(separated, @visits.size)
+      days = List.filled_by(2, ago => (@separated(ago), @days_aside.has(ago)))
+      return :seen(days, @visits.size)
     }
   }
 
@@ -99,13 +113,26 @@ fn send(client: TestClient, lane: Lane, act: Act) -> Answer {
       :set_closed(is_closed) => client.send(
         Server.lanes.set_closed(Seen.of(Lane { ..lane, is_closed: not is_closed }), is_closed)
       )
+      :set_aside(count, is_aside) => {
+        seen = LaneDay {
+          lane_id: id,
+          day: days_ago(count.ago),
+          served: 100,
+          separated: count.separated,
+          is_aside: not is_aside,
+        }
+
+        client.send(Server.days_aside.set(Seen.of(seen), is_aside))
+      }
       :look => {
         report = client.send(Server.reports.of_lane(id))
-        separated = List.filled_by(
-          2,
-          ago => report.days.first_where(it => it.day == days_ago(ago))?.separated else 0,
-        )
-        return :seen(separated, report.outcomes.size)
+        days = List.filled_by(2, ago => {
+          kept = report.days.first_where(it => it.day == days_ago(ago))
+          aside = report.days_aside.first_where(it => it.day == days_ago(ago))
+          ((kept?.separated else 0) + (aside?.separated else 0), aside is not none)
+        })
+
+        return :seen(days, report.outcomes.size)
       }
     }
   } catch e {
@@ -121,14 +148,15 @@ fn any_count(edit rng: Rng) -> Count {
 }
 
 fn any_act(edit rng: Rng, person: Person) -> Act {
-  match rng.below(if person is :coordinator { 12 } else { 8 }) {
+  match rng.below(if person is :coordinator { 15 } else { 8 }) {
     0..=2 => :add(any_count(edit rng))
     3..=5 => :correct(any_count(edit rng), any_count(edit rng))
     6 => :delete(any_count(edit rng))
     7 => :look
     8 | 9 => :record_visit(rng.below(2))
     10 => :delete_visit(rng.below(2))
-    else => :set_closed(rng.below(2) == 0)
+    11 => :set_closed(rng.below(2) == 0)
+    else => :set_aside(any_count(edit rng), is_aside: rng.below(3) > 0)
   }
 }
 

@@ -4,6 +4,7 @@ import time { Date, DayNumber }
 import server/backend { Now, User }
 import ./calendar
 import ./curve { Gains }
+import ./days_aside { LaneDay }
 import ./definitions
 import ./follow_up { DayTotal }
 import ./history { Day, Outcome, Present }
@@ -71,9 +72,14 @@ export query summaries(user: User, db: State, now: Now) -> List<Summary> {
   db.all_lanes(user).map(((id, saved)) => Summary(Lane(id, saved), Present(db, user, id, today)))
 }
 
-// Both lists have the oldest first. They include a week that isn't counted yet, so where the latest
-// visit stands today is in `summary`.
-pub data LaneReport { summary: Summary, outcomes: List<Outcome>, days: List<Day> }
+// The lists have the oldest first. They include a week that isn't counted yet, so where the latest
+// visit stands today is in `summary`. A day that's set aside is only in `days_aside`.
+pub data LaneReport {
+  summary: Summary,
+  outcomes: List<Outcome>,
+  days: List<Day>,
+  days_aside: List<LaneDay>,
+}
 
 export query of_lane(user: User, db: State, now: Now, lane_id: Text) -> LaneReport {
   claim succeeds == (db.lanes.row(lane_id) is not none)
@@ -84,11 +90,12 @@ export query of_lane(user: User, db: State, now: Now, lane_id: Text) -> LaneRepo
   claim if succeeds { history.days_of(result.outcomes) == db.saved_visits(lane_id) }
   claim if succeeds {
     every outcome in result.outcomes {
-      outcome.is_as_defined(db.saved_visits(lane_id), db.saved_tallies(lane_id))
+      outcome.is_as_defined(db.saved_visits(lane_id), db.kept_tallies(lane_id))
     }
   }
 
   claim if succeeds { history.are_counted_as_shown(result.days, result.outcomes) }
+  claim if succeeds { days_aside.are_as_saved(result.days_aside, db, lane_id) }
 
   lane = Lane(lane_id, db.lane(user, lane_id))
   present = Present(db, user, lane_id, calendar.today(now))
@@ -96,5 +103,6 @@ export query of_lane(user: User, db: State, now: Now, lane_id: Text) -> LaneRepo
     summary: Summary(lane, present),
     days: present.all.days(),
     outcomes: present.all.outcomes,
+    days_aside: days_aside.of_lane(db, user, lane_id),
   }
 }

@@ -9,7 +9,7 @@ pub State is saved_state.Stored {
   // This runs after every change, whichever mutation, job or sign-up made it. If a rule is broken,
   // nothing is saved. `stet prove` shows that no change breaks a rule that has a `proved require`.
   fn rules(before: State, after: State, edit tx: saved_state.Tx) {
-    State { names, lanes, visits, invitations, tallies } = after
+    State { names, lanes, visits, days_aside, invitations, tallies } = after
     role = roles.with_rank(tx.role)
 
     only_own_name = names.all_changes(before.names, (member_id, _, _) => member_id == tx.user_id)
@@ -75,6 +75,12 @@ pub State is saved_state.Stored {
     )
     proved require kept_own_visits
 
+    kept_days_aside = tx.keeps_rule(
+      "only a coordinator sets a day aside or puts it back",
+      days_aside.all_changes(before.days_aside, (_, _, _) => role is :coordinator),
+    )
+    proved require kept_days_aside
+
     today = calendar.today(tx.now)
     none_in_future = tallies.all_changes(
       before.tallies,
@@ -98,11 +104,16 @@ pub State is saved_state.Stored {
   // These also hold of the rows that a release starts with. No lane is ever removed, so it's enough
   // to look at the rows that refer to one.
   fn invariants(before: State, after: State, edit checks: saved_state.Checks) {
-    State { lanes, visits, tallies, .. } = after
+    State { lanes, visits, days_aside, tallies, .. } = after
     all_in_lanes = tallies.all_changes(
       before.tallies,
       (key, was, _) => was is not none or lanes.has(key.0),
-    ) and visits.all_changes(before.visits, (key, was, _) => was is not none or lanes.has(key.0))
+    )
+      and visits.all_changes(before.visits, (key, was, _) => was is not none or lanes.has(key.0))
+      and days_aside.all_changes(
+        before.days_aside,
+        (key, was, _) => was is not none or lanes.has(key.0),
+      )
     kept_in_lanes = checks.keeps_rule("every record is in a lane that exists", all_in_lanes)
     proved require kept_in_lanes
   }

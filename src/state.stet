@@ -80,6 +80,7 @@ pub type State {
   pub names: store.Table<Text, UserName> = store.Table(),
   pub lanes: store.Table<Text, Lane, store.InMemory, LaneIndexes> = store.Table(),  // by id
   pub visits: store.Table<(Text, Date), Visit> = store.Table(),  // by lane id and day
+  pub days_aside: store.Table<(Text, Date), ()> = store.Table(),  // by lane id and day
   pub invitations: store.Table<Text, Invitation> = store.Table(),  // by the invited person's id
   tallies: store.Table<TallyKey, Tally, store.InMemory, TallyIndexes> = store.Table(),
 }

@@ -12,6 +12,7 @@ fn sample_state() -> State {
   sample.lanes.insert("old", Lane { name: "Old Lane", area: "Kothrud", is_closed: true })
   sample.tallies.insert(("temple", days_ago(1), "asha"), tally)
   sample.visits.insert(("temple", days_ago(1)), Visit { worker_id: "om" })
+  sample.days_aside.insert(("old", days_ago(1)), ())
   sample.invitations.insert("invited", Invitation { sender_id: "nobody" })
   sample
 }
@@ -97,6 +98,15 @@ test "a visit is to a lane that exists, on a day that has come" {
     :outreach_worker,
     db => db.visits.put(("temple", days_ago(-1)), visit),
   )
+}
+
+test "only a coordinator sets a day aside or puts it back, and only in a lane that exists" {
+  role = each(Role.collector, :outreach_worker, :coordinator)
+  expect is_allowed("asha", role, db => db.days_aside.put(("temple", days_ago(1)), ()))
+    == (role == :coordinator)
+  expect is_allowed("asha", role, db => db.days_aside.remove(("old", days_ago(1))))
+    == (role == :coordinator)
+  expect not is_allowed("asha", role, db => db.days_aside.put(("well", days_ago(1)), ()))
 }
 
 test "a closed lane takes nothing new" {

@@ -46,7 +46,7 @@ export mutation record(user: User, edit db: State, edit tx: Tx, lane_id: Text, d
 
   claim db.visits.differs_only_at(old db.visits, (lane_id, day))
   claim if succeeds {
-    result == definitions.starting_level(day.day_number(), db.saved_tallies(lane_id))
+    result == definitions.starting_level(day.day_number(), db.kept_tallies(lane_id))
   }
 
   state.permit(user, :record_visit)

@@ -1,9 +1,10 @@
 #!/usr/bin/env python3
 """Gives the built server a team's year in 120 lanes, from 16 phones at once, and restarts it.
 
-Collectors share lanes, and correct, move and delete tallies. Some visits are deleted, and some
-lanes closed. The curves, the lists, the download and each collector's own tallies then have to
-match a plain model that's written from NOTES.md, and shares no code with the server.
+Collectors share lanes, and correct, move and delete tallies. Some visits are deleted, some lanes
+closed, and some days set aside or put back. The curves, the lists, the download and each
+collector's own tallies then have to match a plain model that's written from NOTES.md, and shares
+no code with the server.
 """
 import csv
 import http.client
@@ -19,7 +20,7 @@ import uuid
 from collections import defaultdict
 from concurrent.futures import ThreadPoolExecutor
 from contextlib import contextmanager
-from dataclasses import dataclass, replace
+from dataclasses import dataclass, field, replace
 from datetime import datetime, timedelta, timezone
 from fractions import Fraction
 from itertools import groupby
@@ -45,6 +46,7 @@ class Lane:
     area: str
     visits: dict  # who went, by day
     tallies: dict  # (separated, served), by (day, collector)
+    days_aside: set = field(default_factory=set)
     is_closed: bool = False
     id: str = ""
 
@@ -61,10 +63,12 @@ def level(counts):
     return nearest(100 * sum(count[0] for count in counts), sum(count[1] for count in counts))
 
 
-def daily_totals(lane):
+def daily_totals(lane, aside=False):
+    """Returns those of the days that count, or else of those that are set aside."""
     totals = defaultdict(lambda: (0, 0))
     for (day, _), (separated, served) in lane.tallies.items():
-        totals[day] = (totals[day][0] + separated, totals[day][1] + served)
+        if (day in lane.days_aside) == aside:
+            totals[day] = (totals[day][0] + separated, totals[day][1] + served)
     return dict(sorted(totals.items()))
 
 
@@ -265,6 +269,18 @@ def delete_visits_and_close_lanes(cookies, lanes, rng):
             lane.is_closed = True
 
 
+def lane_day(lane, day):
+    is_aside = day in lane.days_aside
+    separated, served = daily_totals(lane, is_aside).get(day, (0, 0))
+    counts = {"served": served, "separated": separated}
+    return {"lane_id": lane.id, "day": date(day), **counts, "is_aside": is_aside}
+
+
+def set_aside_or_put_back(phone, lane, day):
+    phone.call("days_aside/set", seen=lane_day(lane, day), is_aside=day not in lane.days_aside)
+    lane.days_aside ^= {day}
+
+
 def change_tallies(cookie, collector, places, lanes):
     phone, rng = Phone(cookie), random.Random(collector)
     for lane, day in rng.sample(places, 500):
@@ -297,8 +313,17 @@ def play_year(log, lanes, rng):
     with ThreadPoolExecutor(16) as pool:
         list(pool.map(lambda lane: send_lane(cookies, lane), lanes))
         delete_visits_and_close_lanes(cookies, lanes, rng)
+        admin = Phone(cookies["admin"])
+        for lane in lanes[::2]:
+            days = list(daily_totals(lane))
+            for day in set(rng.sample(days, len(days) // 10) + days[-1:]):
+                set_aside_or_put_back(admin, lane, day)
         places = {name: own_places(lanes, name) for name in COLLECTORS}
         list(pool.map(lambda who: change_tallies(cookies[who], who, places[who], lanes), places))
+    admin = Phone(cookies["admin"])
+    for lane in lanes:
+        for day in sorted(lane.days_aside)[::3]:
+            set_aside_or_put_back(admin, lane, day)
     return cookies
 
 
@@ -381,6 +406,14 @@ def check_download(phone, lanes):
     assert sorted(csv.reader(sheet.splitlines()[1:])) == sorted(expected)
 
 
+def check_days_aside(phone, lanes):
+    assert any(lane.is_closed and lane.days_aside for lane in lanes)
+    for lane in lanes:
+        report = phone.call("reports/of_lane", lane_id=lane.id)
+        assert report["days_aside"] == [lane_day(lane, day) for day in sorted(lane.days_aside)]
+        assert [it["day"] for it in report["days"]] == [date(day) for day in daily_totals(lane)]
+
+
 def check_own_tallies(phone, collector, lanes):
     own = [entry(lane, day, collector) for lane, day in own_places(lanes, collector)]
     history = timed(phone, "rounds/history", query={})
@@ -406,8 +439,8 @@ def check_long_texts(phone):
     """Fills each text that a list is narrowed or sorted by, to nearly the limit on a request."""
     for unit in ["É", "ग", "a", "a ", "a,", "\u200b"]:
         text = unit * (1_800_000 // len(unit.encode()))
-        for field in ["search", "filter", "sort"]:
-            check_is_quick(phone, "rounds/history", query={field: text})
+        for part in ["search", "filter", "sort"]:
+            check_is_quick(phone, "rounds/history", query={part: text})
         check_is_quick(phone, "overview/of", area=text, kind="all")
 
 
@@ -422,6 +455,7 @@ def main():
             check_curves(phone, lanes)
             check_lists(phone, lanes)
             check_download(phone, lanes)
+            check_days_aside(phone, lanes)
             check_long_texts(Phone(cookies["asha"]))
             for name in cookies:
                 check_own_tallies(Phone(cookies[name]), name, lanes)

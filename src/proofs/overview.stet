@@ -14,7 +14,7 @@ proof fn one_more_visit(db: State, lane_id: Str, kind: VisitKind, i: Int) {
     lane_gains(week, db, lane_id, of_kind(kind, visits[..i + 1]))
       == lane_gains(week, db, lane_id, of_kind(kind, visits[..i]))
         + if includes(kind, is_first: i == 0) {
-          as_list(definitions.gain(week, visits[i], visits, db.saved_tallies(lane_id)))
+          as_list(definitions.gain(week, visits[i], visits, db.kept_tallies(lane_id)))
         } else {
           []
         }

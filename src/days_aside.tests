@@ -1,0 +1,159 @@
+import random
+import server/scenarios { TestClient, kill, start }
+import ./account { signed_in }
+import ./calendar { days_ago }
+import ./main { play }
+import ./new_week { team_on_day }
+import ./overview { Overview }
+import ./people { collector }
+import ./reports { LaneReport, Summary }
+import ./revisits { Revisits }
+import ./rounds
+import ./sample_team { Team, empty_team }
+import ./tallies { add_tally, correct_tally, entry, tallies_of }
+import ./visits
+
+with scenarios
+
+// A day as the lane's table has it now.
+fn shown(person: TestClient, lane_id: Str, ago: Int) -> LaneDay {
+  (report, day) = (person.send(Server.reports.of_lane(lane_id)), days_ago(ago))
+  if report.days_aside.first_where(it => it.day == day) is some(aside) { return aside }
+  total = report.days.first_where(it => it.day == day)
+  LaneDay {
+    lane_id,
+    day,
+    served: total?.served else 0,
+    separated: total?.separated else 0,
+    is_aside: false,
+  }
+}
+
+pub fn set_aside(person: TestClient, lane_id: Str, ago: Int, is_aside: Bool = true) {
+  person.send(Server.days_aside.set(Seen.of(shown(person, lane_id, ago)), is_aside))
+}
+
+// Today is day 14. Week 1 has 70% and week 2 has 40%, but Bo has entered 500 of 500 for day 12.
+fn with_stray_tally() -> (Team, TestClient) {
+  (team, bo) = (team_on_day(14, List.filled(7, 70) + List.filled(7, 40)), collector("bo"))
+  add_tally(bo, team.temple, ago: 2, separated: 500, served: 500)
+  (team, bo)
+}
+
+// Returns the level now, the days that it's from, and the homes lost, if the lane has slipped.
+fn slipped_card(team: Team) -> (Int, Int, Int)? {
+  found = team.om.send(Server.revisits.list())
+  card = try found.slipped.first()
+  (card.now.percent(), card.now.days, card.homes_lost)
+}
+
+test "setting aside a stray tally's day puts its lane back on the slipped list" {
+  play(() => {
+    (team, bo) = with_stray_tally()
+    summary = team.om.send(Server.reports.of_lane(team.temple)).summary
+    expect summary.standing is :holding and summary.now == 65
+    (round, own) = (bo.send(Server.rounds.round()), tallies_of(bo))
+    set_aside(signed_in("admin"), team.temple, ago: 2)
+    expect slipped_card(team) == (40, 6, 30)
+    expect team.om.send(Server.overview.of("", :all)).points.map(point => point.gain) == [30, 0]
+    sheet = team.om.get("/daily-totals.csv").body
+    expect sheet.lines().size == 15 and not sheet.contains("2027-02-27")
+    expect bo.send(Server.rounds.round()) == round and tallies_of(bo) == own
+  })
+}
+
+test "a day stays aside through a correction and a restart, until a coordinator puts it back" {
+  play(() => {
+    ((team, bo), admin) = (with_stray_tally(), signed_in("admin"))
+    set_aside(admin, team.temple, ago: 2)
+    for person in [bo, team.om] {
+      expect set_aside(person, team.temple, ago: 2, is_aside: false) fails e
+        and e.kind is :forbidden
+      expect set_aside(person, team.temple, ago: 3) fails e and e.kind is :forbidden
+    }
+
+    correct_tally(
+      bo,
+      entry(team.temple, 2, 500, served: 500),
+      entry(team.temple, 2, 200, served: 500),
+    )
+    kill()
+    start([])
+    expect shown(team.om, team.temple, ago: 2) == LaneDay {
+      lane_id: team.temple,
+      day: days_ago(2),
+      served: 600,
+      separated: 240,
+      is_aside: true,
+    }
+
+    expect slipped_card(team) == (40, 6, 30)
+    set_aside(admin, team.temple, ago: 2, is_aside: false)
+    expect slipped_card(team) == (40, 7, 51)
+  })
+}
+
+test "a day that's set aside isn't one of a new week's three" {
+  play(() => {
+    team = team_on_day(10, List.filled(7, 70) + [40, 40, 40])
+    expect slipped_card(team) == (40, 3, 30)
+    set_aside(signed_in("admin"), team.temple, ago: 1)
+    expect slipped_card(team) is none
+  })
+}
+
+test "a day can't be set aside if its totals have changed since they were seen, or if it has none" {
+  play(() => {
+    ((team, bo), admin) = (with_stray_tally(), signed_in("admin"))
+    seen = shown(admin, team.temple, ago: 2)
+    bo.send(Server.tallies.delete(Seen.of(entry(team.temple, 2, 500, served: 500))))
+    expect admin.send(Server.days_aside.set(Seen.of(seen), true)) fails _
+    expect set_aside(admin, team.temple, ago: each(-1, 14)) fails e
+      and e.message == "That day has no tallies to set aside."
+    expect admin.send(Server.reports.of_lane(team.temple)).days_aside.is_empty()
+  })
+}
+
+// All that the team is told of a lane, which is the only one with any records.
+fn everything_shown(team: Team) -> (LaneReport, List<Summary>, Revisits, Overview, Text) {
+  (
+    LaneReport { ..team.om.send(Server.reports.of_lane(team.temple)), days_aside: [] },
+    team.om.send(Server.reports.summaries()),
+    team.om.send(Server.revisits.list()),
+    team.om.send(Server.overview.of("", :all)),
+    team.om.get("/daily-totals.csv").body,
+  )
+}
+
+test "everything is as if a day that's set aside had no tallies, and as it was once it's put back" (
+  seed: u64,
+) {
+  set_time_limit(5m)
+  play(() => {
+    (team, admin) = (empty_team(), signed_in("admin"))
+    var rng = random.new(seed), days = List.filled_by(40, ago => Int(ago))
+    rng.shuffle(edit days)
+    team.fill(team.temple, days[..rng.below(3)], [])
+    rng.shuffle(edit days)
+    (kept, stray) = (days[..rng.below(20)], days[20..21 + rng.below(5)])
+    for ago in kept { add_tally(team.asha, team.temple, ago, rng.below(101)) }
+    without_them = everything_shown(team)
+    for ago in stray { add_tally(team.asha, team.temple, ago, rng.below(101)) }
+    with_them = everything_shown(team)
+
+    for ago in stray { set_aside(admin, team.temple, ago) }
+    expect everything_shown(team) == without_them
+    for ago in stray { set_aside(admin, team.temple, ago, is_aside: false) }
+    expect everything_shown(team) == with_them
+  })
+}
+
+test "a new visit's starting level leaves out a day that's set aside in its own lane, and no other" {
+  play(() => {
+    team = empty_team()
+    for lane in [team.temple, team.well] { team.fill(lane, [], [(2, 20), (1, 80)]) }
+    set_aside(signed_in("admin"), team.temple, ago: 1)
+    expect team.om.send(Server.visits.record(team.temple, days_ago(0))) == 20
+    expect team.om.send(Server.visits.record(team.well, days_ago(0))) == 50
+  })
+}
