@@ -1,6 +1,7 @@
 // A coordinator takes a lane's day out of the figures, or puts it back. They go by the day's
 // totals, and its tallies stay as they are.
 import calls { Seen }
+import fields
 import time { Date }
 import server/backend { User }
 import ./follow_up { DayTotal }
@@ -9,6 +10,8 @@ import ./state { State }
 
 // This is what someone saw when they decided. Both counts are 0 if the day has no tallies.
 pub data LaneDay { lane_id: Text, day: Date, served: Int, separated: Int, is_aside: Bool }
+
+pub LaneDay is fields.Fields
 
 pub spec fn LaneDay.is_as_saved(self, db: State) -> Bool {
   @served == follow_up.served_on(@day.day_number(), db.saved_tallies(@lane_id))

@@ -1,5 +1,6 @@
 import random
-import server/scenarios { TestClient, kill, start }
+import test_tabs { css }
+import server/scenarios { TestClient, kill, start, wait }
 import ./account { signed_in }
 import ./calendar { days_ago }
 import ./main { play }
@@ -9,9 +10,10 @@ import ./people { collector }
 import ./reports { LaneReport, Summary }
 import ./revisits { Revisits }
 import ./rounds
-import ./sample_team { Team, empty_team }
+import ./sample_team { Team, empty_team, table_rows }
 import ./tallies { add_tally, correct_tally, entry, tallies_of }
 import ./visits
+import ./lanes
 
 with scenarios
 
@@ -155,5 +157,68 @@ test "a new visit's starting level leaves out a day that's set aside in its own 
     set_aside(signed_in("admin"), team.temple, ago: 1)
     expect team.om.send(Server.visits.record(team.temple, days_ago(0))) == 20
     expect team.om.send(Server.visits.record(team.well, days_ago(0))) == 50
+  })
+}
+
+// ## Through the page
+
+test "a coordinator sets a day aside and puts it back, in an open or a closed lane" with test_tabs {
+  play(() => {
+    ((team, bo), admin) = (with_stray_tally(), signed_in("admin"))
+    if each(false, true) {
+      admin.send(Server.lanes.set_closed(Seen.of(admin.send(Server.lanes.list())[0]), true))
+    }
+
+    tab = admin.open_tab("/lanes/{team.temple}")
+    expect tab.texts(css(".stats dd")) == ["40%", "70%", "65%"]
+    tab.click("Set Feb 27, 2027 aside")
+    tab.click("Set it aside")
+    expect tab.texts(css(".stats dd")) == ["40%", "70%", "40%"]
+    expect tab.texts(css(".visit li")) == ["Wk 1 70%", "Wk 2 40%"]
+    expect tab.count(css(".plot circle")) == 14
+
+    for person in [bo, team.om] {
+      theirs = person.open_tab("/lanes/{team.temple}")
+      expect table_rows(theirs)[1..3] == [
+        "Feb 28, 2027 | 40 of 100 (40%) | Week 2 from Feb 15",
+        "Feb 27, 2027 | 540 of 600 (90%) | Set aside",
+      ]
+      expect theirs.count(css("tbody button")) == 0
+    }
+
+    tab.click("Put Feb 27, 2027 back")
+    expect tab.texts(css(".stats dd")) == ["40%", "70%", "65%"]
+    expect table_rows(tab)[2] == "Feb 27, 2027 | 540 of 600 (90%) | Week 2 from Feb 15 | "
+  })
+}
+
+test "a day stays aside, and can be put back, when its tallies are deleted or added to"
+    with test_tabs {
+  play(() => {
+    (team, admin) = (empty_team(), signed_in("admin"))
+    add_tally(team.asha, team.temple, ago: 1, separated: 90)
+    set_aside(admin, team.temple, ago: 1)
+    team.asha.send(Server.tallies.delete(Seen.of(entry(team.temple, 1, 90))))
+    is_added_to = each(false, true)
+    if is_added_to { add_tally(team.asha, team.temple, ago: 1, separated: 30) }
+    tab = admin.open_tab("/lanes/{team.temple}")
+    counts = if is_added_to { "30 of 100 (30%)" } else { "No tallies" }
+    expect table_rows(tab) == ["Feb 28, 2027 | {counts} | Set aside | "]
+    expect tab.screen().contains("There are no tallies that count.")
+    tab.click("Put Feb 28, 2027 back")
+    expect not tab.is_visible("Set aside")
+    expect tab.count(css(".plot circle")) == if is_added_to { 1 } else { 0 }
+  })
+}
+
+test "a tally that's mended while the coordinator is being asked isn't set aside" with test_tabs {
+  play(() => {
+    ((team, bo), admin) = (with_stray_tally(), signed_in("admin"))
+    tab = admin.open_tab("/lanes/{team.temple}")
+    tab.click("Set Feb 27, 2027 aside")
+    bo.send(Server.tallies.delete(Seen.of(entry(team.temple, 2, 500, served: 500))))
+    wait(2s)
+    tab.click("Set it aside")
+    expect not shown(admin, team.temple, ago: 2).is_aside
   })
 }

@@ -1,10 +1,10 @@
 // One lane's whole story.
 import locale
-import extra/data_table { column }
 import ../../share/levels { Level, days_to_count }
 import ../../src/account
-import ../../src/history { Day, Outcome }
+import ../../src/history { Outcome }
 import ../../src/reports { Summary }
+import ./day_table { DayTable }
 import ./lane_forms { LaneMenu }
 import ./layout { Shell }
 import ./standing_views { LaneBadge, StandingBadge, percent_text }
@@ -33,7 +33,12 @@ view LaneScreen(id: Text) at "/lanes/{id}" in Shell {
   }
   if @report.days.is_empty() {
     <p class="empty">
-      "There are no tallies yet. A visit needs some from the two weeks before it."
+      if @report.days_aside.is_empty() {
+        "There are no tallies yet."
+      } else {
+        "There are no tallies that count."
+      }
+      " A visit needs some from the two weeks before it."
     </p>
   } else {
     <Figures summary={@report.summary}/>
@@ -55,7 +60,9 @@ view LaneScreen(id: Text) at "/lanes/{id}" in Shell {
         }
       </ul>
     </section>
-    <section><h2>"Day by day"</h2><DayTable days={@report.days}/></section>
+    <section>
+      <h2>"Day by day"</h2><DayTable report={@report} may_set_aside={@me.allowed.has(:manage)}/>
+    </section>
   </div>
   if @is_recording {
     <VisitDialog lane={@lane} today={@me.today} on.close={@is_recording = false}/>
@@ -98,36 +105,4 @@ view VisitRow(outcome: Outcome, summary: Summary) {
 fn start_text(start: Level?) -> Text {
   level = start else return "There were no tallies in the two weeks before."
   "Started at {level.percent()}%, from {level.days.with_noun("day", "days")} of tallies."
-}
-
-view DayTable(days: List<Day>) {
-  live columns = [
-    column("day", "Day"),
-    column("percent", "Separated"),
-    column("week", "After a visit", sortable: false),
-  ]
-  var query = data_table.Query { page_size: 10 }
-  live table = data_table.table(
-    days,
-    it => "{it.day}",
-    @columns,
-    @query,
-    default_sort: "-day",
-    on.query: @query = value,
-  )
-
-  <data_table.Table table={@table} label="Day by day" empty="There are no tallies yet.">
-    view cell(it, field) {
-      match field {
-        "day" => "{locale.date(it.day)}"
-        "percent" => "{it.separated} of {it.served} ({it.percent}%)"
-        else => if it.visit is some(visit) and it.week is some(week) {
-          "Week {week} from {locale.date(visit, :month_and_day)}"
-        } else {
-          "–"
-        }
-      }
-    }
-  </data_table.Table>
-  <data_table.Footer table={@table}/>
 }
