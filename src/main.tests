@@ -114,6 +114,7 @@ test "every screen fits a small phone, and the top bar fits any window" with sce
     for width in [360, 660, 750, 770, 900, 1060, 1250] {
       tab.resize(width, 740)
       expect not tab.overflows_horizontally(css("html"))
+      expect not tab.overflows_horizontally(css("div:has(> table)"))
     }
   })
 }

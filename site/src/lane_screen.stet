@@ -43,7 +43,7 @@ view LaneScreen(id: Text) at "/lanes/{id}" in Shell {
   } else {
     <Figures summary={@report.summary}/>
     if @report.summary.week_not_counted is some(week) {
-      <p class="alert" id="not-counted">
+      <p class="alert">
         "Week {week} isn't counted yet. It will be once it has tallies from {days_to_count} days, or when it's over."
       </p>
     }
