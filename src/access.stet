@@ -139,8 +139,9 @@ pub spec fn State.kept_tallies(self, lane_id: Str) -> [DayTotal] {
 pub fn State.kept_totals(self, user: User, lane_id: Str) -> List<DayTotal> {
   claim follow_up.are_totals_of(result, @kept_tallies(lane_id))
 
+  totals = @day_totals(user, lane_id)
   aside = Set.of(@days_set_aside(user, lane_id).map(day => day.day_number()))
-  @day_totals(user, lane_id).filter(total => not aside.has(total.day))
+  if aside.is_empty() { totals } else { totals.filter(total => not aside.has(total.day)) }
 }
 
 // Gives the oldest first.
