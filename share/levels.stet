@@ -32,7 +32,15 @@ pub fn percent(separated: Int, served: Int) -> Int {
 pub data Level { served: Int, separated: Int, days: Int }
   where 0 <= separated <= served and served > 0 and days > 0
 
+// The same as `percent`, for claims. It can't overflow, so they needn't assume that it returns.
+pub spec fn Level.exact_percent(self) -> Int {
+  opaque
+
+  (200 * @separated + @served).floor_div(2 * @served)
+}
+
 pub fn Level.percent(self) -> Int {
+  claim result == @exact_percent()
   claim -@served < 2 * (result * @served - 100 * @separated) <= @served
 
   percent(@separated, @served)

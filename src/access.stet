@@ -141,6 +141,15 @@ pub fn State.kept_totals(self, user: User, lane_id: Str) -> List<DayTotal> {
 
   totals = @day_totals(user, lane_id)
   aside = Set.of(@days_set_aside(user, lane_id).map(day => day.day_number()))
+  prove every day: DayNumber {
+    aside.has(day) == (@days_aside.row((lane_id, Date.from_day_number(day))) is not none)
+  }
+
+  proof follow_up.totals_of_some_days(totals, @saved_tallies(lane_id), day => not aside.has(day))
+  prove identical(
+    @kept_tallies(lane_id),
+    @saved_tallies(lane_id).filter(tally => not aside.has(tally.day)),
+  )
   if aside.is_empty() { totals } else { totals.filter(total => not aside.has(total.day)) }
 }
 

@@ -25,6 +25,10 @@ fn LaneDay.new(db: State, lane_id: Str, day: Date, totals: [DayTotal]) -> LaneDa
   claim result.lane_id == lane_id and result.day == day and result.is_as_saved(db)
 
   total = totals.first_where(it => it.day == day.day_number())
+  if total is some(found) {
+    proof follow_up.is_its_days_sum(found, totals)
+  }
+
   LaneDay {
     lane_id,
     day,

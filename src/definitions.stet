@@ -85,6 +85,8 @@ pub spec fn was_up(week: Int, visit: Int, visits: [DayNumber], tallies: [DayTota
 // The tallies that say where a lane stands today. Until the week that today falls in, after the
 // latest visit, has tallies from 3 different days, they're those from before that week.
 pub spec fn counted_on(today: Int, visits: [DayNumber], tallies: [DayTotal]) -> [DayTotal] {
+  opaque
+
   latest = visits.last() else return tallies
   first_day = today - (today - latest - 1).floor_mod(7)
   if today <= latest or has_three_days(first_day, tallies) { return tallies }

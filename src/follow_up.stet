@@ -1,4 +1,6 @@
 // Lines up one lane's tallies with one of its visits. Nothing here depends on their order.
+part proofs/follow_up
+
 import time { DayNumber }
 import ../share/levels { Level, days_before_visit, days_to_count }
 import ./definitions { belongs_to, is_in_week }
@@ -130,9 +132,22 @@ pub fn week_number(visit: DayNumber, day: DayNumber) -> Int { (day - visit + 6) 
 // Leaves out the week that today falls in after the latest visit, if it has too few days so far.
 // `visits` has the oldest first.
 pub fn counted_on(today: DayNumber, visits: [DayNumber], totals: [DayTotal]) -> List<DayTotal> {
+  proved require every i in 1..totals.size { totals[i - 1].day < totals[i].day }
+  claim result == definitions.counted_on(today, visits, totals)
+
+  // One morning never decides a week by itself, and no tally is kept waiting for more than a week.
+  claim if visits.last() is some(visit)
+      and visit < today
+      and every total in totals { total.day <= today - 7 or total.day == today } {
+    every total in result { total.day != today }
+  }
+
+  claim every total in totals { total.day > today - 7 or result.has(total) }
+
   latest = visits.last() else return totals
   first_day = latest + 7 * week_number(latest, today) - 6
   days = totals.count(total => first_day <= total.day < first_day + 7)
+  proof three_totals_are_three_days(first_day, totals)
   if today <= latest or days >= days_to_count { return totals }
   totals.filter(total => total.day < first_day)
 }

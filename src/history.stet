@@ -35,17 +35,22 @@ pub spec fn days_of(outcomes: [Outcome]) -> [DayNumber] {
 // Its levels and its standing are those that definitions.stet gives for these visits and tallies.
 pub spec fn Outcome.is_as_defined(self, visits: [DayNumber], tallies: [DayTotal]) -> Bool {
   visit = @day.day_number()
-  @start?.percent() == definitions.starting_level(visit, tallies)
+  @start?.exact_percent() == definitions.starting_level(visit, tallies)
     and (every week: Int {
       percent_in(week, @weeks) == definitions.week_level(week, visit, visits, tallies)
     })
     and definitions.is_latest_level(percent_in(@weeks.size, @weeks), visit, visits, tallies)
-    and definitions.is_best_level(percents(@weeks).max(), visit, visits, tallies)
+    and definitions.is_best_level(
+      @weeks.filter_map(week => week?.exact_percent()).max(),
+      visit,
+      visits,
+      tallies,
+    )
     and @standing == definitions.standing_after(visit, visits, tallies)
 }
 
 spec fn percent_in(week: Int, weeks: [Level?]) -> Int? {
-  if 1 <= week <= weeks.size { weeks[week - 1]?.percent() } else { none }
+  if 1 <= week <= weeks.size { weeks[week - 1]?.exact_percent() } else { none }
 }
 
 fn Outcome.new(day: Date, visits: [DayNumber], totals: [DayTotal]) -> Outcome {
@@ -82,9 +87,15 @@ pub spec fn History.is_of(self, visits: [DayNumber], tallies: [DayTotal]) -> Boo
 
 pub fn History.new(db: State, user: User, lane_id: Str) -> History {
   claim result.is_of(db.saved_visits(lane_id), db.kept_tallies(lane_id))
+  claim result.is_of(db.saved_visits(lane_id), result.totals)
 
   past = lined_up(db.visit_days(user, lane_id), db.kept_totals(user, lane_id))
-  proof is_of_tallies(past, db.kept_tallies(lane_id))
+  proof all_hold_of_tallies(
+    past.outcomes,
+    db.saved_visits(lane_id),
+    past.totals,
+    db.kept_tallies(lane_id),
+  )
   past
 }
 
@@ -119,7 +130,21 @@ pub fn Present.new(db: State, user: User, lane_id: Str, today: Date) -> Present 
   visit_days = all.outcomes.map(outcome => outcome.day)
   totals =
     follow_up.counted_on(today.day_number(), visit_days.map(day => day.day_number()), all.totals)
+  spec visits = db.saved_visits(lane_id)
+  spec tallies = counted_tallies(db, lane_id, today)
+  prove identical(visit_days.map(day => day.day_number()), visits)
+  proof follow_up.totals_of_counted(
+    today.day_number(),
+    visits,
+    all.totals,
+    db.kept_tallies(lane_id),
+  )
+  prove follow_up.are_totals_of(totals, tallies)
   counted = if totals == all.totals { copy all } else { lined_up(visit_days, totals) }
+  prove follow_up.are_totals_of(counted.totals, tallies)
+  prove days_of(counted.outcomes) == visits
+  prove every outcome in counted.outcomes { outcome.is_as_defined(visits, counted.totals) }
+  proof all_hold_of_tallies(counted.outcomes, visits, counted.totals, tallies)
   Present { all, counted }
 }
 
@@ -134,14 +159,18 @@ pub fn Present.week_not_counted(self) -> Int? {
 }
 
 // Leaves out the weeks that have no tallies.
-pub fn percents(weeks: [Level?]) -> List<Int> { weeks.filter_map(week => week?.percent()) }
+pub fn percents(weeks: [Level?]) -> List<Int> {
+  claim result == weeks.filter_map(week => week?.exact_percent())
+
+  weeks.filter_map(week => week?.percent())
+}
 
 // It's empty if there's no starting level to compare with.
 pub fn Outcome.gains(self) -> Gains {
   claim every week: Int {
     curve.gain_in(week, result)
       == if @start is some(start) {
-        percent_in(week, @weeks).map(level => level - start.percent())
+        percent_in(week, @weeks).map(level => level - start.exact_percent())
       } else {
         none
       }

@@ -69,7 +69,12 @@ export query summaries(user: User, db: State, now: Now) -> List<Summary> {
   claim succeeds and every summary in result { summary.is_as_saved(db, calendar.today(now)) }
 
   today = calendar.today(now)
-  db.all_lanes(user).map(((id, saved)) => Summary(Lane(id, saved), Present(db, user, id, today)))
+  var found = List<Summary>()
+  for (id, saved) in db.all_lanes(user) {
+    found.push(Summary(Lane(id, saved), Present(db, user, id, today)))
+  }
+
+  found
 }
 
 // The lists have the oldest first. They include a week that isn't counted yet, so where the latest

@@ -3,7 +3,7 @@ part of history
 
 proof fn percent_is_level(level: Level?, totals: [DayTotal]) {
   require follow_up.adds_up(level, totals)
-  claim level?.percent() == definitions.level(totals)
+  claim level?.exact_percent() == definitions.level(totals)
   claim (level is none) == totals.is_empty()
 }
 
@@ -27,24 +27,24 @@ proof fn standing_is_as_defined(outcome: Outcome, visits: [DayNumber], totals: [
   spec visit = outcome.day.day_number()
   spec weeks = outcome.weeks
 
-  require outcome.start?.percent() == definitions.starting_level(visit, totals)
+  require outcome.start?.exact_percent() == definitions.starting_level(visit, totals)
   require every week: Int {
     percent_in(week, weeks) == definitions.week_level(week, visit, visits, totals)
   }
 
   require if weeks.last() is some(week) { week is not none }
-  require outcome.standing == standing.after_visit(outcome.start?.percent(), percents(weeks))
+  require outcome.standing == standing.after_visit(outcome.start?.exact_percent(), percents(weeks))
 
   claim outcome.standing == definitions.standing_after(visit, visits, totals)
 
-  if outcome.start?.percent() is some(start) {
+  if outcome.start?.exact_percent() is some(start) {
     prove every week: Int {
       definitions.gain(week, visit, visits, totals)
         == percent_in(week, weeks).map(level => level - start)
     }
 
     prove percents(weeks).last() == percent_in(weeks.size, weeks)
-    prove every i in 0..weeks.size { percent_in(i + 1, weeks) == weeks[i]?.percent() }
+    prove every i in 0..weeks.size { percent_in(i + 1, weeks) == weeks[i]?.exact_percent() }
     prove every week: Int {
       if percent_in(week, weeks) is some(level) { percents(weeks).has(level) }
     }
@@ -128,16 +128,18 @@ proof fn holds_of_tallies(
   }
 }
 
-proof fn is_of_tallies(past: History, tallies: [DayTotal]) {
-  spec visits = days_of(past.outcomes)
+proof fn all_hold_of_tallies(
+  outcomes: [Outcome],
+  visits: [DayNumber],
+  totals: [DayTotal],
+  tallies: [DayTotal],
+) {
+  require follow_up.are_totals_of(totals, tallies)
+  require every outcome in outcomes { outcome.is_as_defined(visits, totals) }
+  claim every outcome in outcomes { outcome.is_as_defined(visits, tallies) }
 
-  require follow_up.are_totals_of(past.totals, tallies)
-  require every outcome in past.outcomes { outcome.is_as_defined(visits, past.totals) }
-
-  claim past.is_of(visits, tallies)
-
-  prove every outcome in past.outcomes { outcome.is_as_defined(visits, tallies) } by {
-    holds_of_tallies(outcome, visits, past.totals, tallies)
+  prove every outcome in outcomes { outcome.is_as_defined(visits, tallies) } by {
+    holds_of_tallies(outcome, visits, totals, tallies)
   }
 }
 

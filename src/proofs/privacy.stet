@@ -16,14 +16,10 @@ proof fn is_in_both(total: DayTotal, a: [DayTotal], b: [DayTotal]) {
   require follow_up.are_totals_of(a, b) and follow_up.are_totals_of(b, a) and a.has(total)
   claim b.has(total)
 
-  is_its_days_sum(total, a)
-  if b.first_where(other => other.day == total.day) is some(other) { is_its_days_sum(other, b) }
-}
-
-proof fn is_its_days_sum(total: DayTotal, totals: [DayTotal]) {
-  require totals.has(total) and every i in 1..totals.size { totals[i - 1].day < totals[i].day }
-  claim follow_up.served_on(total.day, totals) == total.served
-  claim follow_up.separated_on(total.day, totals) == total.separated
+  follow_up.is_its_days_sum(total, a)
+  if b.first_where(other => other.day == total.day) is some(other) {
+    follow_up.is_its_days_sum(other, b)
+  }
 }
 
 // What a tally adds to a lane's days doesn't depend on the last part of its key.
