@@ -50,8 +50,6 @@ pub fn average(visits: [Gains]) -> List<Point> {
 
   var points = List<Point>()
   for week in 1..=max_weeks {
-    invariant every point in points { is_average_of_its_week(point, visits) }
-
     gains = visits.filter_map(visit => visit.get(week - 1) else none)
     prove identical(gains, gains_in(week, visits))
     if gains.is_empty() { continue }

@@ -112,9 +112,6 @@ fn lined_up(visit_days: [Date], take totals: List<DayTotal>) -> History {
 
   visits = visit_days.map(day => day.day_number())
   outcomes = visit_days.map(day => Outcome(day, visits, totals))
-  prove identical(days_of(outcomes), visits)
-  prove are_lined_up(outcomes, visits, totals)
-  prove are_lined_up(outcomes, days_of(outcomes), totals)
   History { totals, outcomes }
 }
 
@@ -139,11 +136,7 @@ pub fn Present.new(db: State, user: User, lane_id: Str, today: Date) -> Present 
     all.totals,
     db.kept_tallies(lane_id),
   )
-  prove follow_up.are_totals_of(totals, tallies)
   counted = if totals == all.totals { copy all } else { lined_up(visit_days, totals) }
-  prove follow_up.are_totals_of(counted.totals, tallies)
-  prove days_of(counted.outcomes) == visits
-  prove every outcome in counted.outcomes { outcome.is_as_defined(visits, counted.totals) }
   proof all_hold_of_tallies(counted.outcomes, visits, counted.totals, tallies)
   Present { all, counted }
 }

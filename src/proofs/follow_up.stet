@@ -16,9 +16,6 @@ pub proof fn totals_of_some_days(
         == served_on(day, tallies.filter(it => is_kept(it.day)))
       and separated_on(day, totals.filter(it => is_kept(it.day)))
         == separated_on(day, tallies.filter(it => is_kept(it.day)))
-  } by {
-    one_day_of_some(day, totals, is_kept)
-    one_day_of_some(day, tallies, is_kept)
   }
 }
 
@@ -27,12 +24,6 @@ proof fn stays_in_order(totals: [DayTotal], is_kept: fn(Int) -> Bool) {
 
   spec kept = totals.filter(it => is_kept(it.day))
   claim every i in 1..kept.size { kept[i - 1].day < kept[i].day }
-}
-
-proof fn one_day_of_some(day: Int, totals: [DayTotal], is_kept: fn(Int) -> Bool) {
-  spec kept = totals.filter(it => is_kept(it.day))
-  claim served_on(day, kept) == if is_kept(day) { served_on(day, totals) } else { 0 }
-  claim separated_on(day, kept) == if is_kept(day) { separated_on(day, totals) } else { 0 }
 }
 
 pub proof fn is_its_days_sum(total: DayTotal, totals: [DayTotal]) {
@@ -54,11 +45,6 @@ proof fn three_totals_are_three_days(first_day: Int, totals: [DayTotal]) {
   stays_in_order(totals, day => first_day <= day < first_day + 7)
   if week.size >= 3 {
     prove totals.has(week[0]) and totals.has(week[1]) and totals.has(week[2])
-    prove first_day <= week[0].day < week[1].day < week[2].day < first_day + 7
-  } else {
-    prove every total in totals {
-      if first_day <= total.day < first_day + 7 { week.has(total) }
-    }
   }
 }
 
@@ -69,24 +55,9 @@ proof fn three_days_carry_over(first_day: Int, from: [DayTotal], to: [DayTotal])
   prove every total in from {
     any other in to { other.day == total.day }
   } by {
+    // The day has homes served in one list, so it has in the other.
     has_day_if_served(total.day, from)
     has_day_if_served(total.day, to)
-  }
-
-  prove every a in from {
-    every b in from {
-      every c in from {
-        if first_day <= a.day < b.day < c.day < first_day + 7 {
-          definitions.has_three_days(first_day, to)
-        }
-      }
-    }
-  } by {
-    if to.first_where(it => it.day == a.day) is some(x)
-        and to.first_where(it => it.day == b.day) is some(y)
-        and to.first_where(it => it.day == c.day) is some(z) {
-      prove to.has(x) and to.has(y) and to.has(z)
-    }
   }
 }
 
@@ -104,6 +75,8 @@ pub proof fn totals_of_counted(
 
   if visits.last() is some(latest) {
     spec first_day = today - (today - latest - 1).floor_mod(7)
+
+    // Either both lists have three days in that week, or neither has.
     three_days_carry_over(first_day, totals, tallies)
     three_days_carry_over(first_day, tallies, totals)
     totals_of_some_days(totals, tallies, day => day < first_day)

@@ -16,11 +16,7 @@ proof fn week_is_as_defined(week: Int, outcome: Outcome, visits: [DayNumber], to
   claim percent_in(week, outcome.weeks) == definitions.week_level(week, visit, visits, totals)
 
   spec in_week = totals.filter(total => definitions.is_in_week(total.day, week, visit, visits))
-  if 1 <= week <= outcome.weeks.size {
-    percent_is_level(outcome.weeks[week - 1], in_week)
-  } else {
-    filter_none(totals, total => definitions.is_in_week(total.day, week, visit, visits))
-  }
+  if 1 <= week <= outcome.weeks.size { percent_is_level(outcome.weeks[week - 1], in_week) }
 }
 
 proof fn standing_is_as_defined(outcome: Outcome, visits: [DayNumber], totals: [DayTotal]) {
@@ -43,7 +39,6 @@ proof fn standing_is_as_defined(outcome: Outcome, visits: [DayNumber], totals: [
         == percent_in(week, weeks).map(level => level - start)
     }
 
-    prove percents(weeks).last() == percent_in(weeks.size, weeks)
     prove every i in 0..weeks.size { percent_in(i + 1, weeks) == weeks[i]?.exact_percent() }
     prove every week: Int {
       if percent_in(week, weeks) is some(level) { percents(weeks).has(level) }
@@ -91,6 +86,8 @@ proof fn sums_are_same_before(
 
   if end > -719_528 {
     sums_are_same_before(end - 1, totals, tallies, is_counted)
+
+    // The last day adds the same to both.
     adds_one_day(end - 1, totals, is_counted)
     adds_one_day(end - 1, tallies, is_counted)
   }

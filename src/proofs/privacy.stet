@@ -6,6 +6,7 @@ proof fn same_totals(a: [DayTotal], b: [DayTotal]) {
   require follow_up.are_totals_of(a, b) and follow_up.are_totals_of(b, a)
   claim a == b
 
+  // Each has all of the other's totals, and both are in order.
   prove every total in a { b.has(total) } by { is_in_both(total, a, b) }
   prove every total in b { a.has(total) } by { is_in_both(total, b, a) }
 
