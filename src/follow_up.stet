@@ -1,4 +1,4 @@
-// Lines up one lane's tallies with one of its visits. Nothing here depends on their order.
+// Lines up one lane's tallies with one of its visits.
 part proofs/follow_up
 
 import time { DayNumber }

@@ -131,7 +131,8 @@ def as_counted(lane, today):
     days = [day for day in daily_totals(lane) if visit_and_week(lane, day) == (visit, week)]
     if len(days) >= 3:
         return lane
-    return replace(lane, tallies={key: it for key, it in lane.tallies.items() if key[0] not in days})
+    earlier = {key: counts for key, counts in lane.tallies.items() if key[0] not in days}
+    return replace(lane, tallies=earlier)
 
 
 def expected_standing(lane):
@@ -356,7 +357,8 @@ def check_curves(phone, lanes):
             assert bool(points) == (area != "Nowhere")
             assert (found["points"], found["left_out"]) == (points, left_out), (area, kind)
             rise = found.get("rise")
-            assert (rise and (rise["peak"], rise["last_up"], rise.get("gone"))) == expected_rise(points)
+            headline = rise and (rise["peak"], rise["last_up"], rise.get("gone"))
+            assert headline == expected_rise(points), (area, kind)
             assert sorted(lined_up) == sorted(
                 (row["lane"]["name"], row["day"], row["start"], by_week(row["gains"]))
                 for row in found["visits"]
@@ -367,7 +369,9 @@ def lists_of_one_day(phone):
     """Returns the day, which is 1 if midnight has passed since the start, and that day's lists."""
     day = datetime.now(PUNE).date()
     lists = timed(phone, "reports/summaries"), timed(phone, "revisits/list")
-    return ((day - TODAY).days, *lists) if day == datetime.now(PUNE).date() else lists_of_one_day(phone)
+    if day != datetime.now(PUNE).date():
+        return lists_of_one_day(phone)
+    return (day - TODAY).days, *lists
 
 
 def check_lists(phone, all_tallied):
