@@ -1,18 +1,21 @@
 # Notes
 
 ## Open questions for the owner
-There are none.
+1. Should a round ask for tallies while a plan is overdue? Today is never among the 14 days before today, so as the ticket is worded, the mark stops on the plan's day, even though the plan may still say that it needs tallies. Moving the plan to a later day brings the mark back.
+2. Who should be asked to count a lane that's on nobody's round? A round only has lanes tallied in the last 28 days, so a plan for a lane at the top of "Needs tallies" marks no round. For now, someone has to tell a collector.
 
 ## Rules that must always hold
 
 ### Who may do what
 | | Collector | Outreach worker | Coordinator |
 |-|-|-|-|
-| See the lanes, their daily totals, the visits and the results | yes | yes | yes |
+| See the lanes, their daily totals, the visits, the plans and the results | yes | yes | yes |
 | Add a tally, and see, correct or delete their own | yes | no | yes |
 | See who made someone else's tally, or change it | no | no | no |
 | Record a visit | no | yes | yes |
 | Delete a visit | no | their own | any |
+| Make, move or cancel a plan | no | their own | anyone's |
+| Hand a plan to another worker | no | no | yes |
 | Add a lane | no | yes | yes |
 | Rename, close or reopen a lane | no | no | yes |
 | Set a lane's day aside, or put it back, even in a closed lane | no | no | yes |
@@ -29,6 +32,12 @@ There are none.
 - Nothing is recorded for a day that hasn't come yet in Pune.
 - Every tally and visit is in a lane that exists, and a lane is never removed.
 - Setting a day aside changes nobody's tally, and tells nobody whose it is.
+
+### Plans
+- A lane never has two plans.
+- Every plan has an open lane, and a worker who may record visits: an outreach worker or coordinator who has joined and isn't disabled.
+- A plan that has ended never comes back.
+- A plan is never a visit. It changes no level, standing, curve or download, and tells nobody who made a tally.
 
 ### The figures
 - A lane's starting level comes from the 14 days before a visit, and from no others.
@@ -61,6 +70,26 @@ There are none.
 - A day that's set aside stays in its lane's table with its totals, marked "Set aside" for everyone. It stays aside until it's put back, even if its tallies are corrected, deleted or added to. If none is left, it's listed as having no tallies.
 - Only a day that has tallies can be set aside.
 - Its collectors still see, correct and delete their tallies, and their rounds are as before.
+
+### Making and ending a plan
+- A plan is made for, or moved to, a day from today to 28 days ahead in Pune on which its lane has no visit. A lane's second plan is refused, naming the first's worker and day.
+- For the 7 days after its day, a plan is "Overdue", and can still be moved, handed over or cancelled. Then it ends. Handing it over keeps its day.
+- Changing a plan that has changed since it was seen is refused, even if it was changed back, or cancelled and made again. New tallies don't count as a change.
+- A visit that anyone records ends the lane's plan, unless it's dated before the day that the plan was first made. Moving it or handing it over doesn't change that day.
+- Closing a lane ends its plan. So does disabling its worker or making them a collector, whoever made the plan.
+
+### Ready for a visit
+- A lane is ready for a day when at least 3 of the 14 days before it have tallies and aren't set aside. Not being ready never blocks a plan or a visit.
+- A plan shows "Ready", or how many more days of tallies it needs, even if too few days are left. An overdue one goes by today.
+- While a plan isn't ready and today is among the 14 days before its day, rounds that have the lane mark it "Visit coming: please count", even once today's tally is in.
+
+### The Plan screen
+- "Planned" has the earliest day first. "Only mine" narrows that list alone.
+- "To plan" has the open lanes without a plan that are ready for today: the slipped, with the most homes lost first, and then those never visited, with the most homes mixing first. No others are listed.
+- The homes mixing are those served less those that separated, on an average tallied day of the lane's Now, to the nearest home.
+- "Needs tallies" has the open lanes without a plan that aren't ready for today, whatever their standing. Those with no tallies come first, and then the oldest last tally. A day that's set aside is no last tally.
+- Ties, and a collector's round, go by area and then name, whatever their capitals or spaces, with "Lane 2" before "Lane 10".
+- These rows, a lane's screen and all the cards on Slipped show the lane's plan, or offer one to those who may make it. A planned lane stays on Slipped.
 
 ### Records
 - Signing in needs an email address. A coordinator can enter paper tallies for someone who has none, and those are then the coordinator's own.
