@@ -2,6 +2,7 @@
 import calls { Edit, Seen }
 import fields
 import unicode
+import extra/text_order
 import server/backend { Tx, User }
 import ./state { PlaceName, State }
 
@@ -13,6 +14,33 @@ pub Lane is fields.Fields
 pub fn Lane.new(id: Str, saved: state.Lane) -> Lane {
   Lane { id, name: saved.name, area: saved.area, is_closed: saved.is_closed }
 }
+
+// Sorts by area and then name, with "Lane 2" before "Lane 10".
+pub fn in_order<T: Copy + Owned>(items: [T], lane_of: fn(T) -> Lane) -> List<T> {
+  var keyed = items.map(item => (lane_of(item).sort_key(), copy item))
+  keyed.sort_with((a, b) => a.0 < b.0)
+  keyed.map(pair => pair.1)
+}
+
+// All the spellings of an area have one key, which no other area has.
+fn Lane.sort_key(self) -> (Text, Text, Text, Text) {
+  area = state.plain_spelling(@area)
+  (text_order.sort_key(area), area, text_order.sort_key(closed_up(@name)), @id)
+}
+
+// Keeps a space only between two numbers, so that "Lane 2 3rd Cross" isn't taken for lane 23.
+fn closed_up(name: Str) -> Text {
+  var closed = ""
+  for spelled in unicode.words(name) {
+    word = state.plain_spelling(spelled)
+    if is_digit(closed.chars.last()) and is_digit(word.chars.first()) { closed.push(' ') }
+    closed.add(word)
+  }
+
+  closed
+}
+
+fn is_digit(found: Char?) -> Bool { found is some(c) and unicode.is_digit(c) }
 
 export query list(user: User, db: State) -> List<Lane> {
   db.all_lanes(user).map(((id, saved)) => Lane(id, saved))

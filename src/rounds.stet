@@ -29,7 +29,7 @@ export query round(user: User, db: State, now: Now) -> Round {
   }
 
   latest = by_lane.values().filter(own => not own.lane.is_closed)
-  Round { today, latest: latest.sorted_by(own => (own.lane.area[..], own.lane.name[..])) }
+  Round { today, latest: lanes.in_order(latest, own => own.lane) }
 }
 
 // Gives the newest first.

@@ -5,6 +5,7 @@ import ./account { sign_in_by_form, signed_in }
 import ./lanes { add_lane }
 import ./main { play }
 import ./people { collector, outreach_worker }
+import ./state { PlaceName }
 import ./tallies { add_tally, correct_tally, entry, tallies_of }
 
 with scenarios, test_tabs
@@ -30,6 +31,31 @@ test "a first tally puts its lane on the round" {
     tab.type("Homes separating", "32")
     tab.click("Save")
     expect results(tab) == ["32 of 48 homes (67%)"] and tab.is_visible("Lanes done: 1 of 1")
+  })
+}
+
+test "a round goes by area and then name, however they're spelled, with 2 before 10" {
+  play(() => {
+    (asha, admin) = (collector("asha"), signed_in("admin"))
+    places: List<(PlaceName, PlaceName)> = [
+      ("Lane 2", "AUNDH"),
+      ("Lane 2 3rd Cross", "aundh"),
+      ("lane3", "Aun dh"),
+      ("Lane\u{200b} 4", "Aundh"),
+      ("Lane 10", "Aundh"),
+      ("Lane 1", "Kothrud"),
+      ("गल्ली २", "Ward9"),
+      ("गल्ली १०", "Ward 9"),
+      ("Lane 1", "Ward 10"),
+    ]
+
+    for (name, area) in each(copy places, places.reversed()) {
+      add_tally(asha, add_lane(admin, name, area), ago: 1, separated: 1)
+    }
+
+    tab = asha.open_tab("/tallies")
+    expect tab.texts(css(".stop strong")) == places.map(place => Text(place.0))
+    expect tab.texts(css(".stop small")) == places.map(place => Text(place.1))
   })
 }
 
