@@ -2,19 +2,20 @@
 // test the user themselves.
 part of state
 
-pub type Action = tally | record_visit | add_lane | manage
+pub type Action = tally | record_visit | plan | add_lane | manage
 
 // Outreach workers don't tally, since they'd be marking their own work.
 table may(role: Role, action: Action) -> Bool {
-  :coordinator     | _                          => true
-  :collector       | :tally                     => true
-  :outreach_worker | :record_visit or :add_lane => true
-  _                | _                          => false
+  :coordinator     | _                                   => true
+  :collector       | :tally                              => true
+  :outreach_worker | :record_visit or :plan or :add_lane => true
+  _                | _                                   => false
 }
 
 table refusal(action: Action) -> Str {
   :tally        => "Only collectors and coordinators keep tallies."
   :record_visit => "Only outreach workers and coordinators record visits."
+  :plan         => "Only outreach workers and coordinators plan visits."
   :add_lane     => "Only outreach workers and coordinators add lanes."
   :manage       => "Only a coordinator can do that."
 }
@@ -206,4 +207,39 @@ pub fn State.visit_to_delete(self, user: User, lane_id: Str, day: Date) -> Visit
   }
 
   visit
+}
+
+// ## Plans
+// Everyone on the team sees every plan.
+
+pub fn State.plan(self, _user: User, lane_id: Str, today: Date) -> Plan? {
+  saved = try @plans.get(lane_id)
+  if saved.has_run_out(today) { none } else { saved }
+}
+
+// Whether a plan may be in this person's name.
+pub fn is_worker(member: members.Member?) -> Bool {
+  member is some(found)
+    and not found.invited
+    and not found.disabled
+    and may(roles.with_rank(found.role), :record_visit)
+}
+
+pub fn may_plan_for(user: User, worker_id: Str) -> Bool {
+  role = roles.with_rank(user.role)
+  may(role, :manage) or (may(role, :plan) and worker_id == user.id)
+}
+
+pub fn permit_plan_for(user: User, worker_id: Str) {
+  permit(user, :plan)
+  if not may_plan_for(user, worker_id) {
+    fail calls.forbidden("Only a coordinator can make or change someone else's plan.")
+  }
+}
+
+pub fn State.plan_to_change(self, user: User, lane_id: Str, today: Date) -> Plan {
+  permit(user, :plan)
+  plan = @plan(user, lane_id, today) else fail calls.not_found("That plan has ended.")
+  permit_plan_for(user, plan.worker_id)
+  plan
 }

@@ -6,6 +6,7 @@ import ./days_aside { set_aside }
 import ./lanes { add_lane }
 import ./main { play }
 import ./people { collector, invited, outreach_worker }
+import ./plans { add_plan }
 import ./tallies { add_tally, correct_tally, entry }
 import ./visits { add_visit }
 
@@ -19,6 +20,7 @@ test "each route keeps users apart" with scenarios {
     :shared("/_calls/days_aside/*"),
     :shared("/_calls/lanes/*"),
     :shared("/_calls/overview/*"),
+    :shared("/_calls/plans/*"),
     :shared("/_calls/reports/*"),
     :shared("/_calls/revisits/*"),
     :shared("/_calls/visits/*"),
@@ -62,6 +64,7 @@ test "nobody else can tell which collector made a tally, not even a coordinator"
 
     for outsider in outsiders { expect correct_tally(outsider, secret, secret) fails _ }
 
+    add_plan(admin, secret.lane_id, day: 3)
     set_aside(admin, secret.lane_id, ago: 1)
 
     // They try to move a tally of their own onto it, too.
@@ -79,7 +82,10 @@ const not_for_visitors = """
   /_calls/sign_out
   """
 
-const not_for_collectors = "/_calls/days_aside/* /_calls/lanes/* /_calls/visits/* except /_calls/lanes/list /_calls/visits/list"
+const not_for_collectors = """
+  /_calls/days_aside/* /_calls/lanes/* /_calls/plans/* /_calls/visits/*
+  except /_calls/lanes/list /_calls/visits/list
+  """
 
 const not_for_outreach_workers = """
   /_calls/days_aside/* /_calls/people/* /_calls/tallies/* /_calls/lanes/*
@@ -95,6 +101,7 @@ fn set_up_users(name: Str) -> Customer {
   lane = add_lane(admin, "Lane of {name}")
   add_tally(user, lane, ago: 1, separated: 10)
   add_visit(worker, lane, ago: 2)
+  add_plan(worker, lane, day: 3)
   Customer {
     people: [copy user],
     staff: [admin, copy worker],

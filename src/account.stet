@@ -13,10 +13,11 @@ pub type UserName = state.UserName
 pub fn name_of(db: State, user_id: Str) -> Text { db.names.get(user_id) else "" }
 
 // `today` is in Pune, and comes from here because a phone's clock may be wrong.
-pub data Me { name: Text, role: Role, allowed: List<Action>, today: Date }
+pub data Me { id: Text, name: Text, role: Role, allowed: List<Action>, today: Date }
 
 export query me(user: User, db: State, now: Now) -> Me {
   Me {
+    id: user.id,
     name: name_of(db, user.id),
     role: roles.with_rank(user.role),
     allowed: state.allowed(user),

@@ -1,6 +1,8 @@
 // Days are Pune's, wherever the server or the phone is.
 import calls
 import time { Date }
+import zone
+import ../share/planning { max_days_ahead }
 
 // India keeps one time all year.
 const ahead_of_utc = 330m
@@ -33,3 +35,14 @@ pub fn check_can_record(day: Date, now: Moment) {
     fail calls.invalid("That's over a year ago. Check the date.", field: "day")
   }
 }
+
+// Refuses a day that a plan can't be made for, or moved to.
+pub fn check_can_plan(day: Date, today: Date) {
+  if day < today { fail calls.invalid("That day has passed.", field: "day") }
+  if time.days_between(today, day) > max_days_ahead {
+    fail calls.invalid("That's more than {max_days_ahead} days ahead.", field: "day")
+  }
+}
+
+// As the page writes it in English.
+pub fn in_words(day: Date) -> Text { zone.format("%b %-d, %Y", day.start_of_day()) }

@@ -9,6 +9,7 @@ import ./definitions
 import ./follow_up { DayTotal }
 import ./history { Day, Outcome, Present }
 import ./lanes { Lane }
+import ./plans { ListedPlan }
 import ./standing { Standing }
 import ./state { State }
 
@@ -84,6 +85,7 @@ pub data LaneReport {
   outcomes: List<Outcome>,
   days: List<Day>,
   days_aside: List<LaneDay>,
+  plan: ListedPlan?,
 }
 
 export query of_lane(user: User, db: State, now: Now, lane_id: Text) -> LaneReport {
@@ -109,5 +111,6 @@ export query of_lane(user: User, db: State, now: Now, lane_id: Text) -> LaneRepo
     days: present.all.days(),
     outcomes: present.all.outcomes,
     days_aside: days_aside.of_lane(db, user, lane_id),
+    plan: plans.of_lane(db, user, lane_id, calendar.today(now)),
   }
 }

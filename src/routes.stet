@@ -7,6 +7,7 @@ import ./days_aside
 import ./lanes
 import ./overview
 import ./people
+import ./plans
 import ./reports
 import ./reset
 import ./revisits
@@ -30,6 +31,7 @@ pub fn add(edit router: backend.Router) {
   lanes.add_routes(edit router)
   overview.add_routes(edit router)
   people.add_routes(edit router)
+  plans.add_routes(edit router)
   reports.add_routes(edit router)
   reset.add_routes(edit router)
   revisits.add_routes(edit router)

@@ -9,7 +9,7 @@ pub State is saved_state.Stored {
   // This runs after every change, whichever mutation, job or sign-up made it. If a rule is broken,
   // nothing is saved. `stet prove` shows that no change breaks a rule that has a `proved require`.
   fn rules(before: State, after: State, edit tx: saved_state.Tx) {
-    State { names, lanes, visits, days_aside, invitations, tallies } = after
+    State { names, lanes, visits, days_aside, invitations, plans, tallies } = after
     role = roles.with_rank(tx.role)
 
     only_own_name = names.all_changes(before.names, (member_id, _, _) => member_id == tx.user_id)
@@ -99,6 +99,21 @@ pub State is saved_state.Stored {
       )
     kept_closed = tx.keeps_rule("a closed lane takes nothing new", in_open_lanes)
     proved require kept_closed
+
+    only_own_plans = plans.all_changes(before.plans, (_, old_plan, new_plan) => {
+      role is :outreach_worker
+        and (new_plan is none or new_plan?.worker_id == tx.user_id)
+        and match old_plan {
+          some(was) => was.worker_id == tx.user_id or was.has_run_out(today)
+          none => true
+        }
+    })
+
+    kept_own_plans = tx.keeps_rule(
+      "only its worker or a coordinator makes, moves or cancels a plan",
+      only_own_plans or role is :coordinator,
+    )
+    proved require kept_own_plans
   }
 
   // These also hold of the rows that a release starts with. No lane is ever removed, so it's enough

@@ -13,6 +13,7 @@ import server/backend { User }
 import server/members
 import server/saved_state
 import server/store
+import ../share/planning { days_overdue }
 import ./calendar
 import ./follow_up { DayTotal }
 import ./roles { Role }
@@ -72,6 +73,12 @@ TallyIndexes is store.Indexes<TallyKey, Tally> {
 
 pub data Visit { worker_id: Text }
 
+// Every change gives it a new `revision`, so one that's changed back isn't taken for unchanged.
+pub data Plan { day: Date, worker_id: Text, made_on: Date, revision: Text }
+
+// Nothing is saved when a plan runs out of days, so its row stays until something replaces it.
+fn Plan.has_run_out(self, today: Date) -> Bool { time.days_between(@day, today) > days_overdue }
+
 // One that hasn't been accepted, and whoever sent it last.
 pub data Invitation { sender_id: Text }
 
@@ -82,6 +89,7 @@ pub type State {
   pub visits: store.Table<(Text, Date), Visit> = store.Table(),  // by lane id and day
   pub days_aside: store.Table<(Text, Date), ()> = store.Table(),  // by lane id and day
   pub invitations: store.Table<Text, Invitation> = store.Table(),  // by the invited person's id
+  pub plans: store.Table<Text, Plan> = store.Table(),  // by lane id. Read one with `plan`.
   tallies: store.Table<TallyKey, Tally, store.InMemory, TallyIndexes> = store.Table(),
 }
 

@@ -5,6 +5,7 @@ import ./calendar { days_ago, first_day }
 
 const tally = Tally { served: 40, separated: 10 }
 const temple_lane = Lane { name: "Temple Lane", area: "Kothrud" }
+const plan = Plan { day: days_ago(7), worker_id: "om", made_on: days_ago(9), revision: "1" }
 
 fn sample_state() -> State {
   var sample = State {}
@@ -14,6 +15,8 @@ fn sample_state() -> State {
   sample.visits.insert(("temple", days_ago(1)), Visit { worker_id: "om" })
   sample.days_aside.insert(("old", days_ago(1)), ())
   sample.invitations.insert("invited", Invitation { sender_id: "nobody" })
+  sample.lanes.insert("planned", Lane { name: "Planned Lane", area: "Kothrud" })
+  sample.plans.insert("planned", plan)
   sample
 }
 
@@ -114,6 +117,16 @@ test "a closed lane takes nothing new" {
   expect not is_allowed("bo", :coordinator, db => db.visits.put(("old", first_day), Visit {
     worker_id: "bo",
   }))
+}
+
+test "only its worker or a coordinator makes, moves or cancels a plan" {
+  (user_id, role) = (each("om", "pia"), each(Role.collector, :outreach_worker, :coordinator))
+  may_change = role == :coordinator or (user_id == "om" and role == :outreach_worker)
+  (moved, handed) = (Plan { ..plan, day: first_day }, Plan { ..plan, worker_id: "pia" })
+  expect is_allowed(user_id, role, db => db.plans.put("temple", plan)) == may_change
+  expect is_allowed(user_id, role, db => db.plans.put("planned", moved)) == may_change
+  expect is_allowed(user_id, role, db => db.plans.remove("planned")) == may_change
+  expect is_allowed(user_id, role, db => db.plans.put("planned", handed)) == (role == :coordinator)
 }
 
 // ## Spelling

@@ -1,0 +1,6 @@
+// The limits on a plan, which the page needs too.
+
+pub const max_days_ahead = 28
+
+// A plan is overdue for this many days after its day, and then ends.
+pub const days_overdue = 7

@@ -1,0 +1,155 @@
+// These call the server directly, as anyone could. Each scene begins on day 0.
+import tasks
+import server/scenarios { TestClient, wait }
+import ./account { signed_in }
+import ./calendar { days_ago }
+import ./lanes { add_lane }
+import ./main { play }
+import ./people { id_of, invited, outreach_worker, send_invitation }
+import ./reports
+import ./sample_team { empty_team }
+import ./visits { add_visit }
+
+with scenarios
+
+pub fn on_day(number: Int) -> Date { days_ago(-number) }
+pub fn own_id(person: TestClient) -> Text { person.send(Server.account.me()).id }
+
+pub fn add_plan(person: TestClient, lane_id: Str, day: Int) {
+  person.send(Server.plans.make(lane_id, own_id(person), on_day(day)))
+}
+
+pub fn plan_in(person: TestClient, lane_id: Str) -> ListedPlan? {
+  person.send(Server.reports.of_lane(lane_id)).plan
+}
+
+pub fn seen_in(person: TestClient, lane_id: Str) -> Seen<Plan> {
+  Seen.of(plan_in(person, lane_id)?.plan else panic("it has no plan"))
+}
+
+pub fn move_plan(person: TestClient, lane_id: Str, day: Int) {
+  person.send(Server.plans.move(seen_in(person, lane_id), on_day(day)))
+}
+
+// Such as "om on day 5".
+pub fn who_goes(person: TestClient, lane_id: Str) -> Text {
+  plan = plan_in(person, lane_id)?.plan else return "nobody"
+  "{plan.worker} on day {time.days_between(on_day(0), plan.day)}"
+}
+
+test "a lane has one plan, which only its worker or a coordinator changes" {
+  play(() => {
+    (team, pia, admin) = (empty_team(), outreach_worker("pia"), signed_in("admin"))
+    (om, asha, lane) = (team.om, team.asha, team.temple)
+    add_plan(om, lane, day: 5)
+    expect add_plan(pia, lane, day: 9) fails e
+      and e.message == "om already plans to visit that lane on Mar 6, 2027."
+    his = seen_in(pia, lane)
+    for other in [pia, asha] {
+      expect other.send(Server.plans.move(his, on_day(6))) fails e and e.kind is :forbidden
+      expect other.send(Server.plans.cancel(his)) fails e and e.kind is :forbidden
+      expect other.send(Server.plans.make(team.well, own_id(om), on_day(1))) fails e
+        and e.kind is :forbidden
+    }
+
+    for other in [pia, asha, om] {
+      expect other.send(Server.plans.hand_over(his, own_id(pia))) fails e and e.kind is :forbidden
+    }
+
+    expect who_goes(asha, lane) == "om on day 5"
+    expect add_plan(asha, team.well, day: 1) fails e and e.kind is :forbidden
+
+    _ = send_invitation(admin, "new", :outreach_worker)
+    left_id = invited("left", :outreach_worker).1
+    admin.send(Server.people.set_disabled(left_id, true))
+    for id in [own_id(asha), id_of(admin, "new"), left_id, "nobody"] {
+      expect admin.send(Server.plans.hand_over(his, id)) fails e and e.kind is :invalid
+      expect admin.send(Server.plans.make(team.well, id, on_day(1))) fails e and e.kind is :invalid
+    }
+
+    admin.send(Server.plans.hand_over(his, own_id(pia)))
+    expect om.send(Server.plans.cancel(seen_in(om, lane))) fails e and e.kind is :forbidden
+    expect invited("ann", :coordinator).0.send(Server.plans.cancel(his)) fails e
+      and e.code == "changed_elsewhere"
+    expect who_goes(asha, lane) == "pia on day 5"
+    pia.send(Server.plans.cancel(seen_in(pia, lane)))
+    expect who_goes(asha, lane) == "nobody"
+  })
+}
+
+test "a plan is for a day from today to 28 days ahead, on which its lane has no visit" {
+  play(() => {
+    team = empty_team()
+    om = team.om
+    for day in [-1, 29] {
+      expect add_plan(om, team.temple, day) fails e and e.kind is :invalid
+    }
+
+    add_plan(om, team.temple, day: 0)
+    add_plan(om, team.well, day: 28)
+    expect add_plan(om, "nowhere", day: 1) fails e and e.kind is :invalid
+
+    visited = add_lane(om, "Visited Lane")
+    add_visit(om, visited, ago: 0)
+    expect add_plan(om, visited, day: 0) fails e
+      and e.message == "om has already visited that lane on Mar 1, 2027."
+    add_plan(om, visited, day: 1)
+    for day in [-1, 0, 29] {
+      expect move_plan(om, visited, day) fails e and e.kind is :invalid
+    }
+
+    move_plan(signed_in("admin"), visited, day: 28)
+    expect [team.temple, team.well, visited].map(lane => who_goes(om, lane))
+      == ["om on day 0", "om on day 28", "om on day 28"]
+  })
+}
+
+test "if two workers plan one lane at the same moment, exactly one succeeds" (delay: u8) {
+  play(() => {
+    team = empty_team()
+    workers = [team.om, outreach_worker("pia")]
+    ids = workers.map(own_id)
+    statuses = tasks.map_index(2, i => {
+      wait(Duration.from_ms((delay >> i) & 1))
+      workers[i].post_call(Server.plans.make(team.temple, ids[i], on_day(i))).status()
+    })
+
+    expect statuses.sorted() == [200, 400]
+    expect who_goes(team.asha, team.temple)
+      == if statuses[0] == 200 { "om on day 0" } else { "pia on day 1" }
+  })
+}
+
+test "a plan that was changed back, or made again, isn't the one that was seen" {
+  play(() => {
+    (team, admin) = (empty_team(), signed_in("admin"))
+    add_plan(team.om, team.temple, day: 5)
+    stale = seen_in(admin, team.temple)
+    if each(true, false) {
+      for day in [6, 5] { move_plan(team.om, team.temple, day) }
+    } else {
+      team.om.send(Server.plans.cancel(stale))
+      add_plan(team.om, team.temple, day: 5)
+    }
+
+    expect admin.send(Server.plans.cancel(stale)) fails e and e.code == "changed_elsewhere"
+    expect admin.send(Server.plans.move(stale, on_day(7))) fails e and e.code == "changed_elsewhere"
+    expect admin.send(Server.plans.hand_over(stale, own_id(admin))) fails e
+      and e.code == "changed_elsewhere"
+  })
+}
+
+test "an overdue plan can be handed over or moved, until its seventh day ends in Pune" {
+  play(() => {
+    (team, admin) = (empty_team(), signed_in("admin"))
+    for lane in [team.temple, team.well] { add_plan(team.om, lane, day: 0) }
+    wait(24h * 7 + 9h + 28m)
+    admin.send(Server.plans.hand_over(seen_in(admin, team.temple), own_id(admin)))
+    expect who_goes(admin, team.temple) == "Coordinator on day 0"
+    move_plan(team.om, team.well, day: 7)
+    last_seen = seen_in(admin, team.temple)
+    wait(3m)
+    expect admin.send(Server.plans.move(last_seen, on_day(9))) fails e and e.kind is :not_found
+    expect who_goes(admin, team.temple) == "nobody" and who_goes(admin, team.well) == "om on day 7"
+  })
+}
