@@ -44,6 +44,8 @@ test "only a coordinator can tell what a member's email address is" with scenari
 
     // A correction's arguments have to agree with a saved tally, so the test can't make them up.
     own = entry(add_lane(admin, "Temple Lane"), ago: 1, separated: 10)
+    add_plan(admin, own.lane_id, day: 3)
+    expect add_plan(bo, own.lane_id, day: 4) fails _
     bo.send(Server.tallies.add(own))
     correct_tally(bo, own, entry(own.lane_id, ago: 2, separated: 20))
   })

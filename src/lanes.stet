@@ -76,6 +76,7 @@ export mutation set_closed(user: User, edit db: State, seen: Seen<Lane>, is_clos
   saved = db.lane_to_change(user, id)
   seen.check_unchanged(Lane(id, saved))
   db.lanes.put(id, state.Lane { ..saved, is_closed })
+  if is_closed { db.plans.remove(id) }
 }
 
 fn tidied(name: PlaceName) -> PlaceName {

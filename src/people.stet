@@ -87,12 +87,19 @@ fn end_invitations_from(staff: Staff, edit db: State, edit tx: Tx, sender_id: St
   }
 }
 
+fn end_plans_of(edit db: State, worker_id: Str) {
+  for (lane_id, plan) in db.plans.all().to_list() {
+    if plan.worker_id == worker_id { db.plans.remove(lane_id) }
+  }
+}
+
 export mutation set_role(staff: Staff, edit db: State, edit tx: Tx, id: Text, role: Role) {
   members.set_role(edit tx, id, role.rank(), members.as_staff(staff), database)
   if role is not :coordinator { end_invitations_from(staff, edit db, edit tx, id) }
+  if role is :collector { end_plans_of(edit db, id) }
 }
 
-// For someone who has left. They're signed out and can't sign in, and their rows stay.
+// For someone who has left. They're signed out and can't sign in, and their records stay.
 export mutation set_disabled(
   staff: Staff,
   edit db: State,
@@ -103,6 +110,7 @@ export mutation set_disabled(
   if is_disabled {
     members.disable(edit tx, id, members.as_staff(staff), database)
     end_invitations_from(staff, edit db, edit tx, id)
+    end_plans_of(edit db, id)
   } else {
     members.enable(edit tx, id, members.as_staff(staff), database)
   }

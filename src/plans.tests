@@ -1,6 +1,6 @@
 // These call the server directly, as anyone could. Each scene begins on day 0.
 import tasks
-import server/scenarios { TestClient, wait }
+import server/scenarios { TestClient, kill, start, wait }
 import ./account { signed_in }
 import ./calendar { days_ago }
 import ./lanes { add_lane }
@@ -8,7 +8,7 @@ import ./main { play }
 import ./people { id_of, invited, outreach_worker, send_invitation }
 import ./reports
 import ./sample_team { empty_team }
-import ./visits { add_visit }
+import ./visits { add_visit, visits_seen_by }
 
 with scenarios
 
@@ -29,6 +29,11 @@ pub fn seen_in(person: TestClient, lane_id: Str) -> Seen<Plan> {
 
 pub fn move_plan(person: TestClient, lane_id: Str, day: Int) {
   person.send(Server.plans.move(seen_in(person, lane_id), on_day(day)))
+}
+
+pub fn close_lane(admin: TestClient, lane_id: Str, is_closed: Bool = true) {
+  lane = admin.send(Server.reports.of_lane(lane_id)).summary.lane
+  admin.send(Server.lanes.set_closed(Seen.of(lane), is_closed))
 }
 
 // Such as "om on day 5".
@@ -151,5 +156,58 @@ test "an overdue plan can be handed over or moved, until its seventh day ends in
     wait(3m)
     expect admin.send(Server.plans.move(last_seen, on_day(9))) fails e and e.kind is :not_found
     expect who_goes(admin, team.temple) == "nobody" and who_goes(admin, team.well) == "om on day 7"
+  })
+}
+
+// ## What ends a plan
+
+test "anyone's visit ends a plan for good, unless it's from before the plan was first made" {
+  play(() => {
+    (team, pia) = (empty_team(), outreach_worker("pia"))
+    for lane in [team.temple, team.well] { add_plan(team.om, lane, day: 5) }
+    wait(48h)
+    move_plan(team.om, team.temple, day: 8)
+    wait(24h)
+    add_visit(pia, team.temple, ago: 1)
+    expect who_goes(pia, team.temple) == "om on day 8"
+    add_visit(pia, team.temple, ago: each(-1, 0))
+    visit = visits_seen_by(pia)[0].visit
+    expect visit.worker == "pia" and who_goes(pia, team.temple) == "nobody"
+    pia.send(Server.visits.delete(Seen.of(visit)))
+    expect who_goes(pia, team.temple) == "nobody"
+    kill()
+    start([])
+    expect who_goes(pia, team.temple) == "nobody" and who_goes(pia, team.well) == "om on day 5"
+  })
+}
+
+test "a plan ends for good when its lane is closed, or its worker can no longer visit" {
+  play(() => {
+    (team, admin) = (empty_team(), signed_in("admin"))
+    (om_id, pia_id) = (own_id(team.om), invited("pia", :outreach_worker).1)
+    (x, x_id) = invited("x", :coordinator)
+    third = add_lane(admin, "Lane 3")
+    for lane in [team.temple, team.well] { add_plan(team.om, lane, day: 5) }
+    x.send(Server.plans.make(third, pia_id, on_day(6)))
+
+    close_lane(admin, team.temple)
+    expect add_plan(team.om, team.temple, day: 5) fails e
+      and e.message == "That lane has been closed."
+    close_lane(admin, team.temple, is_closed: false)
+    expect who_goes(admin, team.temple) == "nobody"
+
+    // An invitation gives a role too, but not to someone who has joined.
+    expect admin.send(Server.people.invite("om", "om@example.com", :collector)) fails e
+      and e.status is some(400..=409)
+    admin.send(Server.people.set_role(om_id, :coordinator))
+    expect who_goes(admin, team.well) == "om on day 5"
+    admin.send(Server.people.set_role(om_id, :collector))
+    admin.send(Server.people.set_role(om_id, :outreach_worker))
+    expect who_goes(admin, team.well) == "nobody"
+
+    admin.send(Server.people.set_disabled(x_id, true))
+    expect who_goes(admin, third) == "pia on day 6"
+    for is_disabled in [true, false] { admin.send(Server.people.set_disabled(pia_id, is_disabled)) }
+    expect who_goes(admin, third) == "nobody"
   })
 }

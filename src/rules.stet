@@ -1,6 +1,8 @@
 // What every change has to keep, whichever mutation or job makes it.
 part of state
 
+const worker_rule: Literal = "every plan has a worker who may record visits"
+
 pub State is saved_state.Stored {
   keeps_members = true
   keeps_jobs = true
@@ -100,11 +102,14 @@ pub State is saved_state.Stored {
     kept_closed = tx.keeps_rule("a closed lane takes nothing new", in_open_lanes)
     proved require kept_closed
 
-    only_own_plans = plans.all_changes(before.plans, (_, old_plan, new_plan) => {
+    // Anyone's visit may end a plan, and anyone may replace one that has run out.
+    only_own_plans = plans.all_changes(before.plans, (lane_id, old_plan, new_plan) => {
       role is :outreach_worker
         and (new_plan is none or new_plan?.worker_id == tx.user_id)
         and match old_plan {
-          some(was) => was.worker_id == tx.user_id or was.has_run_out(today)
+          some(was) => was.worker_id == tx.user_id
+            or was.has_run_out(today)
+            or (new_plan is none and after.has_new_visit(before, lane_id, was.made_on))
           none => true
         }
     })
@@ -114,12 +119,36 @@ pub State is saved_state.Stored {
       only_own_plans or role is :coordinator,
     )
     proved require kept_own_plans
+
+    plans_are_open = plans.all_changes(
+      before.plans,
+      (lane_id, was, _) => was is not none or after.is_open(lane_id),
+    )
+      and lanes.all_changes(
+        before.lanes,
+        (id, was, _) => was?.is_closed == true or after.is_open(id) or not plans.has(id),
+      )
+    kept_plans_open = tx.keeps_rule("every plan has an open lane", plans_are_open)
+    proved require kept_plans_open
+
+    // Only a coordinator can change an account, so for anyone else the changed plans are enough.
+    have_workers = if role is :coordinator {
+      plans.all().values().all(plan => is_worker(tx.members.get(plan.worker_id)))
+    } else {
+      plans.all_new_values(
+        before.plans,
+        plan => plan.worker_id,
+        id => is_worker(tx.members.get(id)),
+      )
+    }
+
+    tx.guard_rule(worker_rule, have_workers)
   }
 
   // These also hold of the rows that a release starts with. No lane is ever removed, so it's enough
   // to look at the rows that refer to one.
   fn invariants(before: State, after: State, edit checks: saved_state.Checks) {
-    State { lanes, visits, days_aside, tallies, .. } = after
+    State { lanes, visits, days_aside, plans, tallies, .. } = after
     all_in_lanes = tallies.all_changes(
       before.tallies,
       (key, was, _) => was is not none or lanes.has(key.0),
@@ -139,3 +168,8 @@ fn is_in_charge(member: members.Member?) -> Bool {
 }
 
 fn State.is_open(self, lane_id: Str) -> Bool { @lanes.get(lane_id)?.is_closed == false }
+
+// Whether this change has recorded a visit to the lane that's dated `since` or later.
+fn State.has_new_visit(self, before: State, lane_id: Str, since: Date) -> Bool {
+  @visits.all().under(lane_id).keys().any(key => key.1 >= since and not before.visits.has(key))
+}

@@ -15,18 +15,19 @@ fn sample_state() -> State {
   sample.visits.insert(("temple", days_ago(1)), Visit { worker_id: "om" })
   sample.days_aside.insert(("old", days_ago(1)), ())
   sample.invitations.insert("invited", Invitation { sender_id: "nobody" })
-  sample.lanes.insert("planned", Lane { name: "Planned Lane", area: "Kothrud" })
-  sample.plans.insert("planned", plan)
   sample
 }
 
-// Returns whether the rules let this person make this edit to the sample.
-fn is_allowed(user_id: Str, role: Role, make_edit: fn(edit State)) -> Bool {
-  before = sample_state()
+// Returns the first rule that this person would break by making this edit to the sample.
+fn broken_rule(user_id: Str, role: Role, make_edit: fn(edit State), before: State) -> Text? {
   var after = copy before, tx = saved_state.fake_tx(user_id, first_day.start_of_day(), role.rank())
   make_edit(edit after)
   saved_state.run_rules(before, after, edit tx)
-  tx.broken_rule is none
+  tx.broken_rule.map(rule => Text(rule.text()))
+}
+
+fn is_allowed(user_id: Str, role: Role, make_edit: fn(edit State)) -> Bool {
+  broken_rule(user_id, role, make_edit, sample_state()) is none
 }
 
 test "only a coordinator can set someone else's name" {
@@ -119,14 +120,57 @@ test "a closed lane takes nothing new" {
   }))
 }
 
+// ## Plans
+
+fn with_plan(saved: Plan = plan) -> State {
+  var sample = sample_state()
+  sample.lanes.insert("planned", Lane { name: "Planned Lane", area: "Kothrud" })
+  sample.plans.insert("planned", saved)
+  sample
+}
+
+// A fake change has no accounts, so this leaves out the last rule, which asks for the worker's.
+fn may_plan(user_id: Str, role: Role, make_edit: fn(edit State), saved: Plan = plan) -> Bool {
+  (broken_rule(user_id, role, make_edit, with_plan(saved)) else return true) == worker_rule
+}
+
 test "only its worker or a coordinator makes, moves or cancels a plan" {
   (user_id, role) = (each("om", "pia"), each(Role.collector, :outreach_worker, :coordinator))
   may_change = role == :coordinator or (user_id == "om" and role == :outreach_worker)
   (moved, handed) = (Plan { ..plan, day: first_day }, Plan { ..plan, worker_id: "pia" })
-  expect is_allowed(user_id, role, db => db.plans.put("temple", plan)) == may_change
-  expect is_allowed(user_id, role, db => db.plans.put("planned", moved)) == may_change
-  expect is_allowed(user_id, role, db => db.plans.remove("planned")) == may_change
-  expect is_allowed(user_id, role, db => db.plans.put("planned", handed)) == (role == :coordinator)
+  expect may_plan(user_id, role, db => db.plans.put("temple", plan)) == may_change
+  expect may_plan(user_id, role, db => db.plans.put("planned", moved)) == may_change
+  expect may_plan(user_id, role, db => db.plans.remove("planned")) == may_change
+  expect may_plan(user_id, role, db => db.plans.put("planned", handed)) == (role == :coordinator)
+}
+
+test "another worker only ends a plan by a visit since it was made, or once it has run out" {
+  ago = each(9, 10)
+  expect (ago == 9) == may_plan("pia", :outreach_worker, db => {
+    db.visits.put(("planned", days_ago(ago)), Visit { worker_id: "pia" })
+    db.plans.remove("planned")
+  })
+
+  run_out = Plan { ..plan, day: days_ago(8) }
+  expect may_plan("pia", :outreach_worker, db => db.plans.remove("planned"), saved: run_out)
+}
+
+test "every plan has a worker who may record visits" {
+  expect broken_rule("om", :outreach_worker, db => db.plans.put("temple", plan), sample_state())
+    == Text(worker_rule)
+  expect broken_rule("ann", :coordinator, _ => {}, with_plan()) == Text(worker_rule)
+  for role in Role.all {
+    member = members.Member { id: "om", name: "om@example.com", role: role.rank() }
+    expect is_worker(member) == (role != :collector)
+    expect not is_worker(members.Member { ..member, disabled: true })
+    expect not is_worker(members.Member { ..member, invited: true })
+  }
+}
+
+test "every plan has an open lane" {
+  closed = Lane { name: "Planned Lane", area: "Kothrud", is_closed: true }
+  expect not may_plan("ann", :coordinator, db => db.lanes.put("planned", closed))
+  expect not may_plan("ann", :coordinator, db => db.plans.put(each("old", "well"), plan))
 }
 
 // ## Spelling

@@ -58,6 +58,7 @@ export mutation record(user: User, edit db: State, edit tx: Tx, lane_id: Text, d
   }
 
   db.visits.insert((lane_id, day), state.Visit { worker_id: user.id })
+  if db.plans.get(lane_id) is some(plan) and day >= plan.made_on { db.plans.remove(lane_id) }
   past = History(db, user, lane_id)
   prove db.visit_days(user, lane_id).has(day)
   prove db.saved_visits(lane_id).has(day.day_number())
