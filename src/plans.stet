@@ -2,14 +2,18 @@
 import calls { Seen }
 import fields
 import time { Date }
-import server/backend { Now, Tx, User }
+import server/backend { Tx, User }
+import ../share/levels { days_before_visit }
 import ./account
 import ./calendar
+import ./readiness
 import ./state { State }
 
 // This is what someone saw when they chose to change a plan. `worker` is a name.
 pub data Plan { lane_id: Text, day: Date, worker_id: Text, worker: Text, revision: Text }
-pub data ListedPlan { plan: Plan, is_overdue: Bool, may_change: Bool }
+
+// It's ready if `days_needed` is 0.
+pub data ListedPlan { plan: Plan, is_overdue: Bool, days_needed: Int, may_change: Bool }
 
 pub Plan is fields.Fields
 pub ListedPlan is fields.Fields
@@ -21,11 +25,19 @@ fn Plan.new(db: State, lane_id: Str, saved: state.Plan) -> Plan {
 
 pub fn of_lane(db: State, user: User, lane_id: Str, today: Date) -> ListedPlan? {
   saved = try db.plan(user, lane_id, today)
+  judged_on = max(saved.day.day_number(), today.day_number())
   ListedPlan {
     plan: Plan(db, lane_id, saved),
     is_overdue: saved.day < today,
+    days_needed: readiness.days_needed(judged_on, db.kept_totals(user, lane_id)),
     may_change: state.may_plan_for(user, saved.worker_id),
   }
+}
+
+// Whether the lane's plan isn't ready, and today is one of the days that could make it so.
+pub fn wants_tallies(db: State, user: User, lane_id: Str, today: Date) -> Bool {
+  listed = of_lane(db, user, lane_id, today) else return false
+  listed.days_needed > 0 and 1 <= time.days_between(today, listed.plan.day) <= days_before_visit
 }
 
 export mutation make(

@@ -6,6 +6,7 @@ import server/backend { Now, User }
 import ../share/lane_search
 import ./calendar
 import ./lanes { Lane }
+import ./plans
 import ./state { State }
 import ./tallies { Entry }
 
@@ -14,8 +15,9 @@ pub data OwnTally { lane: Lane, entry: Entry }
 pub OwnTally is fields.Fields
 
 // `latest` has the newest tally for each open lane that the collector has served lately. Nobody has
-// to assign lanes, since the round follows what they tally.
-pub data Round { today: Date, latest: List<OwnTally> }
+// to assign lanes, since the round follows what they tally. `to_count` has the ids of those where a
+// visit is coming that needs more tallies.
+pub data Round { today: Date, latest: List<OwnTally>, to_count: List<Text> }
 
 const days_on_round = 28
 
@@ -29,7 +31,8 @@ export query round(user: User, db: State, now: Now) -> Round {
   }
 
   latest = by_lane.values().filter(own => not own.lane.is_closed)
-  Round { today, latest: lanes.in_order(latest, own => own.lane) }
+  to_count = latest.map(own => own.lane.id).filter(id => plans.wants_tallies(db, user, id, today))
+  Round { today, latest: lanes.in_order(latest, own => own.lane), to_count }
 }
 
 // Gives the newest first.

@@ -50,6 +50,7 @@
   "site/src/words.Say.empty_round: Add a tally for each lane that you serve. Your lanes will then wait here each day.": "तुम्ही कचरा घेता त्या प्रत्येक गल्लीची नोंद करा. मग तुमच्या गल्ल्या रोज इथे दिसतील.",
   "site/src/words.Say.lanes_done: Lanes done: {done} of {total}": "झालेल्या गल्ल्या: {total} पैकी {done}",
   "site/src/words.Say.not_counted: Not counted yet": "अजून मोजले नाही",
+  "site/src/words.Say.visit_coming: Visit coming: please count": "भेट होणार आहे: कृपया मोजा",
   "site/src/words.Say.counts: {separated} of {served} homes ({percent}%)": "{served} पैकी {separated} घरे ({percent}%)",
   "site/src/words.Say.my_tallies: My tallies": "माझ्या नोंदी",
   "site/src/words.Say.only_yours: Only you can change these. Others see each lane's totals, without your name.": "या नोंदी फक्त तुम्हीच बदलू शकता. इतरांना तुमच्या नावाशिवाय फक्त गल्लीची बेरीज दिसते.",

@@ -37,3 +37,4 @@
 .lane { display: flex; flex-wrap: wrap; gap: 0 0.5rem; align-items: baseline; overflow-wrap: anywhere }
 .lane small, .result { color: var(--muted-foreground) }
 .done .result { color: var(--success); font-weight: 600 }
+.stop .badge { grid-column: 2; justify-self: start; font-size: 0.9rem; white-space: normal }

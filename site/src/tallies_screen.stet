@@ -57,6 +57,7 @@ view TalliesScreen(
         <Stop
           own={own}
           is_done={is_done}
+          is_visit_coming={@round.to_count.has(own.lane.id)}
           on.open={@open_form = if is_done { :correcting(own) } else { :adding(own) }}
         />
       }
@@ -98,7 +99,7 @@ fn counts_text(entry: Entry) -> Text {
   say(:counts(entry.separated, entry.served, levels.percent(entry.separated, entry.served)))
 }
 
-view Stop(own: OwnTally, is_done: Bool, on.open) {
+view Stop(own: OwnTally, is_done: Bool, is_visit_coming: Bool, on.open) {
   <li>
     <button class="plain stop" class.done={is_done} on.click={on.open()}>
       <span class="mark">
@@ -108,6 +109,7 @@ view Stop(own: OwnTally, is_done: Bool, on.open) {
       <span class="result">
         if is_done { "{counts_text(own.entry)}" } else { "{say(:not_counted)}" }
       </span>
+      if is_visit_coming { <span class="badge warning">{say(:visit_coming)}</span> }
     </button>
   </li>
 }

@@ -22,6 +22,7 @@ pub table Say                        | text: Literal? {
   empty_round                        | `Add a tally for each lane that you serve. Your lanes will then wait here each day.`
   lanes_done(done: Int, total: Int)  | `Lanes done: {done} of {total}`
   not_counted                        | `Not counted yet`
+  visit_coming                       | `Visit coming: please count`
   counts(separated: Int, served: Int, percent: Int) | `{separated} of {served} homes ({percent}%)`
   my_tallies                         | `My tallies`
   only_yours                         | `Only you can change these. Others see each lane's totals, without your name.`

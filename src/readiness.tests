@@ -1,0 +1,74 @@
+import test_tabs { css }
+import server/scenarios { wait }
+import ./account { signed_in }
+import ./days_aside { set_aside }
+import ./main { play }
+import ./people { collector, outreach_worker }
+import ./plans { add_plan, move_plan, plan_in, who_goes }
+import ./rounds
+import ./sample_team { Team, empty_team }
+import ./tallies { add_tally }
+
+with scenarios
+
+// Returns the days that Temple Lane's plan needs, and whether Asha's round marks the lane.
+fn needed_and_marked(team: Team) -> (Int, Bool) {
+  plan = plan_in(team.asha, team.temple) else panic("it has no plan")
+  (plan.days_needed, team.asha.send(Server.rounds.round()).to_count.has(team.temple))
+}
+
+test "an overdue plan goes by today, and is gone after 7 days with nothing saved" {
+  play(() => {
+    (team, pia) = (empty_team(), outreach_worker("pia"))
+    team.fill(team.temple, [], [(12, 40), (11, 40), (10, 40)])
+    add_plan(team.om, team.temple, day: 2)
+    for (days_later, is_overdue, needed) in [(2, false, 0), (1, true, 1), (6, true, 3)] {
+      wait(24h * days_later)
+      expect plan_in(pia, team.temple)?.is_overdue == is_overdue
+      expect needed_and_marked(team) == (needed, false)
+      expect add_plan(pia, team.temple, day: 12) fails e and e.kind is :invalid
+    }
+
+    wait(24h)
+    expect who_goes(pia, team.temple) == "nobody"
+    add_plan(pia, team.temple, day: 12)
+    expect who_goes(pia, team.temple) == "pia on day 12"
+  })
+}
+
+test "a round marks a lane while its plan isn't ready, and today is among its 14 days" {
+  play(() => {
+    team = empty_team()
+    lane = team.temple
+    team.fill(lane, [], [(10, 40), (9, 40), (1, 40)])
+    add_plan(team.om, lane, day: 4)
+    expect needed_and_marked(team) == (0, false)
+    move_plan(team.om, lane, day: 5)
+    expect needed_and_marked(team) == (1, true)
+    add_tally(collector("bo"), lane, ago: 1, separated: 40)
+    expect needed_and_marked(team) == (1, true)
+    add_tally(team.asha, lane, ago: 0, separated: 40)
+    expect needed_and_marked(team) == (0, false)
+    set_aside(signed_in("admin"), lane, ago: 9)
+    expect needed_and_marked(team) == (1, true)
+    move_plan(team.om, lane, day: 0)
+    expect needed_and_marked(team) == (1, false)
+    move_plan(team.om, lane, day: 15)
+    expect needed_and_marked(team) == (3, false)
+    wait(24h)
+    expect needed_and_marked(team) == (3, true)
+  })
+}
+
+test "the mark is on just that lane, in English or Marathi" with test_tabs {
+  play(() => {
+    team = empty_team()
+    for lane in [team.temple, team.well] { team.fill(lane, [], [(1, 40)]) }
+    add_plan(team.om, team.well, day: 5)
+    tab = team.asha.open_tab("/tallies")
+    expect tab.texts(css(".stop .badge")) == ["Visit coming: please count"]
+    expect tab.count(css(".round li:nth-child(2) .badge")) == 1
+    tab.click("Marathi")
+    expect tab.texts(css(".stop .badge")) == ["भेट होणार आहे: कृपया मोजा"]
+  })
+}
