@@ -17,6 +17,7 @@ test "each route keeps users apart" with scenarios {
   access_test.run(play, set_up_users, [
     :shared("/_calls/account/join"),
     :shared("/_calls/reset/*"),
+    :shared("/_calls/agenda/*"),
     :shared("/_calls/days_aside/*"),
     :shared("/_calls/lanes/*"),
     :shared("/_calls/overview/*"),

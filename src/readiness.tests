@@ -1,6 +1,7 @@
 import test_tabs { css }
 import server/scenarios { wait }
 import ./account { signed_in }
+import ./agenda { agenda_of }
 import ./days_aside { set_aside }
 import ./main { play }
 import ./people { collector, outreach_worker }
@@ -31,6 +32,7 @@ test "an overdue plan goes by today, and is gone after 7 days with nothing saved
 
     wait(24h)
     expect who_goes(pia, team.temple) == "nobody"
+    expect agenda_of(pia) == " |  | Well Lane, Temple Lane"
     add_plan(pia, team.temple, day: 12)
     expect who_goes(pia, team.temple) == "pia on day 12"
   })

@@ -114,7 +114,7 @@ export query list(user: User, db: State, asked_at: Now) -> Revisits {
   found
 }
 
-fn Revisit.new(summary: Summary, now: Level, present: Present) -> Revisit {
+pub fn Revisit.new(summary: Summary, now: Level, present: Present) -> Revisit {
   proved require summary.best is not none
   claim result.summary == summary and result.now == now
   claim summary.best is some(best)
