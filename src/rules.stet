@@ -114,11 +114,10 @@ pub State is saved_state.Stored {
         }
     })
 
-    kept_own_plans = tx.keeps_rule(
+    tx.guard_rule(
       "only its worker or a coordinator makes, moves or cancels a plan",
       only_own_plans or role is :coordinator,
     )
-    proved require kept_own_plans
 
     plans_are_open = plans.all_changes(
       before.plans,
@@ -148,7 +147,7 @@ pub State is saved_state.Stored {
   // These also hold of the rows that a release starts with. No lane is ever removed, so it's enough
   // to look at the rows that refer to one.
   fn invariants(before: State, after: State, edit checks: saved_state.Checks) {
-    State { lanes, visits, days_aside, plans, tallies, .. } = after
+    State { lanes, visits, days_aside, tallies, .. } = after
     all_in_lanes = tallies.all_changes(
       before.tallies,
       (key, was, _) => was is not none or lanes.has(key.0),
