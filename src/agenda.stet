@@ -55,7 +55,7 @@ fn suggestion(lane: Lane, present: Present) -> Suggested? {
   summary = Summary(lane, present)
   now = try present.counted.level_now()
   homes = match summary.standing {
-    :slipped => Revisit(summary, now, present).homes_lost
+    :slipped => Revisit(summary, now, present, plan: none).homes_lost
     :unvisited => rounded(now.served - now.separated, now.days)
     :no_rise | :holding | :waiting | :no_start => return none
   }

@@ -46,7 +46,7 @@ test "every form keeps the day that it was opened with, past midnight" with scen
       ("/tallies", ".stop:not(.done)"),
       ("/tallies", ".stop.done"),
       ("/visits", "main > header .primary"),
-      ("/slipped", "#slipped button"),
+      ("/slipped", "#slipped .next > button"),
       ("/lanes/{team.well}", "main > header .primary"),
     ]
 
@@ -57,6 +57,21 @@ test "every form keeps the day that it was opened with, past midnight" with scen
     wait(3m)
     expect tab.attribute(css("[type=date]"), "max") == "2027-03-02"
     expect tab.value(css("[type=date]")) == "2027-03-01"
+  })
+}
+
+test "a plan's form keeps its day past midnight too, and says so" with scenarios, test_tabs {
+  play(() => {
+    team = empty_team()
+    wait(9h + 28m)
+    tab = team.om.open_tab("/lanes/{team.well}")
+    tab.click("Plan a visit to Well Lane, Kothrud")
+    wait(3m)
+    field = css("[type=date]")
+    expect tab.attribute(field, "min") == "2027-03-02"
+      and tab.attribute(field, "max") == "2027-03-30"
+    expect tab.value(field) == "2027-03-01"
+    expect tab.is_visible("A new day has begun. Check the day before you save.")
   })
 }
 

@@ -32,6 +32,7 @@ pub data Person {
   role: Role,
   is_invited: Bool,
   is_disabled: Bool,
+  is_worker: Bool,  // A plan may be in their name.
   may_change: Bool,
 }
 
@@ -45,6 +46,7 @@ export query list(staff: Staff) -> List<Person> {
     role: roles.with_rank(member.role),
     is_invited: member.invited,
     is_disabled: member.disabled,
+    is_worker: state.is_worker(member),
     may_change: member.id != staff.id,
   })
 }

@@ -7,6 +7,7 @@ import ./curve { Gains }
 import ./definitions
 import ./history { Present }
 import ./lanes { Lane }
+import ./plans { ListedPlan }
 import ./reports { Summary }
 import ./standing { Standing }
 import ./state { State }
@@ -23,6 +24,7 @@ pub data Revisit {
   back_by_week: Int?,
   homes_lost: Int,
   last_days: List<Date>,
+  plan: ListedPlan?,
 }
 
 // In `slipped`, the lane that has lost the most homes is first. In `no_rise`, it's the lowest.
@@ -101,9 +103,10 @@ export query list(user: User, db: State, asked_at: Now) -> Revisits {
 
     prove if summary.standing is :slipped | :no_rise { is_worth_a_visit(summary) }
     now = present.counted.level_now() else continue
+    plan = plans.of_lane(db, user, id, calendar.today(asked_at))
     match summary.standing {
-      :slipped => found.slipped.push(Revisit(summary, now, present))
-      :no_rise => found.no_rise.push(Revisit(summary, now, present))
+      :slipped => found.slipped.push(Revisit(summary, now, present, plan))
+      :no_rise => found.no_rise.push(Revisit(summary, now, present, plan))
       :holding => found.holding_count += 1
       :waiting | :no_start | :unvisited => {}
     }
@@ -114,7 +117,7 @@ export query list(user: User, db: State, asked_at: Now) -> Revisits {
   found
 }
 
-pub fn Revisit.new(summary: Summary, now: Level, present: Present) -> Revisit {
+pub fn Revisit.new(summary: Summary, now: Level, present: Present, plan: ListedPlan?) -> Revisit {
   proved require summary.best is not none
   claim result.summary == summary and result.now == now
   claim summary.best is some(best)
@@ -131,6 +134,7 @@ pub fn Revisit.new(summary: Summary, now: Level, present: Present) -> Revisit {
     back_by_week: back_by_week(summary.gains),
     homes_lost,
     last_days: present.all.last_days(2),
+    plan,
   }
 }
 

@@ -38,8 +38,7 @@ pub view LaneMenu(lane: Lane) {
   var is_renaming = false
 
   fn close() {
-    detail =
-      "It won't take new tallies or visits, or be listed as slipped. Its past stays in the curve."
+    detail = "It won't take new tallies or visits, or be listed as slipped, and any plan for it ends. Its past stays in the curve."
     if await dialog.confirm("Close {lane.name}?", detail, accept: "Close it") {
       await Server.lanes.set_closed(@decision.seen, true)
     }

@@ -7,6 +7,7 @@ import ../../src/reports { Summary }
 import ./day_table { DayTable }
 import ./lane_forms { LaneMenu }
 import ./layout { Shell }
+import ./plan_views { PlanOrOffer }
 import ./standing_views { LaneBadge, StandingBadge, percent_text }
 import ./timeline_chart { TimelineChart }
 import ./visit_form { VisitDialog }
@@ -31,6 +32,7 @@ view LaneScreen(id: Text) at "/lanes/{id}" in Shell {
   if @lane.is_closed {
     <p class="alert">"This lane is closed, so it takes no new tallies or visits."</p>
   }
+  <PlanOrOffer lane={@lane} listed={@report.plan} me={@me}/>
   if @report.days.is_empty() {
     <p class="empty">
       if @report.days_aside.is_empty() {

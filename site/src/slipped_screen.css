@@ -8,7 +8,7 @@
 .card { display: flex; flex-direction: column; gap: 0.75rem; margin: 0; --spark-width: 100%; --spark-height: 4rem }
 .card p { margin: 0 }
 .card h3 { font-size: 1.15rem; overflow-wrap: anywhere }
-.card button { margin-top: auto }
+.next { display: grid; gap: 0.5rem; margin-top: auto; --offer-width: 100% }
 
 dl { display: flex; justify-content: space-between; margin: 0 }
 dl div:nth-child(2) { text-align: center }

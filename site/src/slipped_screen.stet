@@ -6,6 +6,7 @@ import ../../src/account { Me }
 import ../../src/lanes { Lane }
 import ../../src/revisits { Revisit }
 import ./layout { Shell }
+import ./plan_views { PlanOrOffer }
 import ./standing_views { Sparkline, percent_text }
 import ./visit_form { VisitDialog }
 
@@ -56,11 +57,14 @@ view Cards(revisits: List<Revisit>, me: Me, on.visit: Lane, ...ul) {
       <li class="card">
         <hgroup><h3><a href="/lanes/{lane.id}">{lane.name}</a></h3><p>{lane.area}</p></hgroup>
         <Evidence revisit={revisit} today={me.today}/>
-        if me.allowed.has(:record_visit) {
-          <button aria-label="Record a visit to {lane.name}" on.click={on.visit(lane)}>
-            "Record a visit"
-          </button>
-        }
+        <div class="next">
+          <PlanOrOffer lane={lane} listed={revisit.plan} me={me}/>
+          if me.allowed.has(:record_visit) {
+            <button aria-label="Record a visit to {lane.name}" on.click={on.visit(lane)}>
+              "Record a visit"
+            </button>
+          }
+        </div>
       </li>
     }
   </ul>
