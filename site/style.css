@@ -10,9 +10,9 @@
 .shell > header > .row { --gap: 0; flex-wrap: nowrap }
 .brand { white-space: nowrap }
 .user-name { max-width: 8rem; overflow: hidden; text-overflow: ellipsis }
-@media (width < 78rem) { .shell :is(.language, .user-name) { display: none } }
-@media (48rem <= width < 66rem) { .shell > header > nav svg { display: none } }
-@media (48rem <= width < 56rem) { .brand span { display: none } }
+@media (width < 84rem) { .shell :is(.language, .user-name) { display: none } }
+@media (48rem <= width < 72rem) { .shell > header > nav svg { display: none } }
+@media (48rem <= width < 61rem) { .brand span { display: none } }
 
 .short-form { max-width: 26rem }
 label [role=combobox] { width: 100% }

@@ -4,6 +4,7 @@ import server/scenarios { wait }
 import ./account { signed_in }
 import ./lanes { add_lane }
 import ./overview
+import ./plans { add_plan }
 import ./sample_team { empty_team, sample_team }
 import ./state { PlaceName }
 import ./tallies { add_tally }
@@ -28,9 +29,9 @@ test "each person starts at their own screen, and is offered just the ones for t
     tabs = [team.asha.open_tab("/"), team.om.open_tab("/"), signed_in("admin").open_tab("/")]
     expect tabs.map(tab => tab.address()) == ["/tallies", "/slipped", "/curve"]
     expect tabs.map(tab => tab.texts(css(".shell > header nav a")).join(" ")) == [
-      "Tallies Curve Slipped Lanes",
-      "Curve Slipped Lanes Visits",
-      "Tallies Curve Slipped Lanes Visits People",
+      "Tallies Curve Slipped Plan Lanes",
+      "Curve Slipped Plan Lanes Visits",
+      "Tallies Curve Slipped Plan Lanes Visits People",
     ]
   })
 }
@@ -118,15 +119,16 @@ test "every screen fits a small phone, and the top bar fits any window" with sce
   set_time_limit(5m)
   play(() => {
     team = sample_team()
+    add_plan(team.om, team.well, day: 20)
     tab = signed_in("admin").open_tab("/")
     tab.resize(360, 740)
-    for screen in ["tallies", "curve", "slipped", "lanes", "visits", "people", "account"] {
+    for screen in ["tallies", "curve", "slipped", "plan", "lanes", "visits", "people", "account"] {
       tab.visit("/{screen}")
       expect not tab.overflows_horizontally(css("html"))
     }
 
     tab.visit("/lanes/{team.well}")
-    for width in [360, 660, 750, 770, 900, 1060, 1250] {
+    for width in [360, 660, 750, 770, 900, 980, 1060, 1160, 1250, 1350] {
       tab.resize(width, 740)
       expect not tab.overflows_horizontally(css("html"))
       expect not tab.overflows_horizontally(css("div:has(> table)"))

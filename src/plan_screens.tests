@@ -2,6 +2,7 @@
 import test_tabs { BrowserTab, css }
 import server/scenarios { wait }
 import ./account { signed_in }
+import ./agenda { add_slipped, fortnight, lanes_a_to_i, team_without_open_lanes }
 import ./main { play }
 import ./people { outreach_worker, send_invitation }
 import ./plans { add_plan, close_lane, move_plan, who_goes }
@@ -84,5 +85,70 @@ test "an open form doesn't undo what someone else has done meanwhile" {
     wait(3s)
     tab.click("Move it")
     expect who_goes(team.om, team.temple) == "om on day 9"
+  })
+}
+
+// ## The Plan screen
+
+fn cells(tab: BrowserTab, list: Str, column: Int) -> List<Text> {
+  tab.texts(css("#{list} tbody td:nth-child({column})"))
+}
+
+test "each of the three lists shows what it's ordered by, and Slipped keeps its planned lanes" {
+  play(() => {
+    (team, _, g) = lanes_a_to_i()
+    tab = team.om.open_tab("/plan")
+    expect tab.is_visible("No visits are planned.")
+    expect cells(tab, "to-plan", 1) == ["A", "B", "C", "D"]
+    expect cells(tab, "to-plan", 3) == [
+      "Slipped back: 30 homes lost",
+      "Slipped back: 12 homes lost",
+      "Not visited: 100 homes mixing",
+      "Not visited: 40 homes mixing",
+    ]
+    expect cells(tab, "needs-tallies", 1) == ["H", "F", "G"]
+    expect cells(tab, "needs-tallies", 3) == ["No tallies", "May 5, 2026", "Feb 9, 2027"]
+
+    tab.click("Plan a visit to A, Kothrud")
+    tab.type("Day of the visit", "2027-03-04")
+    tab.click("Plan visit")
+    add_plan(outreach_worker("pia"), g, day: 2)
+    wait(3s)
+    expect cells(tab, "planned", 1) == ["G", "A"]
+    expect cells(tab, "planned", 3) == ["Mar 3, 2027", "Mar 4, 2027"]
+    expect cells(tab, "planned", 4) == ["pia", "om"]
+    expect cells(tab, "planned", 5) == ["Needs 3 more days of tallies", "Ready"]
+    expect cells(tab, "to-plan", 1) == ["B", "C", "D"]
+      and cells(tab, "needs-tallies", 1) == ["H", "F"]
+    tab.click("Only mine")
+    expect cells(tab, "planned", 1) == ["A"]
+    tab.visit("/slipped")
+    expect tab.texts(css("#slipped h3")) == ["A", "G", "B"]
+    expect plans_on(tab) == [
+      "Planned for om on Mar 4, 2027 Ready",
+      "Planned for pia on Mar 3, 2027 Needs 3 more days of tallies",
+    ]
+  })
+}
+
+test "ties go by area and then name, and an area's one entry shows all of its lanes" {
+  play(() => {
+    team = team_without_open_lanes()
+    _ = add_slipped(team, "Lane 1", "Kothrud", lost: 30, fortnight())
+    _ = add_slipped(team, "Lane 10", "Aundh", lost: 30, fortnight())
+    _ = add_slipped(team, "Lane 2", "AUNDH", lost: 30, fortnight())
+    tab = team.asha.open_tab("/tallies")
+    expect tab.texts(css(".stop strong")) == ["Lane 2", "Lane 10", "Lane 1"]
+    tab.visit("/plan")
+    expect cells(tab, "to-plan", 1) == ["Lane 2", "Lane 10", "Lane 1"]
+    for screen in ["/plan", "/slipped"] {
+      tab.visit(screen)
+      expect tab.texts(css("[aria-label=Area] option")) == ["All areas", "Aundh", "Kothrud"]
+      tab.type(css("select[aria-label=Area]"), "Aundh")
+      expect tab.texts(css("main a")).sorted() == ["Lane 10", "Lane 2"]
+    }
+
+    tab.visit("/slipped?area=Baner")
+    expect tab.is_visible("No lane in Baner has slipped back.")
   })
 }

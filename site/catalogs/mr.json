@@ -42,6 +42,7 @@
   "site/src/words.Say.tallies: Tallies": "नोंदी",
   "site/src/words.Say.curve: Curve": "आलेख",
   "site/src/words.Say.slipped: Slipped": "घसरण",
+  "site/src/words.Say.plan: Plan": "नियोजन",
   "site/src/words.Say.lanes: Lanes": "गल्ल्या",
   "site/src/words.Say.visits: Visits": "भेटी",
   "site/src/words.Say.people: People": "सदस्य",

@@ -10,6 +10,7 @@ import ./curve_screen
 import ./lane_screen
 import ./lanes_screen
 import ./people_screen
+import ./plan_screen
 import ./reset_screens
 import ./slipped_screen
 import ./tallies_screen

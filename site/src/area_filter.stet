@@ -1,5 +1,7 @@
-// A table's Area column, which filters and sorts by an area's one name however its lanes spell it.
+// The Area filters, which go by an area's one name however its lanes spell it.
 import fields
+import locale
+import ../../src/lanes { Lane }
 
 pub data InArea<T> { row: T, area: Text }
 
@@ -8,4 +10,24 @@ pub InArea<T: fields.Fields> is fields.Fields
 // `names` is from `overview.area_names`, which may not have heard of a new lane yet.
 pub fn InArea.new<T: Copy>(row: T, spelling: Str, names: Map<Text, Text>) -> InArea<T> {
   InArea { row, area: names.get(spelling) else spelling }
+}
+
+// An empty `area` stands for all of them. A saved link may have any of an area's spellings.
+pub fn is_in_area(lane: Lane, area: Str, names: Map<Text, Text>) -> Bool {
+  area.is_empty() or (names.get(lane.area) else lane.area) == (names.get(area) else area)
+}
+
+pub view AreaSelect(edit area: Text, names: Map<Text, Text>) {
+  <select aria-label="Area" value={edit @area}>
+    <option value="">"All areas"</option>
+    for name in choices(@area, names) { <option value={name}>{name}</option> }
+  </select>
+}
+
+// They include the chosen one, even if it's no longer listed.
+fn choices(chosen: Str, names: Map<Text, Text>) -> List<Text> {
+  var listed = names.filter((spelling, name) => spelling == name).values()
+  if not chosen.is_empty() and not listed.has(chosen) { listed.push(chosen) }
+  locale.sort_by(edit listed, name => name)
+  listed
 }

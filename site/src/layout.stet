@@ -48,6 +48,7 @@ pub view Shell(children: view()) in Layout {
         }
         <NavLink to="curve"><Icon name={icons.chart_spline}/>{say(:curve)}</NavLink>
         <NavLink to="slipped"><Icon name={icons.trending_down}/>{say(:slipped)}</NavLink>
+        <NavLink to="plan"><Icon name={icons.calendar_days}/>{say(:plan)}</NavLink>
         <NavLink to="lanes"><Icon name={icons.signpost}/>{say(:lanes)}</NavLink>
         if @me.allowed.has(:record_visit) {
           <NavLink to="visits"><Icon name={icons.door_open}/>{say(:visits)}</NavLink>

@@ -21,6 +21,7 @@ pub view NewPlanDialog(lane: Lane, me: Me, on.close) {
 
   <dialog.Dialog aria-label="New plan" on.close={on.close()}>
     <hgroup><h2>"New plan"</h2><p>{full_name(lane)}</p></hgroup>
+    // allow(unchecked-edit): It only adds a plan, and its first values are suggestions.
     <form
       on.submit={
         await Server.plans.make(lane.id, @worker_id, form)
@@ -77,7 +78,7 @@ pub view PlanMenu(lane: Lane, plan: Plan, me: Me) {
         <form
           on.submit={
             await Server.plans.move(@decision.seen, form)
-            @change = none
+            if @change == chosen { @change = none }
           }
         >
           <PlanDayField today={me.today} planned={plan.day}/>
@@ -87,7 +88,7 @@ pub view PlanMenu(lane: Lane, plan: Plan, me: Me) {
         <form
           on.submit={
             await Server.plans.hand_over(@decision.seen, @worker_id)
-            @change = none
+            if @change == chosen { @change = none }
           }
         >
           <WorkerField id={edit @worker_id}/>

@@ -4,25 +4,35 @@ import time { Date }
 import ../../share/levels { days_before_visit, margin }
 import ../../src/account { Me }
 import ../../src/lanes { Lane }
+import ../../src/overview
 import ../../src/revisits { Revisit }
+import ./area_filter { AreaSelect, is_in_area }
 import ./layout { Shell }
 import ./plan_views { PlanOrOffer }
 import ./standing_views { Sparkline, percent_text }
 import ./visit_form { VisitDialog }
 
-view SlippedScreen() at "/slipped" in Shell {
+view SlippedScreen(edit area: Text = "") at "/slipped" in Shell {
   live me = await Server.account.me()
   live found = await Server.revisits.list()
+  live areas = await Server.overview.area_names()
+  live slipped = @found.slipped.filter(it => is_in_area(it.summary.lane, @area, @areas))
+  live no_rise = @found.no_rise.filter(it => is_in_area(it.summary.lane, @area, @areas))
   var visiting: Lane? = none
 
   <title>"Slipped back"</title>
-  <hgroup>
-    <h1>"Slipped back"</h1>
-    <p>
-      "These lanes rose after their latest visit, and are now within {margin} points of where they started, or lower. Those that have lost the most homes come first."
-    </p>
-  </hgroup>
-  if @found.slipped.is_empty() {
+  <header>
+    <hgroup>
+      <h1>"Slipped back"</h1>
+      <p>
+        "These lanes rose after their latest visit, and are now within {margin} points of where they started, or lower. Those that have lost the most homes come first."
+      </p>
+    </hgroup>
+    <AreaSelect area={edit @area} names={@areas}/>
+  </header>
+  if @slipped.is_empty() and not @area.is_empty() {
+    <p class="empty">"No lane in {@area} has slipped back."</p>
+  } else if @slipped.is_empty() {
     <p class="empty">
       "No lane has slipped back."
       if @found.holding_count > 0 {
@@ -30,10 +40,10 @@ view SlippedScreen() at "/slipped" in Shell {
       }
     </p>
   } else {
-    <Cards id="slipped" revisits={@found.slipped} me={@me} on.visit={@visiting = value}/>
+    <Cards id="slipped" revisits={@slipped} me={@me} on.visit={@visiting = value}/>
   }
 
-  if not @found.no_rise.is_empty() {
+  if not @no_rise.is_empty() {
     <section>
       <hgroup>
         <h2>"No rise"</h2>
@@ -41,7 +51,7 @@ view SlippedScreen() at "/slipped" in Shell {
           "These haven't risen since their latest visit, so may need something other than a talk."
         </p>
       </hgroup>
-      <Cards id="no-rise" revisits={@found.no_rise} me={@me} on.visit={@visiting = value}/>
+      <Cards id="no-rise" revisits={@no_rise} me={@me} on.visit={@visiting = value}/>
     </section>
   }
 

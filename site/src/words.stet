@@ -14,6 +14,7 @@ pub table Say                        | text: Literal? {
   tallies                            | `Tallies`
   curve                              | `Curve`
   slipped                            | `Slipped`
+  plan                               | `Plan`
   lanes                              | `Lanes`
   visits                             | `Visits`
   people                             | `People`

@@ -1,0 +1,161 @@
+// Who is going where, and which lanes could be next.
+import fields
+import locale
+import extra/data_table { Column, column }
+import ../../share/levels { days_before_visit }
+import ../../share/planning { days_to_be_ready }
+import ../../src/account { Me }
+import ../../src/agenda { Planned, Suggested, Unready }
+import ../../src/lanes { Lane }
+import ../../src/overview
+import ./area_filter { AreaSelect, is_in_area }
+import ./layout { Shell }
+import ./plan_forms { NewPlanDialog, PlanMenu }
+import ./plan_views { PlanBadges, PlanButton }
+
+view PlanScreen(edit area: Text = "", edit mine: Bool = false) at "/plan" in Shell {
+  live me = await Server.account.me()
+  live found = await Server.agenda.lists()
+  live areas = await Server.overview.area_names()
+  live planned = @found.planned.filter(
+    it => is_in_area(it.lane, @area, @areas) and (not @mine or it.listed.plan.worker_id == @me.id)
+  )
+  live to_plan = @found.to_plan.filter(it => is_in_area(it.lane, @area, @areas))
+  live needs_tallies = @found.needs_tallies.filter(it => is_in_area(it.lane, @area, @areas))
+
+  // The form has to outlast its row, which goes if someone else plans the lane first.
+  var planning: Lane? = none
+
+  <title>"Plan"</title>
+  <header>
+    <hgroup><h1>"Plan"</h1><p>"Who is going where, and which lanes could be next."</p></hgroup>
+    <AreaSelect area={edit @area} names={@areas}/>
+  </header>
+  <section id="planned">
+    <header>
+      <h2>"Planned"</h2>
+      if @me.allowed.has(:plan) or @mine {
+        <label><input type="checkbox" checked={edit @mine}/>"Only mine"</label>
+      }
+    </header>
+    <PlannedList rows={@planned} me={@me}/>
+  </section>
+  <section id="to-plan">
+    <hgroup>
+      <h2>"To plan"</h2>
+      <p>
+        "These are ready for a visit. Those that have slipped come first, and then those never visited."
+      </p>
+    </hgroup>
+    <SuggestedList rows={@to_plan} me={@me} on.plan={@planning = value}/>
+  </section>
+  <section id="needs-tallies">
+    <hgroup>
+      <h2>"Needs tallies"</h2>
+      <p>
+        "These have tallies from fewer than {days_to_be_ready} of the {days_before_visit} days before today."
+      </p>
+    </hgroup>
+    <UnreadyList rows={@needs_tallies} me={@me} on.plan={@planning = value}/>
+  </section>
+  if @planning is some(lane) {
+    <NewPlanDialog key={lane.id} lane={lane} me={@me} on.close={@planning = none}/>
+  }
+}
+
+view PlannedList(rows: List<Planned>, me: Me) {
+  <LaneList
+    label="Planned"
+    empty="No visits are planned."
+    rows={rows}
+    lane_of={it => it.lane}
+    columns={columns_for(me, [("day", "Day"), ("worker", "Who goes"), ("status", "Status")])}
+  >
+    view detail(it, field) {
+      match field {
+        "day" => "{locale.date(it.listed.plan.day)}"
+        "worker" => "{it.listed.plan.worker}"
+        "status" => <PlanBadges listed={it.listed}/>
+        else => if it.listed.may_change {
+          <PlanMenu lane={it.lane} plan={it.listed.plan} me={me}/>
+        }
+      }
+    }
+  </LaneList>
+}
+
+view SuggestedList(rows: List<Suggested>, me: Me, on.plan: Lane) {
+  <LaneList
+    label="To plan"
+    empty="No lane is waiting for a plan."
+    rows={rows}
+    lane_of={it => it.lane}
+    columns={columns_for(me, [("why", "Why")])}
+  >
+    view detail(it, field) {
+      homes = it.homes.with_noun("home", "homes")
+      if field == "actions" {
+        <PlanButton lane={it.lane} on.plan={on.plan(it.lane)}/>
+      } else if it.has_slipped {
+        "Slipped back: {homes} lost"
+      } else {
+        "Not visited: {homes} mixing"
+      }
+    }
+  </LaneList>
+}
+
+view UnreadyList(rows: List<Unready>, me: Me, on.plan: Lane) {
+  <LaneList
+    label="Needs tallies"
+    empty="No unplanned lane needs tallies."
+    rows={rows}
+    lane_of={it => it.lane}
+    columns={columns_for(me, [("last", "Last tally")])}
+  >
+    view detail(it, field) {
+      if field == "actions" {
+        <PlanButton lane={it.lane} on.plan={on.plan(it.lane)}/>
+      } else {
+        "{it.last_tally.map(day => locale.date(day)) else "No tallies"}"
+      }
+    }
+  </LaneList>
+}
+
+// The lists keep the server's order, so no column sorts.
+fn columns_for(me: Me, details: [(Str, Str)]) -> List<Column> {
+  var columns: List<Column> = [
+    column("lane.name", "Lane", sortable: false),
+    column("lane.area", "Area", sortable: false),
+  ]
+  for (field, label) in details {
+    columns.push(column(field, label, sortable: false, has_data: false))
+  }
+
+  if me.allowed.has(:plan) { columns.push(data_table.actions_column("Changes")) }
+  columns
+}
+
+view LaneList<T: fields.Fields + Owned + Copy>(
+  label: Str,
+  empty: Str,
+  rows: List<T>,
+  lane_of: fn(T) -> Lane,
+  columns: List<Column>,
+  detail: view(T, Text),
+) {
+  live table = data_table.table(rows, it => lane_of(it).id, columns)
+
+  <data_table.Table table={@table} label={label} empty={empty}>
+    view cell(it, field) {
+      lane = lane_of(it)
+      match field {
+        "lane.name" => <a href="/lanes/{lane.id}">{lane.name}</a>
+        "lane.area" => "{lane.area}"
+        else => detail(it, field)
+      }
+    }
+  </data_table.Table>
+  <data_table.Footer table={@table} label="Pages of {label}"/>
+}
