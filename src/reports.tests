@@ -88,6 +88,22 @@ test "a lane with two visits shows each with its own weeks" {
     for start in ["0,80 83,80", "56.6,80 100,80"] {
       expect tab.count(css("polyline.start[points='{start}']")) == 1
     }
+
+    // The two overlap. Each has its own dashes, and its visit's color, pin and key.
+    (first, second) = (css("polyline.start[points^='0,']"), css("polyline.start[points^='56.6,']"))
+    for look in ["stroke", "stroke-dasharray"] {
+      expect tab.attribute(first, look) != tab.attribute(second, look)
+      expect tab.attribute(css(".key.start:last-child line"), look) == tab.attribute(second, look)
+    }
+
+    for (line, across) in [(first, "26.4%"), (second, "83%")] {
+      color = tab.attribute(line, "stroke")
+      expect tab.attribute(css("line.visit[x1='{across}']"), "stroke") == color
+      expect tab.attribute(css("rect[x='{across}'][y='80%']"), "fill") == color
+    }
+
+    expect tab.texts(css(".key.start"))
+      == ["Start for the Jan 20 visit: 20%", "Start for the Feb 19 visit: 20%"]
   })
 }
 

@@ -2,7 +2,7 @@
 // by.
 import locale
 import time { Date }
-import ../../share/levels { days_before_visit }
+import ../../share/levels { Level, days_before_visit }
 import ../../src/history { Day, Outcome }
 import ./plot { Plot, Scale, Tick }
 
@@ -28,6 +28,17 @@ fn date_ticks(x: Scale) -> List<Tick> {
   })
 }
 
+// A visit's lines have their own color and dashes. Five of one and three of the other don't repeat
+// for 15 visits, and no more starting lines than that can overlap.
+const colors: [Literal] = [
+  "var(--chart-2)", "var(--chart-3)", "var(--chart-4)", "var(--foreground)", "var(--chart-5)",
+]
+
+const dashes: [Literal] = ["9 5", "2 4", "12 4 2 4"]
+
+fn color_of(visit: Size) -> Literal { colors[visit % colors.size] }
+fn dashes_of(visit: Size) -> Literal { dashes[visit % dashes.size] }
+
 pub view TimelineChart(days: List<Day>, outcomes: List<Outcome>) {
   live x = day_scale(days, outcomes)
   live down = [0, 25, 50, 75, 100].map(it => Tick { place: percents.place(it), label: "{it}%" })
@@ -38,15 +49,28 @@ pub view TimelineChart(days: List<Day>, outcomes: List<Outcome>) {
         for i, outcome in outcomes key outcome.day {
           <Levels
             outcome={outcome}
+            index={i}
             until={outcomes.get(i + 1)?.day.day_number() else @x.to}
             x={@x}
           />
         }
       }
-      for outcome in outcomes if outcome.day.day_number() >= @x.from key outcome.day {
+      for i, outcome in outcomes if outcome.day.day_number() >= @x.from key outcome.day {
         across = @x.place(outcome.day.day_number())
-        <line class="visit" x1="{across}%" x2="{across}%" y1="-4" y2="100%"/>
+        <line class="visit" x1="{across}%" x2="{across}%" y1="-4" y2="100%" stroke={color_of(i)}/>
         <text x="{across}%" y="-9">"Visit"</text>
+
+        // This pins the starting line to its own visit, since it may cross others.
+        if outcome.start is some(start) {
+          <rect
+            x="{across}%"
+            y="{percents.place(start.percent())}%"
+            width="12"
+            height="12"
+            fill={color_of(i)}
+            data-tip={start_label(outcome.day, start)}
+          />
+        }
       }
       for it in days if it.day.day_number() >= @x.from key it.day {
         <circle
@@ -60,18 +84,40 @@ pub view TimelineChart(days: List<Day>, outcomes: List<Outcome>) {
     <figcaption>
       <span class="key day">"One day"</span>
       <span class="key week">"A week after a visit"</span>
-      <span class="key start">"Starting level"</span>
+      for i, outcome in outcomes key outcome.day {
+        start = outcome.start else continue
+        if outcomes.get(i + 1) is some(next) and next.day.day_number() <= @x.from { continue }
+        <span class="key start">
+          <svg width="32" height="4" aria-hidden="true">
+            <line
+              x1="0"
+              x2="32"
+              y1="2"
+              y2="2"
+              stroke={color_of(i)}
+              stroke-dasharray={dashes_of(i)}
+            />
+          </svg>
+          {start_label(outcome.day, start)}
+        </span>
+      }
     </figcaption>
   </figure>
 }
 
+fn start_label(visit: Date, start: Level) -> Text {
+  "Start for the {locale.date(visit, :month_and_day)} visit: {start.percent()}%"
+}
+
 // `until` is the day of the next visit, or else the chart's last.
-view Levels(outcome: Outcome, until: Int, x: Scale) {
+view Levels(outcome: Outcome, index: Size, until: Int, x: Scale) {
   live visit = outcome.day.day_number()
 
   if outcome.start is some(start) {
     <Bar
       class="start"
+      stroke={color_of(index)}
+      stroke-dasharray={dashes_of(index)}
       percent={start.percent()}
       from={@visit - days_before_visit}
       to={until}
