@@ -2,7 +2,7 @@ import test_tabs { css }
 import server/scenarios { becomes_true }
 import ./lanes { add_lane }
 import ./main { play }
-import ./sample_team { sample_team, table_rows }
+import ./sample_team { empty_team, sample_team, table_rows }
 import ./tallies { add_tally }
 
 with scenarios, test_tabs
@@ -22,6 +22,16 @@ test "each lane shows where it stands since its latest visit" {
     // In a drawing, y goes down.
     expect tab.count(css("tbody polyline")) == 3
     expect tab.count(css(`polyline[points="0,0 1,-30 2,-20 4,-1"]`)) == 1
+  })
+}
+
+test "a small chart shades a fall apart from a rise, from where its line crosses the start" {
+  play(() => {
+    team = empty_team()
+    team.fill(team.temple, [30], [(31, 40), (25, 70), (10, 30)])
+    tab = team.om.open_tab(each("/lanes", "/slipped"))
+    expect tab.attribute(css("polygon.rise"), "points") == "0,0 1,-30 2.50,0 3,0"
+    expect tab.attribute(css("polygon.fall"), "points") == "0,0 2.50,0 3,10 3,0"
   })
 }
 

@@ -48,6 +48,23 @@ pub fn known_weeks(gains: Gains) -> List<(Int, Int)> {
   weeks
 }
 
+// The outline of what's above the starting level, or with a `side` of -1, what's below it.
+fn shading(weeks: [(Int, Int)], side: Int) -> Text {
+  var corners = List<Text>(), previous = (0, 0)
+  for (week, gain) in weeks {
+    (last_week, last_gain) = previous
+    if last_gain * gain < 0 {
+      crossing = F64(last_week) + F64((week - last_week) * last_gain) / F64(last_gain - gain)
+      corners.push("{crossing.to_fixed(2)},0")
+    }
+
+    if side * gain >= 0 { corners.push("{week},{-gain}") }
+    previous = (week, gain)
+  }
+
+  "{corners.join(" ")} {previous.0},0"
+}
+
 // One visit's rise and fade, over a dashed line at its starting level. It's stretched to fit, but a
 // rise of a few points isn't blown up to look like a large one.
 pub view Sparkline(gains: Gains) {
@@ -59,7 +76,8 @@ pub view Sparkline(gains: Gains) {
 
   if gains.is_empty() { return }
   <svg viewBox="0 {-@top} {@width} {@top - @bottom}" preserveAspectRatio="none" aria-hidden="true">
-    <polygon points="{@line} {gains.size},0"/>
+    <polygon class="rise" points={shading(@weeks, side: 1)}/>
+    <polygon class="fall" points={shading(@weeks, side: -1)}/>
     <line x1="0" y1="0" x2={@width} y2="0"/>
     <polyline points={@line}/>
   </svg>
