@@ -217,6 +217,12 @@ pub fn State.plan(self, _user: User, lane_id: Str, today: Date) -> Plan? {
   if saved.has_run_out(today) { none } else { saved }
 }
 
+// Nothing at all is different, but for this lane's plan.
+pub spec fn State.differs_only_in_plan(self, before: State, lane_id: Str) -> Bool {
+  identical(self, State { ..before, plans: @plans })
+    and @plans.differs_only_at(before.plans, lane_id)
+}
+
 // Whether a plan may be in this person's name.
 pub fn is_worker(member: members.Member?) -> Bool {
   member is some(found)

@@ -7,6 +7,7 @@ import ../share/levels { days_before_visit }
 import ./account
 import ./calendar
 import ./readiness
+import ./roles
 import ./state { State }
 
 // This is what someone saw when they chose to change a plan. `worker` is a name.
@@ -40,6 +41,39 @@ pub fn wants_tallies(db: State, user: User, lane_id: Str, today: Date) -> Bool {
   listed.days_needed > 0 and 1 <= time.days_between(today, listed.plan.day) <= days_before_visit
 }
 
+// The lane's plan, unless more than 7 days have passed since its day.
+spec fn current(db: State, lane_id: Str, now: Moment) -> state.Plan? {
+  saved = try db.plans.row(lane_id)
+  if calendar.today(now).day_number() <= saved.day.day_number() + 7 { saved } else { none }
+}
+
+spec fn is_free_day(db: State, lane_id: Str, day: Date, now: Moment) -> Bool {
+  0 <= day.day_number() - calendar.today(now).day_number() <= 28
+    and db.visits.row((lane_id, day)) is none
+}
+
+spec fn acts_for(user: User, worker_id: Str) -> Bool {
+  role = roles.with_rank(user.role)
+  role is :coordinator or (role is :outreach_worker and worker_id == user.id)
+}
+
+// The plan hasn't ended, is this person's to change, and is still as they saw it.
+spec fn can_change(db: State, user: User, seen: Plan, now: Moment) -> Bool {
+  current(db, seen.lane_id, now) is some(saved)
+    and acts_for(user, saved.worker_id)
+    and seen.revision == saved.revision
+    and seen.day == saved.day
+    and seen.worker_id == saved.worker_id
+    and seen.worker == account.name_of(db, saved.worker_id)
+}
+
+spec fn is_saved(db: State, lane_id: Str, worker_id: Str, day: Date, made_on: Date?) -> Bool {
+  db.plans.row(lane_id) is some(saved)
+    and saved.worker_id == worker_id
+    and saved.day == day
+    and made_on == saved.made_on
+}
+
 export mutation make(
   user: User,
   edit db: State,
@@ -48,6 +82,18 @@ export mutation make(
   worker_id: Text,
   day: Date,
 ) {
+  claim succeeds
+    == (acts_for(user, worker_id)
+      and (old db).lanes.row(lane_id)?.is_closed == false
+      and current(old db, lane_id, old tx.now) is none
+      and is_free_day(old db, lane_id, day, old tx.now)
+      and state.is_worker((old tx).members.get(worker_id)))
+  claim if succeeds {
+    is_saved(db, lane_id, worker_id, day, calendar.today(old tx.now))
+  }
+
+  claim db.differs_only_in_plan(old db, lane_id)
+
   today = calendar.today(tx.now)
   state.permit_plan_for(user, worker_id)
   db.check_lane_is_open(lane_id)
@@ -64,6 +110,16 @@ export mutation make(
 }
 
 export mutation move(user: User, edit db: State, edit tx: Tx, seen: Seen<Plan>, day: Date) {
+  spec was = seen.value
+  claim succeeds
+    == (can_change(old db, user, was, old tx.now)
+      and is_free_day(old db, was.lane_id, day, old tx.now))
+  claim if succeeds {
+    is_saved(db, was.lane_id, was.worker_id, day, (old db).plans.row(was.lane_id)?.made_on)
+  }
+
+  claim db.differs_only_in_plan(old db, was.lane_id)
+
   (lane_id, today) = (seen.value.lane_id, calendar.today(tx.now))
   saved = as_seen(db, user, seen, today)
   check_day(db, lane_id, day, today)
@@ -77,6 +133,17 @@ export mutation hand_over(
   seen: Seen<Plan>,
   worker_id: Text,
 ) {
+  spec was = seen.value
+  claim succeeds
+    == (roles.with_rank(user.role) is :coordinator
+      and can_change(old db, user, was, old tx.now)
+      and state.is_worker((old tx).members.get(worker_id)))
+  claim if succeeds {
+    is_saved(db, was.lane_id, worker_id, was.day, (old db).plans.row(was.lane_id)?.made_on)
+  }
+
+  claim db.differs_only_in_plan(old db, was.lane_id)
+
   state.permit(user, :manage)
   saved = as_seen(db, user, seen, calendar.today(tx.now))
   check_worker(tx, worker_id)
@@ -84,6 +151,10 @@ export mutation hand_over(
 }
 
 export mutation cancel(user: User, edit db: State, edit tx: Tx, seen: Seen<Plan>) {
+  claim succeeds == can_change(old db, user, seen.value, old tx.now)
+  claim if succeeds { db.plans.row(seen.value.lane_id) is none }
+  claim db.differs_only_in_plan(old db, seen.value.lane_id)
+
   _ = as_seen(db, user, seen, calendar.today(tx.now))
   db.plans.remove(seen.value.lane_id)
 }

@@ -114,10 +114,11 @@ pub State is saved_state.Stored {
         }
     })
 
-    tx.guard_rule(
+    kept_own_plans = tx.keeps_rule(
       "only its worker or a coordinator makes, moves or cancels a plan",
       only_own_plans or role is :coordinator,
     )
+    proved require kept_own_plans
 
     plans_are_open = plans.all_changes(
       before.plans,
@@ -170,5 +171,13 @@ fn State.is_open(self, lane_id: Str) -> Bool { @lanes.get(lane_id)?.is_closed ==
 
 // Whether this change has recorded a visit to the lane that's dated `since` or later.
 fn State.has_new_visit(self, before: State, lane_id: Str, since: Date) -> Bool {
+  claim every day: Date {
+    if day >= since
+        and @visits.row((lane_id, day)) is not none
+        and before.visits.row((lane_id, day)) is none {
+      result
+    }
+  }
+
   @visits.all().under(lane_id).keys().any(key => key.1 >= since and not before.visits.has(key))
 }

@@ -49,6 +49,14 @@ export mutation record(user: User, edit db: State, edit tx: Tx, lane_id: Text, d
     result == definitions.starting_level(day.day_number(), db.kept_tallies(lane_id))
   }
 
+  // It ends the lane's plan, unless it's dated before that was first made.
+  claim db.plans.differs_only_at(old db.plans, lane_id)
+  claim if succeeds and (old db).plans.row(lane_id) is some(planned) and day >= planned.made_on {
+    db.plans.row(lane_id) is none
+  } else {
+    db.plans.row(lane_id) == (old db).plans.row(lane_id)
+  }
+
   state.permit(user, :record_visit)
   db.check_lane_is_open(lane_id)
   calendar.check_can_record(day, tx.now)
