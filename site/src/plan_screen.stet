@@ -1,5 +1,4 @@
 // Who is going where, and which lanes could be next.
-import fields
 import locale
 import extra/data_table { Column, column }
 import ../../share/levels { days_before_visit }
@@ -64,67 +63,64 @@ view PlanScreen(edit area: Text = "", edit mine: Bool = false) at "/plan" in She
 }
 
 view PlannedList(rows: List<Planned>, me: Me) {
-  <LaneList
-    label="Planned"
-    empty="No visits are planned."
-    rows={rows}
-    lane_of={it => it.lane}
-    columns={columns_for(me, [("day", "Day"), ("worker", "Who goes"), ("status", "Status")])}
-  >
-    view detail(it, field) {
+  live columns = columns_for(me, [("day", "Day"), ("worker", "Who goes"), ("status", "Status")])
+  live table = data_table.table(rows, it => it.lane.id, @columns)
+
+  <data_table.Table table={@table} label="Planned" empty="No visits are planned.">
+    view cell(it, field) {
       match field {
         "day" => "{locale.date(it.listed.plan.day)}"
         "worker" => "{it.listed.plan.worker}"
         "status" => <PlanBadges listed={it.listed}/>
-        else => if it.listed.may_change {
+        "actions" => if it.listed.may_change {
           <PlanMenu lane={it.lane} plan={it.listed.plan} me={me}/>
         }
+        else => <LaneCell lane={it.lane} field={field}/>
       }
     }
-  </LaneList>
+  </data_table.Table>
+  <data_table.Footer table={@table} label="Pages of Planned"/>
 }
 
 view SuggestedList(rows: List<Suggested>, me: Me, on.plan: Lane) {
-  <LaneList
-    label="To plan"
-    empty="No lane is waiting for a plan."
-    rows={rows}
-    lane_of={it => it.lane}
-    columns={columns_for(me, [("why", "Why")])}
-  >
-    view detail(it, field) {
+  live columns = columns_for(me, [("why", "Why")], button_width: 160)
+  live table = data_table.table(rows, it => it.lane.id, @columns)
+
+  <data_table.Table table={@table} label="To plan" empty="No lane is waiting for a plan.">
+    view cell(it, field) {
       homes = it.homes.with_noun("home", "homes")
-      if field == "actions" {
-        <PlanButton lane={it.lane} on.plan={on.plan(it.lane)}/>
-      } else if it.has_slipped {
-        "Slipped back: {homes} lost"
-      } else {
-        "Not visited: {homes} mixing"
+      match field {
+        "why" => if it.has_slipped {
+          "Slipped back: {homes} lost"
+        } else {
+          "Not visited: {homes} mixing"
+        }
+        "actions" => <PlanButton lane={it.lane} on.plan={on.plan(it.lane)}/>
+        else => <LaneCell lane={it.lane} field={field}/>
       }
     }
-  </LaneList>
+  </data_table.Table>
+  <data_table.Footer table={@table} label="Pages of To plan"/>
 }
 
 view UnreadyList(rows: List<Unready>, me: Me, on.plan: Lane) {
-  <LaneList
-    label="Needs tallies"
-    empty="No unplanned lane needs tallies."
-    rows={rows}
-    lane_of={it => it.lane}
-    columns={columns_for(me, [("last", "Last tally")])}
-  >
-    view detail(it, field) {
-      if field == "actions" {
-        <PlanButton lane={it.lane} on.plan={on.plan(it.lane)}/>
-      } else {
-        "{it.last_tally.map(day => locale.date(day)) else "No tallies"}"
+  live columns = columns_for(me, [("last", "Last tally")], button_width: 160)
+  live table = data_table.table(rows, it => it.lane.id, @columns)
+
+  <data_table.Table table={@table} label="Needs tallies" empty="No unplanned lane needs tallies.">
+    view cell(it, field) {
+      match field {
+        "last" => "{it.last_tally.map(day => locale.date(day)) else "No tallies"}"
+        "actions" => <PlanButton lane={it.lane} on.plan={on.plan(it.lane)}/>
+        else => <LaneCell lane={it.lane} field={field}/>
       }
     }
-  </LaneList>
+  </data_table.Table>
+  <data_table.Footer table={@table} label="Pages of Needs tallies"/>
 }
 
 // The lists keep the server's order, so no column sorts.
-fn columns_for(me: Me, details: [(Str, Str)]) -> List<Column> {
+fn columns_for(me: Me, details: [(Str, Str)], button_width: data_table.Width = 56) -> List<Column> {
   var columns: List<Column> = [
     column("lane.name", "Lane", sortable: false),
     column("lane.area", "Area", sortable: false),
@@ -133,29 +129,13 @@ fn columns_for(me: Me, details: [(Str, Str)]) -> List<Column> {
     columns.push(column(field, label, sortable: false, has_data: false))
   }
 
-  if me.allowed.has(:plan) { columns.push(data_table.actions_column("Changes")) }
+  if me.allowed.has(:plan) {
+    columns.push(Column { ..data_table.actions_column("Changes"), width: button_width })
+  }
+
   columns
 }
 
-view LaneList<T: fields.Fields + Owned + Copy>(
-  label: Str,
-  empty: Str,
-  rows: List<T>,
-  lane_of: fn(T) -> Lane,
-  columns: List<Column>,
-  detail: view(T, Text),
-) {
-  live table = data_table.table(rows, it => lane_of(it).id, columns)
-
-  <data_table.Table table={@table} label={label} empty={empty}>
-    view cell(it, field) {
-      lane = lane_of(it)
-      match field {
-        "lane.name" => <a href="/lanes/{lane.id}">{lane.name}</a>
-        "lane.area" => "{lane.area}"
-        else => detail(it, field)
-      }
-    }
-  </data_table.Table>
-  <data_table.Footer table={@table} label="Pages of {label}"/>
+view LaneCell(lane: Lane, field: Str) {
+  if field == "lane.name" { <a href="/lanes/{lane.id}">{lane.name}</a> } else { "{lane.area}" }
 }
