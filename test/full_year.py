@@ -2,9 +2,9 @@
 """Gives the built server a team's year in 120 lanes, from 16 phones at once, and restarts it.
 
 Collectors share lanes, and correct, move and delete tallies. Some visits are deleted, some lanes
-closed, and some days set aside or put back. The curves, the lists, the download and each
-collector's own tallies then have to match a plain model that's written from NOTES.md, and shares
-no code with the server.
+closed, and some days set aside or put back. Visits are planned, and some plans changed or ended.
+The curves, the lists, the download and each collector's round and own tallies then have to match
+a plain model that's written from NOTES.md, and shares no code with the server.
 """
 import csv
 import http.client
@@ -48,6 +48,7 @@ class Lane:
     tallies: dict  # (separated, served), by (day, collector)
     days_aside: set = field(default_factory=set)
     is_closed: bool = False
+    plan: tuple = None  # (day, worker)
     id: str = ""
 
 
@@ -154,6 +155,39 @@ def expected_card(lane):
     lost = nearest((max(gains.values()) - now) * homes_a_day, 100)
     last_up = max((week for week, gain in gains.items() if gain > 2), default=math.inf)
     return gains, start + now, lost, min((week for week in gains if week > last_up), default=None)
+
+
+def in_order(lanes):
+    return sorted(lanes, key=lambda it: (it.area.replace(" ", "").lower(), int(it.name.split()[1])))
+
+
+def days_needed(lane, day):
+    return max(0, 3 - len(set(range(day - 14, day)) & set(daily_totals(lane))))
+
+
+def expected_agenda(lanes, today):
+    planned, slipped, unvisited, untallied = [], [], [], []
+    for lane in in_order(it for it in lanes if not it.is_closed):
+        totals, counted = daily_totals(lane), as_counted(lane, today)
+        if lane.plan:
+            day, worker = lane.plan
+            planned.append((lane.name, date(day), worker, days_needed(lane, max(day, today))))
+        elif days_needed(lane, today):
+            untallied.append((lane.name, date(max(totals)) if totals else ""))
+        elif not lane.visits:
+            now = [counts for day, counts in totals.items() if max(totals) - day < 7]
+            unvisited.append((lane.name, nearest(sum(b - a for a, b in now), len(now)), False))
+        elif expected_standing(counted) == "slipped":
+            slipped.append((lane.name, expected_card(counted)[2], True))
+    return (
+        sorted(planned, key=lambda it: it[1]),
+        sorted(slipped, key=lambda it: -it[1]) + sorted(unvisited, key=lambda it: -it[1]),
+        sorted(untallied, key=lambda it: it[1]),
+    )
+
+
+def is_marked(lane, today):
+    return lane.plan and 1 <= lane.plan[0] - today <= 14 and days_needed(lane, lane.plan[0])
 
 
 # ## The server
@@ -306,6 +340,28 @@ def own_places(lanes, collector):
     return [(lane, day) for lane in lanes for day, who in lane.tallies if who == collector]
 
 
+def plan_visits(cookies, lanes, rng):
+    """No plan is for day 0, which would be refused if midnight had passed."""
+    admin = Phone(cookies["admin"])
+    ids = {name: Phone(cookies[name]).call("account/me")["id"] for name in WORKERS}
+    for lane in [it for it in lanes if not it.is_closed][::2]:
+        day, worker = rng.randrange(1, 29), rng.choice(WORKERS)
+        phone = Phone(cookies[worker])
+        phone.call("plans/make", lane_id=lane.id, worker_id=ids[worker], day=date(day))
+        lane.plan = (day, worker)
+        seen = phone.call("reports/of_lane", lane_id=lane.id)["plan"]["plan"]
+        change = rng.choice(["none", "move", "hand over", "cancel"])
+        if change == "move":
+            lane.plan = (rng.randrange(12, 17), worker)
+            phone.call("plans/move", seen=seen, day=date(lane.plan[0]))
+        elif change == "hand over":
+            lane.plan = (day, "priya")
+            admin.call("plans/hand_over", seen=seen, worker_id=ids["priya"])
+        elif change == "cancel":
+            lane.plan = None
+            phone.call("plans/cancel", seen=seen)
+
+
 def play_year(log, lanes, rng):
     """Returns each person's cookie."""
     cookies = {"admin": sign_in("admin")}
@@ -325,6 +381,7 @@ def play_year(log, lanes, rng):
     for lane in lanes:
         for day in sorted(lane.days_aside)[::3]:
             set_aside_or_put_back(admin, lane, day)
+    plan_visits(cookies, lanes, rng)
     return cookies
 
 
@@ -365,17 +422,17 @@ def check_curves(phone, lanes):
             ), (area, kind)
 
 
-def lists_of_one_day(phone):
+def lists_of_one_day(phone, *names):
     """Returns the day, which is 1 if midnight has passed since the start, and that day's lists."""
     day = datetime.now(PUNE).date()
-    lists = timed(phone, "reports/summaries"), timed(phone, "revisits/list")
+    lists = [timed(phone, name) for name in names]
     if day != datetime.now(PUNE).date():
-        return lists_of_one_day(phone)
+        return lists_of_one_day(phone, *names)
     return (day - TODAY).days, *lists
 
 
 def check_lists(phone, all_tallied):
-    today, summaries, found = lists_of_one_day(phone)
+    today, summaries, found = lists_of_one_day(phone, "reports/summaries", "revisits/list")
     lanes = [as_counted(lane, today) for lane in all_tallied]
     standings = {lane.name: expected_standing(lane) for lane in lanes}
     assert len(summaries) == LANES
@@ -397,6 +454,24 @@ def check_lists(phone, all_tallied):
         assert sorted(cards) == sorted((it.name, expected_card(it)) for it in listed), standing
         order = [-lost if standing == "slipped" else now for _, (_, now, lost, _) in cards]
         assert order == sorted(order), standing
+
+
+def plan_row(lane, listed):
+    return lane["name"], listed["plan"]["day"], listed["plan"]["worker"], listed["days_needed"]
+
+
+def check_plans(phone, collector, lanes):
+    today, found, own_round = lists_of_one_day(phone, "agenda/lists", "rounds/round")
+    lists = (
+        [plan_row(it["lane"], it["listed"]) for it in found["planned"]],
+        [(it["lane"]["name"], it["homes"], it["has_slipped"]) for it in found["to_plan"]],
+        [(it["lane"]["name"], it.get("last_tally") or "") for it in found["needs_tallies"]],
+    )
+    assert all(lists) and lists == expected_agenda(lanes, today)
+    recent = {lane.id for lane, day in own_places(lanes, collector) if today - day <= 28}
+    stops = in_order(it for it in lanes if it.id in recent and not it.is_closed)
+    assert [it["lane"]["id"] for it in own_round["latest"]] == [it.id for it in stops]
+    assert sorted(own_round["to_count"]) == sorted(it.id for it in stops if is_marked(it, today))
 
 
 def check_download(phone, lanes):
@@ -461,6 +536,8 @@ def main():
             check_download(phone, lanes)
             check_days_aside(phone, lanes)
             check_long_texts(Phone(cookies["asha"]))
+            for name in COLLECTORS:
+                check_plans(Phone(cookies[name]), name, lanes)
             for name in cookies:
                 check_own_tallies(Phone(cookies[name]), name, lanes)
     print(f"{sum(len(lane.tallies) for lane in lanes)} tallies gave the model's results")
