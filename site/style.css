@@ -14,6 +14,9 @@
 @media (48rem <= width < 72rem) { .shell > header > nav svg { display: none } }
 @media (48rem <= width < 61rem) { .brand span { display: none } }
 
+/* A row's dialog would otherwise be laid out like its cell. */
+td dialog { text-align: start; white-space: normal }
+
 .short-form { max-width: 26rem }
 label [role=combobox] { width: 100% }
 
