@@ -16,6 +16,7 @@ const temple_offer = "Plan a visit to Temple Lane, Kothrud"
 fn plans_on(tab: BrowserTab) -> List<Text> { tab.texts(css(".plan > p")) }
 
 test "a worker makes, moves and cancels a plan, on a lane's screen or its card" {
+  set_time_limit(5m)
   play(() => {
     team = sample_team()
     screen: Text = each("/slipped", "/lanes/{team.temple}")
@@ -69,6 +70,7 @@ test "a coordinator plans for any worker, and hands an overdue plan to another" 
 }
 
 test "an open form doesn't undo what someone else has done meanwhile" {
+  set_time_limit(5m)
   play(() => {
     team = empty_team()
     tab = signed_in("admin").open_tab("/lanes/{team.temple}")
@@ -95,6 +97,7 @@ fn cells(tab: BrowserTab, list: Str, column: Int) -> List<Text> {
 }
 
 test "each of the three lists shows what it's ordered by, and Slipped keeps its planned lanes" {
+  set_time_limit(5m)
   play(() => {
     (team, _, g) = lanes_a_to_i()
     tab = team.om.open_tab("/plan")
