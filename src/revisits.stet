@@ -103,7 +103,8 @@ export query list(user: User, db: State, asked_at: Now) -> Revisits {
 
     prove if summary.standing is :slipped | :no_rise { is_worth_a_visit(summary) }
     now = present.counted.level_now() else continue
-    plan = plans.of_lane(db, user, id, calendar.today(asked_at))
+    has_card = summary.standing is :slipped | :no_rise
+    plan = if has_card { plans.of_lane(db, user, id, calendar.today(asked_at)) } else { none }
     match summary.standing {
       :slipped => found.slipped.push(Revisit(summary, now, present, plan))
       :no_rise => found.no_rise.push(Revisit(summary, now, present, plan))
