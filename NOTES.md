@@ -1,8 +1,7 @@
 # Notes
 
 ## Open questions for the owner
-1. Should a round ask for tallies while a plan is overdue? Today is never among the 14 days before today, so as the ticket is worded, the mark stops on the plan's day, even though the plan may still say that it needs tallies. Moving the plan to a later day brings the mark back.
-2. Who should be asked to count a lane that's on nobody's round? A round only has lanes tallied in the last 28 days, so a plan for a lane at the top of "Needs tallies" marks no round. For now, someone has to tell a collector.
+1. Should "Done" do anything before a plan's day? The ticket dates its visit the plan's day, but nothing may be recorded for a day that hasn't come. So for now the button appears on that day, and asking sooner is refused. Someone who went early uses "Record a visit", which ends the plan too.
 
 ## Rules that must always hold
 
@@ -14,7 +13,7 @@
 | See who made someone else's tally, or change it | no | no | no |
 | Record a visit | no | yes | yes |
 | Delete a visit | no | their own | any |
-| Make, move or cancel a plan | no | their own | anyone's |
+| Make, move or cancel a plan, or mark it as done | no | their own | anyone's |
 | Hand a plan to another worker | no | no | yes |
 | Add a lane | no | yes | yes |
 | Rename, close or reopen a lane | no | no | yes |
@@ -37,6 +36,8 @@
 - A lane never has two plans.
 - Every plan has an open lane, and a worker who may record visits: an outreach worker or coordinator who has joined and isn't disabled.
 - A plan that has ended never comes back.
+- "Done" records one visit and ends its plan, or does neither.
+- The visit that "Done" records is like any other, in every figure and list, and in who may delete it.
 - A plan is never a visit. It changes no level, standing, curve or download, and tells nobody who made a tally.
 
 ### The figures
@@ -61,6 +62,7 @@
 - A lane is back where it started when that week is no more than 2 points above its starting level.
 - A lane that never rose hasn't slipped. It's listed under those that have, as "No rise".
 - The homes that a slipped lane has lost are the fall from its best week, times the homes served on an average day of its latest week that counts.
+- On a lane's chart, every visit has its own line. Visits too close for a caption each share one, such as "3 visits".
 
 ### The curve
 - The curve covers 26 weeks. Each week is the average gain of the visits that have tallies in it, and each visit counts once, whatever its lane's size.
@@ -78,10 +80,16 @@
 - A visit that anyone records ends the lane's plan, unless it's dated before the day that the plan was first made. Moving it or handing it over doesn't change that day.
 - Closing a lane ends its plan. So does disabling its worker or making them a collector, whoever made the plan.
 
+### Marking a plan as done
+- A plan has "Done" on Plan, on its lane's screen and on its card on Slipped, from its day until it ends. It needn't be ready.
+- It asks once, naming the lane and the plan's day, and going back changes nothing.
+- Its visit is dated the plan's day, and is in the name of whoever pressed it. Its starting level is announced as the visit form's is, or else that it has none.
+- It's refused if the plan has ended, or has changed since the question was asked.
+
 ### Ready for a visit
 - A lane is ready for a day when at least 3 of the 14 days before it have tallies and aren't set aside. Not being ready never blocks a plan or a visit.
 - A plan shows "Ready", or how many more days of tallies it needs, even if too few days are left. An overdue one goes by today.
-- While a plan isn't ready and today is among the 14 days before its day, rounds that have the lane mark it "Visit coming: please count", even once today's tally is in.
+- While a plan isn't ready and today is among the 14 days before its day, rounds that have the lane mark it "Visit coming: please count", even once today's tally is in. So an overdue plan marks no round until it's moved.
 
 ### The Plan screen
 - "Planned" has the earliest day first. "Only mine" narrows that list alone.
@@ -89,6 +97,7 @@
 - The homes mixing are those served less those that separated, on an average tallied day of the lane's Now, to the nearest home.
 - "Needs tallies" has the open lanes without a plan that aren't ready for today, whatever their standing. Those with no tallies come first, and then the oldest last tally. A day that's set aside is no last tally.
 - Ties, and a collector's round, go by area and then name, whatever their capitals or spaces, with "Lane 2" before "Lane 10".
+- A list has paging controls only if it has more than 10 rows, once it's narrowed by area or "Only mine".
 - These rows, a lane's screen and all the cards on Slipped show the lane's plan, or offer one to those who may make it. A planned lane stays on Slipped.
 
 ### Records
