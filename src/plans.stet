@@ -9,6 +9,7 @@ import ./calendar
 import ./readiness
 import ./roles
 import ./state { State }
+import ./visits
 
 // This is what someone saw when they chose to change a plan. `worker` is a name.
 pub data Plan { lane_id: Text, day: Date, worker_id: Text, worker: Text, revision: Text }
@@ -157,6 +158,16 @@ export mutation cancel(user: User, edit db: State, edit tx: Tx, seen: Seen<Plan>
 
   _ = as_seen(db, user, seen, calendar.today(tx.now))
   db.plans.remove(seen.value.lane_id)
+}
+
+// Records the visit on the plan's day, and returns its starting level, if it has one.
+export mutation mark_done(user: User, edit db: State, edit tx: Tx, seen: Seen<Plan>) -> Int? {
+  lane_id = seen.value.lane_id
+  saved = as_seen(db, user, seen, calendar.today(tx.now))
+
+  // The visit alone wouldn't end a plan that was moved while the server's clock was set back.
+  db.plans.remove(lane_id)
+  visits.record(user, edit db, edit tx, lane_id, saved.day)
 }
 
 fn as_seen(db: State, user: User, seen: Seen<Plan>, today: Date) -> state.Plan {
