@@ -15,7 +15,13 @@ import ./visits
 pub data Plan { lane_id: Text, day: Date, worker_id: Text, worker: Text, revision: Text }
 
 // It's ready if `days_needed` is 0.
-pub data ListedPlan { plan: Plan, is_overdue: Bool, days_needed: Int, may_change: Bool }
+pub data ListedPlan {
+  plan: Plan,
+  is_overdue: Bool,
+  days_needed: Int,
+  may_change: Bool,
+  may_mark_done: Bool,
+}
 
 pub Plan is fields.Fields
 pub ListedPlan is fields.Fields
@@ -28,11 +34,13 @@ fn Plan.new(db: State, lane_id: Str, saved: state.Plan) -> Plan {
 pub fn of_lane(db: State, user: User, lane_id: Str, today: Date) -> ListedPlan? {
   saved = try db.plan(user, lane_id, today)
   judged_on = max(saved.day.day_number(), today.day_number())
+  may_change = state.may_plan_for(user, saved.worker_id)
   ListedPlan {
     plan: Plan(db, lane_id, saved),
     is_overdue: saved.day < today,
     days_needed: readiness.days_needed(judged_on, db.kept_totals(user, lane_id)),
-    may_change: state.may_plan_for(user, saved.worker_id),
+    may_change,
+    may_mark_done: may_change and saved.day <= today,
   }
 }
 

@@ -21,7 +21,7 @@ fn mark_done(person: TestClient, lane_id: Str) -> Int? {
 }
 
 // Such as "om on day 5", with the newest first.
-fn who_went(person: TestClient) -> List<Text> {
+pub fn who_went(person: TestClient) -> List<Text> {
   visits_seen_by(person)
     .map(it => "{it.visit.worker} on day {time.days_between(on_day(0), it.visit.day)}")
 }

@@ -3,10 +3,12 @@ import locale
 import ../../share/levels { Level, days_to_count }
 import ../../src/account
 import ../../src/history { Outcome }
+import ../../src/plans { Plan }
 import ../../src/reports { Summary }
 import ./day_table { DayTable }
 import ./lane_forms { LaneMenu }
 import ./layout { Shell }
+import ./plan_forms { DoneDialog }
 import ./plan_views { PlanOrOffer }
 import ./standing_views { LaneBadge, StandingBadge, percent_text }
 import ./timeline_chart { TimelineChart }
@@ -17,6 +19,7 @@ view LaneScreen(id: Text) at "/lanes/{id}" in Shell {
   live report = await Server.reports.of_lane(id)
   live lane = @report.summary.lane
   var is_recording = false
+  var finishing: Plan? = none
 
   <title>{@lane.name}</title>
   <header>
@@ -32,7 +35,7 @@ view LaneScreen(id: Text) at "/lanes/{id}" in Shell {
   if @lane.is_closed {
     <p class="alert">"This lane is closed, so it takes no new tallies or visits."</p>
   }
-  <PlanOrOffer lane={@lane} listed={@report.plan} me={@me}/>
+  <PlanOrOffer lane={@lane} listed={@report.plan} me={@me} on.done={@finishing = value}/>
   if @report.days.is_empty() {
     <p class="empty">
       if @report.days_aside.is_empty() {
@@ -68,6 +71,9 @@ view LaneScreen(id: Text) at "/lanes/{id}" in Shell {
   </div>
   if @is_recording {
     <VisitDialog lane={@lane} today={@me.today} on.close={@is_recording = false}/>
+  }
+  if @finishing is some(plan) {
+    <DoneDialog key={plan.revision} lane={@lane} plan={plan} on.close={@finishing = none}/>
   }
 }
 

@@ -1,5 +1,5 @@
-// Making a plan, and changing one.
-import calls
+// Making a plan, changing one, and marking one as done.
+import calls { Seen }
 import icons { Icon }
 import locale
 import time { Date }
@@ -13,6 +13,7 @@ import ../../src/people
 import ../../src/plans { Plan }
 import ./day_field { DayField }
 import ./lane_picker { full_name }
+import ./visit_form
 
 pub fn who_and_when(plan: Plan) -> Text { "{plan.worker} on {locale.date(plan.day)}" }
 
@@ -32,6 +33,30 @@ pub view NewPlanDialog(lane: Lane, me: Me, on.close) {
       <PlanDayField today={me.today}/>
       if me.allowed.has(:manage) { <WorkerField id={edit @worker_id}/> }
       <Buttons accept="Plan visit" on.close={on.close()}/>
+    </form>
+  </dialog.Dialog>
+}
+
+// A screen keeps the plan as it was when "Done" was pressed, and draws this itself. With
+// `dialog.confirm`, the question would go with its row if the plan ended meanwhile.
+pub view DoneDialog(lane: Lane, plan: Plan, on.close) {
+  <dialog.Dialog aria-label="Mark this plan as done" on.close={on.close()}>
+    <h2>"Was {full_name(lane)} visited on {locale.date(plan.day)}?"</h2>
+    <p>
+      "This ends {plan.worker}'s plan, and records the visit in your name. For any other day, use “Record a visit”."
+    </p>
+    <form
+      on.submit={
+        // allow(unchecked-edit): This is the plan that the question names, and no refresh changes it.
+        start = await Server.plans.mark_done(Seen.of(plan)) catch e {
+          if e.code != "changed_elsewhere" { fail e }
+          fail calls.invalid("That plan has changed since you saw it. Go back and check it.")
+        }
+        visit_form.announce(start)
+        await on.close()
+      }
+    >
+      <Buttons accept="Yes, it's done" on.close={on.close()}/>
     </form>
   </dialog.Dialog>
 }

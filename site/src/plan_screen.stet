@@ -7,10 +7,11 @@ import ../../src/account { Me }
 import ../../src/agenda { Planned, Suggested, Unready }
 import ../../src/lanes { Lane }
 import ../../src/overview
+import ../../src/plans { Plan }
 import ./area_filter { AreaSelect, is_in_area }
 import ./layout { Shell }
-import ./plan_forms { NewPlanDialog, PlanMenu }
-import ./plan_views { PlanBadges, PlanButton }
+import ./plan_forms { DoneDialog, NewPlanDialog }
+import ./plan_views { PlanActions, PlanBadges, PlanButton }
 
 view PlanScreen(edit area: Text = "", edit mine: Bool = false) at "/plan" in Shell {
   live me = await Server.account.me()
@@ -24,6 +25,7 @@ view PlanScreen(edit area: Text = "", edit mine: Bool = false) at "/plan" in She
 
   // The form has to outlast its row, which goes if someone else plans the lane first.
   var planning: Lane? = none
+  var finishing: (Lane, Plan)? = none
 
   <title>"Plan"</title>
   <header>
@@ -37,7 +39,7 @@ view PlanScreen(edit area: Text = "", edit mine: Bool = false) at "/plan" in She
         <label><input type="checkbox" checked={edit @mine}/>"Only mine"</label>
       }
     </header>
-    <PlannedList rows={@planned} me={@me}/>
+    <PlannedList rows={@planned} me={@me} on.done={@finishing = value}/>
   </section>
   <section id="to-plan">
     <hgroup>
@@ -60,9 +62,12 @@ view PlanScreen(edit area: Text = "", edit mine: Bool = false) at "/plan" in She
   if @planning is some(lane) {
     <NewPlanDialog key={lane.id} lane={lane} me={@me} on.close={@planning = none}/>
   }
+  if @finishing is some((lane, plan)) {
+    <DoneDialog key={plan.revision} lane={lane} plan={plan} on.close={@finishing = none}/>
+  }
 }
 
-view PlannedList(rows: List<Planned>, me: Me) {
+view PlannedList(rows: List<Planned>, me: Me, on.done: (Lane, Plan)) {
   live columns = columns_for(me, [("day", "Day"), ("worker", "Who goes"), ("status", "Status")])
   live table = data_table.table(rows, it => it.lane.id, @columns)
 
@@ -72,9 +77,7 @@ view PlannedList(rows: List<Planned>, me: Me) {
         "day" => "{locale.date(it.listed.plan.day)}"
         "worker" => "{it.listed.plan.worker}"
         "status" => <PlanBadges listed={it.listed}/>
-        "actions" => if it.listed.may_change {
-          <PlanMenu lane={it.lane} plan={it.listed.plan} me={me}/>
-        }
+        "actions" => <PlanActions lane={it.lane} listed={it.listed} me={me} on.done={on.done((it.lane, it.listed.plan))}/>
         else => <LaneCell lane={it.lane} field={field}/>
       }
     }
@@ -83,7 +86,7 @@ view PlannedList(rows: List<Planned>, me: Me) {
 }
 
 view SuggestedList(rows: List<Suggested>, me: Me, on.plan: Lane) {
-  live columns = columns_for(me, [("why", "Why")], button_width: 160)
+  live columns = columns_for(me, [("why", "Why")])
   live table = data_table.table(rows, it => it.lane.id, @columns)
 
   <data_table.Table table={@table} label="To plan" empty="No lane is waiting for a plan.">
@@ -104,7 +107,7 @@ view SuggestedList(rows: List<Suggested>, me: Me, on.plan: Lane) {
 }
 
 view UnreadyList(rows: List<Unready>, me: Me, on.plan: Lane) {
-  live columns = columns_for(me, [("last", "Last tally")], button_width: 160)
+  live columns = columns_for(me, [("last", "Last tally")])
   live table = data_table.table(rows, it => it.lane.id, @columns)
 
   <data_table.Table table={@table} label="Needs tallies" empty="No unplanned lane needs tallies.">
@@ -120,7 +123,7 @@ view UnreadyList(rows: List<Unready>, me: Me, on.plan: Lane) {
 }
 
 // The lists keep the server's order, so no column sorts.
-fn columns_for(me: Me, details: [(Str, Str)], button_width: data_table.Width = 56) -> List<Column> {
+fn columns_for(me: Me, details: [(Str, Str)]) -> List<Column> {
   var columns: List<Column> = [
     column("lane.name", "Lane", sortable: false),
     column("lane.area", "Area", sortable: false),
@@ -130,7 +133,7 @@ fn columns_for(me: Me, details: [(Str, Str)], button_width: data_table.Width = 5
   }
 
   if me.allowed.has(:plan) {
-    columns.push(Column { ..data_table.actions_column("Changes"), width: button_width })
+    columns.push(data_table.actions_column("Changes", width: 160))
   }
 
   columns

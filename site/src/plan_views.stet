@@ -2,24 +2,37 @@
 import icons { Icon }
 import ../../src/account { Me }
 import ../../src/lanes { Lane }
-import ../../src/plans { ListedPlan }
+import ../../src/plans { ListedPlan, Plan }
 import ./lane_picker { full_name }
 import ./plan_forms { NewPlanDialog, PlanMenu, who_and_when }
 
 // Shows the lane's plan, or offers to make one.
-pub view PlanOrOffer(lane: Lane, listed: ListedPlan?, me: Me) {
+pub view PlanOrOffer(lane: Lane, listed: ListedPlan?, me: Me, on.done: Plan) {
   var is_planning = false
 
   if listed is some(found) {
     <div class="plan">
       <p><span>"Planned for {who_and_when(found.plan)}"</span>" "<PlanBadges listed={found}/></p>
-      if found.may_change { <PlanMenu lane={lane} plan={found.plan} me={me}/> }
+      <PlanActions lane={lane} listed={found} me={me} on.done={on.done(found.plan)}/>
     </div>
   } else if me.allowed.has(:plan) and not lane.is_closed {
     <div class="offer"><PlanButton lane={lane} on.plan={@is_planning = true}/></div>
   }
   if @is_planning {
     <NewPlanDialog lane={lane} me={me} on.close={@is_planning = false}/>
+  }
+}
+
+pub view PlanActions(lane: Lane, listed: ListedPlan, me: Me, on.done) {
+  if listed.may_change {
+    <div class="plan-actions">
+      if listed.may_mark_done {
+        <button aria-label="Done with the plan for {full_name(lane)}" on.click={on.done()}>
+          <Icon name={icons.check}/>"Done"
+        </button>
+      }
+      <PlanMenu lane={lane} plan={listed.plan} me={me}/>
+    </div>
   }
 }
 

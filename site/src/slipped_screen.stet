@@ -5,9 +5,11 @@ import ../../share/levels { days_before_visit, margin }
 import ../../src/account { Me }
 import ../../src/lanes { Lane }
 import ../../src/overview
+import ../../src/plans { Plan }
 import ../../src/revisits { Revisit }
 import ./area_filter { AreaSelect, is_in_area }
 import ./layout { Shell }
+import ./plan_forms { DoneDialog }
 import ./plan_views { PlanOrOffer }
 import ./standing_views { Sparkline, percent_text }
 import ./visit_form { VisitDialog }
@@ -19,6 +21,7 @@ view SlippedScreen(edit area: Text = "") at "/slipped" in Shell {
   live slipped = @found.slipped.filter(it => is_in_area(it.summary.lane, @area, @areas))
   live no_rise = @found.no_rise.filter(it => is_in_area(it.summary.lane, @area, @areas))
   var visiting: Lane? = none
+  var finishing: (Lane, Plan)? = none
 
   <title>"Slipped back"</title>
   <header>
@@ -40,7 +43,7 @@ view SlippedScreen(edit area: Text = "") at "/slipped" in Shell {
       }
     </p>
   } else {
-    <Cards id="slipped" revisits={@slipped} me={@me} on.visit={@visiting = value}/>
+    <Cards id="slipped" revisits={@slipped} me={@me} on.visit={@visiting = value} on.done={@finishing = value}/>
   }
 
   if not @no_rise.is_empty() {
@@ -51,16 +54,19 @@ view SlippedScreen(edit area: Text = "") at "/slipped" in Shell {
           "These haven't risen since their latest visit, so may need something other than a talk."
         </p>
       </hgroup>
-      <Cards id="no-rise" revisits={@no_rise} me={@me} on.visit={@visiting = value}/>
+      <Cards id="no-rise" revisits={@no_rise} me={@me} on.visit={@visiting = value} on.done={@finishing = value}/>
     </section>
   }
 
   if @visiting is some(lane) {
     <VisitDialog key={lane.id} lane={lane} today={@me.today} on.close={@visiting = none}/>
   }
+  if @finishing is some((lane, plan)) {
+    <DoneDialog key={plan.revision} lane={lane} plan={plan} on.close={@finishing = none}/>
+  }
 }
 
-view Cards(revisits: List<Revisit>, me: Me, on.visit: Lane, ...ul) {
+view Cards(revisits: List<Revisit>, me: Me, on.visit: Lane, on.done: (Lane, Plan), ...ul) {
   <ul class="cards" ...>
     for revisit in revisits key revisit.summary.lane.id {
       lane = revisit.summary.lane
@@ -68,7 +74,7 @@ view Cards(revisits: List<Revisit>, me: Me, on.visit: Lane, ...ul) {
         <hgroup><h3><a href="/lanes/{lane.id}">{lane.name}</a></h3><p>{lane.area}</p></hgroup>
         <Evidence revisit={revisit} today={me.today}/>
         <div class="next">
-          <PlanOrOffer lane={lane} listed={revisit.plan} me={me}/>
+          <PlanOrOffer lane={lane} listed={revisit.plan} me={me} on.done={on.done((lane, value))}/>
           if me.allowed.has(:record_visit) {
             <button aria-label="Record a visit to {lane.name}" on.click={on.visit(lane)}>
               "Record a visit"

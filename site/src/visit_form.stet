@@ -28,7 +28,7 @@ pub view VisitDialog(lane: Lane?, today: Date, on.close) {
   </dialog.Dialog>
 }
 
-fn announce(start: Int?) {
+pub fn announce(start: Int?) {
   if start is some(percent) {
     toasts.show("Visit recorded. The lane starts from {percent}%.", kind: :success)
   } else {
