@@ -3,10 +3,12 @@ import test_tabs { BrowserTab, css }
 import server/scenarios { wait }
 import ./account { signed_in }
 import ./agenda { add_slipped, fortnight, lanes_a_to_i, team_without_open_lanes }
+import ./lanes { add_lane }
 import ./main { play }
 import ./people { outreach_worker, send_invitation }
 import ./plans { add_plan, close_lane, move_plan, who_goes }
 import ./sample_team { empty_team, sample_team }
+import ./state { PlaceName }
 
 with scenarios, test_tabs
 
@@ -153,5 +155,40 @@ test "ties go by area and then name, and an area's one entry shows all of its la
 
     tab.visit("/slipped?area=Baner")
     expect tab.is_visible("No lane in Baner has slipped back.")
+  })
+}
+
+// The lists that have paging controls.
+fn paged(tab: BrowserTab) -> List<Text> {
+  lists: List<Text> = ["planned", "to-plan", "needs-tallies"]
+  lists.filter(list => tab.is_visible(css("#{list} :is(select, [aria-label^='Pages of'])")))
+}
+
+test "only a list of more than 10 rows has paging controls" {
+  play(() => {
+    team = empty_team()
+    for lane in [team.temple, team.well] { add_plan(team.om, lane, day: 1) }
+    added = List.filled_by(26, i => {
+      add_lane(team.om, PlaceName.of("Lane {i}") else never, if i < 10 { "Aundh" } else { "Baner" })
+    })
+
+    tab = team.om.open_tab("/plan")
+    expect paged(tab) == ["needs-tallies"]
+
+    // Narrowing a list from a later page leaves none of its rows out of reach.
+    tab.type("Rows per page", "10")
+    tab.click("Next page")
+    tab.type(css("select[aria-label=Area]"), "Aundh")
+    expect paged(tab).is_empty() and cells(tab, "needs-tallies", 1).size == 10
+
+    tab.type(css("select[aria-label=Area]"), "All areas")
+    for lane in added[..8] { add_plan(team.om, lane, day: 1) }
+    for lane in added[8..18] { team.fill(lane, [], [(3, 40), (2, 40), (1, 40)]) }
+    wait(3s)
+    expect paged(tab).is_empty()
+    add_plan(team.om, added[18], day: 1)
+    team.fill(added[19], [], [(3, 40), (2, 40), (1, 40)])
+    wait(3s)
+    expect paged(tab) == ["planned", "to-plan"]
   })
 }

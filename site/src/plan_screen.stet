@@ -13,6 +13,9 @@ import ./layout { Shell }
 import ./plan_forms { DoneDialog, NewPlanDialog }
 import ./plan_views { PlanActions, PlanBadges, PlanButton }
 
+// A list of this many rows fits on one page, whichever size was chosen.
+const smallest_page = 10
+
 view PlanScreen(edit area: Text = "", edit mine: Bool = false) at "/plan" in Shell {
   live me = await Server.account.me()
   live found = await Server.agenda.lists()
@@ -82,7 +85,7 @@ view PlannedList(rows: List<Planned>, me: Me, on.done: (Lane, Plan)) {
       }
     }
   </data_table.Table>
-  <data_table.Footer table={@table} label="Pages of Planned"/>
+  if rows.size > smallest_page { <data_table.Footer table={@table} label="Pages of Planned"/> }
 }
 
 view SuggestedList(rows: List<Suggested>, me: Me, on.plan: Lane) {
@@ -103,7 +106,7 @@ view SuggestedList(rows: List<Suggested>, me: Me, on.plan: Lane) {
       }
     }
   </data_table.Table>
-  <data_table.Footer table={@table} label="Pages of To plan"/>
+  if rows.size > smallest_page { <data_table.Footer table={@table} label="Pages of To plan"/> }
 }
 
 view UnreadyList(rows: List<Unready>, me: Me, on.plan: Lane) {
@@ -119,7 +122,7 @@ view UnreadyList(rows: List<Unready>, me: Me, on.plan: Lane) {
       }
     }
   </data_table.Table>
-  <data_table.Footer table={@table} label="Pages of Needs tallies"/>
+  if rows.size > smallest_page { <data_table.Footer table={@table} label="Pages of Needs tallies"/> }
 }
 
 // The lists keep the server's order, so no column sorts.
