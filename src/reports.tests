@@ -1,4 +1,4 @@
-import test_tabs { css }
+import test_tabs { BrowserTab, css }
 import server/scenarios { becomes_true }
 import ./lanes { add_lane }
 import ./main { play }
@@ -115,6 +115,42 @@ test "a lane with two visits shows each with its own weeks" {
     expect tab.texts(css(".key.start"))
       == ["Start for the Jan 20 visit: 20%", "Start for the Feb 19 visit: 20%"]
   })
+}
+
+test "visits that are close together share a caption, and each keeps its line" {
+  set_time_limit(5m)
+  play(() => {
+    team = empty_team()
+    team.fill(team.temple, [30, 29, 28], List.filled_by(22, i => (1 + 2 * i, 40)))
+
+    // This chart spans 182 days, and has visits at both of its edges.
+    team.fill(team.well, [200, 182, 181, 130, 112, 60] + List.filled_by(12, i => i), [(190, 40)])
+    tab = team.om.open_tab("/")
+    for width in [320, 390, 768, 769, 1280] {
+      tab.resize(width, 800)
+      tab.visit("/lanes/{team.temple}")
+      expect readable_captions(tab) == ["3 visits"] and tab.count(css("line.visit")) == 3
+      tab.visit("/lanes/{team.well}")
+      expect tab.count(css("line.visit")) == 17
+      expect readable_captions(tab)
+        == if width <= 768 {
+          ["2 visits", "2 visits", "Visit", "12 visits"]
+        } else {
+          ["2 visits", "Visit", "Visit", "Visit", "12 visits"]
+        }
+    }
+  })
+}
+
+// Fails if any runs into another, or off the screen.
+fn readable_captions(tab: BrowserTab) -> List<Text> {
+  (boxes, page) = (tab.bounding_boxes(css(".caption")), tab.bounding_box(css("html")))
+  for i, box in boxes {
+    expect box.x >= 0.0 and box.x + box.width <= page.width
+    expect not boxes[..i].any(other => other.overlaps(box))
+  }
+
+  tab.texts(css(".caption"))
 }
 
 test "a lane can have no tallies, just one, or more than the chart has room for" {

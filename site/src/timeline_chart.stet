@@ -5,6 +5,7 @@ import time { Date }
 import ../../share/levels { Level, days_before_visit }
 import ../../src/history { Day, Outcome }
 import ./plot { Plot, Scale, Tick }
+import ./visit_captions { VisitCaptions }
 
 const percents = Scale { from: 100, to: 0 }
 
@@ -41,6 +42,7 @@ fn dashes_of(visit: Size) -> Literal { dashes[visit % dashes.size] }
 
 pub view TimelineChart(days: List<Day>, outcomes: List<Outcome>) {
   live x = day_scale(days, outcomes)
+  live visits = outcomes.map(it => it.day.day_number()).filter(day => day >= @x.from)
   live down = [0, 25, 50, 75, 100].map(it => Tick { place: percents.place(it), label: "{it}%" })
 
   <figure>
@@ -58,7 +60,6 @@ pub view TimelineChart(days: List<Day>, outcomes: List<Outcome>) {
       for i, outcome in outcomes if outcome.day.day_number() >= @x.from key outcome.day {
         across = @x.place(outcome.day.day_number())
         <line class="visit" x1="{across}%" x2="{across}%" y1="-4" y2="100%" stroke={color_of(i)}/>
-        <text x="{across}%" y="-9">"Visit"</text>
 
         // This pins the starting line to its own visit, since it may cross others.
         if outcome.start is some(start) {
@@ -72,6 +73,7 @@ pub view TimelineChart(days: List<Day>, outcomes: List<Outcome>) {
           />
         }
       }
+      <VisitCaptions places={@visits.map(day => @x.place(day))}/>
       for it in days if it.day.day_number() >= @x.from key it.day {
         <circle
           cx="{@x.place(it.day.day_number())}%"
