@@ -223,6 +223,18 @@ pub spec fn State.differs_only_in_plan(self, before: State, lane_id: Str) -> Boo
     and @plans.differs_only_at(before.plans, lane_id)
 }
 
+// Nothing at all is different, but for this lane's plan, and its visit on this day.
+pub spec fn State.differs_only_in_visit_and_plan(
+  self,
+  before: State,
+  lane_id: Str,
+  day: Date,
+) -> Bool {
+  identical(self, State { ..before, plans: @plans, visits: @visits })
+    and @plans.differs_only_at(before.plans, lane_id)
+    and @visits.differs_only_at(before.visits, (lane_id, day))
+}
+
 // Whether a plan may be in this person's name.
 pub fn is_worker(member: members.Member?) -> Bool {
   member is some(found)

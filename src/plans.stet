@@ -6,6 +6,7 @@ import server/backend { Tx, User }
 import ../share/levels { days_before_visit }
 import ./account
 import ./calendar
+import ./definitions
 import ./readiness
 import ./roles
 import ./state { State }
@@ -170,12 +171,29 @@ export mutation cancel(user: User, edit db: State, edit tx: Tx, seen: Seen<Plan>
 
 // Records the visit on the plan's day, and returns its starting level, if it has one.
 export mutation mark_done(user: User, edit db: State, edit tx: Tx, seen: Seen<Plan>) -> Int? {
+  spec was = seen.value
+  claim succeeds
+    == (can_change(old db, user, was, old tx.now)
+      and was.day <= calendar.today(old tx.now)
+      and (old db).lanes.row(was.lane_id)?.is_closed == false
+      and (old db).visits.row((was.lane_id, was.day)) is none)
+  claim if succeeds {
+    db.visits.row((was.lane_id, was.day)) == state.Visit { worker_id: user.id }
+      and db.plans.row(was.lane_id) is none
+      and result == definitions.starting_level(was.day.day_number(), db.kept_tallies(was.lane_id))
+  }
+
+  // It never does half of its job, and never costs anyone another record.
+  claim if fails { identical(db, old db) }
+  claim db.differs_only_in_visit_and_plan(old db, was.lane_id, was.day)
+
   lane_id = seen.value.lane_id
   saved = as_seen(db, user, seen, calendar.today(tx.now))
+  start = visits.record(user, edit db, edit tx, lane_id, saved.day)
 
   // The visit alone wouldn't end a plan that was moved while the server's clock was set back.
   db.plans.remove(lane_id)
-  visits.record(user, edit db, edit tx, lane_id, saved.day)
+  start
 }
 
 fn as_seen(db: State, user: User, seen: Seen<Plan>, today: Date) -> state.Plan {

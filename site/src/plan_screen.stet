@@ -80,12 +80,19 @@ view PlannedList(rows: List<Planned>, me: Me, on.done: (Lane, Plan)) {
         "day" => "{locale.date(it.listed.plan.day)}"
         "worker" => "{it.listed.plan.worker}"
         "status" => <PlanBadges listed={it.listed}/>
-        "actions" => <PlanActions lane={it.lane} listed={it.listed} me={me} on.done={on.done((it.lane, it.listed.plan))}/>
+        "actions" => <PlanActions
+          lane={it.lane}
+          listed={it.listed}
+          me={me}
+          on.done={on.done((it.lane, it.listed.plan))}
+        />
         else => <LaneCell lane={it.lane} field={field}/>
       }
     }
   </data_table.Table>
-  if rows.size > smallest_page { <data_table.Footer table={@table} label="Pages of Planned"/> }
+  if rows.size > smallest_page {
+    <data_table.Footer table={@table} label="Pages of Planned"/>
+  }
 }
 
 view SuggestedList(rows: List<Suggested>, me: Me, on.plan: Lane) {
@@ -106,7 +113,9 @@ view SuggestedList(rows: List<Suggested>, me: Me, on.plan: Lane) {
       }
     }
   </data_table.Table>
-  if rows.size > smallest_page { <data_table.Footer table={@table} label="Pages of To plan"/> }
+  if rows.size > smallest_page {
+    <data_table.Footer table={@table} label="Pages of To plan"/>
+  }
 }
 
 view UnreadyList(rows: List<Unready>, me: Me, on.plan: Lane) {
@@ -122,7 +131,9 @@ view UnreadyList(rows: List<Unready>, me: Me, on.plan: Lane) {
       }
     }
   </data_table.Table>
-  if rows.size > smallest_page { <data_table.Footer table={@table} label="Pages of Needs tallies"/> }
+  if rows.size > smallest_page {
+    <data_table.Footer table={@table} label="Pages of Needs tallies"/>
+  }
 }
 
 // The lists keep the server's order, so no column sorts.

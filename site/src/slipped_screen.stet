@@ -43,7 +43,13 @@ view SlippedScreen(edit area: Text = "") at "/slipped" in Shell {
       }
     </p>
   } else {
-    <Cards id="slipped" revisits={@slipped} me={@me} on.visit={@visiting = value} on.done={@finishing = value}/>
+    <Cards
+      id="slipped"
+      revisits={@slipped}
+      me={@me}
+      on.visit={@visiting = value}
+      on.done={@finishing = value}
+    />
   }
 
   if not @no_rise.is_empty() {
@@ -54,7 +60,13 @@ view SlippedScreen(edit area: Text = "") at "/slipped" in Shell {
           "These haven't risen since their latest visit, so may need something other than a talk."
         </p>
       </hgroup>
-      <Cards id="no-rise" revisits={@no_rise} me={@me} on.visit={@visiting = value} on.done={@finishing = value}/>
+      <Cards
+        id="no-rise"
+        revisits={@no_rise}
+        me={@me}
+        on.visit={@visiting = value}
+        on.done={@finishing = value}
+      />
     </section>
   }
 
