@@ -2,9 +2,9 @@
 """Gives the built server a team's year in 120 lanes, from 16 phones at once, and restarts it.
 
 Collectors share lanes, and correct, move and delete tallies. Some visits are deleted, some lanes
-closed, and some days set aside or put back. Visits are planned, and some plans changed or ended.
-The curves, the lists, the download and each collector's round and own tallies then have to match
-a plain model that's written from NOTES.md, and shares no code with the server.
+closed, and some days set aside or put back. Visits are planned, and some plans changed, cancelled
+or marked as done. The curves, the lists, the download and each collector's round and own tallies
+then have to match a plain model that's written from NOTES.md, and shares no code with the server.
 """
 import csv
 import http.client
@@ -340,6 +340,22 @@ def own_places(lanes, collector):
     return [(lane, day) for lane in lanes for day, who in lane.tallies if who == collector]
 
 
+def mark_plans_done(cookies, lanes, rng):
+    """Each is planned for today, so this first lets a midnight that's near go by."""
+    while datetime.now(PUNE).strftime("%H:%M:%S") >= "23:59:45":
+        time.sleep(1)
+    today = (datetime.now(PUNE).date() - TODAY).days
+    for lane in [it for it in lanes if not it.is_closed and today not in it.visits][::9]:
+        worker = rng.choice(WORKERS)
+        phone = Phone(cookies[worker])
+        worker_id = phone.call("account/me")["id"]
+        phone.call("plans/make", lane_id=lane.id, worker_id=worker_id, day=date(today))
+        seen = phone.call("reports/of_lane", lane_id=lane.id)["plan"]["plan"]
+        lane.visits[today] = rng.choice([worker, "admin"])
+        start = Phone(cookies[lane.visits[today]]).call("plans/mark_done", seen=seen)
+        assert start == follow_up(lane, today)[0], lane.name
+
+
 def plan_visits(cookies, lanes, rng):
     """No plan is for day 0, which would be refused if midnight had passed."""
     admin = Phone(cookies["admin"])
@@ -381,6 +397,7 @@ def play_year(log, lanes, rng):
     for lane in lanes:
         for day in sorted(lane.days_aside)[::3]:
             set_aside_or_put_back(admin, lane, day)
+    mark_plans_done(cookies, lanes, rng)
     plan_visits(cookies, lanes, rng)
     return cookies
 
@@ -474,6 +491,15 @@ def check_plans(phone, collector, lanes):
     assert sorted(own_round["to_count"]) == sorted(it.id for it in stops if is_marked(it, today))
 
 
+def check_visits(phone, lanes):
+    found = [it["visit"] for it in phone.call("visits/list")]
+    assert sorted((it["lane_id"], it["day"], it["worker"]) for it in found) == sorted(
+        (lane.id, date(day), "Coordinator" if who == "admin" else who)
+        for lane in lanes
+        for day, who in lane.visits.items()
+    )
+
+
 def check_download(phone, lanes):
     expected = []
     for lane in lanes:
@@ -533,6 +559,7 @@ def main():
             phone = Phone(sign_in("om"))
             check_curves(phone, lanes)
             check_lists(phone, lanes)
+            check_visits(phone, lanes)
             check_download(phone, lanes)
             check_days_aside(phone, lanes)
             check_long_texts(Phone(cookies["asha"]))
