@@ -6,7 +6,7 @@ import ./days_aside { set_aside }
 import ./lanes { add_lane }
 import ./main { play }
 import ./people { collector, invited, outreach_worker }
-import ./plans { add_plan }
+import ./plans { add_plan, seen_in }
 import ./tallies { add_tally, correct_tally, entry }
 import ./visits { add_visit }
 
@@ -47,6 +47,7 @@ test "only a coordinator can tell what a member's email address is" with scenari
     own = entry(add_lane(admin, "Temple Lane"), ago: 1, separated: 10)
     add_plan(admin, own.lane_id, day: 3)
     expect add_plan(bo, own.lane_id, day: 4) fails _
+    expect bo.send(Server.plans.mark_done(seen_in(bo, own.lane_id))) fails _
     bo.send(Server.tallies.add(own))
     correct_tally(bo, own, entry(own.lane_id, ago: 2, separated: 20))
   })
