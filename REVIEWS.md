@@ -36,3 +36,37 @@ Each of these is as README.md or NOTES.md describes it. I saw each happen, and i
 - Looks: the captions of 21 visits are readable at 320 and 768 px. At 320 px, Plan cuts off the end of "Needs 3 more days of tallies", and the page scrolls sideways. It fits at 360 px.
 
 I didn't try enlarged text, a Devanagari font, or invitations from an older release.
+
+## 2027-01-09, again, at d62ae2f
+I looked where the review above didn't, mostly with the built server and Chromium. I found two more bugs, and neither loses data or gives a wrong figure. No code has changed since that review, so its bugs are still open.
+
+### Bugs
+**3. The lane picker denies a lane that exists, if its area is typed as the app's own filters spell it.**
+- Input: add "Lane 14" in "Karvenagar", and then "Lane 4" and "Lane 7" in "Karve Nagar". The Area filter has one entry for all three, "Karvenagar". Press "Add a tally", and type "Lane 7, Karvenagar".
+- Right: Lane 7 is offered. NOTES.md says that areas are matched whatever their capitals, spaces or invisible marks, and the search on Lanes does find it by "Lane 7 Karvenagar".
+- Seen: "No such lane. Ask your coordinator to add it." A coordinator who tries is refused with "Karve Nagar already has a lane called Lane 7." Typing "Lane 4, Karvenagar" offers only the wrong lane, Lane 14. "Search by lane" finds none of Lane 7's tallies by "Lane 7, Karvenagar" either.
+- The picker also denies "Lane7", and "दुसर्या" for a lane whose name has that word with an invisible joiner (U+200D) after "र्".
+
+**4. When the app is started as README.md says, an invitation's link opens a blank page.**
+- Input: in a fresh clone, run the command under "Starting it", which has `--watch`. Sign in at port 8081, invite someone from People, and open the link that's printed in the terminal.
+- Right: "Choose a password". README.md gives this as the way to invite the team, and nobody gets in without an invitation.
+- Seen: the link is `http://127.0.0.1:8080/reset#…`, and that page stays blank, with no message. It works if 8080 is changed to 8081 by hand, or if the app is run without `--watch`.
+
+### For the owner to decide
+I saw each of these happen. An owner could have wanted each, but it could hurt a user.
+- **A disabled coordinator can come back by an invitation from an older release.** Ann invited a coordinator at 3750a37, and was disabled after the upgrade. The link still worked, and the new account could invite others.
+- **One slip in People's menu ends all of a worker's plans.** "Disable" and "Make collector" act at once, with no question and no word about plans, which never come back.
+- **A collector isn't told that their day is set aside.** A lane goes from 40% to 70%, and a mistyped 99 is set aside. The collector corrects it to 39 and sees an ordinary tally, but the lane stays off Slipped until a coordinator puts the day back.
+- **A wrong day in a closed lane can't be corrected.** Changing a tally's day gets "That lane has been closed.", though NOTES.md says that its past can still be corrected. README.md has the narrower rule.
+- **An invitation that the mail relay refuses looks like any other.** The call succeeds, and People goes on showing "Invited".
+- **Numbered lanes in numbered wards are hard to find.** With 50 lanes in each of 40 wards, "Lane 5, Ward 3" gives 188 choices in the picker. The first is "Lane 1, Ward 35", and the right one is eighth. On Lanes, "Lane 5 Ward 3" gives 787 rows.
+
+### What else I tried
+- An upgrade from 3750a37 with a tally half typed: it was saved, and the download was the same before and after.
+- Mail through a relay that was down until after a restart, with a bad address and a withdrawn invitation among good ones. Invitations that had expired, were disabled, or were used through "Forgot your password?".
+- A session that ends under an open form, followed by the same person or another on that phone. Back after signing out, ten tabs at once, and plain HTTP under a local name.
+- Counts typed in odd ways, forms opened with no signal, moving a tally with a lost, late or repeated call, deleting the last row of a page, and changing a plan under each of its open forms.
+- The page with 2,000 lanes and 6,000 visits, on a processor slowed four times: Slipped took 12 s to draw its 1,592 cards, the curve 3.5 s, and the other lists under 2 s.
+- Small things that I noticed: switching language drops the Area filter. Lanes and Visits find "Lane 7 Karve Nagar" but not "Lane 7, Karve Nagar". At 360 px, an area of 45 letters makes the curve's screen too wide. At 240 px, which is a phone zoomed to 150%, the round's top and bottom bars don't fit.
+
+I didn't try a Devanagari font, a release build or its backups.
