@@ -1,8 +1,5 @@
 # Notes
 
-## Open questions for the owner
-1. Should "Done" do anything before a plan's day? The ticket dates its visit the plan's day, but nothing may be recorded for a day that hasn't come. So for now the button appears on that day, and asking sooner is refused. Someone who went early uses "Record a visit", which ends the plan too.
-
 ## Rules that must always hold
 
 ### Who may do what
@@ -81,7 +78,7 @@
 - Closing a lane ends its plan. So does disabling its worker or making them a collector, whoever made the plan.
 
 ### Marking a plan as done
-- A plan has "Done" on Plan, on its lane's screen and on its card on Slipped, from its day until it ends. It needn't be ready.
+- A plan has "Done" on Plan, on its lane's screen and on its card on Slipped, from its day until it ends. Before that day it's neither offered nor accepted, so someone who went early uses "Record a visit". It needn't be ready.
 - It asks once, naming the lane and the plan's day, and going back changes nothing.
 - Its visit is dated the plan's day, and is in the name of whoever pressed it. Its starting level is announced as the visit form's is, or else that it has none.
 - It's refused if the plan has ended, or has changed since the question was asked.
@@ -107,5 +104,5 @@
 - A tally covers at most 2,000 homes, and a new tally or visit is at most 365 days old. Both limits catch slips of the finger.
 - Two lanes in one area can't have the same name, whatever their capitals, spaces or invisible marks. Two that were already saved like that stay, until a coordinator renames or closes one.
 - Areas are matched in the same way. Every filter has one entry for an area, spelled as in its oldest lane, and each lane still shows its own spelling.
-- A closed lane takes no new tallies or visits. Its past still counts in the curve, and can still be corrected.
+- A closed lane takes no new tallies or visits. Its past still counts in the curve. A tally's counts can still be corrected there, but its day can't.
 - Tallies and visits stay when their author is disabled or given another role.
