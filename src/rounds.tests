@@ -10,6 +10,8 @@ import ./tallies { add_tally, correct_tally, entry, tallies_of }
 
 with scenarios, test_tabs
 
+pub const new_day = "A new day has begun. Check the day before you save."
+
 // Returns Asha, who tallied 20 of 50 homes in Temple Lane yesterday, and that lane's id.
 fn asha_and_her_lane() -> (TestClient, Text) {
   (asha, temple) = (collector("asha"), add_lane(signed_in("admin"), "Temple Lane"))
@@ -146,9 +148,56 @@ test "a tally that couldn't be sent until after midnight is saved for the day it
     expect not tab.screen().contains("A new day")
     tab.set_network(:ok)
     wait(1m)
-    expect tab.is_visible("A new day has begun. Check the day before you save.")
+    expect tab.is_visible(new_day)
     tab.click("Save")
     expect tallies_of(asha)[0] == entry(temple, ago: 0, separated: 25, served: 50)
+  })
+}
+
+test "a round that was a day behind warns before today's count replaces yesterday's" {
+  set_time_limit(5m)
+  play(() => {
+    (asha, temple) = (collector("asha"), add_lane(signed_in("admin"), "Temple Lane"))
+    add_tally(asha, temple, ago: 0, separated: 40)
+    wait(9h)
+    tab = asha.open_tab("/tallies")
+    tab.set_network(:offline)
+    wait(7h)  // It's then 6:30.
+    tab.click(css(".stop"))
+    tab.type("Homes separating", "75")
+    tab.set_network(:ok)
+    expect becomes_true(2m, () => tab.is_visible(new_day))
+    expect tab.value("Day") == "2027-03-01" and tab.value("Homes separating") == "75"
+
+    tab.click("Cancel")
+    tab.click(css(".stop"))
+    expect tab.is_visible("New tally") and not tab.is_visible(new_day)
+    tab.type("Homes separating", "75")
+    tab.click("Save")
+    expect tallies_of(asha) == [entry(temple, ago: -1, separated: 75), entry(temple, 0, 40)]
+  })
+}
+
+test "a correction warns in Marathi at midnight, but not if it's opened afterward" {
+  play(() => {
+    (asha, temple) = (collector("asha"), add_lane(signed_in("admin"), "Temple Lane"))
+    add_tally(asha, temple, ago: 0, separated: 40)
+    wait(9h + 28m)
+    tab = asha.open_tab("/tallies")
+    tab.click("Marathi")
+    tab.click(css(".stop"))
+    warning = css("dialog .alert")
+    expect tab.is_visible("नोंद दुरुस्त करा") and tab.count(warning) == 0
+    wait(3m)
+    expect tab.texts(warning) == ["नवा दिवस सुरू झाला आहे. जतन करण्यापूर्वी तारीख तपासा."]
+
+    tab.press("escape")
+    wait(4m)
+    tab.click(css("tbody button"))
+    tab.type("वेगळा देणारी घरे", "45")
+    expect tab.count(warning) == 0
+    tab.click("जतन करा")
+    expect tallies_of(asha) == [entry(temple, ago: 0, separated: 45)]
   })
 }
 
