@@ -5,6 +5,7 @@ import ./account { signed_in }
 import ./lanes { add_lane }
 import ./overview
 import ./plans { add_plan }
+import ./rounds { new_day }
 import ./sample_team { empty_team, sample_team }
 import ./state { PlaceName }
 import ./tallies { add_tally }
@@ -36,28 +37,55 @@ test "each person starts at their own screen, and is offered just the ones for t
   })
 }
 
-// Add any other form that has a day.
-test "every form keeps the day that it was opened with, past midnight" with scenarios, test_tabs {
+// Each is a screen, and the buttons that open a form there. Add any other form that has a day.
+fn forms_with_a_day(unplanned: Str, planned: Str) -> List<(Text, List<Text>)> {
+  moving: List<Text> = ["Change the plan for Temple Lane, Kothrud", "Move to another day"]
+  [
+    ("/tallies", ["Add a tally"]),
+    ("/tallies", [css(".stop:not(.done)")]),
+    ("/tallies", [css(".stop.done")]),
+    ("/tallies", ["Correct Temple Lane, Feb 28, 2027"]),
+    ("/visits", ["Record a visit"]),
+    ("/slipped", ["Record a visit to Temple Lane"]),
+    ("/slipped", ["Plan a visit to Station Road, Aundh"]),
+    ("/slipped", copy moving),
+    ("/plan", ["Plan a visit to Station Road, Aundh"]),
+    ("/plan", copy moving),
+    ("/lanes/{unplanned}", ["Record a visit"]),
+    ("/lanes/{unplanned}", ["Plan a visit to Well Lane, Kothrud"]),
+    ("/lanes/{planned}", moving),
+  ]
+}
+
+test "every form keeps its day past midnight, and says that a new one has begun"
+    with scenarios, test_tabs {
+  set_time_limit(5m)
   play(() => {
     (team, admin) = (sample_team(), signed_in("admin"))
     add_tally(admin, team.well, ago: 0, separated: 10)
     add_tally(admin, team.temple, ago: 1, separated: 10)
-    forms: List<(Text, Text)> = [
-      ("/tallies", "main > header .primary"),
-      ("/tallies", ".stop:not(.done)"),
-      ("/tallies", ".stop.done"),
-      ("/visits", "main > header .primary"),
-      ("/slipped", "#slipped .next > button"),
-      ("/lanes/{team.well}", "main > header .primary"),
-    ]
-
-    (screen, button) = forms[each(0..forms.size)]
+    add_plan(admin, team.temple, day: 0)
+    forms = forms_with_a_day(team.well, team.temple)
+    (screen, buttons) = forms[each(0..forms.size)]
     wait(9h + 28m)
     tab = admin.open_tab(screen)
-    tab.click(css(button))
+
+    // Without a signal, it's opened after midnight on a screen that's still a day behind.
+    if each(false, true) {
+      tab.set_network(:offline)
+      wait(3m)
+    }
+
+    for button in buttons { tab.click(button) }
+    field = css("[type=date]")
+    day = tab.value(field)
+    expect day == if buttons[0].starts_with("Correct") { "2027-02-28" } else { "2027-03-01" }
+    expect not tab.is_visible(new_day)
+    tab.set_network(:ok)
     wait(3m)
-    expect tab.attribute(css("[type=date]"), "max") == "2027-03-02"
-    expect tab.value(css("[type=date]")) == "2027-03-01"
+    expect tab.is_visible(new_day) and tab.value(field) == day
+    last_day = if tab.attribute(field, "min") is none { "2027-03-02" } else { "2027-03-30" }
+    expect tab.attribute(field, "max") == last_day
   })
 }
 
@@ -72,7 +100,7 @@ test "a plan's form keeps its day past midnight too, and says so" with scenarios
     expect tab.attribute(field, "min") == "2027-03-02"
       and tab.attribute(field, "max") == "2027-03-30"
     expect tab.value(field) == "2027-03-01"
-    expect tab.is_visible("A new day has begun. Check the day before you save.")
+    expect tab.is_visible(new_day)
   })
 }
 
