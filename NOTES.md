@@ -26,6 +26,7 @@
 - No more homes separated their waste than were served.
 - A collector has one tally for a lane on a day, and a lane has one visit on a day, so nothing is counted twice by being sent twice.
 - Nothing is recorded for a day that hasn't come yet in Pune.
+- No form with a day to fill in is left open into a new day without saying so.
 - Every tally and visit is in a lane that exists, and a lane is never removed.
 - Setting a day aside changes nobody's tally, and tells nobody whose it is.
 
@@ -100,7 +101,7 @@
 ### Records
 - Signing in needs an email address. A coordinator can enter paper tallies for someone who has none, and those are then the coordinator's own.
 - A collector's round has the open lanes that they've tallied in the last 28 days.
-- A form keeps the day that it was opened with. If a new day begins while it's open, it says so.
+- A form keeps its day and what was typed when a new day begins. Today comes from the server, so a phone with no signal hears of a new day within two minutes of getting one.
 - A tally covers at most 2,000 homes, and a new tally or visit is at most 365 days old. Both limits catch slips of the finger.
 - Two lanes in one area can't have the same name, whatever their capitals, spaces or invisible marks. Two that were already saved like that stay, until a coordinator renames or closes one.
 - Areas are matched in the same way. Every filter has one entry for an area, spelled as in its oldest lane, and each lane still shows its own spelling.

@@ -7,9 +7,8 @@ import widgets/toasts
 import ../../src/lanes { Lane }
 import ../../src/rounds { OwnTally }
 import ../../src/tallies { Entry }
-import ./day_field { DayField }
+import ./day_field { DayField, DayInput }
 import ./lane_picker { LanePicker, full_name }
-import ./layout { Field }
 import ./words { say }
 
 // `last` is the collector's last tally in the lane, if they began by choosing one.
@@ -68,7 +67,7 @@ pub view CorrectionDialog(own: OwnTally, round: List<Lane>, today: Date, on.clos
           for lane in @choices { <option value={lane.id}>{full_name(lane)}</option> }
         </select>
       </label>
-      <Field label={say(:day)} type="date" value={edit @draft.day} max={today} required/>
+      <DayInput label={say(:day)} today={today} value={edit @draft.day} max={today}/>
       <div class="counts">
         <Count label={say(:homes_served)} value={edit @draft.served}/>
         <Count label={say(:homes_separating)} value={edit @draft.separated} autofocus/>
