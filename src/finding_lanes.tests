@@ -1,11 +1,13 @@
 // Finding a lane by typing, in the pickers and the three searches.
+import random
 import test_tabs { BrowserTab, css }
+import unicode
 import server/scenarios { wait }
 import ./account { signed_in }
 import ./lanes { add_lane }
 import ./main { play }
 import ./plans { close_lane }
-import ./sample_team { Team, empty_team }
+import ./sample_team { Team, empty_team, respelled }
 import ./state { PlaceName }
 
 with scenarios, test_tabs
@@ -103,5 +105,48 @@ test "a closed lane is never offered, even if it's typed in full" {
     (team, place) = (empty_team(), each(Place.tally_picker, :visit_picker))
     close_lane(signed_in("admin"), team.temple)
     expect place.find(place.open(team), "Temple Lane, Kothrud").is_empty()
+  })
+}
+
+// Some have all of another's words, and some read the same without their comma and spaces.
+const addresses: [(Str, Str)] = [
+  ("Lane 14", "Karve Nagar"),
+  ("Lane 4", "Karve Nagar"),
+  ("Lane 1", "Ward 35"),
+  ("Lane 5", "Ward 3"),
+  ("Lane 1", "13"),
+  ("Lane 11", "3"),
+  ("St. Mary's, East", "Café Corner"),
+  ("दुसर्या गल्ली २", "कर्वे नगर"),
+]
+
+test "however a lane was saved and is typed, it's found everywhere, and offered first" (seed: u64) {
+  set_time_limit(5m)
+  play(() => {
+    var rng = random.new(seed), saved = List<(Text, Text)>()
+    for (name, area) in addresses {
+      saved.push((respelled(name, edit rng), respelled(area, edit rng)))
+    }
+
+    team = team_with(saved.map(lane => (lane.0[..], lane.1[..])))
+    for place in Place.all {
+      tab = place.open(team)
+      for i, (name, area) in addresses {
+        label = unicode.words("{saved[i].0}, {saved[i].1}").join(" ")
+        (typed_name, typed_area) = (respelled(name, edit rng), respelled(area, edit rng))
+        expect place.find(tab, typed_name).has(label)
+        gap = ["", " ", ",", ", ", " , "][rng.below(5)]
+        found = place.find(tab, "{typed_name}{gap}{typed_area}")
+        expect found.has(label)
+
+        // Without a comma, "Lane113" is the whole of two lanes.
+        is_ambiguous = area.to_int() is not none and not gap.has(',')
+        if place.is_picker() {
+          expect found[..if is_ambiguous { 2 } else { 1 }].has(label)
+        }
+      }
+
+      tab.close()
+    }
   })
 }

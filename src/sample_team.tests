@@ -1,9 +1,12 @@
 // A team with one lane of each standing. The tests of the results compare what's shown with figures
 // that were worked out by hand from this.
+import random { Rng }
+import unicode
 import test_tabs { BrowserTab, css }
 import server/scenarios { TestClient }
 import ./lanes { add_lane }
 import ./people { collector, outreach_worker }
+import ./state { PlaceName }
 import ./tallies { add_tally }
 import ./visits { add_visit }
 
@@ -52,4 +55,16 @@ pub fn table_rows(tab: BrowserTab) -> List<Text> {
   List.filled_by(tab.count(css("tbody tr")), i => {
     tab.texts(css("tbody td")).chunks(tab.count(css("thead th"))).list()[i].join(" | ")
   })
+}
+
+// The same name, with its capitals, spaces and invisible marks chosen at random.
+pub fn respelled(name: Str, edit rng: Rng) -> PlaceName {
+  gaps: [Str] = [" ", "\u{a0}", "\u{2003}", "\u{ad}", "\u{200b}", "\u{200d}", "\u{200e}"]
+  var spelled = ""
+  for c in name.replace(" ", "").chars {
+    if not spelled.is_empty() and rng.below(4) == 0 { spelled.add(gaps[rng.below(gaps.size)]) }
+    spelled.push_char(if rng.below(2) == 0 { unicode.upper_char(c) } else { unicode.lower_char(c) })
+  }
+
+  PlaceName.of(spelled) else panic("it's too long to respell")
 }
