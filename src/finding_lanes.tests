@@ -17,12 +17,13 @@ type Place = tally_picker | visit_picker | own_tallies | lanes | visits
 
 fn Place.is_picker(self) -> Bool { self is :tally_picker | :visit_picker }
 
-// Each lane gets a visit of Om's and a tally of Asha's.
+// Each lane gets a visit of Om's on Feb 26, and a tally of Asha's on Feb 28. The tables search
+// their days too, so "Lane 7," would find any lane on Feb 27.
 fn team_with(lanes: [(Str, Str)]) -> Team {
   team = empty_team()
   for (name, area) in lanes {
     lane = add_lane(team.om, PlaceName.of(name) else never, PlaceName.of(area) else never)
-    team.fill(lane, [2], [(1, 40)])
+    team.fill(lane, [3], [(1, 40)])
   }
 
   team
@@ -148,5 +149,16 @@ test "however a lane was saved and is typed, it's found everywhere, and offered 
 
       tab.close()
     }
+  })
+}
+
+test "Visits is still searched by its other columns, and a day isn't taken for a lane" {
+  play(() => {
+    team = team_with([("Lane 7", "Aundh"), ("Lane 25", "Aundh")])
+    team.fill(team.temple, [4], [])
+    tab = Place.visits.open(team)
+    expect Place.visits.find(tab, "Feb 25, 2027") == ["Temple Lane, Kothrud"]
+    expect Place.visits.find(tab, "lane7 om") == ["Lane 7, Aundh"]
+    expect Place.visits.find(tab, "lane7 pia").is_empty()
   })
 }

@@ -4,6 +4,7 @@ import fields
 import unicode
 import extra/text_order
 import server/backend { Tx, User }
+import ../share/spelling { plain_spelling }
 import ./state { PlaceName, State }
 
 pub data LaneDetails { name: PlaceName, area: PlaceName }
@@ -24,7 +25,7 @@ pub fn in_order<T: Copy + Owned>(items: [T], lane_of: fn(T) -> Lane) -> List<T> 
 
 // All the spellings of an area have one key, which no other area has.
 fn Lane.sort_key(self) -> (Text, Text, Text, Text) {
-  area = state.plain_spelling(@area)
+  area = plain_spelling(@area)
   (text_order.sort_key(area), area, text_order.sort_key(closed_up(@name)), @id)
 }
 
@@ -32,7 +33,7 @@ fn Lane.sort_key(self) -> (Text, Text, Text, Text) {
 fn closed_up(name: Str) -> Text {
   var closed = ""
   for spelled in unicode.words(name) {
-    word = state.plain_spelling(spelled)
+    word = plain_spelling(spelled)
     if is_digit(closed.chars.last()) and is_digit(word.chars.first()) { closed.push(' ') }
     closed.add(word)
   }

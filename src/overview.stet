@@ -5,6 +5,7 @@ import fields
 import time { Date, DayNumber }
 import unicode
 import server/backend { User }
+import ../share/spelling { plain_spelling }
 import ./curve { Gains, Point, Rise, max_weeks }
 import ./definitions
 import ./history { History }
@@ -48,9 +49,7 @@ spec fn saved_gains(
   kind: VisitKind,
 ) -> [Int] {
   lanes
-    .filter(
-      row => area.is_empty() or state.plain_spelling(row.1.area) == state.plain_spelling(area)
-    )
+    .filter(row => area.is_empty() or plain_spelling(row.1.area) == plain_spelling(area))
     .flat_map(row => lane_gains(week, db, row.0, of_kind(kind, db.saved_visits(row.0))))
 }
 
@@ -87,7 +86,7 @@ export query of(user: User, db: State, area: Text, kind: VisitKind) -> Overview 
     }
 
   var visits = List<LinedUp>(), left_out = 0
-  area_spelling = state.plain_spelling(area)
+  area_spelling = plain_spelling(area)
   all_lanes = db.all_lanes(user)
   for at, (id, lane) in all_lanes {
     invariant every week in 1..=26 {

@@ -3,7 +3,7 @@ import fields
 import time { Date }
 import extra/data_table { Query, ServerPage }
 import server/backend { Now, User }
-import ../share/lane_search
+import ../share/lane_search { Key }
 import ./calendar
 import ./lanes { Lane }
 import ./plans
@@ -39,10 +39,15 @@ export query round(user: User, db: State, now: Now) -> Round {
 export query history(user: User, db: State, query: Query) -> ServerPage<OwnTally> {
   words = lane_search.words_in(query.search)
   var found = db.own_tallies(user)
-    .map(((lane_id, day, tally)) => { described(db, user, Entry(lane_id, day, tally)) })
+  if not words.is_empty() {
+    named = db.all_lanes(user).filter(((_, lane)) => Key(lane.name, lane.area).has(words))
+    ids = Set.of(named.map(((id, _)) => id))
+    found.retain(((lane_id, _, _)) => ids.has(lane_id))
+  }
 
-  found.retain(own => lane_search.is_found(own.lane.name, own.lane.area, words))
-  query.page_of(found)
+  query.page_of(
+    found.map(((lane_id, day, tally)) => described(db, user, Entry(lane_id, day, tally)))
+  )
 }
 
 fn described(db: State, user: User, entry: Entry) -> OwnTally {

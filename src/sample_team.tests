@@ -1,8 +1,8 @@
 // A team with one lane of each standing. The tests of the results compare what's shown with figures
 // that were worked out by hand from this.
 import random { Rng }
-import unicode
 import test_tabs { BrowserTab, css }
+import unicode
 import server/scenarios { TestClient }
 import ./lanes { add_lane }
 import ./people { collector, outreach_worker }

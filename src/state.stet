@@ -14,6 +14,7 @@ import server/members
 import server/saved_state
 import server/store
 import ../share/planning { days_overdue }
+import ../share/spelling { plain_spelling }
 import ./calendar
 import ./follow_up { DayTotal }
 import ./roles { Role }
@@ -29,14 +30,8 @@ pub type PlaceName = Text
 // `area` is the neighborhood or ward, since many of them have a "Lane 4".
 pub data Lane { name: PlaceName, area: PlaceName, is_closed: Bool = false }
 
-// Two lanes have the same address if their names differ only in capitals, spaces of any kind, and
-// marks that can't be seen.
+// Two lanes have the same address if their names differ only in spelling.
 pub fn Lane.address(self) -> (Text, Text) { (plain_spelling(@area), plain_spelling(@name)) }
-
-pub fn plain_spelling(name: Str) -> Text {
-  seen = unicode.split_where(name, c => c.is_space() or unicode.is_default_ignorable(c))
-  unicode.name_key(seen.join(""))
-}
 
 pub data LaneIndexes { address: store.Index<(Text, Text)> }
 

@@ -1,16 +1,6 @@
 // The Area filters, which go by an area's one name however its lanes spell it.
-import fields
 import locale
 import ../../src/lanes { Lane }
-
-pub data InArea<T> { row: T, area: Text }
-
-pub InArea<T: fields.Fields> is fields.Fields
-
-// `names` is from `overview.area_names`, which may not have heard of a new lane yet.
-pub fn InArea.new<T: Copy>(row: T, spelling: Str, names: Map<Text, Text>) -> InArea<T> {
-  InArea { row, area: names.get(spelling) else spelling }
-}
 
 // An empty `area` stands for all of them. A saved link may have any of an area's spellings.
 pub fn is_in_area(lane: Lane, area: Str, names: Map<Text, Text>) -> Bool {

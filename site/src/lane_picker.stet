@@ -1,7 +1,7 @@
 // A field for choosing an open lane by typing part of its name or its area.
 import locale
 import widgets/combobox { Option }
-import ../../share/lane_search
+import ../../share/lane_search { Key }
 import ../../src/lanes { Lane }
 import ./words { say }
 
@@ -11,11 +11,10 @@ fn option_for(lane: Lane) -> Option { Option { value: lane.id, label: full_name(
 
 fn matching(all: [Lane], typed: Str) -> List<Option> {
   words = lane_search.words_in(typed)
-  var options = all
-    .filter(lane => not lane.is_closed and lane_search.is_found(lane.name, lane.area, words))
-    .map(option_for)
-  locale.sort_by(edit options, option => option.label)
-  options
+  var found = all.filter(lane => not lane.is_closed and Key(lane.name, lane.area).has(words))
+  locale.sort_by(edit found, full_name)
+  whole = found.filter(lane => lane_search.is_whole(lane.name, lane.area, typed))
+  (whole + found.filter(lane => not whole.has(lane))).map(option_for)
 }
 
 pub view LanePicker(initial: Lane?) {

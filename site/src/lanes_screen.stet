@@ -1,13 +1,13 @@
 // Every lane, and where it stands.
 import icons { Icon }
 import locale
-import extra/data_table { FilterOption, column }
+import extra/data_table { FilterOption, Query, column }
 import ../../src/account
 import ../../src/overview
 import ../../src/reports { Summary }
 import ../../src/standing { Standing }
-import ./area_filter { InArea }
 import ./lane_forms { NewLaneDialog }
+import ./lane_rows { LaneRow }
 import ./layout { Shell }
 import ./standing_views { LaneBadge, Sparkline, percent_text, standing_title }
 
@@ -15,14 +15,16 @@ view LanesScreen() at "/lanes" in Shell {
   live me = await Server.account.me()
   live summaries = await Server.reports.summaries()
   live areas = await Server.overview.area_names()
-  live rows = @summaries.map(summary => InArea(summary, summary.lane.area, @areas))
+  var query = Query {}
+  live search = @query.search
+  live rows = lane_rows.rows_of(@summaries, it => it.lane, @areas, @search)
   live standings = Standing.all.map(it => FilterOption {
     value: it.name,
     label: if it is :waiting { "Waiting, or no tallies since" } else { standing_title(it) },
   })
 
   live columns = [
-    column("row.lane.name", "Lane"),
+    column("row.lane.name", "Lane", also_shows: ["found_by"]),
     column("area", "Area", filter: true, also_shows: ["row.lane.area"]),
     column("row.standing", "Status", options: @standings, cell_class: "card-top"),
     column("row.last_visit", "Last visit"),
@@ -31,8 +33,14 @@ view LanesScreen() at "/lanes" in Shell {
     column("trend", "Since the visit", cell_class: "wide-only", has_data: false),
     column("row.last_tally", "Last tally", cell_class: "wide-only"),
   ]
-  live table =
-    data_table.table(@rows, it => it.row.lane.id, @columns, default_sort: "area,row.lane.name")
+  live table = data_table.table(
+    @rows,
+    it => it.row.lane.id,
+    @columns,
+    @query,
+    default_sort: "area,row.lane.name",
+    on.query: @query = value,
+  )
   var is_adding = false
 
   <title>"Lanes"</title>
@@ -61,7 +69,7 @@ view LanesScreen() at "/lanes" in Shell {
   if @is_adding { <NewLaneDialog on.close={@is_adding = false}/> }
 }
 
-view LaneCell(listed: InArea<Summary>, field: Text) {
+view LaneCell(listed: LaneRow<Summary>, field: Text) {
   summary = listed.row
 
   match field {

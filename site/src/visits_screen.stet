@@ -2,12 +2,12 @@
 import calls
 import icons { Icon }
 import locale
-import extra/data_table { column }
+import extra/data_table { Query, column }
 import widgets/dialog
 import ../../src/account
 import ../../src/overview
 import ../../src/visits { ListedVisit }
-import ./area_filter { InArea }
+import ./lane_rows
 import ./layout { Shell }
 import ./visit_form { VisitDialog }
 
@@ -15,10 +15,12 @@ view VisitsScreen() at "/visits" in Shell {
   live me = await Server.account.me()
   live all = await Server.visits.list()
   live areas = await Server.overview.area_names()
-  live rows = @all.map(listed => InArea(listed, listed.lane.area, @areas))
+  var query = Query {}
+  live search = @query.search
+  live rows = lane_rows.rows_of(@all, it => it.lane, @areas, @search)
   live columns = [
     column("row.visit.day", "Day"),
-    column("row.lane.name", "Lane"),
+    column("row.lane.name", "Lane", also_shows: ["found_by"]),
     column("area", "Area", filter: true, also_shows: ["row.lane.area"]),
     column("row.visit.worker", "Recorded by", filter: true),
     data_table.actions_column("Changes"),
@@ -27,7 +29,9 @@ view VisitsScreen() at "/visits" in Shell {
     @rows,
     it => "{it.row.lane.id} {it.row.visit.day}",
     @columns,
+    @query,
     default_sort: "-row.visit.day",
+    on.query: @query = value,
   )
   var is_recording = false
 
