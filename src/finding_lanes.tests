@@ -121,35 +121,42 @@ const addresses: [(Str, Str)] = [
   ("दुसर्या गल्ली २", "कर्वे नगर"),
 ]
 
-test "however a lane was saved and is typed, it's found everywhere, and offered first" (seed: u64) {
+// Saves all of `addresses`, and looks for those at `wanted`, each spelled at random both times.
+fn expect_found_however_spelled(place: Place, wanted: [Int], seed: u64) {
+  var rng = random.new(seed), saved = List<(Text, Text)>()
+  for (name, area) in addresses {
+    saved.push((respelled(name, edit rng), respelled(area, edit rng)))
+  }
+
+  tab = place.open(team_with(saved.map(lane => (lane.0[..], lane.1[..]))))
+  for i in wanted {
+    (name, area) = addresses[i]
+    label = unicode.words("{saved[i].0}, {saved[i].1}").join(" ")
+    (typed_name, typed_area) = (respelled(name, edit rng), respelled(area, edit rng))
+    expect place.find(tab, typed_name).has(label)
+    gap = ["", " ", ",", ", ", " , "][rng.below(5)]
+    found = place.find(tab, "{typed_name}{gap}{typed_area}")
+    expect found.has(label)
+
+    // Without a comma, "Lane113" is the whole of two lanes.
+    is_ambiguous = area.to_int() is not none and not gap.has(',')
+    if place.is_picker() {
+      expect found[..if is_ambiguous { 2 } else { 1 }].has(label)
+    }
+  }
+}
+
+test "every kind of name is found in every place, and offered first" {
   set_time_limit(5m)
   play(() => {
-    var rng = random.new(seed), saved = List<(Text, Text)>()
-    for (name, area) in addresses {
-      saved.push((respelled(name, edit rng), respelled(area, edit rng)))
-    }
-
-    team = team_with(saved.map(lane => (lane.0[..], lane.1[..])))
-    for place in Place.all {
-      tab = place.open(team)
-      for i, (name, area) in addresses {
-        label = unicode.words("{saved[i].0}, {saved[i].1}").join(" ")
-        (typed_name, typed_area) = (respelled(name, edit rng), respelled(area, edit rng))
-        expect place.find(tab, typed_name).has(label)
-        gap = ["", " ", ",", ", ", " , "][rng.below(5)]
-        found = place.find(tab, "{typed_name}{gap}{typed_area}")
-        expect found.has(label)
-
-        // Without a comma, "Lane113" is the whole of two lanes.
-        is_ambiguous = area.to_int() is not none and not gap.has(',')
-        if place.is_picker() {
-          expect found[..if is_ambiguous { 2 } else { 1 }].has(label)
-        }
-      }
-
-      tab.close()
-    }
+    all = List.filled_by(addresses.size, i => Int(i))
+    expect_found_however_spelled(Place.all[each(0..Place.all.size)], all, seed: 0)
   })
+}
+
+test "a lane is found however it was saved and is typed" (place: Place, lane: u8, seed: u64) {
+  set_time_limit(5m)
+  play(() => expect_found_however_spelled(place, [Int(lane) % addresses.size], seed))
 }
 
 test "Visits is still searched by its other columns, and a day isn't taken for a lane" {
