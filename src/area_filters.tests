@@ -1,0 +1,92 @@
+// The Area filters, as an area's spelling changes under them.
+import calls { Edit }
+import test_tabs { BrowserTab, css, role }
+import server/scenarios { wait }
+import ./account { signed_in }
+import ./agenda { add_slipped, team_without_open_lanes }
+import ./lanes { LaneDetails }
+import ./main { play }
+import ./plans { add_plan }
+import ./state { PlaceName }
+
+with scenarios, test_tabs
+
+// Add any other screen that can be narrowed by area.
+type Screen = slipped | plan | curve | lanes | visits
+
+fn Screen.has_select(self) -> Bool { self is :slipped | :plan | :curve }
+
+const select = "select[aria-label=Area]"
+
+fn Screen.choose(self, tab: BrowserTab, area: Str) {
+  if @has_select() { return tab.type(css(select), area) }
+  tab.click("Filter by Area")
+  tab.click(role(:checkbox, area))
+  tab.press("escape")
+}
+
+// Checks that the filter has just these entries, and shows that one of them is chosen.
+fn Screen.expect_filter(self, tab: BrowserTab, entries: [Str], chosen: Str) {
+  if @has_select() {
+    expect tab.texts(css("{select} option"))[1..].sorted() == entries.map(it => Text(it)).sorted()
+    expect tab.value(css(select)) == chosen
+    return
+  }
+
+  tab.click("Filter by Area (1)")
+  expect tab.count(role(:checkbox)) == entries.size
+  for entry in entries {
+    expect tab.is_checked(role(:checkbox, entry)) == (entry == chosen)
+  }
+
+  tab.press("escape")
+}
+
+fn lanes_in(tab: BrowserTab, part: Str = "main") -> List<Text> {
+  tab.texts(css("{part} a[href^='/lanes/']")).map(link => Text(link.first_bytes(6))).sorted()
+}
+
+fn set_area(lane_id: Str, area: PlaceName) {
+  admin = signed_in("admin")
+  lane = admin.send(Server.lanes.list()).first_where(it => it.id == lane_id) else never
+  was = LaneDetails { name: lane.name, area: lane.area }
+  _ = admin.send(Server.lanes.rename(lane_id, Edit.of(was, LaneDetails { ..was, area })))
+  wait(3s)
+}
+
+test "correcting an area's capitals keeps its lanes, on an open screen and from its address" {
+  set_time_limit(5m)
+  play(() => {
+    team = team_without_open_lanes()
+    first = add_slipped(team, "Lane 1", "AUNDH", lost: 30, [10])
+    add_plan(team.om, add_slipped(team, "Lane 2", "Aundh", lost: 30, [10]), day: 0)
+    _ = add_slipped(team, "Lane 3", "Kothrud", lost: 30, [10])
+    screen = Screen.all[each(0..Screen.all.size)]
+    tab = team.om.open_tab("/{screen.name}")
+    screen.choose(tab, "AUNDH")
+    link = tab.address()
+    set_area(first, "Aundh")
+    for shown in [tab, team.om.open_tab(link)] {
+      expect lanes_in(shown) == ["Lane 1", "Lane 2"]
+      screen.expect_filter(shown, ["Aundh", "Kothrud"], chosen: "Aundh")
+      if screen is :plan {
+        expect lanes_in(shown, "#planned") == ["Lane 2"]
+        expect lanes_in(shown, "#needs-tallies") == ["Lane 1"]
+      }
+    }
+  })
+}
+
+test "an area that has no lanes left has empty lists" {
+  set_time_limit(5m)
+  play(() => {
+    team = team_without_open_lanes()
+    only = add_slipped(team, "Lane 1", "Aundh", lost: 30, [10])
+    screen = Screen.all[each(0..Screen.all.size)]
+    tab = team.om.open_tab("/{screen.name}")
+    screen.choose(tab, "Aundh")
+    set_area(only, "Kothrud")
+    expect lanes_in(tab).is_empty()
+    screen.expect_filter(tab, ["Aundh", "Kothrud"], chosen: "Aundh")
+  })
+}
