@@ -1,12 +1,15 @@
 // The Area filters, as an area's spelling changes under them.
 import calls { Edit }
+import random
 import test_tabs { BrowserTab, css, role }
+import unicode
 import server/scenarios { wait }
 import ./account { signed_in }
 import ./agenda { add_slipped, team_without_open_lanes }
 import ./lanes { LaneDetails }
 import ./main { play }
 import ./plans { add_plan }
+import ./sample_team { respelled }
 import ./state { PlaceName }
 
 with scenarios, test_tabs
@@ -89,4 +92,52 @@ test "an area that has no lanes left has empty lists" {
     expect lanes_in(tab).is_empty()
     screen.expect_filter(tab, ["Aundh", "Kothrud"], chosen: "Aundh")
   })
+}
+
+// Lanes are respelled, and moved out of the area and back, except that Lane 3 always stays.
+test "a filter has its area's lanes, under the oldest one's spelling" (screen: Screen, seed: u64) {
+  set_time_limit(5m)
+  play(() => {
+    team = team_without_open_lanes()
+    var rng = random.new(seed), ids = List<Text>(), spellings = List<PlaceName?>()
+    names: List<PlaceName> = ["Lane 1", "Lane 2", "Lane 3"]
+    for name in names {
+      area = respelled("Ward 3, Karve Nagar", edit rng)
+      ids.push(add_slipped(team, name, area, lost: 30, [10]))
+      spellings.push(area)
+    }
+
+    _ = add_slipped(team, "Lane 4", "Kothrud", lost: 30, [10])
+    tab = team.om.open_tab("/{screen.name}")
+    screen.choose(tab, name_of(spellings))
+    link = tab.address()
+    for step in 0..4 {
+      i = rng.below(3)
+      spellings[i] = if i < 2 and rng.below(3) == 0 {
+        none
+      } else {
+        respelled("Ward 3, Karve Nagar", edit rng)
+      }
+
+      set_area(ids[i], spellings[i] else "Kothrud")
+      if step == 3 { tab.visit(link) }
+      in_area = [0, 1, 2].filter(at => spellings[at] is not none)
+      expect lanes_in(tab) == in_area.map(at => Text(names[at]))
+      screen.expect_filter(tab, [name_of(spellings), "Kothrud"], chosen: name_of(spellings))
+    }
+
+    if screen is :lanes | :visits {
+      tab.click("Filter by Area (1)")
+      tab.click(role(:checkbox, name_of(spellings)))
+    } else {
+      screen.choose(tab, "All areas")
+    }
+
+    expect lanes_in(tab).has("Lane 4")
+  })
+}
+
+// The oldest lane's, as it's saved. A lane that has left the area has none.
+fn name_of(spellings: [PlaceName?]) -> Text {
+  unicode.words(spellings.filter_map(it => copy it)[0]).join(" ")
 }
