@@ -39,7 +39,7 @@
 - A plan is never a visit. It changes no level, standing, curve or download, and tells nobody who made a tally.
 
 ### Finding a lane
-- Capitals, spaces and invisible marks never hide a lane from a picker or a search.
+- Capitals, spaces and invisible marks never hide a lane from a picker, a search or an Area filter.
 
 ### The figures
 - A lane's starting level comes from the 14 days before a visit, and from no others.
@@ -108,6 +108,7 @@
 - A tally covers at most 2,000 homes, and a new tally or visit is at most 365 days old. Both limits catch slips of the finger.
 - Two lanes in one area can't have the same name, whatever their capitals, spaces or invisible marks. Two that were already saved like that stay, until a coordinator renames or closes one.
 - Areas are matched in the same way. Every filter has one entry for an area, spelled as in its oldest lane, and each lane still shows its own spelling.
+- An Area filter is kept in the screen's address. Whether it's open or comes from a saved link, any spelling of an area chooses that entry. An area with no lanes left stays chosen, with empty lists.
 - A picker or a search finds a lane by any parts of its name and area, with or without a comma between them. Lanes and Visits search their other columns too.
 - A picker offers only open lanes. One whose whole name and area were typed comes first, and the rest go by name and then area.
 - A closed lane takes no new tallies or visits. Its past still counts in the curve. A tally's counts can still be corrected there, but its day can't.

@@ -122,9 +122,9 @@ test "an area is one area, however it's spelled" {
 // A saved link keeps an area's old name after it's been respelled or renamed.
 test "the curve always says which area it's of, whatever its link has" {
   play(() => {
-    area = each("Aundh", "aundh", "Old Aundh")
+    (area, name) = each(("Aundh", "Aundh"), ("aundh", "Aundh"), ("Old Aundh", "Old Aundh"))
     tab = sample_team().om.open_tab("/curve?area={area.replace(" ", "%20")}")
-    expect tab.value("Area") == area
+    expect tab.value("Area") == name
     tab.type("Area", "All areas")
     expect headline(tab)[0] == "A talk lasts about 2 weeks"
   })

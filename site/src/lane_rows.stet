@@ -2,6 +2,7 @@
 import fields
 import ../../share/lane_search { Key }
 import ../../src/lanes { Lane }
+import ./area_filter
 
 // `area` is the area's one name, however the lane spells it. A table's search goes by exact
 // spelling, so `found_by` repeats the words of the search that this lane has in some other.
@@ -9,7 +10,6 @@ pub data LaneRow<T> { row: T, area: Text, found_by: Text }
 
 pub LaneRow<T: fields.Fields> is fields.Fields
 
-// `names` is from `overview.area_names`, which may not have heard of a new lane yet.
 pub fn rows_of<T: Copy + Owned>(
   rows: [T],
   lane_of: fn(T) -> Lane,
@@ -22,7 +22,7 @@ pub fn rows_of<T: Copy + Owned>(
   for row in rows {
     lane = lane_of(row)
     if not found.has(lane.id) { found[lane.id] = words_found(lane, typed) }
-    area = names.get(lane.area) else lane.area
+    area = area_filter.name_of(lane.area, names)
     listed.push(LaneRow { row, area, found_by: found[lane.id] })
   }
 

@@ -6,12 +6,13 @@ import ../../src/account
 import ../../src/overview
 import ../../src/reports { Summary }
 import ../../src/standing { Standing }
+import ./area_filter
 import ./lane_forms { NewLaneDialog }
 import ./lane_rows { LaneRow }
 import ./layout { Shell }
 import ./standing_views { LaneBadge, Sparkline, percent_text, standing_title }
 
-view LanesScreen() at "/lanes" in Shell {
+view LanesScreen(edit filter: Text = "") at "/lanes" in Shell {
   live me = await Server.account.me()
   live summaries = await Server.reports.summaries()
   live areas = await Server.overview.area_names()
@@ -37,9 +38,9 @@ view LanesScreen() at "/lanes" in Shell {
     @rows,
     it => it.row.lane.id,
     @columns,
-    @query,
+    area_filter.filtered(@query, @filter, @areas),
     default_sort: "area,row.lane.name",
-    on.query: @query = value,
+    on.query: (@query, @filter) = (copy value, value.filter),
   )
   var is_adding = false
 

@@ -20,11 +20,12 @@ view PlanScreen(edit area: Text = "", edit mine: Bool = false) at "/plan" in She
   live me = await Server.account.me()
   live found = await Server.agenda.lists()
   live areas = await Server.overview.area_names()
+  live chosen = area_filter.name_of(@area, @areas)
   live planned = @found.planned.filter(
-    it => is_in_area(it.lane, @area, @areas) and (not @mine or it.listed.plan.worker_id == @me.id)
+    it => is_in_area(it.lane, @chosen, @areas) and (not @mine or it.listed.plan.worker_id == @me.id)
   )
-  live to_plan = @found.to_plan.filter(it => is_in_area(it.lane, @area, @areas))
-  live needs_tallies = @found.needs_tallies.filter(it => is_in_area(it.lane, @area, @areas))
+  live to_plan = @found.to_plan.filter(it => is_in_area(it.lane, @chosen, @areas))
+  live needs_tallies = @found.needs_tallies.filter(it => is_in_area(it.lane, @chosen, @areas))
 
   // The form has to outlast its row, which goes if someone else plans the lane first.
   var planning: Lane? = none

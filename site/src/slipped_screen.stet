@@ -18,8 +18,9 @@ view SlippedScreen(edit area: Text = "") at "/slipped" in Shell {
   live me = await Server.account.me()
   live found = await Server.revisits.list()
   live areas = await Server.overview.area_names()
-  live slipped = @found.slipped.filter(it => is_in_area(it.summary.lane, @area, @areas))
-  live no_rise = @found.no_rise.filter(it => is_in_area(it.summary.lane, @area, @areas))
+  live chosen = area_filter.name_of(@area, @areas)
+  live slipped = @found.slipped.filter(it => is_in_area(it.summary.lane, @chosen, @areas))
+  live no_rise = @found.no_rise.filter(it => is_in_area(it.summary.lane, @chosen, @areas))
   var visiting: Lane? = none
   var finishing: (Lane, Plan)? = none
 
@@ -34,7 +35,7 @@ view SlippedScreen(edit area: Text = "") at "/slipped" in Shell {
     <AreaSelect area={edit @area} names={@areas}/>
   </header>
   if @slipped.is_empty() and not @area.is_empty() {
-    <p class="empty">"No lane in {@area} has slipped back."</p>
+    <p class="empty">"No lane in {@chosen} has slipped back."</p>
   } else if @slipped.is_empty() {
     <p class="empty">
       "No lane has slipped back."

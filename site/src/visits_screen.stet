@@ -7,11 +7,12 @@ import widgets/dialog
 import ../../src/account
 import ../../src/overview
 import ../../src/visits { ListedVisit }
+import ./area_filter
 import ./lane_rows
 import ./layout { Shell }
 import ./visit_form { VisitDialog }
 
-view VisitsScreen() at "/visits" in Shell {
+view VisitsScreen(edit filter: Text = "") at "/visits" in Shell {
   live me = await Server.account.me()
   live all = await Server.visits.list()
   live areas = await Server.overview.area_names()
@@ -29,9 +30,9 @@ view VisitsScreen() at "/visits" in Shell {
     @rows,
     it => "{it.row.lane.id} {it.row.visit.day}",
     @columns,
-    @query,
+    area_filter.filtered(@query, @filter, @areas),
     default_sort: "-row.visit.day",
-    on.query: @query = value,
+    on.query: (@query, @filter) = (copy value, value.filter),
   )
   var is_recording = false
 
