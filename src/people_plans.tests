@@ -4,8 +4,9 @@ import server/scenarios { TestClient, wait }
 import ./account { signed_in }
 import ./lanes { add_lane }
 import ./main { play }
-import ./people { outreach_worker }
+import ./people { invited, outreach_worker }
 import ./plans { add_plan, who_goes }
+import ./roles { Role }
 import ./sample_team { empty_team }
 
 with scenarios, test_tabs
@@ -57,4 +58,52 @@ test "a change that ends no plan asks nothing" {
 
     expect who_goes(admin, team.well) == "om on day 5"
   })
+}
+
+// It takes the changes from the menu, so it tries any that's added later.
+test "no change in People ends more plans than it warned of, even ones that were just made" {
+  set_time_limit(5m)
+  play(() => {
+    (om, admin) = (invited("om", each(Role.outreach_worker, :coordinator)).0, signed_in("admin"))
+    lanes = List.filled_by(4, i => add_lane(admin, "Lane {i}"))
+    add_plan(admin, lanes[3], day: 1)
+    if each(false, true) { add_plan(om, lanes[0], day: 1) }
+    tab = admin.open_tab("/people")
+    tab.click("Change om@example.com")
+    changes = tab.texts(css("[role=menuitem]"))
+    change = changes[each(0..changes.size)]
+
+    // The screen hasn't heard of this one yet.
+    if each(false, true) { add_plan(om, lanes[1], day: 1) }
+    warned_of = plans_of_om(admin, lanes)
+    tab.click(change)
+    if not is_asking(tab) { return expect_plans_of_om(admin, lanes, warned_of) }
+    expect question(tab)[1] == "This ends om's {warned_of.with_noun("plan", "plans")} for good."
+    expect_plans_of_om(admin, lanes, warned_of)
+
+    if each(false, true) {
+      add_plan(om, lanes[2], day: 1)
+      wait(each(0s, 3s))
+      agree(tab, change)
+      expect tab.screen().contains("om has more plans than you were warned of")
+      expect_plans_of_om(admin, lanes, warned_of + 1)
+      expect listed(admin, "om").is_worker
+      choose(tab, "om", change)
+      expect question(tab)[1] == "This ends om's {warned_of + 1} plans for good."
+    }
+
+    agree(tab, change)
+    expect not is_asking(tab) and not listed(admin, "om").is_worker
+    expect_plans_of_om(admin, lanes, 0)
+  })
+}
+
+fn plans_of_om(admin: TestClient, lanes: [Text]) -> Int {
+  lanes.count(lane => who_goes(admin, lane).starts_with("om "))
+}
+
+// The last lane's plan is someone else's.
+fn expect_plans_of_om(admin: TestClient, lanes: [Text], count: Int) {
+  expect plans_of_om(admin, lanes) == count
+  expect who_goes(admin, lanes[3]) == "Coordinator on day 1"
 }
