@@ -34,6 +34,7 @@
 - A lane never has two plans.
 - Every plan has an open lane, and a worker who may record visits: an outreach worker or coordinator who has joined and isn't disabled.
 - A plan that has ended never comes back.
+- People warns before it ends someone's plans.
 - "Done" records one visit and ends its plan, or does neither.
 - The visit that "Done" records is like any other, in every figure and list, and in who may delete it.
 - A plan is never a visit. It changes no level, standing, curve or download, and tells nobody who made a tally.
@@ -80,6 +81,7 @@
 - Changing a plan that has changed since it was seen is refused, even if it was changed back, or cancelled and made again. New tallies don't count as a change.
 - A visit that anyone records ends the lane's plan, unless it's dated before the day that the plan was first made. Moving it or handing it over doesn't change that day.
 - Closing a lane ends its plan. So does disabling its worker or making them a collector, whoever made the plan.
+- "Disable" and "Make collector" ask once if the person has plans, naming them and how many will end, overdue ones included. Going back changes nothing. If they have more plans by the time that it's agreed, it's refused, and choosing it again asks about the new number.
 
 ### Marking a plan as done
 - A plan has "Done" on Plan, on its lane's screen and on its card on Slipped, from its day until it ends. Before that day it's neither offered nor accepted, so someone who went early uses "Record a visit". It needn't be ready.

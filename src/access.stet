@@ -217,6 +217,11 @@ pub fn State.plan(self, _user: User, lane_id: Str, today: Date) -> Plan? {
   if saved.has_run_out(today) { none } else { saved }
 }
 
+// Counts the overdue ones too.
+pub fn State.count_plans_of(self, worker_id: Str, today: Date) -> Int {
+  @plans.all().values().count(plan => plan.worker_id == worker_id and not plan.has_run_out(today))
+}
+
 // Nothing at all is different, but for this lane's plan.
 pub spec fn State.differs_only_in_plan(self, before: State, lane_id: Str) -> Bool {
   identical(self, State { ..before, plans: @plans })

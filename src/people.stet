@@ -3,13 +3,15 @@
 //
 // Nothing here sets a password or an address, since whoever can do that can sign in as anyone, and
 // read what's private to them. People choose their own passwords, by a link that's mailed to them.
+import calls
 import fields
-import server/backend { After, Staff, Tx }
+import server/backend { After, Now, Staff, Tx }
 import server/members
 import server/password_reset
 import ./account
 import ./account { UserName }
 import ./account_mail
+import ./calendar
 import ./roles { Role }
 import ./state { database, State }
 
@@ -89,16 +91,36 @@ fn end_invitations_from(staff: Staff, edit db: State, edit tx: Tx, sender_id: St
   }
 }
 
-fn end_plans_of(edit db: State, worker_id: Str) {
+// How many plans would end if this person were disabled, or made a collector.
+export query count_plans(_: Staff, db: State, now: Now, id: Text) -> Int {
+  db.count_plans_of(id, calendar.today(now))
+}
+
+// `warned_of` is how many the coordinator was told would end. More may have been made since.
+fn end_plans_of(edit db: State, worker_id: Str, warned_of: Int, now: Moment) {
+  if db.count_plans_of(worker_id, calendar.today(now)) > warned_of {
+    name = account.name_of(db, worker_id)
+    fail calls.invalid(
+      "{name} has more plans than you were warned of, so nothing was changed. Try again."
+    )
+  }
+
   for (lane_id, plan) in db.plans.all().to_list() {
     if plan.worker_id == worker_id { db.plans.remove(lane_id) }
   }
 }
 
-export mutation set_role(staff: Staff, edit db: State, edit tx: Tx, id: Text, role: Role) {
+export mutation set_role(
+  staff: Staff,
+  edit db: State,
+  edit tx: Tx,
+  id: Text,
+  role: Role,
+  plans_warned_of: Int = 0,
+) {
   members.set_role(edit tx, id, role.rank(), members.as_staff(staff), database)
   if role is not :coordinator { end_invitations_from(staff, edit db, edit tx, id) }
-  if role is :collector { end_plans_of(edit db, id) }
+  if role is :collector { end_plans_of(edit db, id, plans_warned_of, tx.now) }
 }
 
 // For someone who has left. They're signed out and can't sign in, and their records stay.
@@ -108,11 +130,12 @@ export mutation set_disabled(
   edit tx: Tx,
   id: Text,
   is_disabled: Bool,
+  plans_warned_of: Int = 0,
 ) {
   if is_disabled {
     members.disable(edit tx, id, members.as_staff(staff), database)
     end_invitations_from(staff, edit db, edit tx, id)
-    end_plans_of(edit db, id)
+    end_plans_of(edit db, id, plans_warned_of, tx.now)
   } else {
     members.enable(edit tx, id, members.as_staff(staff), database)
   }

@@ -1,11 +1,12 @@
 // The question that People asks before it ends someone's plans. Day 0 is March 1.
+import tasks
 import test_tabs { BrowserTab, css }
 import server/scenarios { TestClient, wait }
 import ./account { signed_in }
 import ./lanes { add_lane }
 import ./main { play }
 import ./people { invited, outreach_worker }
-import ./plans { add_plan, who_goes }
+import ./plans { add_plan, on_day, own_id, who_goes }
 import ./roles { Role }
 import ./sample_team { empty_team }
 
@@ -106,4 +107,24 @@ fn plans_of_om(admin: TestClient, lanes: [Text]) -> Int {
 fn expect_plans_of_om(admin: TestClient, lanes: [Text], count: Int) {
   expect plans_of_om(admin, lanes) == count
   expect who_goes(admin, lanes[3]) == "Coordinator on day 1"
+}
+
+test "of a new plan and a change that would end it unwarned, just one is saved" (delay: u8) {
+  play(() => {
+    (team, admin) = (empty_team(), signed_in("admin"))
+    om_id = own_id(team.om)
+    is_saved = tasks.map_index(2, i => {
+      wait(Duration.from_ms((delay >> (2 * i)) & 3))
+      reply = match (i, delay >> 7) {
+        (0, _) => team.om.post_call(Server.plans.make(team.well, om_id, on_day(1)))
+        (_, 0) => admin.post_call(Server.people.set_disabled(om_id, true))
+        else => admin.post_call(Server.people.set_role(om_id, :collector))
+      }
+
+      reply.status() == 200
+    })
+
+    expect is_saved[0] != is_saved[1] and listed(admin, "om").is_worker == is_saved[0]
+    expect who_goes(admin, team.well) == if is_saved[0] { "om on day 1" } else { "nobody" }
+  })
 }

@@ -201,13 +201,14 @@ test "a plan ends for good when its lane is closed, or its worker can no longer 
       and e.status is some(400..=409)
     admin.send(Server.people.set_role(om_id, :coordinator))
     expect who_goes(admin, team.well) == "om on day 5"
-    admin.send(Server.people.set_role(om_id, :collector))
+    admin.send(Server.people.set_role(om_id, :collector, plans_warned_of: 1))
     admin.send(Server.people.set_role(om_id, :outreach_worker))
     expect who_goes(admin, team.well) == "nobody"
 
     admin.send(Server.people.set_disabled(x_id, true))
     expect who_goes(admin, third) == "pia on day 6"
-    for is_disabled in [true, false] { admin.send(Server.people.set_disabled(pia_id, is_disabled)) }
+    admin.send(Server.people.set_disabled(pia_id, true, plans_warned_of: 1))
+    admin.send(Server.people.set_disabled(pia_id, false))
     expect who_goes(admin, third) == "nobody"
   })
 }

@@ -46,14 +46,39 @@ view PersonName(person: Person) {
 }
 
 view PersonMenu(person: Person) {
+  // Asks first if they have plans. Returns how many will end, or none if the answer is to go back.
+  fn warn_of_plans(question: Str, accept: Str) -> Int? {
+    count = await Server.people.count_plans(person.id)
+    if count == 0 { return 0 }
+    detail = "This ends {person.name}'s {count.with_noun("plan", "plans")} for good."
+    is_agreed = await dialog.confirm(
+      question,
+      detail,
+      accept: accept,
+      decline: "Go back",
+      is_destructive: true,
+    )
+    if is_agreed { count } else { none }
+  }
+
+  fn set_role(role: Role) {
+    if role is not :collector { return await Server.people.set_role(person.id, role) }
+    count = await warn_of_plans("Make {person.name} a collector?", "Make collector") else return
+    await Server.people.set_role(person.id, role, plans_warned_of: count)
+  }
+
+  fn set_disabled(is_disabled: Bool) {
+    if not is_disabled { return await Server.people.set_disabled(person.id, false) }
+    count = await warn_of_plans("Disable {person.name}?", "Disable") else return
+    await Server.people.set_disabled(person.id, true, plans_warned_of: count)
+  }
+
   <menus.Menu class="ghost icon" aria-label="Change {person.email}">
     view label() { <Icon name={icons.ellipsis}/> }
     for role in Role.all if role != person.role key role {
-      <MenuItem on.click={await Server.people.set_role(person.id, role)}>
-        "Make {role_title(role).lower_ascii()}"
-      </MenuItem>
+      <MenuItem on.click={await set_role(role)}>"Make {role_title(role).lower_ascii()}"</MenuItem>
     }
-    <MenuItem on.click={await Server.people.set_disabled(person.id, not person.is_disabled)}>
+    <MenuItem on.click={await set_disabled(not person.is_disabled)}>
       if person.is_disabled { "Enable" } else { "Disable" }
     </MenuItem>
     if person.is_invited {
