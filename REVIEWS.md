@@ -1,5 +1,7 @@
 # Reviews
 
+Bugs 1 to 4 below have since been fixed. People now asks before it ends plans, and a picker offers a lane that's typed in full first. The owner has left the rest as it is.
+
 ## 2027-01-09, at e0e9a68
 I read the server and the page, ran the built server, and played scenes of the page, some in Chromium. I found two bugs, both on the page, and no wrong figure or breach of access in the server.
 
