@@ -6,7 +6,7 @@ import unicode
 import server/scenarios { wait }
 import ./account { signed_in }
 import ./agenda { add_slipped, team_without_open_lanes }
-import ./lanes { LaneDetails }
+import ./lanes { LaneDetails, add_lane }
 import ./main { play }
 import ./plans { add_plan }
 import ./sample_team { respelled }
@@ -140,4 +140,24 @@ test "a filter has its area's lanes, under the oldest one's spelling" (screen: S
 // The oldest lane's, as it's saved. A lane that has left the area has none.
 fn name_of(spellings: [PlaceName?]) -> Text {
   unicode.words(spellings.filter_map(it => copy it)[0]).join(" ")
+}
+
+test "a filtered table still pages, sorts and resets" {
+  set_time_limit(5m)
+  play(() => {
+    team = team_without_open_lanes()
+    for i in 10..22 {
+      area: PlaceName = if i == 21 { "Baner" } else { "Aundh" }
+      team.fill(add_lane(team.om, PlaceName.of("Lane {i}") else never, area), [i], [])
+    }
+
+    tab = team.om.open_tab("/{each(Screen.lanes, :visits).name}?filter=area:AUNDH")
+    tab.type("Rows per page", "10")
+    tab.click("Next page")
+    expect tab.texts(css("tbody a")) == ["Lane 20"]
+    for _ in 0..2 { tab.click(css("th button", showing: "Lane")) }
+    expect tab.texts(css("tbody a"))[0] == "Lane 20" and tab.count(css("tbody a")) == 10
+    tab.click("Reset")
+    expect tab.texts(css("tbody a")).has("Lane 21") and not tab.address().contains("filter")
+  })
 }

@@ -30,7 +30,7 @@ pub type PlaceName = Text
 // `area` is the neighborhood or ward, since many of them have a "Lane 4".
 pub data Lane { name: PlaceName, area: PlaceName, is_closed: Bool = false }
 
-// Two lanes have the same address if their names differ only in spelling.
+// Two lanes have the same address if their names and areas have the same plain spellings.
 pub fn Lane.address(self) -> (Text, Text) { (plain_spelling(@area), plain_spelling(@name)) }
 
 pub data LaneIndexes { address: store.Index<(Text, Text)> }

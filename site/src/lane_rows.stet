@@ -4,8 +4,8 @@ import ../../share/lane_search { Key }
 import ../../src/lanes { Lane }
 import ./area_filter
 
-// `area` is the area's one name, however the lane spells it. A table's search goes by exact
-// spelling, so `found_by` repeats the words of the search that this lane has in some other.
+// `area` is the area's one name, however the lane spells it. A table's own search heeds spaces
+// and invisible marks, so `found_by` repeats for it the typed words that `lane_search` finds.
 pub data LaneRow<T> { row: T, area: Text, found_by: Text }
 
 pub LaneRow<T: fields.Fields> is fields.Fields
