@@ -1,14 +1,13 @@
 import server/access_test { Customer }
 import server/scenarios { anonymous }
 import server/two_worlds
-import ./account { joined, signed_in }
-import ./days_aside { set_aside }
-import ./lanes { add_lane }
-import ./main { play }
-import ./people { collector, invited, outreach_worker }
-import ./plans { add_plan, seen_in }
-import ./tallies { add_tally, correct_tally, entry }
-import ./visits { add_visit }
+import ./helpers {
+  add_lane, add_plan, add_tally, add_visit, collector, correct_tally, entry, invited,
+  outreach_worker, play, seen_in, set_aside, signed_in,
+}
+import ./people
+import ./plans
+import ./tallies
 
 // This finds each export by itself, and fails if one lets a user see or change what's another's,
 // or use what isn't for their role. `:shared` lists what the whole team is meant to see.
@@ -99,7 +98,8 @@ const not_for_outreach_workers = """
 // This is called for each of two users, on one server.
 fn set_up_users(name: Str) -> Customer {
   (user, worker, admin) = (collector(name), outreach_worker("worker-{name}"), signed_in("admin"))
-  (signed_out, (leaver, leaver_id)) = (joined("old-{name}"), invited("left-{name}", :coordinator))
+  (signed_out, (leaver, leaver_id)) =
+    (collector("old-{name}"), invited("left-{name}", :coordinator))
   expect signed_out.post("/_calls/sign_out", "").status() == 204
   admin.send(Server.people.set_disabled(leaver_id, true))
   lane = add_lane(admin, "Lane of {name}")

@@ -4,12 +4,9 @@ import random
 import test_tabs { BrowserTab, css, role }
 import unicode
 import server/scenarios { wait }
-import ./account { signed_in }
-import ./agenda { add_slipped, team_without_open_lanes }
-import ./lanes { LaneDetails, add_lane }
-import ./main { play }
-import ./plans { add_plan }
-import ./sample_team { respelled }
+import ./helpers { add_lane, add_plan, play, respelled, signed_in }
+import ./lanes { LaneDetails }
+import ./sample_team { add_slipped, team_without_open_lanes }
 import ./state { PlaceName }
 
 with scenarios, test_tabs

@@ -1,7 +1,4 @@
-// A scene starts on this day, at half past two in the afternoon in Pune.
-pub const first_day = Date { year: 2027, month: 3, day: 1 }
-
-pub fn days_ago(days: Int) -> Date { first_day.plus_days(-days) else panic("it's in range") }
+import ./helpers { days_ago, first_day }
 
 test "the day changes at midnight in Pune" {
   midnight = time.parse("2027-02-28T18:30:00Z") else never

@@ -1,39 +1,20 @@
 import random
 import test_tabs { css }
 import server/scenarios { TestClient, kill, start, wait }
-import ./account { signed_in }
-import ./calendar { days_ago }
-import ./main { play }
-import ./new_week { team_on_day }
+import ./helpers {
+  add_tally, collector, correct_tally, days_ago, entry, play, set_aside, shown_day, signed_in,
+  table_rows, tallies_of,
+}
+import ./lanes
 import ./overview { Overview }
-import ./people { collector }
 import ./reports { LaneReport, Summary }
 import ./revisits { Revisits }
 import ./rounds
-import ./sample_team { Team, empty_team, table_rows }
-import ./tallies { add_tally, correct_tally, entry, tallies_of }
+import ./sample_team { Team, empty_team, team_on_day }
 import ./visits
-import ./lanes
+import ./tallies
 
 with scenarios
-
-// A day as the lane's table has it now.
-fn shown(person: TestClient, lane_id: Str, ago: Int) -> LaneDay {
-  (report, day) = (person.send(Server.reports.of_lane(lane_id)), days_ago(ago))
-  if report.days_aside.first_where(it => it.day == day) is some(aside) { return aside }
-  total = report.days.first_where(it => it.day == day)
-  LaneDay {
-    lane_id,
-    day,
-    served: total?.served else 0,
-    separated: total?.separated else 0,
-    is_aside: false,
-  }
-}
-
-pub fn set_aside(person: TestClient, lane_id: Str, ago: Int, is_aside: Bool = true) {
-  person.send(Server.days_aside.set(Seen.of(shown(person, lane_id, ago)), is_aside))
-}
 
 // Today is day 14. Week 1 has 70% and week 2 has 40%, but Bo has entered 500 of 500 for day 12.
 fn with_stray_tally() -> (Team, TestClient) {
@@ -81,7 +62,7 @@ test "a day stays aside through a correction and a restart, until a coordinator 
     )
     kill()
     start([])
-    expect shown(team.om, team.temple, ago: 2) == LaneDay {
+    expect shown_day(team.om, team.temple, ago: 2) == LaneDay {
       lane_id: team.temple,
       day: days_ago(2),
       served: 600,
@@ -107,7 +88,7 @@ test "a day that's set aside isn't one of a new week's three" {
 test "a day can't be set aside if its totals have changed since they were seen, or if it has none" {
   play(() => {
     ((team, bo), admin) = (with_stray_tally(), signed_in("admin"))
-    seen = shown(admin, team.temple, ago: 2)
+    seen = shown_day(admin, team.temple, ago: 2)
     bo.send(Server.tallies.delete(Seen.of(entry(team.temple, 2, 500, served: 500))))
     expect admin.send(Server.days_aside.set(Seen.of(seen), true)) fails _
     expect set_aside(admin, team.temple, ago: each(-1, 14)) fails e
@@ -219,6 +200,6 @@ test "a tally that's mended while the coordinator is being asked isn't set aside
     bo.send(Server.tallies.delete(Seen.of(entry(team.temple, 2, 500, served: 500))))
     wait(2s)
     tab.click("Set it aside")
-    expect not shown(admin, team.temple, ago: 2).is_aside
+    expect not shown_day(admin, team.temple, ago: 2).is_aside
   })
 }

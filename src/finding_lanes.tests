@@ -3,11 +3,8 @@ import random
 import test_tabs { BrowserTab, css }
 import unicode
 import server/scenarios { wait }
-import ./account { signed_in }
-import ./lanes { add_lane }
-import ./main { play }
-import ./plans { close_lane }
-import ./sample_team { Team, empty_team, respelled }
+import ./helpers { add_lane, close_lane, play, respelled, signed_in }
+import ./sample_team { Team, empty_team }
 import ./state { PlaceName }
 
 with scenarios, test_tabs

@@ -2,10 +2,9 @@
 // and which links work, has to be as NOTES.md says.
 import random { Rng }
 import server/scenarios { TestClient }
-import ./account { signed_in }
-import ./main { play }
-import ./people { accept, id_of, invited, send_invitation }
+import ./helpers { accept, id_of, invited, play, send_invitation, signed_in }
 import ./roles { Role }
+import ./people
 
 // `sender` is none once they've accepted, and `link` is the one that should work.
 data Account { role: Role, is_disabled: Bool = false, sender: Text? = none, link: Text? = none }

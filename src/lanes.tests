@@ -1,21 +1,15 @@
 import test_tabs { css, role }
 import server/scenarios { TestClient, anonymous, wait }
-import ./account { signed_in }
-import ./main { play }
-import ./people { collector, outreach_worker }
-import ./sample_team { sample_team, table_rows }
-import ./tallies { add_tally, correct_tally, entry }
-import ./visits { add_visit }
-import ./rounds
-import ./revisits
+import ./helpers {
+  add_lane, add_tally, add_visit, collector, correct_tally, entry, outreach_worker, play, signed_in,
+  table_rows,
+}
 import ./overview
+import ./revisits
+import ./rounds
+import ./sample_team { sample_team }
 
 with scenarios
-
-// Returns the new lane's id.
-pub fn add_lane(person: TestClient, name: PlaceName, area: PlaceName = "Kothrud") -> Text {
-  person.send(Server.lanes.add(LaneDetails { name, area }))
-}
 
 test "a lane is added, without its stray spaces" with test_tabs {
   play(() => {

@@ -1,27 +1,10 @@
-// Scenes run the real main on a simulated network, disk and clock.
+// What has to hold of every screen.
 import test_tabs { css, role }
 import server/scenarios { wait }
-import ./account { signed_in }
-import ./lanes { add_lane }
+import ./helpers { add_lane, add_plan, add_tally, new_day, play, signed_in }
 import ./overview
-import ./plans { add_plan }
-import ./rounds { new_day }
 import ./sample_team { empty_team, sample_team }
 import ./state { PlaceName }
-import ./tallies { add_tally }
-
-// Starts the server and runs a scene.
-pub fn play(scene: fn()) {
-  settings: [Str] = [
-    "ADMIN_EMAIL=admin@example.com",
-    "ADMIN_PASSWORD=a-password",
-    "SMTP={scenarios.mail_relay_address("smtp")}",
-    "MAIL_FROM=app@example.com",
-    "SITE_URL=https://app.example",
-  ]
-
-  scenarios.run(main, settings: settings, scene)
-}
 
 test "each person starts at their own screen, and is offered just the ones for their role"
     with scenarios, test_tabs {

@@ -1,26 +1,12 @@
 // A week that has only just begun. Day 1 is the day after a lane's visit, which starts from 40%.
 import test_tabs { css }
 import server/scenarios { becomes_true, wait }
-import ./calendar { days_ago }
-import ./main { play }
+import ./helpers { add_tally, collector, days_ago, play, table_rows }
 import ./overview
-import ./people { collector }
 import ./reports { Summary }
-import ./sample_team { Team, empty_team, table_rows }
-import ./tallies { add_tally }
+import ./sample_team { Team, empty_team, team_on_day }
 
 with scenarios, test_tabs
-
-// Temple Lane has one tally of 100 homes on each day from day 1, with these `percents`.
-pub fn team_on_day(today: Int, percents: [Int]) -> Team {
-  team = empty_team()
-  team.fill(team.temple, [today], [(today + 1, 40)])
-  for i, percent in percents {
-    add_tally(team.asha, team.temple, ago: today - i - 1, percent)
-  }
-
-  team
-}
 
 fn summary_of(team: Team) -> Summary { team.om.send(Server.reports.of_lane(team.temple)).summary }
 

@@ -1,9 +1,7 @@
 import test_tabs { BrowserTab, css }
 import server/scenarios
-import ./lanes { add_lane }
-import ./main { play }
-import ./people { collector }
-import ./sample_team { empty_team, sample_team, table_rows }
+import ./helpers { add_lane, collector, play, table_rows }
+import ./sample_team { empty_team, sample_team }
 
 with scenarios, test_tabs
 

@@ -2,13 +2,14 @@
 import tasks
 import test_tabs { BrowserTab, css }
 import server/scenarios { TestClient, wait }
-import ./account { signed_in }
-import ./lanes { add_lane }
-import ./main { play }
-import ./people { invited, outreach_worker }
-import ./plans { add_plan, on_day, own_id, who_goes }
+import ./helpers {
+  add_lane, add_plan, invited, on_day, outreach_worker, own_id, play, signed_in, who_goes,
+}
 import ./roles { Role }
 import ./sample_team { empty_team }
+import ./people
+import ./account
+import ./plans
 
 with scenarios, test_tabs
 

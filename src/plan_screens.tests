@@ -1,13 +1,13 @@
 // Plans as the page shows them. Day 0 is March 1.
 import test_tabs { BrowserTab, css }
 import server/scenarios { wait }
-import ./account { signed_in }
-import ./agenda { add_slipped, fortnight, lanes_a_to_i, team_without_open_lanes }
-import ./lanes { add_lane }
-import ./main { play }
-import ./people { outreach_worker, send_invitation }
-import ./plans { add_plan, close_lane, move_plan, who_goes }
-import ./sample_team { empty_team, sample_team }
+import ./helpers {
+  add_lane, add_plan, close_lane, move_plan, outreach_worker, play, send_invitation, signed_in,
+  who_goes,
+}
+import ./sample_team {
+  add_slipped, empty_team, fortnight, lanes_a_to_i, sample_team, team_without_open_lanes,
+}
 import ./state { PlaceName }
 
 with scenarios, test_tabs

@@ -1,46 +1,14 @@
 // These call the server directly, as anyone could. Each scene begins on day 0.
 import tasks
 import server/scenarios { TestClient, kill, start, wait }
-import ./account { signed_in }
-import ./calendar { days_ago }
-import ./lanes { add_lane }
-import ./main { play }
-import ./people { id_of, invited, outreach_worker, send_invitation }
-import ./reports
+import ./helpers {
+  add_lane, add_plan, add_visit, close_lane, id_of, invited, move_plan, on_day, outreach_worker,
+  own_id, play, seen_in, send_invitation, signed_in, visits_seen_by, who_goes,
+}
 import ./sample_team { empty_team }
-import ./visits { add_visit, visits_seen_by }
+import ./people
 
 with scenarios
-
-pub fn on_day(number: Int) -> Date { days_ago(-number) }
-pub fn own_id(person: TestClient) -> Text { person.send(Server.account.me()).id }
-
-pub fn add_plan(person: TestClient, lane_id: Str, day: Int) {
-  person.send(Server.plans.make(lane_id, own_id(person), on_day(day)))
-}
-
-pub fn plan_in(person: TestClient, lane_id: Str) -> ListedPlan? {
-  person.send(Server.reports.of_lane(lane_id)).plan
-}
-
-pub fn seen_in(person: TestClient, lane_id: Str) -> Seen<Plan> {
-  Seen.of(plan_in(person, lane_id)?.plan else panic("it has no plan"))
-}
-
-pub fn move_plan(person: TestClient, lane_id: Str, day: Int) {
-  person.send(Server.plans.move(seen_in(person, lane_id), on_day(day)))
-}
-
-pub fn close_lane(admin: TestClient, lane_id: Str, is_closed: Bool = true) {
-  lane = admin.send(Server.reports.of_lane(lane_id)).summary.lane
-  admin.send(Server.lanes.set_closed(Seen.of(lane), is_closed))
-}
-
-// Such as "om on day 5".
-pub fn who_goes(person: TestClient, lane_id: Str) -> Text {
-  plan = plan_in(person, lane_id)?.plan else return "nobody"
-  "{plan.worker} on day {time.days_between(on_day(0), plan.day)}"
-}
 
 test "a lane has one plan, which only its worker or a coordinator changes" {
   play(() => {

@@ -1,29 +1,22 @@
 // Marking a plan as done. Each scene begins on day 0, which is March 1.
 import calls { Seen }
 import tasks
-import time
 import server/scenarios { TestClient, kill, start, wait }
-import ./account { signed_in }
-import ./agenda { agenda_of }
-import ./main { play }
+import ./helpers {
+  add_plan, add_visit, agenda_of, move_plan, on_day, outreach_worker, own_id, play, seen_in,
+  signed_in, visits_seen_by, who_goes, who_went,
+}
 import ./overview
-import ./people { outreach_worker }
-import ./plans { add_plan, move_plan, on_day, own_id, seen_in, who_goes }
 import ./reports
 import ./revisits
 import ./sample_team { empty_team }
-import ./visits { add_visit, visits_seen_by }
+import ./plans
+import ./visits
 
 with scenarios
 
 fn mark_done(person: TestClient, lane_id: Str) -> Int? {
   person.send(Server.plans.mark_done(seen_in(person, lane_id)))
-}
-
-// Such as "om on day 5", with the newest first.
-pub fn who_went(person: TestClient) -> List<Text> {
-  visits_seen_by(person)
-    .map(it => "{it.visit.worker} on day {time.days_between(on_day(0), it.visit.day)}")
 }
 
 test "Done gives every figure and list that the form would give for the plan's day" {

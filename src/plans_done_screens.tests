@@ -1,13 +1,12 @@
 // "Done" as the page shows it. Day 0 is March 1.
 import test_tabs { BrowserTab, css }
 import server/scenarios { wait }
-import ./account { signed_in }
-import ./main { play }
-import ./people { outreach_worker }
-import ./plans { add_plan, move_plan, seen_in, who_goes }
-import ./plans_done { who_went }
-import ./sample_team { empty_team, Team }
+import ./helpers {
+  add_plan, move_plan, outreach_worker, play, seen_in, signed_in, who_goes, who_went,
+}
 import ./reports
+import ./sample_team { Team, empty_team }
+import ./plans
 
 with scenarios, test_tabs
 

@@ -5,15 +5,15 @@ import concurrency_check { Call, Timing }
 import random { Rng }
 import tasks
 import server/scenarios { TestClient }
-import ./account { signed_in }
-import ./calendar { days_ago }
 import ./days_aside { LaneDay }
-import ./lanes { Lane, add_lane }
-import ./main { play }
-import ./people { collector }
+import ./helpers {
+  add_lane, add_tally, add_visit, collector, correct_tally, days_ago, entry, play, set_aside,
+  signed_in,
+}
+import ./lanes { Lane }
 import ./reports
-import ./tallies { add_tally, correct_tally, entry }
-import ./visits { Visit, add_visit }
+import ./visits { Visit }
+import ./tallies
 
 with scenarios
 

@@ -1,14 +1,11 @@
 import test_tabs { css }
 import server/scenarios { wait }
-import ./account { signed_in }
-import ./agenda { agenda_of }
-import ./days_aside { set_aside }
-import ./main { play }
-import ./people { collector, outreach_worker }
-import ./plans { add_plan, move_plan, plan_in, who_goes }
+import ./helpers {
+  add_plan, add_tally, agenda_of, collector, move_plan, outreach_worker, plan_in, play, set_aside,
+  signed_in, who_goes,
+}
 import ./rounds
 import ./sample_team { Team, empty_team }
-import ./tallies { add_tally }
 
 with scenarios
 

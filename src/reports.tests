@@ -1,9 +1,7 @@
 import test_tabs { BrowserTab, css }
 import server/scenarios { becomes_true }
-import ./lanes { add_lane }
-import ./main { play }
-import ./sample_team { empty_team, sample_team, table_rows }
-import ./tallies { add_tally }
+import ./helpers { add_lane, add_tally, play, table_rows }
+import ./sample_team { empty_team, sample_team }
 
 with scenarios, test_tabs
 

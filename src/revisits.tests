@@ -1,11 +1,7 @@
 import test_tabs { css }
 import server/scenarios { wait }
-import ./calendar { days_ago }
-import ./lanes { add_lane }
-import ./main { play }
-import ./people { collector, outreach_worker }
+import ./helpers { add_lane, add_tally, collector, days_ago, outreach_worker, play }
 import ./sample_team { sample_team }
-import ./tallies { add_tally }
 import ./visits
 
 with scenarios, test_tabs

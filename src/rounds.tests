@@ -1,16 +1,13 @@
 // A collector's screen.
 import test_tabs { BrowserTab, css, open_blank_tab }
 import server/scenarios { TestClient, becomes_true, wait }
-import ./account { sign_in_by_form, signed_in }
-import ./lanes { add_lane }
-import ./main { play }
-import ./people { collector, outreach_worker }
+import ./helpers {
+  add_lane, add_tally, collector, correct_tally, entry, new_day, outreach_worker, play,
+  sign_in_by_form, signed_in, tallies_of,
+}
 import ./state { PlaceName }
-import ./tallies { add_tally, correct_tally, entry, tallies_of }
 
 with scenarios, test_tabs
-
-pub const new_day = "A new day has begun. Check the day before you save."
 
 // Returns Asha, who tallied 20 of 50 homes in Temple Lane yesterday, and that lane's id.
 fn asha_and_her_lane() -> (TestClient, Text) {

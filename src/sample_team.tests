@@ -1,14 +1,10 @@
-// A team with one lane of each standing. The tests of the results compare what's shown with figures
-// that were worked out by hand from this.
-import random { Rng }
-import test_tabs { BrowserTab, css }
-import unicode
+// Teams with lanes, tallies and visits. The tests compare what's shown with figures that were
+// worked out by hand from these.
 import server/scenarios { TestClient }
-import ./lanes { add_lane }
-import ./people { collector, outreach_worker }
+import ./helpers {
+  add_lane, add_tally, add_visit, close_lane, collector, outreach_worker, signed_in,
+}
 import ./state { PlaceName }
-import ./tallies { add_tally }
-import ./visits { add_visit }
 
 pub type Team { pub asha: TestClient, pub om: TestClient, pub temple: Text, pub well: Text }
 
@@ -25,6 +21,7 @@ pub fn empty_team() -> Team {
   Team { asha, om, temple, well }
 }
 
+// It has one lane of each standing.
 pub fn sample_team() -> Team {
   team = empty_team()
   om = team.om
@@ -50,21 +47,56 @@ pub fn sample_team() -> Team {
   team
 }
 
-// Returns each row of the screen's table, with a bar between its cells.
-pub fn table_rows(tab: BrowserTab) -> List<Text> {
-  List.filled_by(tab.count(css("tbody tr")), i => {
-    tab.texts(css("tbody td")).chunks(tab.count(css("thead th"))).list()[i].join(" | ")
-  })
+pub fn team_without_open_lanes() -> Team {
+  team = empty_team()
+  for lane in [team.temple, team.well] { close_lane(signed_in("admin"), lane) }
+  team
 }
 
-// The same name, with its capitals, spaces and invisible marks chosen at random.
-pub fn respelled(name: Str, edit rng: Rng) -> PlaceName {
-  gaps: [Str] = [" ", "\u{a0}", "\u{2003}", "\u{ad}", "\u{200b}", "\u{200d}", "\u{200e}"]
-  var spelled = ""
-  for c in name.replace(" ", "").chars {
-    if not spelled.is_empty() and rng.below(4) == 0 { spelled.add(gaps[rng.below(gaps.size)]) }
-    spelled.push_char(if rng.below(2) == 0 { unicode.upper_char(c) } else { unicode.lower_char(c) })
+// It starts from 40%, rises by `lost` of its 100 homes, and is back at 40% on each of `days_ago`.
+pub fn add_slipped(
+  team: Team,
+  name: PlaceName,
+  area: PlaceName,
+  lost: Int,
+  days_ago: [Int],
+) -> Text {
+  lane = add_lane(team.om, name, area)
+  team.fill(lane, [40], [(41, 40), (35, 40 + lost)])
+  team.fill(lane, [], days_ago.map(ago => (ago, 40)))
+  lane
+}
+
+pub fn fortnight() -> List<Int> { List.filled_by(14, i => i + 1) }
+
+// Returns the team, and the ids of lanes A and G. They're added last to first.
+pub fn lanes_a_to_i() -> (Team, Text, Text) {
+  team = team_without_open_lanes()
+  om = team.om
+  close_lane(signed_in("admin"), add_lane(om, "I"))
+  _ = add_lane(om, "H")
+  g = add_slipped(team, "G", "Kothrud", lost: 20, [20])
+  team.fill(add_lane(om, "F"), [305], [(306, 40), (300, 70)])
+  (e, d, c) = (add_lane(om, "E"), add_lane(om, "D"), add_lane(om, "C"))
+  team.fill(e, [40], [(41, 40)])
+  for ago in fortnight() {
+    add_tally(team.asha, e, ago, separated: 70)
+    add_tally(team.asha, d, ago, separated: 10, served: 50)
+    add_tally(team.asha, c, ago, separated: 100, served: 200)
   }
 
-  PlaceName.of(spelled) else panic("it's too long to respell")
+  _ = add_slipped(team, "B", "Kothrud", lost: 12, fortnight())
+  a = add_slipped(team, "A", "Kothrud", lost: 30, fortnight())
+  (team, a, g)
+}
+
+// Temple Lane has one tally of 100 homes on each day from day 1, with these `percents`.
+pub fn team_on_day(today: Int, percents: [Int]) -> Team {
+  team = empty_team()
+  team.fill(team.temple, [today], [(today + 1, 40)])
+  for i, percent in percents {
+    add_tally(team.asha, team.temple, ago: today - i - 1, percent)
+  }
+
+  team
 }

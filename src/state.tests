@@ -1,7 +1,6 @@
 // These tests break each rule on purpose. The mutations never do, so nothing else would notice if
 // a rule were weakened or removed.
-
-import ./calendar { days_ago, first_day }
+import ./helpers { days_ago, first_day }
 
 const tally = Tally { served: 40, separated: 10 }
 const temple_lane = Lane { name: "Temple Lane", area: "Kothrud" }

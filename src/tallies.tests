@@ -1,32 +1,13 @@
 // These call the server directly, as anyone could.
 import json
 import tasks
-import extra/data_table { Query }
 import server/scenarios { TestClient, checkpoint, count_writes_containing, kill, start, wait }
-import ./account { signed_in }
-import ./calendar { days_ago }
-import ./lanes { add_lane }
-import ./main { play }
-import ./people { collector, outreach_worker }
-import ./rounds
+import ./helpers {
+  add_lane, add_tally, collector, correct_tally, entry, outreach_worker, play, signed_in,
+  tallies_of,
+}
 
 with scenarios
-
-pub fn entry(lane_id: Str, ago: Int, separated: Int, served: Int = 100) -> Entry {
-  Entry { lane_id, day: days_ago(ago), served, separated }
-}
-
-pub fn add_tally(person: TestClient, lane_id: Str, ago: Int, separated: Int, served: Int = 100) {
-  person.send(Server.tallies.add(entry(lane_id, ago, separated, served)))
-}
-
-pub fn tallies_of(person: TestClient) -> List<Entry> {
-  person.send(Server.rounds.history(Query {})).rows.map(own => own.entry)
-}
-
-pub fn correct_tally(person: TestClient, was: Entry, now: Entry) {
-  _ = person.send(Server.tallies.correct(was.lane_id, was.day, Edit.of(was, now)))
-}
 
 test "a collector adds, corrects, moves and deletes a tally" {
   play(() => {

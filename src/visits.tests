@@ -1,20 +1,13 @@
 import tasks
 import test_tabs
 import server/scenarios { TestClient }
-import ./account { signed_in }
-import ./calendar { days_ago }
-import ./lanes { add_lane }
-import ./main { play }
-import ./people { collector, outreach_worker }
-import ./sample_team { sample_team, table_rows }
+import ./helpers {
+  add_lane, add_visit, collector, days_ago, outreach_worker, play, signed_in, table_rows,
+  visits_seen_by,
+}
+import ./sample_team { sample_team }
 
 with scenarios
-
-pub fn add_visit(person: TestClient, lane_id: Str, ago: Int) {
-  _ = person.send(Server.visits.record(lane_id, days_ago(ago)))
-}
-
-pub fn visits_seen_by(person: TestClient) -> List<ListedVisit> { person.send(Server.visits.list()) }
 
 test "everyone sees who visited, newest first, but a collector can't record a visit" {
   play(() => {
