@@ -43,12 +43,12 @@ test "only a coordinator can tell what a member's email address is" with scenari
     )
 
     // A correction's arguments have to agree with a saved tally, so the test can't make them up.
-    own = entry(add_lane(admin, "Temple Lane"), ago: 1, separated: 10)
+    own = entry(add_lane(admin, "Temple Lane"), day: -1, separated: 10)
     add_plan(admin, own.lane_id, day: 3)
     expect add_plan(bo, own.lane_id, day: 4) fails _
     expect bo.send(Server.plans.mark_done(seen_in(bo, own.lane_id))) fails _
     bo.send(Server.tallies.add(own))
-    correct_tally(bo, own, entry(own.lane_id, ago: 2, separated: 20))
+    correct_tally(bo, own, entry(own.lane_id, day: -2, separated: 20))
   })
 }
 
@@ -56,7 +56,7 @@ test "nobody else can tell which collector made a tally, not even a coordinator"
   set_time_limit(5m)
   two_worlds.run(play, worlds => {
     (admin, asha, bo) = (signed_in("admin"), collector("asha"), collector("bo"))
-    secret = entry(add_lane(admin, "Temple Lane"), ago: 1, separated: 10)
+    secret = entry(add_lane(admin, "Temple Lane"), day: -1, separated: 10)
     outsiders = [admin, collector("cy"), outreach_worker("om"), anonymous()]
     _ = worlds.secretly_either(
       owner: asha,
@@ -68,10 +68,10 @@ test "nobody else can tell which collector made a tally, not even a coordinator"
     for outsider in outsiders { expect correct_tally(outsider, secret, secret) fails _ }
 
     add_plan(admin, secret.lane_id, day: 3)
-    set_aside(admin, secret.lane_id, ago: 1)
+    set_aside(admin, secret.lane_id, day: -1)
 
     // They try to move a tally of their own onto it, too.
-    own = entry(secret.lane_id, ago: 2, separated: 20)
+    own = entry(secret.lane_id, day: -2, separated: 20)
     for outsider in outsiders[..2] {
       outsider.send(Server.tallies.add(own))
       correct_tally(outsider, own, secret)
@@ -103,8 +103,8 @@ fn set_up_users(name: Str) -> Customer {
   expect signed_out.post("/_calls/sign_out", "").status() == 204
   admin.send(Server.people.set_disabled(leaver_id, true))
   lane = add_lane(admin, "Lane of {name}")
-  add_tally(user, lane, ago: 1, separated: 10)
-  add_visit(worker, lane, ago: 2)
+  add_tally(user, lane, day: -1, separated: 10)
+  add_visit(worker, lane, day: -2)
   add_plan(worker, lane, day: 3)
   Customer {
     people: [copy user],

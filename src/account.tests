@@ -3,8 +3,8 @@ import server/scenarios {
   Checkpoint, Reply, TestClient, anonymous, as_user, becomes_true, checkpoint, last_as_reply,
 }
 import ./helpers { collector, invited, mailed_code, play, sign_in_by_form, signed_in }
-import ./reset
 import ./people
+import ./reset
 
 fn post_join(name: Str, code: Text?) -> Reply {
   anonymous().post_call(Server.account.join(name, "{name}@example.com", "a-password", code))

@@ -25,12 +25,12 @@ test "a planned lane leaves the other two lists, and the curve and the download 
 test "the homes mixing are from an average day of Now, and a day that's set aside is no tally" {
   play(() => {
     (team, admin) = (empty_team(), signed_in("admin"))
-    team.fill(team.temple, [], [(14, 0), (7, 40), (1, 41)])
+    team.fill(team.temple, [], [(-14, 0), (-7, 40), (-1, 41)])
     team.fill(team.well, [], [(0, 40)])
     expect agenda_of(admin) == " | Temple Lane 60 | Well Lane"
-    set_aside(admin, team.temple, ago: 1)
+    set_aside(admin, team.temple, day: -1)
     expect agenda_of(admin) == " |  | Temple Lane, Well Lane"
-    set_aside(admin, team.well, ago: 0)
+    set_aside(admin, team.well, day: 0)
     expect agenda_of(admin) == " |  | Well Lane, Temple Lane"
   })
 }
@@ -38,7 +38,7 @@ test "the homes mixing are from an average day of Now, and a day that's set asid
 test "a week that isn't counted yet still makes a lane ready" {
   play(() => {
     team = team_without_open_lanes()
-    _ = add_slipped(team, "A", "Kothrud", lost: 30, [10, 2, 1])
+    _ = add_slipped(team, "A", "Kothrud", lost: 30, [-10, -2, -1])
     expect agenda_of(team.om) == " | A 30 | "
   })
 }

@@ -58,9 +58,9 @@ test "correcting an area's capitals keeps its lanes, on an open screen and from 
   set_time_limit(5m)
   play(() => {
     team = team_without_open_lanes()
-    first = add_slipped(team, "Lane 1", "AUNDH", lost: 30, [10])
-    add_plan(team.om, add_slipped(team, "Lane 2", "Aundh", lost: 30, [10]), day: 0)
-    _ = add_slipped(team, "Lane 3", "Kothrud", lost: 30, [10])
+    first = add_slipped(team, "Lane 1", "AUNDH", lost: 30, [-10])
+    add_plan(team.om, add_slipped(team, "Lane 2", "Aundh", lost: 30, [-10]), day: 0)
+    _ = add_slipped(team, "Lane 3", "Kothrud", lost: 30, [-10])
     screen = Screen.all[each(0..Screen.all.size)]
     tab = team.om.open_tab("/{screen.name}")
     screen.choose(tab, "AUNDH")
@@ -81,7 +81,7 @@ test "an area that has no lanes left has empty lists" {
   set_time_limit(5m)
   play(() => {
     team = team_without_open_lanes()
-    only = add_slipped(team, "Lane 1", "Aundh", lost: 30, [10])
+    only = add_slipped(team, "Lane 1", "Aundh", lost: 30, [-10])
     screen = Screen.all[each(0..Screen.all.size)]
     tab = team.om.open_tab("/{screen.name}")
     screen.choose(tab, "Aundh")
@@ -100,11 +100,11 @@ test "a filter has its area's lanes, under the oldest one's spelling" (screen: S
     names: List<PlaceName> = ["Lane 1", "Lane 2", "Lane 3"]
     for name in names {
       area = respelled("Ward 3, Karve Nagar", edit rng)
-      ids.push(add_slipped(team, name, area, lost: 30, [10]))
+      ids.push(add_slipped(team, name, area, lost: 30, [-10]))
       spellings.push(area)
     }
 
-    _ = add_slipped(team, "Lane 4", "Kothrud", lost: 30, [10])
+    _ = add_slipped(team, "Lane 4", "Kothrud", lost: 30, [-10])
     tab = team.om.open_tab("/{screen.name}")
     screen.choose(tab, name_of(spellings))
     link = tab.address()
@@ -145,7 +145,7 @@ test "a filtered table still pages, sorts and resets" {
     team = team_without_open_lanes()
     for i in 10..22 {
       area: PlaceName = if i == 21 { "Baner" } else { "Aundh" }
-      team.fill(add_lane(team.om, PlaceName.of("Lane {i}") else never, area), [i], [])
+      team.fill(add_lane(team.om, PlaceName.of("Lane {i}") else never, area), [-i], [])
     }
 
     tab = team.om.open_tab("/{each(Screen.lanes, :visits).name}?filter=area:AUNDH")

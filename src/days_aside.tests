@@ -2,7 +2,7 @@ import random
 import test_tabs { css }
 import server/scenarios { TestClient, kill, start, wait }
 import ./helpers {
-  add_tally, collector, correct_tally, days_ago, entry, play, set_aside, shown_day, signed_in,
+  add_tally, collector, correct_tally, entry, on_day, play, set_aside, shown_day, signed_in,
   table_rows, tallies_of,
 }
 import ./lanes
@@ -10,16 +10,16 @@ import ./overview { Overview }
 import ./reports { LaneReport, Summary }
 import ./revisits { Revisits }
 import ./rounds
-import ./sample_team { Team, empty_team, team_on_day }
-import ./visits
+import ./sample_team { Team, empty_team, team_visited_on }
 import ./tallies
+import ./visits
 
 with scenarios
 
-// Today is day 14. Week 1 has 70% and week 2 has 40%, but Bo has entered 500 of 500 for day 12.
+// Week 1 has 70% and week 2 has 40%, but Bo has entered 500 of 500 for day -2.
 fn with_stray_tally() -> (Team, TestClient) {
-  (team, bo) = (team_on_day(14, List.filled(7, 70) + List.filled(7, 40)), collector("bo"))
-  add_tally(bo, team.temple, ago: 2, separated: 500, served: 500)
+  (team, bo) = (team_visited_on(-14, List.filled(7, 70) + List.filled(7, 40)), collector("bo"))
+  add_tally(bo, team.temple, day: -2, separated: 500, served: 500)
   (team, bo)
 }
 
@@ -36,7 +36,7 @@ test "setting aside a stray tally's day puts its lane back on the slipped list" 
     summary = team.om.send(Server.reports.of_lane(team.temple)).summary
     expect summary.standing is :holding and summary.now == 65
     (round, own) = (bo.send(Server.rounds.round()), tallies_of(bo))
-    set_aside(signed_in("admin"), team.temple, ago: 2)
+    set_aside(signed_in("admin"), team.temple, day: -2)
     expect slipped_card(team) == (40, 6, 30)
     expect team.om.send(Server.overview.of("", :all)).points.map(point => point.gain) == [30, 0]
     sheet = team.om.get("/daily-totals.csv").body
@@ -48,39 +48,39 @@ test "setting aside a stray tally's day puts its lane back on the slipped list" 
 test "a day stays aside through a correction and a restart, until a coordinator puts it back" {
   play(() => {
     ((team, bo), admin) = (with_stray_tally(), signed_in("admin"))
-    set_aside(admin, team.temple, ago: 2)
+    set_aside(admin, team.temple, day: -2)
     for person in [bo, team.om] {
-      expect set_aside(person, team.temple, ago: 2, is_aside: false) fails e
+      expect set_aside(person, team.temple, day: -2, is_aside: false) fails e
         and e.kind is :forbidden
-      expect set_aside(person, team.temple, ago: 3) fails e and e.kind is :forbidden
+      expect set_aside(person, team.temple, day: -3) fails e and e.kind is :forbidden
     }
 
     correct_tally(
       bo,
-      entry(team.temple, 2, 500, served: 500),
-      entry(team.temple, 2, 200, served: 500),
+      entry(team.temple, -2, 500, served: 500),
+      entry(team.temple, -2, 200, served: 500),
     )
     kill()
     start([])
-    expect shown_day(team.om, team.temple, ago: 2) == LaneDay {
+    expect shown_day(team.om, team.temple, day: -2) == LaneDay {
       lane_id: team.temple,
-      day: days_ago(2),
+      day: on_day(-2),
       served: 600,
       separated: 240,
       is_aside: true,
     }
 
     expect slipped_card(team) == (40, 6, 30)
-    set_aside(admin, team.temple, ago: 2, is_aside: false)
+    set_aside(admin, team.temple, day: -2, is_aside: false)
     expect slipped_card(team) == (40, 7, 51)
   })
 }
 
 test "a day that's set aside isn't one of a new week's three" {
   play(() => {
-    team = team_on_day(10, List.filled(7, 70) + [40, 40, 40])
+    team = team_visited_on(-10, List.filled(7, 70) + [40, 40, 40])
     expect slipped_card(team) == (40, 3, 30)
-    set_aside(signed_in("admin"), team.temple, ago: 1)
+    set_aside(signed_in("admin"), team.temple, day: -1)
     expect slipped_card(team) is none
   })
 }
@@ -88,10 +88,10 @@ test "a day that's set aside isn't one of a new week's three" {
 test "a day can't be set aside if its totals have changed since they were seen, or if it has none" {
   play(() => {
     ((team, bo), admin) = (with_stray_tally(), signed_in("admin"))
-    seen = shown_day(admin, team.temple, ago: 2)
-    bo.send(Server.tallies.delete(Seen.of(entry(team.temple, 2, 500, served: 500))))
+    seen = shown_day(admin, team.temple, day: -2)
+    bo.send(Server.tallies.delete(Seen.of(entry(team.temple, -2, 500, served: 500))))
     expect admin.send(Server.days_aside.set(Seen.of(seen), true)) fails _
-    expect set_aside(admin, team.temple, ago: each(-1, 14)) fails e
+    expect set_aside(admin, team.temple, day: each(1, -14)) fails e
       and e.message == "That day has no tallies to set aside."
     expect admin.send(Server.reports.of_lane(team.temple)).days_aside.is_empty()
   })
@@ -114,19 +114,19 @@ test "everything is as if a day that's set aside had no tallies, and as it was o
   set_time_limit(5m)
   play(() => {
     (team, admin) = (empty_team(), signed_in("admin"))
-    var rng = random.new(seed), days = List.filled_by(40, ago => Int(ago))
+    var rng = random.new(seed), days = List.filled_by(40, i => -Int(i))
     rng.shuffle(edit days)
     team.fill(team.temple, days[..rng.below(3)], [])
     rng.shuffle(edit days)
     (kept, stray) = (days[..rng.below(20)], days[20..21 + rng.below(5)])
-    for ago in kept { add_tally(team.asha, team.temple, ago, rng.below(101)) }
+    for day in kept { add_tally(team.asha, team.temple, day, rng.below(101)) }
     without_them = everything_shown(team)
-    for ago in stray { add_tally(team.asha, team.temple, ago, rng.below(101)) }
+    for day in stray { add_tally(team.asha, team.temple, day, rng.below(101)) }
     with_them = everything_shown(team)
 
-    for ago in stray { set_aside(admin, team.temple, ago) }
+    for day in stray { set_aside(admin, team.temple, day) }
     expect everything_shown(team) == without_them
-    for ago in stray { set_aside(admin, team.temple, ago, is_aside: false) }
+    for day in stray { set_aside(admin, team.temple, day, is_aside: false) }
     expect everything_shown(team) == with_them
   })
 }
@@ -134,10 +134,10 @@ test "everything is as if a day that's set aside had no tallies, and as it was o
 test "a new visit's starting level leaves out a day that's set aside in its own lane, and no other" {
   play(() => {
     team = empty_team()
-    for lane in [team.temple, team.well] { team.fill(lane, [], [(2, 20), (1, 80)]) }
-    set_aside(signed_in("admin"), team.temple, ago: 1)
-    expect team.om.send(Server.visits.record(team.temple, days_ago(0))) == 20
-    expect team.om.send(Server.visits.record(team.well, days_ago(0))) == 50
+    for lane in [team.temple, team.well] { team.fill(lane, [], [(-2, 20), (-1, 80)]) }
+    set_aside(signed_in("admin"), team.temple, day: -1)
+    expect team.om.send(Server.visits.record(team.temple, on_day(0))) == 20
+    expect team.om.send(Server.visits.record(team.well, on_day(0))) == 50
   })
 }
 
@@ -177,11 +177,11 @@ test "a day stays aside, and can be put back, when its tallies are deleted or ad
     with test_tabs {
   play(() => {
     (team, admin) = (empty_team(), signed_in("admin"))
-    add_tally(team.asha, team.temple, ago: 1, separated: 90)
-    set_aside(admin, team.temple, ago: 1)
-    team.asha.send(Server.tallies.delete(Seen.of(entry(team.temple, 1, 90))))
+    add_tally(team.asha, team.temple, day: -1, separated: 90)
+    set_aside(admin, team.temple, day: -1)
+    team.asha.send(Server.tallies.delete(Seen.of(entry(team.temple, -1, 90))))
     is_added_to = each(false, true)
-    if is_added_to { add_tally(team.asha, team.temple, ago: 1, separated: 30) }
+    if is_added_to { add_tally(team.asha, team.temple, day: -1, separated: 30) }
     tab = admin.open_tab("/lanes/{team.temple}")
     counts = if is_added_to { "30 of 100 (30%)" } else { "No tallies" }
     expect table_rows(tab) == ["Feb 28, 2027 | {counts} | Set aside | "]
@@ -197,9 +197,9 @@ test "a tally that's mended while the coordinator is being asked isn't set aside
     ((team, bo), admin) = (with_stray_tally(), signed_in("admin"))
     tab = admin.open_tab("/lanes/{team.temple}")
     tab.click("Set Feb 27, 2027 aside")
-    bo.send(Server.tallies.delete(Seen.of(entry(team.temple, 2, 500, served: 500))))
+    bo.send(Server.tallies.delete(Seen.of(entry(team.temple, -2, 500, served: 500))))
     wait(2s)
     tab.click("Set it aside")
-    expect not shown_day(admin, team.temple, ago: 2).is_aside
+    expect not shown_day(admin, team.temple, day: -2).is_aside
   })
 }

@@ -20,7 +20,7 @@ fn team_with(lanes: [(Str, Str)]) -> Team {
   team = empty_team()
   for (name, area) in lanes {
     lane = add_lane(team.om, PlaceName.of(name) else never, PlaceName.of(area) else never)
-    team.fill(lane, [3], [(1, 40)])
+    team.fill(lane, [-3], [(-1, 40)])
   }
 
   team
@@ -159,7 +159,7 @@ test "a lane is found however it was saved and is typed" (place: Place, lane: u8
 test "Visits is still searched by its other columns, and a day isn't taken for a lane" {
   play(() => {
     team = team_with([("Lane 7", "Aundh"), ("Lane 25", "Aundh")])
-    team.fill(team.temple, [4], [])
+    team.fill(team.temple, [-4], [])
     tab = Place.visits.open(team)
     expect Place.visits.find(tab, "Feb 25, 2027") == ["Temple Lane, Kothrud"]
     expect Place.visits.find(tab, "lane7 om") == ["Lane 7, Aundh"]

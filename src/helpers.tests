@@ -41,13 +41,12 @@ pub fn play(scene: fn()) {
 }
 
 // ## Days
+// A `day` is a number. A scene starts on day 0, which is March 1, 2027, at 14:30 in Pune. Day -1 is
+// the day before, and the numbers stay the same as the scene's clock moves on.
 
-// A scene starts on this day, at half past two in the afternoon in Pune.
-pub const first_day = Date { year: 2027, month: 3, day: 1 }
-
-pub fn days_ago(days: Int) -> Date { first_day.plus_days(-days) else panic("it's in range") }
-
-pub fn on_day(number: Int) -> Date { days_ago(-number) }
+pub fn on_day(day: Int) -> Date {
+  Date { year: 2027, month: 3, day: 1 }.plus_days(day) else panic("it's in range")
+}
 
 // ## People
 
@@ -127,12 +126,12 @@ pub fn respelled(name: Str, edit rng: Rng) -> PlaceName {
 
 // ## Tallies
 
-pub fn entry(lane_id: Str, ago: Int, separated: Int, served: Int = 100) -> Entry {
-  Entry { lane_id, day: days_ago(ago), served, separated }
+pub fn entry(lane_id: Str, day: Int, separated: Int, served: Int = 100) -> Entry {
+  Entry { lane_id, day: on_day(day), served, separated }
 }
 
-pub fn add_tally(person: TestClient, lane_id: Str, ago: Int, separated: Int, served: Int = 100) {
-  person.send(Server.tallies.add(entry(lane_id, ago, separated, served)))
+pub fn add_tally(person: TestClient, lane_id: Str, day: Int, separated: Int, served: Int = 100) {
+  person.send(Server.tallies.add(entry(lane_id, day, separated, served)))
 }
 
 pub fn correct_tally(person: TestClient, was: Entry, now: Entry) {
@@ -144,27 +143,27 @@ pub fn tallies_of(person: TestClient) -> List<Entry> {
 }
 
 // A day as the lane's table has it now.
-pub fn shown_day(person: TestClient, lane_id: Str, ago: Int) -> LaneDay {
-  (report, day) = (person.send(Server.reports.of_lane(lane_id)), days_ago(ago))
-  if report.days_aside.first_where(it => it.day == day) is some(aside) { return aside }
-  total = report.days.first_where(it => it.day == day)
+pub fn shown_day(person: TestClient, lane_id: Str, day: Int) -> LaneDay {
+  (report, date) = (person.send(Server.reports.of_lane(lane_id)), on_day(day))
+  if report.days_aside.first_where(it => it.day == date) is some(aside) { return aside }
+  total = report.days.first_where(it => it.day == date)
   LaneDay {
     lane_id,
-    day,
+    day: date,
     served: total?.served else 0,
     separated: total?.separated else 0,
     is_aside: false,
   }
 }
 
-pub fn set_aside(person: TestClient, lane_id: Str, ago: Int, is_aside: Bool = true) {
-  person.send(Server.days_aside.set(Seen.of(shown_day(person, lane_id, ago)), is_aside))
+pub fn set_aside(person: TestClient, lane_id: Str, day: Int, is_aside: Bool = true) {
+  person.send(Server.days_aside.set(Seen.of(shown_day(person, lane_id, day)), is_aside))
 }
 
 // ## Visits
 
-pub fn add_visit(person: TestClient, lane_id: Str, ago: Int) {
-  _ = person.send(Server.visits.record(lane_id, days_ago(ago)))
+pub fn add_visit(person: TestClient, lane_id: Str, day: Int) {
+  _ = person.send(Server.visits.record(lane_id, on_day(day)))
 }
 
 pub fn visits_seen_by(person: TestClient) -> List<ListedVisit> { person.send(Server.visits.list()) }

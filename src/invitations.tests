@@ -3,8 +3,8 @@
 import random { Rng }
 import server/scenarios { TestClient }
 import ./helpers { accept, id_of, invited, play, send_invitation, signed_in }
-import ./roles { Role }
 import ./people
+import ./roles { Role }
 
 // `sender` is none once they've accepted, and `link` is the one that should work.
 data Account { role: Role, is_disabled: Bool = false, sender: Text? = none, link: Text? = none }

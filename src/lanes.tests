@@ -55,7 +55,7 @@ test "two spellings of an area are one entry in its filter, which finds both" wi
       add_visit(
         om,
         add_lane(om, PlaceName.of(name) else never, PlaceName.of(area) else never),
-        ago: 1,
+        day: -1,
       )
     }
 
@@ -126,13 +126,14 @@ test "a closed lane takes nothing new and isn't listed, but its past still count
     tab.click("Close this lane")
     tab.click("Close it")
     expect not tab.is_visible("Record a visit")
-    expect add_tally(team.asha, team.temple, 0, 40) fails e
+    expect add_tally(team.asha, team.temple, day: 0, separated: 40) fails e
       and e.message == "That lane has been closed."
-    expect add_visit(team.om, team.temple, 0) fails e and e.message == "That lane has been closed."
+    expect add_visit(team.om, team.temple, day: 0) fails e
+      and e.message == "That lane has been closed."
     expect team.asha.send(Server.rounds.round()).latest.all(own => own.lane.id != team.temple)
     expect team.om.send(Server.revisits.list()).slipped.is_empty()
     expect team.om.send(Server.overview.of("", :all)).visits.size == 4
-    correct_tally(team.asha, entry(team.temple, 3, 43), entry(team.temple, 3, 42))
+    correct_tally(team.asha, entry(team.temple, -3, 43), entry(team.temple, -3, 42))
 
     wait(2s)
     tab.click("Change this lane")

@@ -45,8 +45,8 @@ test "every form keeps its day past midnight, and says that a new one has begun"
   set_time_limit(5m)
   play(() => {
     (team, admin) = (sample_team(), signed_in("admin"))
-    add_tally(admin, team.well, ago: 0, separated: 10)
-    add_tally(admin, team.temple, ago: 1, separated: 10)
+    add_tally(admin, team.well, day: 0, separated: 10)
+    add_tally(admin, team.temple, day: -1, separated: 10)
     add_plan(admin, team.temple, day: 0)
     forms = forms_with_a_day(team.well, team.temple)
     (screen, buttons) = forms[each(0..forms.size)]
@@ -104,10 +104,10 @@ test "every screen offers each area once, and it finds all of that area's lanes"
     first = each(0..spellings.size)
     for i, area in spellings[first..] + spellings[..first] {
       name = PlaceName.of("Lane {9 - i}") else never
-      team.fill(add_lane(team.om, name, area), [9], [(10, 40), (5, 60)])
+      team.fill(add_lane(team.om, name, area), [-9], [(-10, 40), (-5, 60)])
     }
 
-    team.fill(team.temple, [9], [(10, 40), (5, 60)])
+    team.fill(team.temple, [-9], [(-10, 40), (-5, 60)])
     areas = team.om.send(Server.overview.areas())
     expect areas.size == 2 and areas.has(spellings[first])
     screen = each("/curve", "/lanes", "/visits")

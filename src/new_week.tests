@@ -1,10 +1,10 @@
-// A week that has only just begun. Day 1 is the day after a lane's visit, which starts from 40%.
+// A week that has only just begun.
 import test_tabs { css }
 import server/scenarios { becomes_true, wait }
-import ./helpers { add_tally, collector, days_ago, play, table_rows }
+import ./helpers { add_tally, collector, on_day, play, table_rows }
 import ./overview
 import ./reports { Summary }
-import ./sample_team { Team, empty_team, team_on_day }
+import ./sample_team { Team, empty_team, team_visited_on }
 
 with scenarios, test_tabs
 
@@ -12,10 +12,10 @@ fn summary_of(team: Team) -> Summary { team.om.send(Server.reports.of_lane(team.
 
 test "one bad day doesn't list a lane as slipped until its week is over" {
   play(() => {
-    today = each(15, 16, 21, 22)
-    team = team_on_day(today, List.filled(14, 70) + [40])
+    visit = each(-15, -16, -21, -22)
+    team = team_visited_on(visit, List.filled(14, 70) + [40])
     tab = team.om.open_tab("/lanes/{team.temple}")
-    is_over = today == 22
+    is_over = visit == -22
     badge = if is_over { "Slipped back" } else { "Holding" }
     expect tab.texts(css(".badge")) == [badge, badge]
     expect tab.texts(css(".stats dd")) == ["40%", "70%", if is_over { "40%" } else { "70%" }]
@@ -32,9 +32,9 @@ test "one bad day doesn't list a lane as slipped until its week is over" {
 
 test "a week counts from its third day of tallies" {
   play(() => {
-    team = team_on_day(17, List.filled(14, 70) + [40, 40])
+    team = team_visited_on(-17, List.filled(14, 70) + [40, 40])
     expect summary_of(team).standing is :holding
-    add_tally(team.asha, team.temple, ago: 0, separated: 40)
+    add_tally(team.asha, team.temple, day: 0, separated: 40)
     summary = summary_of(team)
     expect summary.standing is :slipped and summary.now == 40 and summary.week_not_counted is none
   })
@@ -42,7 +42,7 @@ test "a week counts from its third day of tallies" {
 
 test "a week is over at midnight in Pune, and an open screen shows that with nothing saved" {
   play(() => {
-    team = team_on_day(21, List.filled(14, 70) + [40])
+    team = team_visited_on(-21, List.filled(14, 70) + [40])
     wait(9h + 28m)
     tab = team.om.open_tab("/slipped")
     expect tab.count(css(".card")) == 0
@@ -52,8 +52,8 @@ test "a week is over at midnight in Pune, and an open screen shows that with not
 
 test "one good day doesn't hide a lane that has slipped, or change its card" {
   play(() => {
-    team = team_on_day(40, List.filled(7, 70) + List.filled(7, 40))
-    add_tally(team.asha, team.temple, ago: 1, separated: 500, served: 500)
+    team = team_visited_on(-40, List.filled(7, 70) + List.filled(7, 40))
+    add_tally(team.asha, team.temple, day: -1, separated: 500, served: 500)
     tab = team.om.open_tab("/slipped")
     expect tab.texts(css("#slipped dd")) == ["40%", "70%", "40%"]
     expect tab.texts(css(".loss")) == ["Back by week 2. About 30 homes have gone back to mixing."]
@@ -62,15 +62,15 @@ test "one good day doesn't hide a lane that has slipped, or change its card" {
 
     // A new visit could still start from that day, and it's still the lane's last tally.
     expect tab.count(css(".card .alert")) == 0
-    expect summary_of(team).last_tally == days_ago(1)
+    expect summary_of(team).last_tally == on_day(-1)
   })
 }
 
 test "a lane is waiting while its only week has two days, however many collectors tallied them" {
   play(() => {
-    team = team_on_day(2, [70, 70])
+    team = team_visited_on(-2, [70, 70])
     if each(false, true) {
-      add_tally(collector("bo"), team.temple, ago: 0, separated: 70)
+      add_tally(collector("bo"), team.temple, day: 0, separated: 70)
     }
 
     expect summary_of(team).standing is :waiting
@@ -87,7 +87,7 @@ test "a lane is waiting while its only week has two days, however many collector
 
 test "an earlier visit uses every tally, even if the latest visit is today" {
   play(() => {
-    team = team_on_day(8, List.filled(7, 70) + [40])
+    team = team_visited_on(-8, List.filled(7, 70) + [40])
     team.fill(team.temple, [0], [])
     tab = team.om.open_tab("/lanes/{team.temple}")
     expect tab.texts(css(".visit .badge")) == ["No tallies since", "Slipped back"]
@@ -98,7 +98,7 @@ test "an earlier visit uses every tally, even if the latest visit is today" {
 test "a lane with no starting level has no Now until a week counts" {
   play(() => {
     team = empty_team()
-    team.fill(team.temple, [2], [(1, 70)])
+    team.fill(team.temple, [-2], [(-1, 70)])
     summary = summary_of(team)
     expect summary.standing is :no_start and summary.now is none and summary.week_not_counted == 1
   })

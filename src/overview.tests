@@ -49,10 +49,10 @@ test "the headline is a first guess until its deciding week has 3 visits" {
   play(() => {
     team = sample_team()
     tab = team.om.open_tab("/curve")
-    team.fill(add_lane(team.om, "Long Lane"), [20], [(21, 10), (1, 10)])
+    team.fill(add_lane(team.om, "Long Lane"), [-20], [(-21, 10), (-1, 10)])
     tab.reload()
     expect tab.is_visible("Treat that as a first guess. Week 3 rests on only 2 visits.")
-    team.fill(add_lane(team.om, "Low Lane"), [20], [(21, 10), (1, 10)])
+    team.fill(add_lane(team.om, "Low Lane"), [-20], [(-21, 10), (-1, 10)])
     tab.reload()
     expect headline(tab)[0] == "A talk lasts about 2 weeks"
     expect not tab.screen().contains("first guess")
@@ -62,8 +62,8 @@ test "the headline is a first guess until its deciding week has 3 visits" {
 test "the headline is about the real rise, and not a small one before it" {
   play(() => {
     team = empty_team()
-    weeks = [(34, 43), (27, 42), (20, 70), (13, 70), (6, 41)]
-    team.fill(add_lane(team.om, "Long Lane"), [35], [(36, 40)] + weeks)
+    weeks = [(-34, 43), (-27, 42), (-20, 70), (-13, 70), (-6, 41)]
+    team.fill(add_lane(team.om, "Long Lane"), [-35], [(-36, 40)] + weeks)
     tab = team.om.open_tab("/curve")
     expect headline(tab) == [
       "A talk lasts about 4 weeks",
@@ -78,10 +78,10 @@ test "one lane's late rise doesn't take the headline from ten lanes' early one" 
     team = empty_team()
     lanes = List.filled_by(10, i => add_lane(team.om, "Lane {i}"))
     for lane in lanes {
-      team.fill(lane, [42], [(43, 40), (41, 60), (34, 50), (27, 42)])
+      team.fill(lane, [-42], [(-43, 40), (-41, 60), (-34, 50), (-27, 42)])
     }
 
-    team.fill(lanes[0], [], [(20, 80), (13, 80), (6, 80)])
+    team.fill(lanes[0], [], [(-20, 80), (-13, 80), (-6, 80)])
     tab = team.om.open_tab("/curve")
     expect headline(tab) == [
       "A talk lasts about 2 weeks",
@@ -111,7 +111,7 @@ test "the curve can be of one area, and of first or repeat visits" {
 test "an area is one area, however it's spelled" {
   play(() => {
     team = sample_team()
-    team.fill(add_lane(team.om, "Long Lane", "AUNDH"), [5], [(6, 10), (1, 20)])
+    team.fill(add_lane(team.om, "Long Lane", "AUNDH"), [-5], [(-6, 10), (-1, 20)])
     expect team.om.send(Server.overview.areas()) == ["Aundh", "Kothrud"]
     expect team.om.send(Server.overview.of("Aundh", :all)).visits.size == 2
   })

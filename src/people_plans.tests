@@ -1,15 +1,15 @@
-// The question that People asks before it ends someone's plans. Day 0 is March 1.
+// The question that People asks before it ends someone's plans.
 import tasks
 import test_tabs { BrowserTab, css }
 import server/scenarios { TestClient, wait }
+import ./account
 import ./helpers {
   add_lane, add_plan, invited, on_day, outreach_worker, own_id, play, signed_in, who_goes,
 }
+import ./people
+import ./plans
 import ./roles { Role }
 import ./sample_team { empty_team }
-import ./people
-import ./account
-import ./plans
 
 with scenarios, test_tabs
 

@@ -1,4 +1,4 @@
-// Plans as the page shows them. Day 0 is March 1.
+// Plans as the page shows them.
 import test_tabs { BrowserTab, css }
 import server/scenarios { wait }
 import ./helpers {
@@ -183,11 +183,11 @@ test "only a list of more than 10 rows has paging controls" {
 
     tab.type(css("select[aria-label=Area]"), "All areas")
     for lane in added[..8] { add_plan(team.om, lane, day: 1) }
-    for lane in added[8..18] { team.fill(lane, [], [(3, 40), (2, 40), (1, 40)]) }
+    for lane in added[8..18] { team.fill(lane, [], [(-3, 40), (-2, 40), (-1, 40)]) }
     wait(3s)
     expect paged(tab).is_empty()
     add_plan(team.om, added[18], day: 1)
-    team.fill(added[19], [], [(3, 40), (2, 40), (1, 40)])
+    team.fill(added[19], [], [(-3, 40), (-2, 40), (-1, 40)])
     wait(3s)
     expect paged(tab) == ["planned", "to-plan"]
   })

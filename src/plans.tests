@@ -1,12 +1,12 @@
-// These call the server directly, as anyone could. Each scene begins on day 0.
+// These call the server directly, as anyone could.
 import tasks
 import server/scenarios { TestClient, kill, start, wait }
 import ./helpers {
   add_lane, add_plan, add_visit, close_lane, id_of, invited, move_plan, on_day, outreach_worker,
   own_id, play, seen_in, send_invitation, signed_in, visits_seen_by, who_goes,
 }
-import ./sample_team { empty_team }
 import ./people
+import ./sample_team { empty_team }
 
 with scenarios
 
@@ -63,7 +63,7 @@ test "a plan is for a day from today to 28 days ahead, on which its lane has no 
     expect add_plan(om, "nowhere", day: 1) fails e and e.kind is :invalid
 
     visited = add_lane(om, "Visited Lane")
-    add_visit(om, visited, ago: 0)
+    add_visit(om, visited, day: 0)
     expect add_plan(om, visited, day: 0) fails e
       and e.message == "om has already visited that lane on Mar 1, 2027."
     add_plan(om, visited, day: 1)
@@ -136,9 +136,9 @@ test "anyone's visit ends a plan for good, unless it's from before the plan was 
     wait(48h)
     move_plan(team.om, team.temple, day: 8)
     wait(24h)
-    add_visit(pia, team.temple, ago: 1)
+    add_visit(pia, team.temple, day: -1)
     expect who_goes(pia, team.temple) == "om on day 8"
-    add_visit(pia, team.temple, ago: each(-1, 0))
+    add_visit(pia, team.temple, day: each(1, 0))
     visit = visits_seen_by(pia)[0].visit
     expect visit.worker == "pia" and who_goes(pia, team.temple) == "nobody"
     pia.send(Server.visits.delete(Seen.of(visit)))

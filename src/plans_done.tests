@@ -1,4 +1,4 @@
-// Marking a plan as done. Each scene begins on day 0, which is March 1.
+// Marking a plan as done.
 import calls { Seen }
 import tasks
 import server/scenarios { TestClient, kill, start, wait }
@@ -7,10 +7,10 @@ import ./helpers {
   signed_in, visits_seen_by, who_goes, who_went,
 }
 import ./overview
+import ./plans
 import ./reports
 import ./revisits
 import ./sample_team { empty_team }
-import ./plans
 import ./visits
 
 with scenarios
@@ -25,7 +25,7 @@ test "Done gives every figure and list that the form would give for the plan's d
     (om, lane) = (team.om, team.temple)
     add_plan(om, lane, day: 2)
     wait(24h * 5)
-    team.fill(lane, [], [(12, 20), (-1, 50), (-2, 90), (-3, 70)])
+    team.fill(lane, [], [(-12, 20), (1, 50), (2, 90), (3, 70)])
     expect mark_done(om, lane) == 35
     expect who_went(om) == ["om on day 2"] and who_goes(om, lane) == "nobody"
     expect om.send(Server.overview.of("", :all)).points.map(it => (it.week, it.gain)) == [(1, 35)]
@@ -33,7 +33,7 @@ test "Done gives every figure and list that the form would give for the plan's d
     by_done = results(om, lane)
     om.send(Server.visits.delete(Seen.of(visits_seen_by(om)[0].visit)))
     expect results(om, lane) != by_done
-    add_visit(om, lane, ago: -2)
+    add_visit(om, lane, day: 2)
     expect results(om, lane) == by_done
   })
 }

@@ -1,12 +1,12 @@
-// "Done" as the page shows it. Day 0 is March 1.
+// "Done" as the page shows it.
 import test_tabs { BrowserTab, css }
 import server/scenarios { wait }
 import ./helpers {
   add_plan, move_plan, outreach_worker, play, seen_in, signed_in, who_goes, who_went,
 }
+import ./plans
 import ./reports
 import ./sample_team { Team, empty_team }
-import ./plans
 
 with scenarios, test_tabs
 
@@ -16,7 +16,7 @@ const agree = "Yes, it's done"
 // Om visited Temple Lane on day -40, and it has slipped back to 40%.
 fn team_with_slipped_lane() -> Team {
   team = empty_team()
-  team.fill(team.temple, [40], [(41, 40), (35, 70), (10, 40)])
+  team.fill(team.temple, [-40], [(-41, 40), (-35, 70), (-10, 40)])
   team
 }
 
@@ -29,7 +29,7 @@ test "Done asks once, and then records the visit and says what it starts from" {
   play(() => {
     team = empty_team()
     (om, lane) = (team.om, team.temple)
-    team.fill(lane, [], [(3, 40), (2, 40), (1, 40)])
+    team.fill(lane, [], [(-3, 40), (-2, 40), (-1, 40)])
     add_plan(om, lane, day: 0)
     tab = om.open_tab("/plan")
     tab.click(done)
@@ -53,7 +53,7 @@ test "an overdue plan's Done names the plan's day, and not today" {
     team = empty_team()
     add_plan(team.om, team.temple, day: 2)
     wait(24h * 5)
-    team.fill(team.temple, [], [(12, 20), (-1, 50), (-2, 90), (-3, 70)])
+    team.fill(team.temple, [], [(-12, 20), (1, 50), (2, 90), (3, 70)])
     tab = team.om.open_tab("/plan")
     expect tab.is_visible("Overdue")
     tab.click(done)

@@ -7,27 +7,29 @@ import tasks
 import server/scenarios { TestClient }
 import ./days_aside { LaneDay }
 import ./helpers {
-  add_lane, add_tally, add_visit, collector, correct_tally, days_ago, entry, play, set_aside,
+  add_lane, add_tally, add_visit, collector, correct_tally, entry, on_day, play, set_aside,
   signed_in,
 }
 import ./lanes { Lane }
 import ./reports
-import ./visits { Visit }
 import ./tallies
+import ./visits { Visit }
 
 with scenarios
 
 type Person = asha | bo | coordinator
 
+const two_days = [0, -1]
+
 // A tally of 100 homes, of which `separated` did. With two of each, calls often collide.
-data Count { ago: Int, separated: Int }
+data Count { day: Int, separated: Int }
 
 type Act =
   | add(Count)
   | correct(was: Count, now: Count)
   | delete(Count)
-  | record_visit(ago: Int)
-  | delete_visit(ago: Int)
+  | record_visit(day: Int)
+  | delete_visit(day: Int)
   | set_closed(Bool)
   | set_aside(Count, is_aside: Bool)
   | look
@@ -45,49 +47,49 @@ data Model {
   is_closed: Bool = false,
 }
 
-fn Model.separated(self, ago: Int) -> Int { Person.all.sum(who => @tallies.get((who, ago)) else 0) }
+fn Model.separated(self, day: Int) -> Int { Person.all.sum(who => @tallies.get((who, day)) else 0) }
 
 fn Model.answer(edit self, step: Step) -> Answer {
   person = step.person
   match step.act {
     :add(count) => {
-      if @is_closed or @tallies.has((person, count.ago)) { return :refused }
-      @tallies[(person, count.ago)] = count.separated
+      if @is_closed or @tallies.has((person, count.day)) { return :refused }
+      @tallies[(person, count.day)] = count.separated
     }
     :correct(was, now) => {
-      saved = copy @tallies.get((person, was.ago)) else return :refused
+      saved = copy @tallies.get((person, was.day)) else return :refused
       if saved != was.separated { return :refused }
-      if now.ago != was.ago and (@is_closed or @tallies.has((person, now.ago))) { return :refused }
-      _ = @tallies.swap_remove((person, was.ago))
-      @tallies[(person, now.ago)] = now.separated
+      if now.day != was.day and (@is_closed or @tallies.has((person, now.day))) { return :refused }
+      _ = @tallies.swap_remove((person, was.day))
+      @tallies[(person, now.day)] = now.separated
     }
     :delete(count) => {
-      if @tallies.get((person, count.ago)) != count.separated { return :refused }
-      _ = @tallies.swap_remove((person, count.ago))
+      if @tallies.get((person, count.day)) != count.separated { return :refused }
+      _ = @tallies.swap_remove((person, count.day))
     }
-    :record_visit(ago) => {
-      if person != :coordinator or @is_closed or @visits.has(ago) { return :refused }
-      @visits.add(ago)
+    :record_visit(day) => {
+      if person != :coordinator or @is_closed or @visits.has(day) { return :refused }
+      @visits.add(day)
     }
-    :delete_visit(ago) => {
-      if person != :coordinator or not @visits.has(ago) { return :refused }
-      _ = @visits.swap_remove(ago)
+    :delete_visit(day) => {
+      if person != :coordinator or not @visits.has(day) { return :refused }
+      _ = @visits.swap_remove(day)
     }
     :set_closed(is_closed) => {
       if person != :coordinator or @is_closed == is_closed { return :refused }
       @is_closed = is_closed
     }
     :set_aside(seen, is_aside) => {
-      if person != :coordinator or @days_aside.has(seen.ago) == is_aside { return :refused }
-      if @separated(seen.ago) != seen.separated
-          or Person.all.count(who => @tallies.has((who, seen.ago))) != 1 {
+      if person != :coordinator or @days_aside.has(seen.day) == is_aside { return :refused }
+      if @separated(seen.day) != seen.separated
+          or Person.all.count(who => @tallies.has((who, seen.day))) != 1 {
         return :refused
       }
 
-      if is_aside { @days_aside.add(seen.ago) } else { _ = @days_aside.swap_remove(seen.ago) }
+      if is_aside { @days_aside.add(seen.day) } else { _ = @days_aside.swap_remove(seen.day) }
     }
     :look => {
-      days = List.filled_by(2, ago => (@separated(ago), @days_aside.has(ago)))
+      days = two_days.map(day => (@separated(day), @days_aside.has(day)))
       return :seen(days, @visits.size)
     }
   }
@@ -99,15 +101,15 @@ fn send(client: TestClient, lane: Lane, act: Act) -> Answer {
   id = lane.id
   {
     match act {
-      :add(count) => add_tally(client, id, count.ago, count.separated)
+      :add(count) => add_tally(client, id, count.day, count.separated)
       :correct(was, now) =>
-        correct_tally(client, entry(id, was.ago, was.separated), entry(id, now.ago, now.separated))
+        correct_tally(client, entry(id, was.day, was.separated), entry(id, now.day, now.separated))
       :delete(count) =>
-        client.send(Server.tallies.delete(Seen.of(entry(id, count.ago, count.separated))))
-      :record_visit(ago) => add_visit(client, id, ago)
-      :delete_visit(ago) => client.send(Server.visits.delete(Seen.of(Visit {
+        client.send(Server.tallies.delete(Seen.of(entry(id, count.day, count.separated))))
+      :record_visit(day) => add_visit(client, id, day)
+      :delete_visit(day) => client.send(Server.visits.delete(Seen.of(Visit {
         lane_id: id,
-        day: days_ago(ago),
+        day: on_day(day),
         worker: "Coordinator",
       })))
       :set_closed(is_closed) => client.send(
@@ -116,7 +118,7 @@ fn send(client: TestClient, lane: Lane, act: Act) -> Answer {
       :set_aside(count, is_aside) => {
         seen = LaneDay {
           lane_id: id,
-          day: days_ago(count.ago),
+          day: on_day(count.day),
           served: 100,
           separated: count.separated,
           is_aside: not is_aside,
@@ -126,9 +128,9 @@ fn send(client: TestClient, lane: Lane, act: Act) -> Answer {
       }
       :look => {
         report = client.send(Server.reports.of_lane(id))
-        days = List.filled_by(2, ago => {
-          kept = report.days.first_where(it => it.day == days_ago(ago))
-          aside = report.days_aside.first_where(it => it.day == days_ago(ago))
+        days = two_days.map(day => {
+          kept = report.days.first_where(it => it.day == on_day(day))
+          aside = report.days_aside.first_where(it => it.day == on_day(day))
           ((kept?.separated else 0) + (aside?.separated else 0), aside is not none)
         })
 
@@ -143,8 +145,10 @@ fn send(client: TestClient, lane: Lane, act: Act) -> Answer {
   :done
 }
 
+fn any_day(edit rng: Rng) -> Int { two_days[rng.below(2)] }
+
 fn any_count(edit rng: Rng) -> Count {
-  Count { ago: rng.below(2), separated: 10 + 30 * rng.below(2) }
+  Count { day: any_day(edit rng), separated: 10 + 30 * rng.below(2) }
 }
 
 fn any_act(edit rng: Rng, person: Person) -> Act {
@@ -153,8 +157,8 @@ fn any_act(edit rng: Rng, person: Person) -> Act {
     3..=5 => :correct(any_count(edit rng), any_count(edit rng))
     6 => :delete(any_count(edit rng))
     7 => :look
-    8 | 9 => :record_visit(rng.below(2))
-    10 => :delete_visit(rng.below(2))
+    8 | 9 => :record_visit(any_day(edit rng))
+    10 => :delete_visit(any_day(edit rng))
     11 => :set_closed(rng.below(2) == 0)
     else => :set_aside(any_count(edit rng), is_aside: rng.below(3) > 0)
   }

@@ -18,7 +18,7 @@ fn needed_and_marked(team: Team) -> (Int, Bool) {
 test "an overdue plan goes by today, and is gone after 7 days with nothing saved" {
   play(() => {
     (team, pia) = (empty_team(), outreach_worker("pia"))
-    team.fill(team.temple, [], [(12, 40), (11, 40), (10, 40)])
+    team.fill(team.temple, [], [(-12, 40), (-11, 40), (-10, 40)])
     add_plan(team.om, team.temple, day: 2)
     for (days_later, is_overdue, needed) in [(2, false, 0), (1, true, 1), (6, true, 3)] {
       wait(24h * days_later)
@@ -39,16 +39,16 @@ test "a round marks a lane while its plan isn't ready, and today is among its 14
   play(() => {
     team = empty_team()
     lane = team.temple
-    team.fill(lane, [], [(10, 40), (9, 40), (1, 40)])
+    team.fill(lane, [], [(-10, 40), (-9, 40), (-1, 40)])
     add_plan(team.om, lane, day: 4)
     expect needed_and_marked(team) == (0, false)
     move_plan(team.om, lane, day: 5)
     expect needed_and_marked(team) == (1, true)
-    add_tally(collector("bo"), lane, ago: 1, separated: 40)
+    add_tally(collector("bo"), lane, day: -1, separated: 40)
     expect needed_and_marked(team) == (1, true)
-    add_tally(team.asha, lane, ago: 0, separated: 40)
+    add_tally(team.asha, lane, day: 0, separated: 40)
     expect needed_and_marked(team) == (0, false)
-    set_aside(signed_in("admin"), lane, ago: 9)
+    set_aside(signed_in("admin"), lane, day: -9)
     expect needed_and_marked(team) == (1, true)
     move_plan(team.om, lane, day: 0)
     expect needed_and_marked(team) == (1, false)
@@ -62,7 +62,7 @@ test "a round marks a lane while its plan isn't ready, and today is among its 14
 test "the mark is on just that lane, in English or Marathi" with test_tabs {
   play(() => {
     team = empty_team()
-    for lane in [team.temple, team.well] { team.fill(lane, [], [(1, 40)]) }
+    for lane in [team.temple, team.well] { team.fill(lane, [], [(-1, 40)]) }
     add_plan(team.om, team.well, day: 5)
     tab = team.asha.open_tab("/tallies")
     expect tab.texts(css(".stop .badge")) == ["Visit coming: please count"]

@@ -26,7 +26,7 @@ test "each lane shows where it stands since its latest visit" {
 test "a small chart shades a fall apart from a rise, from where its line crosses the start" {
   play(() => {
     team = empty_team()
-    team.fill(team.temple, [30], [(31, 40), (25, 70), (10, 30)])
+    team.fill(team.temple, [-30], [(-31, 40), (-25, 70), (-10, 30)])
     tab = team.om.open_tab(each("/lanes", "/slipped"))
     expect tab.attribute(css("polygon.rise"), "points") == "0,0 1,-30 2.50,0 3,0"
     expect tab.attribute(css("polygon.fall"), "points") == "0,0 2.50,0 3,10 3,0"
@@ -37,8 +37,8 @@ test "a collector's tally reaches an outreach worker's open screen" {
   play(() => {
     team = sample_team()
     tab = team.om.open_tab("/lanes")
-    add_tally(team.asha, team.well, ago: 2, separated: 22)
-    add_tally(team.asha, team.well, ago: 0, separated: 9)
+    add_tally(team.asha, team.well, day: -2, separated: 22)
+    add_tally(team.asha, team.well, day: 0, separated: 9)
     expect becomes_true(
       2s,
       () => table_rows(tab)[5].contains("Slipped back | Feb 19, 2027 | 20% | 22%"),
@@ -119,10 +119,11 @@ test "visits that are close together share a caption, and each keeps its line" {
   set_time_limit(5m)
   play(() => {
     team = empty_team()
-    team.fill(team.temple, [30, 29, 28], List.filled_by(22, i => (1 + 2 * i, 40)))
+    team.fill(team.temple, [-30, -29, -28], List.filled_by(22, i => (-1 - 2 * i, 40)))
 
     // This chart spans 182 days, and has visits at both of its edges.
-    team.fill(team.well, [200, 182, 181, 130, 112, 60] + List.filled_by(12, i => i), [(190, 40)])
+    visits = [-200, -182, -181, -130, -112, -60] + List.filled_by(12, i => -Int(i))
+    team.fill(team.well, visits, [(-190, 40)])
     tab = team.om.open_tab("/")
     for width in [320, 390, 768, 769, 1280] {
       tab.resize(width, 800)
@@ -159,7 +160,7 @@ test "a lane can have no tallies, just one, or more than the chart has room for"
     expect tab.is_visible("Nobody has visited yet.") and tab.count(css(".plot")) == 0
     team.fill(lane, [], [(0, 10)])
     expect becomes_true(2s, () => tab.count(css(".plot circle")) == 1)
-    team.fill(lane, [300], [(301, 10), (183, 20), (182, 30)])
+    team.fill(lane, [-300], [(-301, 10), (-183, 20), (-182, 30)])
     expect becomes_true(2s, () => table_rows(tab).size == 4)
     expect tab.count(css(".plot circle")) == 2 and tab.count(css("line.visit")) == 0
     tab.visit("/lanes/nowhere")

@@ -1,6 +1,6 @@
 import test_tabs { css }
 import server/scenarios { wait }
-import ./helpers { add_lane, add_tally, collector, days_ago, outreach_worker, play }
+import ./helpers { add_lane, add_tally, collector, on_day, outreach_worker, play }
 import ./sample_team { sample_team }
 import ./visits
 
@@ -31,9 +31,9 @@ test "the lane that has lost the most homes on a day comes first, and then the l
 
     // It falls 50 points from its best, and has 200 homes on each of three days.
     large = add_lane(team.om, "Long Lane")
-    team.fill(large, [20], [(22, 10), (18, 60)])
-    for ago in [1, 2, 3] { add_tally(team.asha, large, ago, separated: 20, served: 200) }
-    team.fill(add_lane(team.om, "Low Lane"), [8], [(9, 12), (1, 11)])
+    team.fill(large, [-20], [(-22, 10), (-18, 60)])
+    for day in [-1, -2, -3] { add_tally(team.asha, large, day, separated: 20, served: 200) }
+    team.fill(add_lane(team.om, "Low Lane"), [-8], [(-9, 12), (-1, 11)])
     tab = team.om.open_tab("/slipped")
     expect tab.texts(css("h3")) == ["Long Lane", "Temple Lane", "Low Lane", "Station Road"]
     expect tab.texts(css(".loss"))[0] == "Back by week 3. About 100 homes have gone back to mixing."
@@ -64,7 +64,7 @@ test "a collector sees the list, even an empty one, but isn't offered a visit" {
 test "a tally from today doesn't end the warning, since a visit today can't start from it" {
   play(() => {
     team = sample_team()
-    team.fill(add_lane(team.om, "Quiet Lane"), [40], [(41, 20), (35, 60), (30, 20), (0, 20)])
+    team.fill(add_lane(team.om, "Quiet Lane"), [-40], [(-41, 20), (-35, 60), (-30, 20), (0, 20)])
     expect team.om.open_tab("/slipped").count(css("#slipped .alert")) == 1
   })
 }
@@ -73,18 +73,18 @@ test "a card has a warning exactly when a visit today would have no starting lev
   play(() => {
     (asha, om) = (collector("asha"), outreach_worker("om"))
     lane = add_lane(om, "Quiet Lane")
-    _ = om.send(Server.visits.record(lane, days_ago(40)))
-    for (ago, separated) in [(41, 20), (35, each(60, 20)), (30, 20)] {
-      add_tally(asha, lane, ago, separated)
+    _ = om.send(Server.visits.record(lane, on_day(-40)))
+    for (day, separated) in [(-41, 20), (-35, each(60, 20)), (-30, 20)] {
+      add_tally(asha, lane, day, separated)
     }
 
-    for ago in [0, 1, 14, 15] {
-      if each(false, true) { add_tally(asha, lane, ago, separated: 20) }
+    for day in [0, -1, -14, -15] {
+      if each(false, true) { add_tally(asha, lane, day, separated: 20) }
     }
 
     tab = om.open_tab("/slipped")
     expect tab.texts(css("h3")) == ["Quiet Lane"]
     is_warned = tab.count(css(".card .alert")) == 1
-    expect is_warned == (om.send(Server.visits.record(lane, days_ago(0))) is none)
+    expect is_warned == (om.send(Server.visits.record(lane, on_day(0))) is none)
   })
 }

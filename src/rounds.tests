@@ -12,7 +12,7 @@ with scenarios, test_tabs
 // Returns Asha, who tallied 20 of 50 homes in Temple Lane yesterday, and that lane's id.
 fn asha_and_her_lane() -> (TestClient, Text) {
   (asha, temple) = (collector("asha"), add_lane(signed_in("admin"), "Temple Lane"))
-  add_tally(asha, temple, ago: 1, separated: 20, served: 50)
+  add_tally(asha, temple, day: -1, separated: 20, served: 50)
   (asha, temple)
 }
 
@@ -49,7 +49,7 @@ test "a round goes by area and then name, however they're spelled, with 2 before
     ]
 
     for (name, area) in each(copy places, places.reversed()) {
-      add_tally(asha, add_lane(admin, name, area), ago: 1, separated: 1)
+      add_tally(asha, add_lane(admin, name, area), day: -1, separated: 1)
     }
 
     tab = asha.open_tab("/tallies")
@@ -70,9 +70,9 @@ test "a lane is still offered after the space that a phone's keyboard adds to it
 test "the picker and the search both find just the lane whose name and area are typed" {
   play(() => {
     (asha, admin) = (collector("asha"), signed_in("admin"))
-    add_tally(asha, add_lane(admin, "Lane 4", "Karve Nagar"), ago: 1, separated: 1)
-    add_tally(asha, add_lane(admin, "Lane 4", "Aundh"), ago: 1, separated: 1)
-    add_tally(asha, add_lane(admin, "Lane 5", "Karve Nagar"), ago: 1, separated: 1)
+    add_tally(asha, add_lane(admin, "Lane 4", "Karve Nagar"), day: -1, separated: 1)
+    add_tally(asha, add_lane(admin, "Lane 4", "Aundh"), day: -1, separated: 1)
+    add_tally(asha, add_lane(admin, "Lane 5", "Karve Nagar"), day: -1, separated: 1)
     var texts = List<Text>()
     for (first, second) in [("Lane 4", "Karve Nagar"), ("karve nagar", "LANE 4"), ("4", "kar")] {
       for gap in [" ", "  ", ", ", ","] {
@@ -100,10 +100,10 @@ test "the picker and the search both find just the lane whose name and area are 
 test "the round has just the collector's own recent lanes, and needs one number for each" {
   play(() => {
     ((asha, temple), admin) = (asha_and_her_lane(), signed_in("admin"))
-    add_tally(asha, temple, ago: 2, separated: 20, served: 70)
-    add_tally(asha, add_lane(admin, "Banyan Lane"), ago: 28, separated: 1)
-    add_tally(asha, add_lane(admin, "Old Lane"), ago: 29, separated: 1)
-    add_tally(collector("bo"), temple, ago: 0, separated: 1)
+    add_tally(asha, temple, day: -2, separated: 20, served: 70)
+    add_tally(asha, add_lane(admin, "Banyan Lane"), day: -28, separated: 1)
+    add_tally(asha, add_lane(admin, "Old Lane"), day: -29, separated: 1)
+    add_tally(collector("bo"), temple, day: 0, separated: 1)
     tab = asha.open_tab("/tallies")
     expect tab.texts(css(".stop strong")) == ["Banyan Lane", "Temple Lane"]
     expect tab.is_visible("Lanes done: 0 of 2")
@@ -119,7 +119,7 @@ test "the round has just the collector's own recent lanes, and needs one number 
 test "the round starts afresh at midnight in Pune, wherever the phone is" {
   play(() => {
     (asha, temple) = asha_and_her_lane()
-    add_tally(asha, temple, ago: 0, separated: 30)
+    add_tally(asha, temple, day: 0, separated: 30)
     wait(9h + 29m)
     tab = open_blank_tab()
     tab.set_time_zone("America/New_York")
@@ -147,7 +147,7 @@ test "a tally that couldn't be sent until after midnight is saved for the day it
     wait(1m)
     expect tab.is_visible(new_day)
     tab.click("Save")
-    expect tallies_of(asha)[0] == entry(temple, ago: 0, separated: 25, served: 50)
+    expect tallies_of(asha)[0] == entry(temple, day: 0, separated: 25, served: 50)
   })
 }
 
@@ -155,7 +155,7 @@ test "a round that was a day behind warns before today's count replaces yesterda
   set_time_limit(5m)
   play(() => {
     (asha, temple) = (collector("asha"), add_lane(signed_in("admin"), "Temple Lane"))
-    add_tally(asha, temple, ago: 0, separated: 40)
+    add_tally(asha, temple, day: 0, separated: 40)
     wait(9h)
     tab = asha.open_tab("/tallies")
     tab.set_network(:offline)
@@ -171,14 +171,14 @@ test "a round that was a day behind warns before today's count replaces yesterda
     expect tab.is_visible("New tally") and not tab.is_visible(new_day)
     tab.type("Homes separating", "75")
     tab.click("Save")
-    expect tallies_of(asha) == [entry(temple, ago: -1, separated: 75), entry(temple, 0, 40)]
+    expect tallies_of(asha) == [entry(temple, day: 1, separated: 75), entry(temple, 0, 40)]
   })
 }
 
 test "a correction warns in Marathi at midnight, but not if it's opened afterward" {
   play(() => {
     (asha, temple) = (collector("asha"), add_lane(signed_in("admin"), "Temple Lane"))
-    add_tally(asha, temple, ago: 0, separated: 40)
+    add_tally(asha, temple, day: 0, separated: 40)
     wait(9h + 28m)
     tab = asha.open_tab("/tallies")
     tab.click("Marathi")
@@ -194,7 +194,7 @@ test "a correction warns in Marathi at midnight, but not if it's opened afterwar
     tab.type("वेगळा देणारी घरे", "45")
     expect tab.count(warning) == 0
     tab.click("जतन करा")
-    expect tallies_of(asha) == [entry(temple, ago: 0, separated: 45)]
+    expect tallies_of(asha) == [entry(temple, day: 0, separated: 45)]
   })
 }
 
@@ -248,7 +248,7 @@ test "a correction doesn't overwrite one from another phone until the collector 
     tab = asha.open_tab("/tallies")
     tab.click("Correct Temple Lane, Feb 28, 2027")
     tab.type("Homes separating", "35")
-    correct_tally(asha, entry(temple, 1, 20, served: 50), entry(temple, 1, 22, served: 50))
+    correct_tally(asha, entry(temple, -1, 20, served: 50), entry(temple, -1, 22, served: 50))
     tab.click("Save")
     expect tallies_of(asha)[0].separated == 22
     tab.click("Keep mine")
@@ -260,7 +260,7 @@ test "a correction doesn't overwrite one from another phone until the collector 
 test "earlier tallies come a page at a time, newest first, and can be searched" {
   play(() => {
     (asha, well) = (asha_and_her_lane().0, add_lane(signed_in("admin"), "Well Lane"))
-    for ago in 2..=12 { add_tally(asha, well, ago, separated: ago) }
+    for day in reverse -12..=-2 { add_tally(asha, well, day, separated: -day) }
     tab = asha.open_tab("/tallies?page=2")
     expect tab.texts(css("tbody td:first-child")) == ["Feb 18, 2027", "Feb 17, 2027"]
     tab.type("Search by lane", "temple")

@@ -1,25 +1,25 @@
 // These tests break each rule on purpose. The mutations never do, so nothing else would notice if
 // a rule were weakened or removed.
-import ./helpers { days_ago, first_day }
+import ./helpers { on_day }
 
 const tally = Tally { served: 40, separated: 10 }
 const temple_lane = Lane { name: "Temple Lane", area: "Kothrud" }
-const plan = Plan { day: days_ago(7), worker_id: "om", made_on: days_ago(9), revision: "1" }
+const plan = Plan { day: on_day(-7), worker_id: "om", made_on: on_day(-9), revision: "1" }
 
 fn sample_state() -> State {
   var sample = State {}
   sample.lanes.insert("temple", temple_lane)
   sample.lanes.insert("old", Lane { name: "Old Lane", area: "Kothrud", is_closed: true })
-  sample.tallies.insert(("temple", days_ago(1), "asha"), tally)
-  sample.visits.insert(("temple", days_ago(1)), Visit { worker_id: "om" })
-  sample.days_aside.insert(("old", days_ago(1)), ())
+  sample.tallies.insert(("temple", on_day(-1), "asha"), tally)
+  sample.visits.insert(("temple", on_day(-1)), Visit { worker_id: "om" })
+  sample.days_aside.insert(("old", on_day(-1)), ())
   sample.invitations.insert("invited", Invitation { sender_id: "nobody" })
   sample
 }
 
 // Returns the first rule that this person would break by making this edit to the sample.
 fn broken_rule(user_id: Str, role: Role, make_edit: fn(edit State), before: State) -> Text? {
-  var after = copy before, tx = saved_state.fake_tx(user_id, first_day.start_of_day(), role.rank())
+  var after = copy before, tx = saved_state.fake_tx(user_id, on_day(0).start_of_day(), role.rank())
   make_edit(edit after)
   saved_state.run_rules(before, after, edit tx)
   tx.broken_rule.map(rule => Text(rule.text()))
@@ -62,14 +62,14 @@ test "a lane isn't given another's name, but two that already share one can stil
   before.lanes.insert("twin", twin)
   var after = copy before
   after.lanes.put("twin", each(Lane { ..twin, is_closed: true }, Lane { ..twin, name: "Lane 2" }))
-  var tx = saved_state.fake_tx("ann", first_day.start_of_day(), Role.coordinator.rank())
+  var tx = saved_state.fake_tx("ann", on_day(0).start_of_day(), Role.coordinator.rank())
   saved_state.run_rules(before, after, edit tx)
   expect tx.broken_rule is none
 }
 
 test "a tally is only added, changed or deleted by its own collector" {
-  saved: TallyKey = ("temple", days_ago(1), "asha")
-  unsaved: TallyKey = ("temple", days_ago(2), "asha")
+  saved: TallyKey = ("temple", on_day(-1), "asha")
+  unsaved: TallyKey = ("temple", on_day(-2), "asha")
   other = Tally { served: 40, separated: 30 }
   (user_id, role) = (each("asha", "bo"), each(Role.collector, :outreach_worker, :coordinator))
   is_hers = user_id == "asha" and role != :outreach_worker
@@ -79,42 +79,38 @@ test "a tally is only added, changed or deleted by its own collector" {
 }
 
 test "a tally is in a lane that exists, on a day that has come" {
-  expect is_allowed("bo", :collector, db => db.tallies.put(("temple", first_day, "bo"), tally))
-  expect not is_allowed("bo", :collector, db => db.tallies.put(("well", first_day, "bo"), tally))
-  tomorrow = days_ago(-1)
+  expect is_allowed("bo", :collector, db => db.tallies.put(("temple", on_day(0), "bo"), tally))
+  expect not is_allowed("bo", :collector, db => db.tallies.put(("well", on_day(0), "bo"), tally))
+  tomorrow = on_day(1)
   expect not is_allowed("bo", :collector, db => db.tallies.put(("temple", tomorrow, "bo"), tally))
 }
 
 test "a visit is recorded in one's own name, and only a coordinator deletes another's" {
   (user_id, role) = (each("om", "bo"), each(Role.collector, :outreach_worker, :coordinator))
   (visit, is_his) = (Visit { worker_id: "om" }, user_id == "om" and role != :collector)
-  expect is_allowed(user_id, role, db => db.visits.put(("temple", first_day), visit)) == is_his
-  expect is_allowed(user_id, role, db => db.visits.remove(("temple", days_ago(1))))
+  expect is_allowed(user_id, role, db => db.visits.put(("temple", on_day(0)), visit)) == is_his
+  expect is_allowed(user_id, role, db => db.visits.remove(("temple", on_day(-1))))
     == (is_his or role == :coordinator)
 }
 
 test "a visit is to a lane that exists, on a day that has come" {
   visit = Visit { worker_id: "om" }
-  expect not is_allowed("om", :outreach_worker, db => db.visits.put(("well", first_day), visit))
-  expect not is_allowed(
-    "om",
-    :outreach_worker,
-    db => db.visits.put(("temple", days_ago(-1)), visit),
-  )
+  expect not is_allowed("om", :outreach_worker, db => db.visits.put(("well", on_day(0)), visit))
+  expect not is_allowed("om", :outreach_worker, db => db.visits.put(("temple", on_day(1)), visit))
 }
 
 test "only a coordinator sets a day aside or puts it back, and only in a lane that exists" {
   role = each(Role.collector, :outreach_worker, :coordinator)
-  expect is_allowed("asha", role, db => db.days_aside.put(("temple", days_ago(1)), ()))
+  expect is_allowed("asha", role, db => db.days_aside.put(("temple", on_day(-1)), ()))
     == (role == :coordinator)
-  expect is_allowed("asha", role, db => db.days_aside.remove(("old", days_ago(1))))
+  expect is_allowed("asha", role, db => db.days_aside.remove(("old", on_day(-1))))
     == (role == :coordinator)
-  expect not is_allowed("asha", role, db => db.days_aside.put(("well", days_ago(1)), ()))
+  expect not is_allowed("asha", role, db => db.days_aside.put(("well", on_day(-1)), ()))
 }
 
 test "a closed lane takes nothing new" {
-  expect not is_allowed("bo", :coordinator, db => db.tallies.put(("old", first_day, "bo"), tally))
-  expect not is_allowed("bo", :coordinator, db => db.visits.put(("old", first_day), Visit {
+  expect not is_allowed("bo", :coordinator, db => db.tallies.put(("old", on_day(0), "bo"), tally))
+  expect not is_allowed("bo", :coordinator, db => db.visits.put(("old", on_day(0)), Visit {
     worker_id: "bo",
   }))
 }
@@ -136,7 +132,7 @@ fn may_plan(user_id: Str, role: Role, make_edit: fn(edit State), saved: Plan = p
 test "only its worker or a coordinator makes, moves or cancels a plan" {
   (user_id, role) = (each("om", "pia"), each(Role.collector, :outreach_worker, :coordinator))
   may_change = role == :coordinator or (user_id == "om" and role == :outreach_worker)
-  (moved, handed) = (Plan { ..plan, day: first_day }, Plan { ..plan, worker_id: "pia" })
+  (moved, handed) = (Plan { ..plan, day: on_day(0) }, Plan { ..plan, worker_id: "pia" })
   expect may_plan(user_id, role, db => db.plans.put("temple", plan)) == may_change
   expect may_plan(user_id, role, db => db.plans.put("planned", moved)) == may_change
   expect may_plan(user_id, role, db => db.plans.remove("planned")) == may_change
@@ -144,13 +140,13 @@ test "only its worker or a coordinator makes, moves or cancels a plan" {
 }
 
 test "another worker only ends a plan by a visit since it was made, or once it has run out" {
-  ago = each(9, 10)
-  expect (ago == 9) == may_plan("pia", :outreach_worker, db => {
-    db.visits.put(("planned", days_ago(ago)), Visit { worker_id: "pia" })
+  day = each(-9, -10)
+  expect (day == -9) == may_plan("pia", :outreach_worker, db => {
+    db.visits.put(("planned", on_day(day)), Visit { worker_id: "pia" })
     db.plans.remove("planned")
   })
 
-  run_out = Plan { ..plan, day: days_ago(8) }
+  run_out = Plan { ..plan, day: on_day(-8) }
   expect may_plan("pia", :outreach_worker, db => db.plans.remove("planned"), saved: run_out)
 }
 

@@ -13,12 +13,12 @@ test "a collector adds, corrects, moves and deletes a tally" {
   play(() => {
     (admin, asha) = (signed_in("admin"), collector("asha"))
     (temple, well) = (add_lane(admin, "Temple Lane"), add_lane(admin, "Well Lane"))
-    add_tally(asha, temple, 0, 40)
+    add_tally(asha, temple, day: 0, separated: 40)
     correct_tally(asha, entry(temple, 0, 40), entry(temple, 0, 45))
     expect tallies_of(asha) == [entry(temple, 0, 45)]
-    correct_tally(asha, entry(temple, 0, 45), entry(well, 3, 45))
-    expect tallies_of(asha) == [entry(well, 3, 45)]
-    asha.send(Server.tallies.delete(Seen.of(entry(well, 3, 45))))
+    correct_tally(asha, entry(temple, 0, 45), entry(well, -3, 45))
+    expect tallies_of(asha) == [entry(well, -3, 45)]
+    asha.send(Server.tallies.delete(Seen.of(entry(well, -3, 45))))
     expect tallies_of(asha).is_empty()
   })
 }
@@ -42,22 +42,22 @@ test "nobody else can correct or delete a tally, not even a coordinator" {
 test "a tally that can't be right is refused in words, whether it's new or a correction" {
   play(() => {
     (temple, asha) = (add_lane(signed_in("admin"), "Temple Lane"), collector("asha"))
-    for ago in [1, 2] { add_tally(asha, temple, ago, 40) }
+    for day in [-1, -2] { add_tally(asha, temple, day, 40) }
     mistakes: List<(Entry, Text)> = [
       (entry(temple, 0, 101), "That's more homes than you served."),
-      (entry(temple, -1, 40), "That day hasn't come yet."),
-      (entry(temple, 400, 40), "That's over a year ago."),
+      (entry(temple, 1, 40), "That day hasn't come yet."),
+      (entry(temple, -400, 40), "That's over a year ago."),
       (entry("nowhere", 0, 40), "Choose a lane."),
-      (entry(temple, 2, 50), "You already have a tally for that lane and day."),
+      (entry(temple, -2, 50), "You already have a tally for that lane and day."),
     ]
 
     for (mistake, reason) in mistakes {
       expect asha.send(Server.tallies.add(mistake)) fails e and e.message.starts_with(reason)
-      expect correct_tally(asha, entry(temple, 1, 40), mistake) fails e
+      expect correct_tally(asha, entry(temple, -1, 40), mistake) fails e
         and e.message.starts_with(reason)
     }
 
-    expect Set.of(tallies_of(asha)) == Set.of([entry(temple, 1, 40), entry(temple, 2, 40)])
+    expect Set.of(tallies_of(asha)) == Set.of([entry(temple, -1, 40), entry(temple, -2, 40)])
   })
 }
 
@@ -107,7 +107,7 @@ test "a household's name that's sent with a tally is refused, and isn't saved or
 test "an outreach worker can't tally" {
   play(() => {
     om = outreach_worker("om")
-    expect add_tally(om, add_lane(om, "Temple Lane"), 0, 90) fails e
+    expect add_tally(om, add_lane(om, "Temple Lane"), day: 0, separated: 90) fails e
       and e.message == "Only collectors and coordinators keep tallies."
   })
 }
@@ -127,13 +127,13 @@ test "a screen that's out of date can't overwrite or delete a correction" {
 }
 
 // With a parameter, this runs a few hundred times. A scene without one gets only a few orders.
-test "when two collectors each send a tally twice at once, each keeps one" (ago: u8) {
+test "when two collectors each send a tally twice at once, each keeps one" (age: u8) {
   play(() => {
     simulate(only: [], () => {
       temple = add_lane(signed_in("admin"), "Temple Lane")
       team = [collector("asha"), collector("bo")]
       replies = tasks.map_index(4, i => {
-        team[i % 2].post_call(Server.tallies.add(entry(temple, ago, 40 + i)))
+        team[i % 2].post_call(Server.tallies.add(entry(temple, -Int(age), 40 + i)))
       })
 
       expect replies.count(reply => reply.status() == 200) == 2
@@ -147,7 +147,7 @@ test "a tally is saved once, even if the server crashes or its disk fails" {
     (temple, asha) = (add_lane(signed_in("admin"), "Temple Lane"), collector("asha"))
     same_call = asha.with_header("idempotency-key", "first-tally")
     _ = simulate(() => same_call.post_call(Server.tallies.add(entry(temple, 0, 40))))
-    add_tally(same_call, temple, 0, 40)
+    add_tally(same_call, temple, day: 0, separated: 40)
     kill()
     start([])
     expect tallies_of(asha) == [entry(temple, 0, 40)]
@@ -157,9 +157,10 @@ test "a tally is saved once, even if the server crashes or its disk fails" {
 test "a tally's counts can be corrected after it's too old to add" {
   play(() => {
     (temple, asha) = (add_lane(signed_in("admin"), "Temple Lane"), collector("asha"))
-    add_tally(asha, temple, 365, 40)
+    add_tally(asha, temple, day: -365, separated: 40)
     wait(10h)
-    expect add_tally(collector("bo"), temple, 365, 40) fails e and e.message.contains("a year ago")
-    correct_tally(asha, entry(temple, 365, 40), entry(temple, 365, 45))
+    expect add_tally(collector("bo"), temple, day: -365, separated: 40) fails e
+      and e.message.contains("a year ago")
+    correct_tally(asha, entry(temple, -365, 40), entry(temple, -365, 45))
   })
 }

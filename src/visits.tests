@@ -2,7 +2,7 @@ import tasks
 import test_tabs
 import server/scenarios { TestClient }
 import ./helpers {
-  add_lane, add_visit, collector, days_ago, outreach_worker, play, signed_in, table_rows,
+  add_lane, add_visit, collector, on_day, outreach_worker, play, signed_in, table_rows,
   visits_seen_by,
 }
 import ./sample_team { sample_team }
@@ -13,10 +13,10 @@ test "everyone sees who visited, newest first, but a collector can't record a vi
   play(() => {
     (om, asha) = (outreach_worker("om"), collector("asha"))
     (temple, well) = (add_lane(om, "Temple Lane"), add_lane(om, "Well Lane"))
-    for (lane, ago) in [(temple, 9), (well, 5), (temple, 0)] { add_visit(om, lane, ago) }
+    for (lane, day) in [(temple, -9), (well, -5), (temple, 0)] { add_visit(om, lane, day) }
     expect visits_seen_by(asha).map(it => "{it.visit.day} {it.visit.worker}")
       == ["2027-03-01 om", "2027-02-24 om", "2027-02-20 om"]
-    expect add_visit(asha, temple, 1) fails e
+    expect add_visit(asha, temple, day: -1) fails e
       and e.message == "Only outreach workers and coordinators record visits."
   })
 }
@@ -25,18 +25,18 @@ test "a visit can't be in the future, years ago or nowhere" {
   play(() => {
     om = outreach_worker("om")
     temple = add_lane(om, "Temple Lane")
-    expect add_visit(om, temple, -1) fails e and e.message == "That day hasn't come yet."
-    expect add_visit(om, temple, 3650) fails e and e.message.contains("over a year ago")
-    expect add_visit(om, "nowhere", 0) fails e and e.message == "Choose a lane."
+    expect add_visit(om, temple, day: 1) fails e and e.message == "That day hasn't come yet."
+    expect add_visit(om, temple, day: -3650) fails e and e.message.contains("over a year ago")
+    expect add_visit(om, "nowhere", day: 0) fails e and e.message == "Choose a lane."
   })
 }
 
 // With a parameter, this runs a few hundred times. A scene without one gets only a few orders.
-test "two workers who went together and both record it make one visit" (ago: u8) {
+test "two workers who went together and both record it make one visit" (age: u8) {
   play(() => {
     simulate(only: [], () => {
       pair = [outreach_worker("om"), outreach_worker("priya")]
-      recording = Server.visits.record(add_lane(pair[0], "Temple Lane"), days_ago(ago))
+      recording = Server.visits.record(add_lane(pair[0], "Temple Lane"), on_day(-Int(age)))
       replies = tasks.map_index(2, i => pair[i].post_call(recording))
       [only] = visits_seen_by(pair[0]) else panic("there should be one")
       expect replies.count(reply => reply.status() == 200) == 1
@@ -50,7 +50,7 @@ test "two workers who went together and both record it make one visit" (ago: u8)
 test "its worker and a coordinator are offered Delete, and only they can delete a visit" {
   play(() => {
     om = outreach_worker("om")
-    add_visit(om, add_lane(om, "Temple Lane"), 0)
+    add_visit(om, add_lane(om, "Temple Lane"), day: 0)
     people = [copy om, signed_in("admin"), outreach_worker("priya"), collector("asha")]
     turn = each(0..4)
     seen = copy visits_seen_by(people[turn])[0]
