@@ -1,4 +1,4 @@
-import server/scenarios { TestClient }
+import server/scenarios
 import ./helpers { add_plan, agenda_of, outreach_worker, play, set_aside, signed_in }
 import ./overview
 import ./sample_team { add_slipped, empty_team, lanes_a_to_i, team_without_open_lanes }

@@ -10,7 +10,7 @@ import time { Date }
 import unicode
 import extra/data_table { Query }
 import server/scenarios {
-  Checkpoint, TestClient, anonymous, as_user, becomes_true, checkpoint, last_as_reply,
+  Checkpoint, TestClient, anonymous, as_user, becomes_true, checkpoint, last_as_reply, wait,
 }
 import ./account
 import ./agenda
@@ -46,6 +46,15 @@ pub fn play(scene: fn()) {
 
 pub fn on_day(day: Int) -> Date {
   Date { year: 2027, month: 3, day: 1 }.plus_days(day) else panic("it's in range")
+}
+
+// Lets time pass until the clocks in Pune show `at` on that day.
+pub fn wait_until(day: Int, at: Str = "14:30") {
+  time_of_day = time.TimeOfDay.parse(at) else panic("it isn't a time")
+  midnight_in_pune = on_day(day).start_of_day() - 330m
+  left = midnight_in_pune + Duration.from_ms(time_of_day.ms_since_midnight()) - Clock.now()
+  expect left > 0s
+  wait(left)
 }
 
 // ## People

@@ -1,5 +1,5 @@
 import test_tabs { css, role }
-import server/scenarios { TestClient, anonymous, wait }
+import server/scenarios { anonymous, wait }
 import ./helpers {
   add_lane, add_tally, add_visit, collector, correct_tally, entry, outreach_worker, play, signed_in,
   table_rows,

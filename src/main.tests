@@ -1,7 +1,7 @@
 // What has to hold of every screen.
 import test_tabs { css, role }
 import server/scenarios { wait }
-import ./helpers { add_lane, add_plan, add_tally, new_day, play, signed_in }
+import ./helpers { add_lane, add_plan, add_tally, new_day, play, signed_in, wait_until }
 import ./overview
 import ./sample_team { empty_team, sample_team }
 import ./state { PlaceName }
@@ -20,23 +20,24 @@ test "each person starts at their own screen, and is offered just the ones for t
   })
 }
 
-// Each is a screen, and the buttons that open a form there. Add any other form that has a day.
-fn forms_with_a_day(unplanned: Str, planned: Str) -> List<(Text, List<Text>)> {
+// Each is who opens a form, on which screen, and by which buttons. Add any other that has a day.
+fn forms_with_a_day(unplanned: Str, planned: Str) -> List<(Text, Text, List<Text>)> {
   moving: List<Text> = ["Change the plan for Temple Lane, Kothrud", "Move to another day"]
   [
-    ("/tallies", ["Add a tally"]),
-    ("/tallies", [css(".stop:not(.done)")]),
-    ("/tallies", [css(".stop.done")]),
-    ("/tallies", ["Correct Temple Lane, Feb 28, 2027"]),
-    ("/visits", ["Record a visit"]),
-    ("/slipped", ["Record a visit to Temple Lane"]),
-    ("/slipped", ["Plan a visit to Station Road, Aundh"]),
-    ("/slipped", copy moving),
-    ("/plan", ["Plan a visit to Station Road, Aundh"]),
-    ("/plan", copy moving),
-    ("/lanes/{unplanned}", ["Record a visit"]),
-    ("/lanes/{unplanned}", ["Plan a visit to Well Lane, Kothrud"]),
-    ("/lanes/{planned}", moving),
+    ("admin", "/tallies", ["Add a tally"]),
+    ("admin", "/tallies", [css(".stop:not(.done)")]),
+    ("admin", "/tallies", [css(".stop.done")]),
+    ("admin", "/tallies", ["Correct Temple Lane, Feb 28, 2027"]),
+    ("admin", "/visits", ["Record a visit"]),
+    ("admin", "/slipped", ["Record a visit to Temple Lane"]),
+    ("admin", "/slipped", ["Plan a visit to Station Road, Aundh"]),
+    ("admin", "/slipped", copy moving),
+    ("admin", "/plan", ["Plan a visit to Station Road, Aundh"]),
+    ("admin", "/plan", copy moving),
+    ("admin", "/lanes/{unplanned}", ["Record a visit"]),
+    ("admin", "/lanes/{unplanned}", ["Plan a visit to Well Lane, Kothrud"]),
+    ("admin", "/lanes/{planned}", moving),
+    ("om", "/lanes/{unplanned}", ["Plan a visit to Well Lane, Kothrud"]),
   ]
 }
 
@@ -49,9 +50,9 @@ test "every form keeps its day past midnight, and says that a new one has begun"
     add_tally(admin, team.temple, day: -1, separated: 10)
     add_plan(admin, team.temple, day: 0)
     forms = forms_with_a_day(team.well, team.temple)
-    (screen, buttons) = forms[each(0..forms.size)]
-    wait(9h + 28m)
-    tab = admin.open_tab(screen)
+    (person, screen, buttons) = forms[each(0..forms.size)]
+    wait_until(day: 0, at: "23:58")
+    tab = signed_in(person).open_tab(screen)
 
     // Without a signal, it's opened after midnight on a screen that's still a day behind.
     if each(false, true) {
@@ -67,23 +68,12 @@ test "every form keeps its day past midnight, and says that a new one has begun"
     tab.set_network(:ok)
     wait(3m)
     expect tab.is_visible(new_day) and tab.value(field) == day
-    last_day = if tab.attribute(field, "min") is none { "2027-03-02" } else { "2027-03-30" }
-    expect tab.attribute(field, "max") == last_day
-  })
-}
-
-test "a plan's form keeps its day past midnight too, and says so" with scenarios, test_tabs {
-  play(() => {
-    team = empty_team()
-    wait(9h + 28m)
-    tab = team.om.open_tab("/lanes/{team.well}")
-    tab.click("Plan a visit to Well Lane, Kothrud")
-    wait(3m)
-    field = css("[type=date]")
-    expect tab.attribute(field, "min") == "2027-03-02"
-      and tab.attribute(field, "max") == "2027-03-30"
-    expect tab.value(field) == "2027-03-01"
-    expect tab.is_visible(new_day)
+    (earliest, latest) = (tab.attribute(field, "min"), tab.attribute(field, "max"))
+    if tab.is_visible("Day of the visit") {
+      expect earliest == "2027-03-02" and latest == "2027-03-30"
+    } else {
+      expect earliest is none and latest == "2027-03-02"
+    }
   })
 }
 

@@ -1,7 +1,7 @@
 // A week that has only just begun.
 import test_tabs { css }
-import server/scenarios { becomes_true, wait }
-import ./helpers { add_tally, collector, on_day, play, table_rows }
+import server/scenarios { becomes_true }
+import ./helpers { add_tally, collector, on_day, play, table_rows, wait_until }
 import ./overview
 import ./reports { Summary }
 import ./sample_team { Team, empty_team, team_visited_on }
@@ -43,7 +43,7 @@ test "a week counts from its third day of tallies" {
 test "a week is over at midnight in Pune, and an open screen shows that with nothing saved" {
   play(() => {
     team = team_visited_on(-21, List.filled(14, 70) + [40])
-    wait(9h + 28m)
+    wait_until(day: 0, at: "23:58")
     tab = team.om.open_tab("/slipped")
     expect tab.count(css(".card")) == 0
     expect becomes_true(4m, () => tab.count(css("#slipped .card")) == 1)

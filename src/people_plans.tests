@@ -4,7 +4,8 @@ import test_tabs { BrowserTab, css }
 import server/scenarios { TestClient, wait }
 import ./account
 import ./helpers {
-  add_lane, add_plan, invited, on_day, outreach_worker, own_id, play, signed_in, who_goes,
+  add_lane, add_plan, invited, on_day, outreach_worker, own_id, play, signed_in, wait_until,
+  who_goes,
 }
 import ./people
 import ./plans
@@ -31,7 +32,7 @@ test "it asks about the plans that haven't run out, and going back changes nothi
     (team, admin) = (empty_team(), signed_in("admin"))
     lanes = [copy team.temple, copy team.well, add_lane(admin, "Lane 3")]
     for i, day in [0, 8, 12] { add_plan(team.om, lanes[i], day) }
-    wait(9 * 24h)
+    wait_until(day: 9)
     tab = admin.open_tab("/people")
     choose(tab, "om", "Disable")
     expect question(tab) == ["Disable om?", "This ends om's 2 plans for good."]

@@ -3,7 +3,7 @@ import test_tabs { BrowserTab, css }
 import server/scenarios { wait }
 import ./helpers {
   add_lane, add_plan, close_lane, move_plan, outreach_worker, play, send_invitation, signed_in,
-  who_goes,
+  wait_until, who_goes,
 }
 import ./sample_team {
   add_slipped, empty_team, fortnight, lanes_a_to_i, sample_team, team_without_open_lanes,
@@ -61,7 +61,7 @@ test "a coordinator plans for any worker, and hands an overdue plan to another" 
     first.click("Plan visit")
     expect who_goes(admin, team.temple) == "om on day 0"
     first.close()
-    wait(24h)
+    wait_until(day: 1)
     tab = admin.open_tab("/lanes/{team.temple}")
     tab.click(temple_menu)
     tab.click("Hand to another worker")

@@ -1,9 +1,9 @@
 // These call the server directly, as anyone could.
 import tasks
-import server/scenarios { TestClient, kill, start, wait }
+import server/scenarios { kill, start, wait }
 import ./helpers {
   add_lane, add_plan, add_visit, close_lane, id_of, invited, move_plan, on_day, outreach_worker,
-  own_id, play, seen_in, send_invitation, signed_in, visits_seen_by, who_goes,
+  own_id, play, seen_in, send_invitation, signed_in, visits_seen_by, wait_until, who_goes,
 }
 import ./people
 import ./sample_team { empty_team }
@@ -116,7 +116,7 @@ test "an overdue plan can be handed over or moved, until its seventh day ends in
   play(() => {
     (team, admin) = (empty_team(), signed_in("admin"))
     for lane in [team.temple, team.well] { add_plan(team.om, lane, day: 0) }
-    wait(24h * 7 + 9h + 28m)
+    wait_until(day: 7, at: "23:58")
     admin.send(Server.plans.hand_over(seen_in(admin, team.temple), own_id(admin)))
     expect who_goes(admin, team.temple) == "Coordinator on day 0"
     move_plan(team.om, team.well, day: 7)
@@ -133,9 +133,9 @@ test "anyone's visit ends a plan for good, unless it's from before the plan was 
   play(() => {
     (team, pia) = (empty_team(), outreach_worker("pia"))
     for lane in [team.temple, team.well] { add_plan(team.om, lane, day: 5) }
-    wait(48h)
+    wait_until(day: 2)
     move_plan(team.om, team.temple, day: 8)
-    wait(24h)
+    wait_until(day: 3)
     add_visit(pia, team.temple, day: -1)
     expect who_goes(pia, team.temple) == "om on day 8"
     add_visit(pia, team.temple, day: each(1, 0))

@@ -4,7 +4,7 @@ import tasks
 import server/scenarios { TestClient, kill, start, wait }
 import ./helpers {
   add_plan, add_visit, agenda_of, move_plan, on_day, outreach_worker, own_id, play, seen_in,
-  signed_in, visits_seen_by, who_goes, who_went,
+  signed_in, visits_seen_by, wait_until, who_goes, who_went,
 }
 import ./overview
 import ./plans
@@ -24,7 +24,7 @@ test "Done gives every figure and list that the form would give for the plan's d
     team = empty_team()
     (om, lane) = (team.om, team.temple)
     add_plan(om, lane, day: 2)
-    wait(24h * 5)
+    wait_until(day: 5)
     team.fill(lane, [], [(-12, 20), (1, 50), (2, 90), (3, 70)])
     expect mark_done(om, lane) == 35
     expect who_went(om) == ["om on day 2"] and who_goes(om, lane) == "nobody"
@@ -54,9 +54,9 @@ test "a coordinator's Done is the coordinator's visit, on the day that the plan 
   play(() => {
     (team, admin) = (empty_team(), signed_in("admin"))
     add_plan(team.om, team.temple, day: 2)
-    wait(24h)
+    wait_until(day: 1)
     move_plan(team.om, team.temple, day: 4)
-    wait(24h * 3)
+    wait_until(day: 4)
     expect mark_done(admin, team.temple) is none
     expect who_went(admin) == ["Coordinator on day 4"] and who_goes(admin, team.temple) == "nobody"
     listed = copy visits_seen_by(team.om)[0]
@@ -96,7 +96,7 @@ test "Done is refused until the plan's day begins in Pune, and the plan stays" {
     team = empty_team()
     (om, lane) = (team.om, team.temple)
     add_plan(om, lane, day: 1)
-    wait(9h + 28m)
+    wait_until(day: 0, at: "23:58")
     expect mark_done(om, lane) fails e and e.message == "That day hasn't come yet."
     expect who_went(om).is_empty() and who_goes(om, lane) == "om on day 1"
     wait(3m)
@@ -110,10 +110,10 @@ test "Done is accepted on a plan's seventh day overdue, and not on its eighth" {
     team = empty_team()
     om = team.om
     for lane in [team.temple, team.well] { add_plan(om, lane, day: 0) }
-    wait(24h * 7)
+    wait_until(day: 7)
     _ = mark_done(om, team.temple)
     last_seen = seen_in(om, team.well)
-    wait(24h)
+    wait_until(day: 8)
     expect om.send(Server.plans.mark_done(last_seen)) fails e
       and e.message == "That plan has ended."
     expect who_went(om) == ["om on day 0"] and visits_seen_by(om)[0].lane.id == team.temple

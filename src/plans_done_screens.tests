@@ -2,7 +2,7 @@
 import test_tabs { BrowserTab, css }
 import server/scenarios { wait }
 import ./helpers {
-  add_plan, move_plan, outreach_worker, play, seen_in, signed_in, who_goes, who_went,
+  add_plan, move_plan, outreach_worker, play, seen_in, signed_in, wait_until, who_goes, who_went,
 }
 import ./plans
 import ./reports
@@ -52,7 +52,7 @@ test "an overdue plan's Done names the plan's day, and not today" {
   play(() => {
     team = empty_team()
     add_plan(team.om, team.temple, day: 2)
-    wait(24h * 5)
+    wait_until(day: 5)
     team.fill(team.temple, [], [(-12, 20), (1, 50), (2, 90), (3, 70)])
     tab = team.om.open_tab("/plan")
     expect tab.is_visible("Overdue")
@@ -67,9 +67,9 @@ test "Done comes on the plan's day, and warns a coordinator if the visit can't b
   play(() => {
     (team, admin) = (empty_team(), signed_in("admin"))
     add_plan(team.om, team.temple, day: 2)
-    wait(24h)
+    wait_until(day: 1)
     move_plan(team.om, team.temple, day: 4)
-    wait(24h * 2 + 9h + 28m)
+    wait_until(day: 3, at: "23:58")
     tab = admin.open_tab("/lanes/{team.temple}")
     expect not tab.is_visible(done)
     wait(3m)
@@ -121,7 +121,7 @@ test "a question that's still open when its plan runs out is refused" {
   play(() => {
     team = empty_team()
     add_plan(team.om, team.temple, day: 0)
-    wait(24h * 7 + 9h + 28m)
+    wait_until(day: 7, at: "23:58")
     tab = team.om.open_tab("/plan")
     tab.click(done)
     wait(3m)
@@ -135,7 +135,7 @@ test "on a small phone, Done is big enough for a finger, and clear of the plan's
   play(() => {
     team = team_with_slipped_lane()
     add_plan(team.om, team.temple, day: 0)
-    wait(24h)
+    wait_until(day: 1)
     tab = team.om.open_tab("/")
     tab.resize(360, 740)
     for screen in screens_of(team) {

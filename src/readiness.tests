@@ -1,8 +1,8 @@
 import test_tabs { css }
-import server/scenarios { wait }
+import server/scenarios
 import ./helpers {
   add_plan, add_tally, agenda_of, collector, move_plan, outreach_worker, plan_in, play, set_aside,
-  signed_in, who_goes,
+  signed_in, wait_until, who_goes,
 }
 import ./rounds
 import ./sample_team { Team, empty_team }
@@ -20,14 +20,14 @@ test "an overdue plan goes by today, and is gone after 7 days with nothing saved
     (team, pia) = (empty_team(), outreach_worker("pia"))
     team.fill(team.temple, [], [(-12, 40), (-11, 40), (-10, 40)])
     add_plan(team.om, team.temple, day: 2)
-    for (days_later, is_overdue, needed) in [(2, false, 0), (1, true, 1), (6, true, 3)] {
-      wait(24h * days_later)
+    for (day, is_overdue, needed) in [(2, false, 0), (3, true, 1), (9, true, 3)] {
+      wait_until(day)
       expect plan_in(pia, team.temple)?.is_overdue == is_overdue
       expect needed_and_marked(team) == (needed, false)
       expect add_plan(pia, team.temple, day: 12) fails e and e.kind is :invalid
     }
 
-    wait(24h)
+    wait_until(day: 10)
     expect who_goes(pia, team.temple) == "nobody"
     expect agenda_of(pia) == " |  | Well Lane, Temple Lane"
     add_plan(pia, team.temple, day: 12)
@@ -54,7 +54,7 @@ test "a round marks a lane while its plan isn't ready, and today is among its 14
     expect needed_and_marked(team) == (1, false)
     move_plan(team.om, lane, day: 15)
     expect needed_and_marked(team) == (3, false)
-    wait(24h)
+    wait_until(day: 1)
     expect needed_and_marked(team) == (3, true)
   })
 }

@@ -3,7 +3,7 @@ import test_tabs { BrowserTab, css, open_blank_tab }
 import server/scenarios { TestClient, becomes_true, wait }
 import ./helpers {
   add_lane, add_tally, collector, correct_tally, entry, new_day, outreach_worker, play,
-  sign_in_by_form, signed_in, tallies_of,
+  sign_in_by_form, signed_in, tallies_of, wait_until,
 }
 import ./state { PlaceName }
 
@@ -120,7 +120,7 @@ test "the round starts afresh at midnight in Pune, wherever the phone is" {
   play(() => {
     (asha, temple) = asha_and_her_lane()
     add_tally(asha, temple, day: 0, separated: 30)
-    wait(9h + 29m)
+    wait_until(day: 0, at: "23:59")
     tab = open_blank_tab()
     tab.set_time_zone("America/New_York")
     tab.visit("/tallies")
@@ -135,7 +135,7 @@ test "the round starts afresh at midnight in Pune, wherever the phone is" {
 test "a tally that couldn't be sent until after midnight is saved for the day it was typed" {
   play(() => {
     (asha, temple) = asha_and_her_lane()
-    wait(9h + 28m)
+    wait_until(day: 0, at: "23:58")
     tab = asha.open_tab("/tallies")
     tab.click(css(".stop"))
     tab.type("Homes separating", "25")
@@ -156,10 +156,10 @@ test "a round that was a day behind warns before today's count replaces yesterda
   play(() => {
     (asha, temple) = (collector("asha"), add_lane(signed_in("admin"), "Temple Lane"))
     add_tally(asha, temple, day: 0, separated: 40)
-    wait(9h)
+    wait_until(day: 0, at: "23:30")
     tab = asha.open_tab("/tallies")
     tab.set_network(:offline)
-    wait(7h)  // It's then 6:30.
+    wait_until(day: 1, at: "06:30")
     tab.click(css(".stop"))
     tab.type("Homes separating", "75")
     tab.set_network(:ok)
@@ -179,7 +179,7 @@ test "a correction warns in Marathi at midnight, but not if it's opened afterwar
   play(() => {
     (asha, temple) = (collector("asha"), add_lane(signed_in("admin"), "Temple Lane"))
     add_tally(asha, temple, day: 0, separated: 40)
-    wait(9h + 28m)
+    wait_until(day: 0, at: "23:58")
     tab = asha.open_tab("/tallies")
     tab.click("Marathi")
     tab.click(css(".stop"))

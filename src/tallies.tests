@@ -1,10 +1,10 @@
 // These call the server directly, as anyone could.
 import json
 import tasks
-import server/scenarios { TestClient, checkpoint, count_writes_containing, kill, start, wait }
+import server/scenarios { checkpoint, count_writes_containing, kill, start, wait }
 import ./helpers {
   add_lane, add_tally, collector, correct_tally, entry, outreach_worker, play, signed_in,
-  tallies_of,
+  tallies_of, wait_until,
 }
 
 with scenarios
@@ -158,7 +158,7 @@ test "a tally's counts can be corrected after it's too old to add" {
   play(() => {
     (temple, asha) = (add_lane(signed_in("admin"), "Temple Lane"), collector("asha"))
     add_tally(asha, temple, day: -365, separated: 40)
-    wait(10h)
+    wait_until(day: 1, at: "00:30")
     expect add_tally(collector("bo"), temple, day: -365, separated: 40) fails e
       and e.message.contains("a year ago")
     correct_tally(asha, entry(temple, -365, 40), entry(temple, -365, 45))

@@ -1,6 +1,6 @@
 import tasks
 import test_tabs
-import server/scenarios { TestClient }
+import server/scenarios
 import ./helpers {
   add_lane, add_visit, collector, on_day, outreach_worker, play, signed_in, table_rows,
   visits_seen_by,
