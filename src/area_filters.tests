@@ -1,13 +1,16 @@
-// The Area filters, as an area's spelling changes under them.
+// The Area filter on every screen that has one.
 import calls { Edit }
 import random
 import test_tabs { BrowserTab, css, role }
 import unicode
 import server/scenarios { wait }
-import ./helpers { add_lane, add_plan, play, respelled, signed_in }
+import ./helpers {
+  add_lane, add_plan, add_visit, outreach_worker, play, respelled, signed_in, table_rows,
+}
 import ./lanes { LaneDetails }
-import ./sample_team { add_slipped, team_without_open_lanes }
+import ./sample_team { add_slipped, empty_team, fortnight, sample_team, team_without_open_lanes }
 import ./state { PlaceName }
+import ./overview
 
 with scenarios, test_tabs
 
@@ -52,6 +55,102 @@ fn set_area(lane_id: Str, area: PlaceName) {
   was = LaneDetails { name: lane.name, area: lane.area }
   _ = admin.send(Server.lanes.rename(lane_id, Edit.of(was, LaneDetails { ..was, area })))
   wait(3s)
+}
+
+// ## One entry for each area
+
+test "an area is one area, however it's spelled" {
+  play(() => {
+    team = sample_team()
+    team.fill(add_lane(team.om, "Long Lane", "AUNDH"), [-5], [(-6, 10), (-1, 20)])
+    expect team.om.send(Server.overview.areas()) == ["Aundh", "Kothrud"]
+    expect team.om.send(Server.overview.of("Aundh", :all)).visits.size == 2
+
+    _ = add_lane(team.om, "Lane 4", "Karve Nagar")
+    _ = add_lane(team.om, "Lane 5", "Karve\u{a0}Nagar")
+    expect team.om.send(Server.overview.areas()) == ["Aundh", "Karve Nagar", "Kothrud"]
+  })
+}
+
+test "every screen offers each area once, and it finds all of that area's lanes" {
+  set_time_limit(5m)
+  play(() => {
+    team = empty_team()
+    spellings: List<PlaceName> = [
+      "Karve Nagar",
+      "KARVE NAGAR",
+      "karvenagar",
+      "Karve\u{200b}Nagar",
+      "karve\u{200e} nagar",
+    ]
+
+    // Whichever is added first gives the area its name.
+    first = each(0..spellings.size)
+    for i, area in spellings[first..] + spellings[..first] {
+      _ = add_slipped(team, PlaceName.of("Lane {9 - i}") else never, area, lost: 30, [-10])
+    }
+
+    _ = add_slipped(team, "Lane 1", "Kothrud", lost: 30, [-10])
+    areas = team.om.send(Server.overview.areas())
+    expect areas.size == 2 and areas.has(spellings[first])
+    screen = Screen.all[each(0..Screen.all.size)]
+    tab = team.om.open_tab("/{screen.name}")
+    screen.choose(tab, spellings[first])
+    screen.expect_filter(tab, [spellings[first], "Kothrud"], chosen: spellings[first])
+    expect lanes_in(tab) == ["Lane 5", "Lane 6", "Lane 7", "Lane 8", "Lane 9"]
+  })
+}
+
+test "two spellings of an area are one entry in its filter, which finds both" {
+  play(() => {
+    om = outreach_worker("om")
+    for (name, area) in [("Lane 1", "Aundh"), ("Lane 2", "AUNDH"), ("Lane 3", "Kothrud")] {
+      add_visit(
+        om,
+        add_lane(om, PlaceName.of(name) else never, PlaceName.of(area) else never),
+        day: -1,
+      )
+    }
+
+    tab = om.open_tab(each("/lanes", "/visits"))
+    tab.click("Filter by Area")
+    expect not tab.is_visible(role(:checkbox, "AUNDH"))
+    tab.click(role(:checkbox, "Aundh"))
+    expect tab.texts(css("tbody a")).sorted() == ["Lane 1", "Lane 2"]
+    expect table_rows(tab).any(row => row.contains("Lane 2 | AUNDH"))
+  })
+}
+
+test "on Plan and Slipped, an area's one entry shows all of its lanes" {
+  play(() => {
+    team = team_without_open_lanes()
+    _ = add_slipped(team, "Lane 1", "Kothrud", lost: 30, fortnight())
+    _ = add_slipped(team, "Lane 10", "Aundh", lost: 30, fortnight())
+    _ = add_slipped(team, "Lane 2", "AUNDH", lost: 30, fortnight())
+    tab = team.asha.open_tab("/")
+    for screen in ["/plan", "/slipped"] {
+      tab.visit(screen)
+      expect tab.texts(css("{select} option")) == ["All areas", "Aundh", "Kothrud"]
+      tab.type(css(select), "Aundh")
+      expect tab.texts(css("main a")).sorted() == ["Lane 10", "Lane 2"]
+    }
+
+    tab.visit("/slipped?area=Baner")
+    expect tab.is_visible("No lane in Baner has slipped back.")
+  })
+}
+
+// ## As a spelling changes
+
+// A saved link keeps an area's old name after it's been respelled or renamed.
+test "the curve always says which area it's of, whatever its link has" {
+  play(() => {
+    (area, name) = each(("Aundh", "Aundh"), ("aundh", "Aundh"), ("Old Aundh", "Old Aundh"))
+    tab = sample_team().om.open_tab("/curve?area={area.replace(" ", "%20")}")
+    expect tab.value("Area") == name
+    tab.type("Area", "All areas")
+    expect tab.texts(css("h1"))[0] == "A talk lasts about 2 weeks"
+  })
 }
 
 test "correcting an area's capitals keeps its lanes, on an open screen and from its address" {
@@ -138,6 +237,8 @@ test "a filter has its area's lanes, under the oldest one's spelling" (screen: S
 fn name_of(spellings: [PlaceName?]) -> Text {
   unicode.words(spellings.filter_map(it => copy it)[0]).join(" ")
 }
+
+// ## With a table's other controls
 
 test "a filtered table still pages, sorts and resets" {
   set_time_limit(5m)

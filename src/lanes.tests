@@ -1,8 +1,7 @@
-import test_tabs { css, role }
+import test_tabs { css }
 import server/scenarios { anonymous, wait }
 import ./helpers {
   add_lane, add_tally, add_visit, collector, correct_tally, entry, outreach_worker, play, signed_in,
-  table_rows,
 }
 import ./overview
 import ./revisits
@@ -37,34 +36,12 @@ test "two lanes can share a name only if they're in different areas" {
 }
 
 // A name that's pasted from a chat or a spreadsheet often has one of these.
-test "a no-break space or an invisible mark doesn't make another lane, or another area" {
+test "a no-break space or an invisible mark doesn't make another lane" {
   play(() => {
     admin = signed_in("admin")
     _ = add_lane(admin, "Lane 4", "Karve Nagar")
     expect add_lane(admin, each("Lane\u{a0}4", "Lane 4\u{200e}"), "Karve Nagar") fails e
       and e.message == "Karve Nagar already has a lane called Lane 4."
-    _ = add_lane(admin, "Lane 5", "Karve\u{a0}Nagar")
-    expect admin.send(Server.overview.areas()) == ["Karve Nagar"]
-  })
-}
-
-test "two spellings of an area are one entry in its filter, which finds both" with test_tabs {
-  play(() => {
-    om = outreach_worker("om")
-    for (name, area) in [("Lane 1", "Aundh"), ("Lane 2", "AUNDH"), ("Lane 3", "Kothrud")] {
-      add_visit(
-        om,
-        add_lane(om, PlaceName.of(name) else never, PlaceName.of(area) else never),
-        day: -1,
-      )
-    }
-
-    tab = om.open_tab(each("/lanes", "/visits"))
-    tab.click("Filter by Area")
-    expect not tab.is_visible(role(:checkbox, "AUNDH"))
-    tab.click(role(:checkbox, "Aundh"))
-    expect tab.texts(css("tbody a")).sorted() == ["Lane 1", "Lane 2"]
-    expect table_rows(tab).any(row => row.contains("Lane 2 | AUNDH"))
   })
 }
 

@@ -1,10 +1,8 @@
 // What has to hold of every screen.
-import test_tabs { css, role }
+import test_tabs { css }
 import server/scenarios { wait }
-import ./helpers { add_lane, add_plan, add_tally, new_day, play, signed_in, wait_until }
-import ./overview
-import ./sample_team { empty_team, sample_team }
-import ./state { PlaceName }
+import ./helpers { add_plan, add_tally, new_day, play, signed_in, wait_until }
+import ./sample_team { sample_team }
 
 test "each person starts at their own screen, and is offered just the ones for their role"
     with scenarios, test_tabs {
@@ -74,45 +72,6 @@ test "every form keeps its day past midnight, and says that a new one has begun"
     } else {
       expect earliest is none and latest == "2027-03-02"
     }
-  })
-}
-
-// Add any other screen that can be narrowed by area.
-test "every screen offers each area once, and it finds all of that area's lanes"
-    with scenarios, test_tabs {
-  play(() => {
-    team = empty_team()
-    spellings: List<PlaceName> = [
-      "Karve Nagar",
-      "KARVE NAGAR",
-      "karvenagar",
-      "Karve\u{200b}Nagar",
-      "karve\u{200e} nagar",
-    ]
-
-    // Whichever is added first gives the area its name.
-    first = each(0..spellings.size)
-    for i, area in spellings[first..] + spellings[..first] {
-      name = PlaceName.of("Lane {9 - i}") else never
-      team.fill(add_lane(team.om, name, area), [-9], [(-10, 40), (-5, 60)])
-    }
-
-    team.fill(team.temple, [-9], [(-10, 40), (-5, 60)])
-    areas = team.om.send(Server.overview.areas())
-    expect areas.size == 2 and areas.has(spellings[first])
-    screen = each("/curve", "/lanes", "/visits")
-    tab = team.om.open_tab(screen)
-    if screen == "/curve" {
-      expect tab.count(css("[aria-label=Area] option")) == 1 + areas.size
-      tab.type("Area", spellings[first])
-    } else {
-      tab.click("Filter by Area")
-      expect tab.count(role(:checkbox)) == areas.size
-      tab.click(role(:checkbox, spellings[first]))
-    }
-
-    expect tab.texts(css("tbody a")).map(link => Text(link.first_bytes(6))).sorted()
-      == ["Lane 5", "Lane 6", "Lane 7", "Lane 8", "Lane 9"]
   })
 }
 

@@ -108,26 +108,6 @@ test "the curve can be of one area, and of first or repeat visits" {
   })
 }
 
-test "an area is one area, however it's spelled" {
-  play(() => {
-    team = sample_team()
-    team.fill(add_lane(team.om, "Long Lane", "AUNDH"), [-5], [(-6, 10), (-1, 20)])
-    expect team.om.send(Server.overview.areas()) == ["Aundh", "Kothrud"]
-    expect team.om.send(Server.overview.of("Aundh", :all)).visits.size == 2
-  })
-}
-
-// A saved link keeps an area's old name after it's been respelled or renamed.
-test "the curve always says which area it's of, whatever its link has" {
-  play(() => {
-    (area, name) = each(("Aundh", "Aundh"), ("aundh", "Aundh"), ("Old Aundh", "Old Aundh"))
-    tab = sample_team().om.open_tab("/curve?area={area.replace(" ", "%20")}")
-    expect tab.value("Area") == name
-    tab.type("Area", "All areas")
-    expect headline(tab)[0] == "A talk lasts about 2 weeks"
-  })
-}
-
 test "with no data, it says what's needed" {
   play(() => {
     tab = collector("asha").open_tab("/curve")

@@ -136,7 +136,7 @@ test "each of the three lists shows what it's ordered by, and Slipped keeps its 
   })
 }
 
-test "ties go by area and then name, and an area's one entry shows all of its lanes" {
+test "ties go by area and then name" {
   play(() => {
     team = team_without_open_lanes()
     _ = add_slipped(team, "Lane 1", "Kothrud", lost: 30, fortnight())
@@ -146,15 +146,6 @@ test "ties go by area and then name, and an area's one entry shows all of its la
     expect tab.texts(css(".stop strong")) == ["Lane 2", "Lane 10", "Lane 1"]
     tab.visit("/plan")
     expect cells(tab, "to-plan", 1) == ["Lane 2", "Lane 10", "Lane 1"]
-    for screen in ["/plan", "/slipped"] {
-      tab.visit(screen)
-      expect tab.texts(css("[aria-label=Area] option")) == ["All areas", "Aundh", "Kothrud"]
-      tab.type(css("select[aria-label=Area]"), "Aundh")
-      expect tab.texts(css("main a")).sorted() == ["Lane 10", "Lane 2"]
-    }
-
-    tab.visit("/slipped?area=Baner")
-    expect tab.is_visible("No lane in Baner has slipped back.")
   })
 }
 
