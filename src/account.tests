@@ -1,8 +1,10 @@
-import test_tabs { BrowserTab, open_tab }
+import test_tabs { BrowserTab, css, open_tab }
 import server/scenarios {
   Checkpoint, Reply, TestClient, anonymous, as_user, becomes_true, checkpoint, last_as_reply,
 }
-import ./helpers { collector, invited, mailed_code, play, sign_in_by_form, signed_in }
+import ./helpers {
+  collector, invited, mailed_code, play, send_invitation, sign_in_by_form, signed_in,
+}
 import ./people
 import ./reset
 
@@ -46,4 +48,34 @@ test "nobody gets in without an invitation" with scenarios {
     expect signed_in("admin").send(Server.people.list()).map(person => person.email)
       == ["admin@example.com", "bo@example.com"]
   })
+}
+
+test "someone whose invitation is withdrawn can't get in until they're invited again"
+    with scenarios, test_tabs {
+  play(() => {
+    admin = signed_in("admin")
+    withdrawn = send_invitation(admin, "pia", :outreach_worker)
+    office = admin.open_tab("/people")
+    office.click("Change pia@example.com")
+    office.click("Withdraw invitation")
+
+    tab = open_tab("/")
+    expect tab.texts(css(".sign-in :is(button, a)")) == ["Sign in", "Forgot your password?"]
+    choose_password(tab, withdrawn)
+    expect tab.is_visible("This link has been used or has expired.")
+    refusal = post_join("pia", none)
+    expect refusal.status() == 403
+      and refusal.text_at("message") == "You need an invitation to join."
+
+    choose_password(tab, send_invitation(admin, "pia", :outreach_worker))
+    tab.click("Sign in with it")
+    sign_in_by_form(tab, "pia", "a-password")
+    expect tab.address() == "/slipped"
+  })
+}
+
+fn choose_password(tab: BrowserTab, code: Str) {
+  tab.visit("/reset#{code}")
+  tab.type("Password", "a-password")
+  tab.click("Set password")
 }

@@ -3,14 +3,14 @@ import calls { Edit }
 import random
 import test_tabs { BrowserTab, css, role }
 import unicode
-import server/scenarios { wait }
+import server/scenarios { TestClient, wait }
 import ./helpers {
   add_lane, add_plan, add_visit, outreach_worker, play, respelled, signed_in, table_rows,
 }
 import ./lanes { LaneDetails }
+import ./overview
 import ./sample_team { add_slipped, empty_team, fortnight, sample_team, team_without_open_lanes }
 import ./state { PlaceName }
-import ./overview
 
 with scenarios, test_tabs
 
@@ -140,6 +140,48 @@ test "on Plan and Slipped, an area's one entry shows all of its lanes" {
   })
 }
 
+// ## The order of the areas
+
+// Adds Lane 1, Lane 2 and so on in these areas, and returns their ids.
+fn lanes_added_in(om: TestClient, areas: [PlaceName]) -> List<Text> {
+  List.filled_by(areas.size, i => add_lane(om, PlaceName.of("Lane {i + 1}") else never, areas[i]))
+}
+
+test "Plan and Slipped go by a ward's number, and the curve letter by letter" {
+  play(() => {
+    om = outreach_worker("om")
+    _ = lanes_added_in(om, ["Ward 2", "Ward 10", "baner", "Aundh"])
+    for (address, areas) in [
+      ("/plan", "Aundh, baner, Ward 2, Ward 10"),
+      ("/slipped", "Aundh, baner, Ward 2, Ward 10"),
+      ("/curve", "Aundh, baner, Ward 10, Ward 2"),
+      ("/plan?area=Kothrud", "Aundh, baner, Kothrud, Ward 2, Ward 10"),
+      ("/slipped?area=Kothrud", "Aundh, baner, Kothrud, Ward 2, Ward 10"),
+      ("/curve?area=Kothrud", "Aundh, baner, Ward 10, Ward 2, Kothrud"),
+    ] {
+      expect om.open_tab(address).texts(css("{select} option")).join(", ") == "All areas, {areas}"
+    }
+  })
+}
+
+test "the lane form suggests each area once, unless it's been typed in full" {
+  play(() => {
+    om = outreach_worker("om")
+    _ = lanes_added_in(om, ["Karve Nagar", "KARVENAGAR", "Kothrud", "Aundh"])
+    tab = om.open_tab("/lanes")
+    tab.click("Add a lane")
+    for (typed, suggested) in [
+      ("k", "Karve Nagar, Kothrud"),
+      ("nagar", "Karve Nagar"),
+      ("Karve Nagar", ""),
+      ("d", "Aundh, Kothrud"),
+    ] {
+      tab.type("Area or ward", typed)
+      expect tab.texts(css("dialog [role=option]")).join(", ") == suggested
+    }
+  })
+}
+
 // ## As a spelling changes
 
 // A saved link keeps an area's old name after it's been respelled or renamed.
@@ -257,5 +299,27 @@ test "a filtered table still pages, sorts and resets" {
     expect tab.texts(css("tbody a"))[0] == "Lane 20" and tab.count(css("tbody a")) == 10
     tab.click("Reset")
     expect tab.texts(css("tbody a")).has("Lane 21") and not tab.address().contains("filter")
+  })
+}
+
+test "two areas can be chosen along with a status and a search, or by a saved link" {
+  play(() => {
+    om = outreach_worker("om")
+    add_visit(om, lanes_added_in(om, ["Aundh", "AUNDH", "Baner", "Kothrud"])[1], day: -1)
+    tab = om.open_tab("/lanes")
+    tab.click("Filter by Area")
+    for area in ["Aundh", "Baner"] { tab.click(role(:checkbox, area)) }
+    tab.press("escape")
+    expect lanes_in(tab) == ["Lane 1", "Lane 2", "Lane 3"]
+    tab.click("Filter by Status")
+    tab.click(role(:checkbox, "Not visited"))
+    tab.press("escape")
+    expect lanes_in(tab) == ["Lane 1", "Lane 3"]
+    tab.type(css("[type=search]"), "lane3")
+    wait(2s)
+    expect lanes_in(tab) == ["Lane 3"]
+
+    link = "/lanes?filter=area%3AAundh%2Carea%3ABaner%2Crow.standing%3Aunvisited"
+    expect lanes_in(om.open_tab(link)) == ["Lane 1", "Lane 3"]
   })
 }

@@ -2,8 +2,8 @@
 import test_tabs { BrowserTab, css }
 import server/scenarios { wait }
 import ./helpers {
-  add_lane, add_plan, close_lane, move_plan, outreach_worker, play, send_invitation, signed_in,
-  wait_until, who_goes,
+  add_lane, add_plan, add_tally, add_visit, close_lane, move_plan, outreach_worker, play,
+  send_invitation, signed_in, wait_until, who_goes,
 }
 import ./sample_team {
   add_slipped, empty_team, fortnight, lanes_a_to_i, sample_team, team_without_open_lanes,
@@ -181,5 +181,57 @@ test "only a list of more than 10 rows has paging controls" {
     team.fill(added[19], [], [(-3, 40), (-2, 40), (-1, 40)])
     wait(3s)
     expect paged(tab) == ["planned", "to-plan"]
+  })
+}
+
+test "each list turns its own pages" {
+  play(() => {
+    om = outreach_worker("om")
+    names = List.filled_by(24, i => "Lane {i + 1}")
+    added = names.map(name => add_lane(om, PlaceName.of(name) else never))
+    for lane in added[..12] { add_plan(om, lane, day: 1) }
+    tab = om.open_tab("/plan")
+    tab.type(css("#planned select"), "10")
+    tab.click(css("#planned [aria-label='Next page']"))
+    expect cells(tab, "planned", 1) == ["Lane 11", "Lane 12"]
+    expect cells(tab, "needs-tallies", 1) == names[12..]
+  })
+}
+
+test "a collector sees all three lists, but nothing that would change a plan" {
+  play(() => {
+    team = team_without_open_lanes()
+    add_plan(team.om, add_lane(team.om, "Lane 1"), day: 0)
+    team.fill(add_lane(team.om, "Lane 2"), [], [(-3, 99), (-2, 99), (-1, 99)])
+    _ = add_lane(team.om, "Lane 3")
+    for (person, may_plan) in [(team.asha, false), (team.om, true)] {
+      tab = person.open_tab("/plan")
+      for (list, lane) in [
+        ("planned", "Lane 1"), ("to-plan", "Lane 2"), ("needs-tallies", "Lane 3"),
+      ] {
+        expect cells(tab, list, 1) == [lane]
+        expect tab.texts(css("#{list} thead th")).has("Changes") == may_plan
+        expect (tab.count(css("#{list} tbody button")) > 0) == may_plan
+      }
+
+      expect cells(tab, "to-plan", 3) == ["Not visited: 1 home mixing"]
+      expect tab.is_visible("Only mine") == may_plan
+    }
+  })
+}
+
+test "Plan and Slipped both round 13.5 homes lost to 14" {
+  play(() => {
+    team = empty_team()
+    add_visit(team.om, team.temple, day: -40)
+    tallies = [(-41, 20, 50), (-35, 35, 50), (-3, 20, 50), (-2, 18, 45), (-1, 16, 40)]
+    for (day, separated, served) in tallies {
+      add_tally(team.asha, team.temple, day, separated, served)
+    }
+
+    tab = team.om.open_tab("/slipped")
+    expect tab.texts(css(".loss")) == ["Back by week 6. About 14 homes have gone back to mixing."]
+    tab.visit("/plan")
+    expect cells(tab, "to-plan", 3) == ["Slipped back: 14 homes lost"]
   })
 }

@@ -80,6 +80,20 @@ test "Done comes on the plan's day, and warns a coordinator if the visit can't b
   })
 }
 
+test "Done on a card under No rise takes away the card and the plan" {
+  play(() => {
+    team = empty_team()
+    team.fill(team.temple, [-40], [(-41, 40), (-35, 42), (-10, 39)])
+    add_plan(team.om, team.temple, day: 0)
+    tab = team.om.open_tab("/slipped")
+    expect tab.texts(css("#no-rise h3")) == ["Temple Lane"]
+    tab.click(done)
+    tab.click(agree)
+    expect tab.is_visible("Visit recorded. The lane starts from 39%.")
+    expect tab.count(css(".card")) == 0 and who_goes(team.om, team.temple) == "nobody"
+  })
+}
+
 test "on every screen, Done is only for the plan's worker and coordinators" {
   play(() => {
     team = team_with_slipped_lane()
