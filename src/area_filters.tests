@@ -1,13 +1,11 @@
 // The Area filter on every screen that has one.
-import calls { Edit }
 import random
 import test_tabs { BrowserTab, css, role }
 import unicode
 import server/scenarios { TestClient, wait }
 import ./helpers {
-  add_lane, add_plan, add_visit, outreach_worker, play, respelled, signed_in, table_rows,
+  set_area, add_lane, add_plan, add_visit, outreach_worker, play, respelled, signed_in, table_rows,
 }
-import ./lanes { LaneDetails }
 import ./overview
 import ./sample_team { add_slipped, empty_team, fortnight, sample_team, team_without_open_lanes }
 import ./state { PlaceName }
@@ -47,14 +45,6 @@ fn Screen.expect_filter(self, tab: BrowserTab, entries: [Str], chosen: Str) {
 
 fn lanes_in(tab: BrowserTab, part: Str = "main") -> List<Text> {
   tab.texts(css("{part} a[href^='/lanes/']")).map(link => Text(link.first_bytes(6))).sorted()
-}
-
-fn set_area(lane_id: Str, area: PlaceName) {
-  admin = signed_in("admin")
-  lane = admin.send(Server.lanes.list()).first_where(it => it.id == lane_id) else never
-  was = LaneDetails { name: lane.name, area: lane.area }
-  _ = admin.send(Server.lanes.rename(lane_id, Edit.of(was, LaneDetails { ..was, area })))
-  wait(3s)
 }
 
 // ## One entry for each area

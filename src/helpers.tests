@@ -116,6 +116,15 @@ pub fn add_lane(person: TestClient, name: PlaceName, area: PlaceName = "Kothrud"
   person.send(Server.lanes.add(LaneDetails { name, area }))
 }
 
+// Has a coordinator move the lane to this area, and lets open screens hear of it.
+pub fn set_area(lane_id: Str, area: PlaceName) {
+  admin = signed_in("admin")
+  lane = admin.send(Server.lanes.list()).first_where(it => it.id == lane_id) else never
+  was = LaneDetails { name: lane.name, area: lane.area }
+  _ = admin.send(Server.lanes.rename(lane_id, Edit.of(was, LaneDetails { ..was, area })))
+  wait(3s)
+}
+
 pub fn close_lane(admin: TestClient, lane_id: Str, is_closed: Bool = true) {
   lane = admin.send(Server.reports.of_lane(lane_id)).summary.lane
   admin.send(Server.lanes.set_closed(Seen.of(lane), is_closed))

@@ -2,11 +2,11 @@
 import test_tabs { BrowserTab, css }
 import server/scenarios { wait }
 import ./helpers {
-  add_lane, add_plan, add_tally, add_visit, close_lane, move_plan, outreach_worker, play,
-  send_invitation, signed_in, wait_until, who_goes,
+  set_aside, set_area, add_lane, add_plan, add_tally, add_visit, close_lane, move_plan,
+  outreach_worker, play, send_invitation, signed_in, wait_until, who_goes,
 }
 import ./sample_team {
-  add_slipped, empty_team, fortnight, lanes_a_to_i, sample_team, team_without_open_lanes,
+  Team, add_slipped, empty_team, fortnight, lanes_a_to_i, sample_team, team_without_open_lanes,
 }
 import ./state { PlaceName }
 
@@ -89,6 +89,71 @@ test "an open form doesn't undo what someone else has done meanwhile" {
     wait(3s)
     tab.click("Move it")
     expect who_goes(team.om, team.temple) == "om on day 9"
+  })
+}
+
+// ## A dialog that's open as its lane changes
+
+// Temple Lane has slipped back, and is ready for a visit.
+fn team_and_screens() -> (Team, List<Text>) {
+  team = empty_team()
+  team.fill(team.temple, [-40], [(-41, 40), (-35, 70), (-3, 40), (-2, 40), (-1, 40)])
+  screens: List<Text> = ["/plan", "/slipped", "/lanes/{team.temple}"]
+  (team, screens)
+}
+
+test "a new plan's form follows its lane's name on a card or the lane's screen, and Done on that screen" {
+  play(() => {
+    (team, screens) = team_and_screens()
+    (screen, is_done) = (screens[each(0..3)], each(false, true))
+    if is_done { add_plan(team.om, team.temple, day: 0) }
+    tab = team.om.open_tab(screen)
+    tab.click(if is_done { "Done with the plan for Temple Lane, Kothrud" } else { temple_offer })
+    set_area(team.temple, "Aundh")
+    follows = screen.starts_with("/lanes/") or (screen == "/slipped" and not is_done)
+    expect tab.texts(css("dialog"))[0]
+      .contains(if follows { "Temple Lane, Aundh" } else { "Temple Lane, Kothrud" })
+  })
+}
+
+test "a new plan's form outlasts its button, but not its card" {
+  play(() => {
+    (team, screens) = team_and_screens()
+    screen = screens[each(0..3)]
+    tab = team.om.open_tab(screen)
+    tab.click(temple_offer)
+    add_plan(outreach_worker("pia"), team.temple, day: 1)
+    wait(3s)
+    expect tab.is_visible("New plan")
+
+    // Without its one good week, the lane's card moves to No rise. A closed lane has none.
+    (admin, is_closed) = (signed_in("admin"), each(false, true))
+    for is_away in [true, false] {
+      if is_closed {
+        close_lane(admin, team.temple, is_away)
+      } else {
+        set_aside(admin, team.temple, day: -35, is_aside: is_away)
+      }
+
+      wait(3s)
+      expect tab.is_visible("New plan") == (screen != "/slipped")
+    }
+  })
+}
+
+test "a slow save of one card's plan doesn't close the form that's been opened since" {
+  play(() => {
+    (team, _) = team_and_screens()
+    _ = add_slipped(team, "Lane 2", "Aundh", lost: 30, [-10])
+    add_plan(team.om, add_slipped(team, "Lane 3", "Aundh", lost: 30, [-10]), day: 0)
+    tab = team.om.open_tab("/slipped")
+    tab.click(temple_offer)
+    tab.set_network(:late_request(5s))
+    tab.click("Plan visit")
+    tab.press("escape")
+    tab.click(each("Plan a visit to Lane 2, Aundh", "Done with the plan for Lane 3, Aundh"))
+    wait(20s)
+    expect who_goes(team.om, team.temple) == "om on day 0" and tab.is_visible("Go back")
   })
 }
 
