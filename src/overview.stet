@@ -23,20 +23,22 @@ pub LinedUp is fields.Fields
 // `left_out` counts the visits that have no starting level, or no tallies in the curve's weeks.
 pub data Overview { visits: List<LinedUp>, left_out: Int, points: List<Point>, rise: Rise? }
 
-// Gives each area once, however its lanes spell it.
-export query areas(user: User, db: State) -> List<Text> {
-  names = area_names(user, db).filter((spelling, name) => spelling == name)
-  names.values().sorted_by(area => unicode.lower(area))
-}
+// `name` is its oldest lane's spelling. The page sorts by `lower_case`, and would be 4 KB larger if
+// it worked that out itself.
+pub data Area { name: Text, lower_case: Text }
 
-// Gives the area's name for each spelling that a lane has. The name is its oldest lane's spelling.
-export query area_names(user: User, db: State) -> Map<Text, Text> {
-  var by_plain_spelling = Map<Text, Text>(), names = Map<Text, Text>()
+// By each spelling that a lane has.
+pub type Areas = Map<Text, Area>
+
+export query areas(user: User, db: State) -> Areas {
+  var names = Map<Text, Text>(), by_spelling = Map<Text, Area>()
   for (_, lane) in db.all_lanes(user) {
-    names[lane.area] = by_plain_spelling.get_or_insert(lane.address().0, lane.area)
+    if by_spelling.has(lane.area) { continue }
+    name = names.get_or_insert(plain_spelling(lane.area), lane.area)
+    by_spelling[lane.area] = Area { name, lower_case: unicode.lower(name) }
   }
 
-  names
+  by_spelling
 }
 
 // The gain in this week of every saved visit that was asked for and has one. Closed lanes count
@@ -93,7 +95,7 @@ export query of(user: User, db: State, area: Text, kind: VisitKind) -> Overview 
       lined_up_gains(week, visits) == saved_gains(week, db, all_lanes[..at], area, kind)
     }
 
-    if not area.is_empty() and lane.address().0 != area_spelling { continue }
+    if not area.is_empty() and plain_spelling(lane.area) != area_spelling { continue }
     for i, outcome in History(db, user, id).outcomes {
       invariant every week in 1..=26 {
         lined_up_gains(week, visits)

@@ -423,7 +423,7 @@ def card(revisit):
 
 def check_curves(phone, lanes):
     assert len(timed(phone, "overview/of", area="", kind="all")["points"]) == 26
-    assert len(phone.call("overview/areas")) == 3
+    assert len({area["name"] for area in phone.call("overview/areas").values()}) == 3
     for area in ["", "Kothrud", "aundh", "Karve Nagar", "Nowhere"]:
         for kind in ["all", "first", "repeat"]:
             found = phone.call("overview/of", area=area, kind=kind)

@@ -2,7 +2,7 @@
 import ../../share/levels { days_before_visit, margin }
 import ../../src/curve { Rise }
 import ../../src/overview { Overview, VisitKind }
-import ./area_filter
+import ./area_filter { AreaSelect }
 import ./curve_chart { CurveChart, enough_visits, weeks_shown }
 import ./layout { Shell }
 import ./lined_up_table { LinedUpTable }
@@ -12,18 +12,11 @@ view CurveScreen(edit area: Text = "", edit visits: VisitKind = :all) at "/curve
   live areas = await Server.overview.areas()
   live found = await Server.overview.of(@area, @visits)
 
-  // A saved link may be of an area that's no longer listed.
-  live chosen = area_filter.name_among(@areas, @area)
-  live choices = if @chosen.is_empty() or @areas.has(@chosen) { @areas } else { @areas + [@chosen] }
-
   <title>"Rise and fade"</title>
   <header>
     <Headline found={@found}/>
     <div class="row">
-      <select aria-label="Area" value={@chosen} on.change={@area = value}>
-        <option value="">"All areas"</option>
-        for name in @choices { <option value={name}>{name}</option> }
-      </select>
+      <AreaSelect area={edit @area} areas={@areas} order={:letter_by_letter}/>
       <select aria-label="Which visits" value={edit @visits}>
         <option value="all">"All visits"</option>
         <option value="first">"First visits"</option>

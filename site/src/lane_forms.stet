@@ -8,6 +8,7 @@ import widgets/dialog
 import widgets/menus { MenuItem }
 import ../../src/lanes { Lane, LaneDetails }
 import ../../src/overview
+import ./area_filter
 import ./layout { Field }
 
 pub view NewLaneDialog(on.close) {
@@ -83,6 +84,7 @@ view RenameDialog(lane: Lane, on.close) {
 // The areas that are in use are suggested, so that each keeps one spelling.
 view LaneFields(edit lane: Draft<LaneDetails>) {
   live areas = Server.overview.areas()
+  live in_use = @areas.map(known => area_filter.names_in(known, :letter_by_letter)) else []
   live typed = @lane.area.text()
 
   <Field label="Lane name" value={edit @lane.name} required autocomplete="off"/>
@@ -92,9 +94,7 @@ view LaneFields(edit lane: Draft<LaneDetails>) {
       <Combobox
         form-part={edit @lane.area}
         text={@typed}
-        options={(@areas else []).filter(
-          area => area != @typed and text_search.contains(area, @typed)
-        )}
+        options={@in_use.filter(area => area != @typed and text_search.contains(area, @typed))}
         no_options=""
         required
         on.input={editing.enter(edit @lane.area, value)}

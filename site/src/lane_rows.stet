@@ -2,6 +2,7 @@
 import fields
 import ../../share/lane_search { Key }
 import ../../src/lanes { Lane }
+import ../../src/overview { Areas }
 import ./area_filter
 
 // `area` is the area's one name, however the lane spells it. A table's own search heeds spaces
@@ -13,7 +14,7 @@ pub LaneRow<T: fields.Fields> is fields.Fields
 pub fn rows_of<T: Copy + Owned>(
   rows: [T],
   lane_of: fn(T) -> Lane,
-  names: Map<Text, Text>,
+  areas: Areas,
   search: Str,
 ) -> List<LaneRow<T>> {
   typed = search.words().list().map(word => (Text(word), lane_search.words_in(word)))
@@ -22,7 +23,7 @@ pub fn rows_of<T: Copy + Owned>(
   for row in rows {
     lane = lane_of(row)
     if not found.has(lane.id) { found[lane.id] = words_found(lane, typed) }
-    area = area_filter.name_of(lane.area, names)
+    area = area_filter.name_of(lane.area, areas)
     listed.push(LaneRow { row, area, found_by: found[lane.id] })
   }
 

@@ -15,7 +15,7 @@ import ./standing_views { LaneBadge, Sparkline, percent_text, standing_title }
 view LanesScreen(edit filter: Text = "") at "/lanes" in Shell {
   live me = await Server.account.me()
   live summaries = await Server.reports.summaries()
-  live areas = await Server.overview.area_names()
+  live areas = await Server.overview.areas()
   var query = Query {}
   live search = @query.search
   live rows = lane_rows.rows_of(@summaries, it => it.lane, @areas, @search)

@@ -19,7 +19,7 @@ const smallest_page = 10
 view PlanScreen(edit area: Text = "", edit mine: Bool = false) at "/plan" in Shell {
   live me = await Server.account.me()
   live found = await Server.agenda.lists()
-  live areas = await Server.overview.area_names()
+  live areas = await Server.overview.areas()
   live chosen = area_filter.name_of(@area, @areas)
   live planned = @found.planned.filter(
     it => is_in_area(it.lane, @chosen, @areas) and (not @mine or it.listed.plan.worker_id == @me.id)
@@ -34,7 +34,7 @@ view PlanScreen(edit area: Text = "", edit mine: Bool = false) at "/plan" in She
   <title>"Plan"</title>
   <header>
     <hgroup><h1>"Plan"</h1><p>"Who is going where, and which lanes could be next."</p></hgroup>
-    <AreaSelect area={edit @area} names={@areas}/>
+    <AreaSelect area={edit @area} areas={@areas}/>
   </header>
   <section id="planned">
     <header>

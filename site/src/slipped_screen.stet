@@ -17,7 +17,7 @@ import ./visit_form { VisitDialog }
 view SlippedScreen(edit area: Text = "") at "/slipped" in Shell {
   live me = await Server.account.me()
   live found = await Server.revisits.list()
-  live areas = await Server.overview.area_names()
+  live areas = await Server.overview.areas()
   live chosen = area_filter.name_of(@area, @areas)
   live slipped = @found.slipped.filter(it => is_in_area(it.summary.lane, @chosen, @areas))
   live no_rise = @found.no_rise.filter(it => is_in_area(it.summary.lane, @chosen, @areas))
@@ -32,7 +32,7 @@ view SlippedScreen(edit area: Text = "") at "/slipped" in Shell {
         "These lanes rose after their latest visit, and are now within {margin} points of where they started, or lower. Those that have lost the most homes come first."
       </p>
     </hgroup>
-    <AreaSelect area={edit @area} names={@areas}/>
+    <AreaSelect area={edit @area} areas={@areas}/>
   </header>
   if @slipped.is_empty() and not @area.is_empty() {
     <p class="empty">"No lane in {@chosen} has slipped back."</p>

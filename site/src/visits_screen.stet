@@ -15,7 +15,7 @@ import ./visit_form { VisitDialog }
 view VisitsScreen(edit filter: Text = "") at "/visits" in Shell {
   live me = await Server.account.me()
   live all = await Server.visits.list()
-  live areas = await Server.overview.area_names()
+  live areas = await Server.overview.areas()
   var query = Query {}
   live search = @query.search
   live rows = lane_rows.rows_of(@all, it => it.lane, @areas, @search)
