@@ -26,7 +26,6 @@ label [role=combobox] { width: 100% }
 .sign-in-again[open] { display: grid; gap: 1rem }
 .sign-in-again > .row { order: -1 }
 .sign-in-again::backdrop { background: var(--background) }
-fieldset[name=code] { display: contents }
 
 /* A chart's legend. Each chart draws its own samples. */
 figcaption { display: flex; flex-wrap: wrap; gap: 0.25rem 1.25rem; justify-content: center; margin-top: 0.75rem }

@@ -1,9 +1,7 @@
-// Joining, signing in, and a user's own account.
+// Signing in, and a user's own account.
 import calls
 import time { Date }
 import server/backend { Now, Password, Session, User }
-import ../share/joining { anyone_may_join }
-import ./account_mail
 import ./calendar
 import ./roles { Role }
 import ./state { Action, database, State }
@@ -25,12 +23,10 @@ export query me(user: User, db: State, now: Now) -> Me {
   }
 }
 
-// The page calls this twice: the first call mails a code, and the second brings it. Without that, a
-// stranger could take someone's address, and be given their records by staff who go by it. The
-// function that's passed last runs in the transaction that adds the user. It can refuse them or
-// save rows.
+// A stranger's tallies would spoil the figures, so the only way in is `people.invite`. The page
+// never calls this, and it's here to say so to anyone who does.
 export mutation join(
-  edit session: Session,
+  edit _: Session,
   name: UserName,
   email: Text,
   password: Password,
@@ -38,11 +34,9 @@ export mutation join(
 ) by anyone {
   safe to repeat
 
-  if not anyone_may_join { fail calls.forbidden("You need an invitation to join.") }
-  account_mail.check_can_send()
-  backend.sign_up_with_code(edit session, email, password, code, database, (draft, user) => {
-    draft.state.names.insert(user.id, name)
-  })
+  // Without these, a call that sends them would be refused for its unknown fields instead.
+  _ = (name, email, password, code)
+  fail calls.forbidden("You need an invitation to join.")
 }
 
 export mutation sign_in(edit session: Session, email: Text, password: Password) by anyone {

@@ -1,7 +1,5 @@
 import test_tabs { BrowserTab, css, open_tab }
-import server/scenarios {
-  Checkpoint, Reply, TestClient, anonymous, as_user, becomes_true, checkpoint, last_as_reply,
-}
+import server/scenarios { Reply, anonymous, checkpoint }
 import ./helpers {
   collector, invited, mailed_code, play, send_invitation, sign_in_by_form, signed_in,
 }
@@ -26,22 +24,12 @@ test "signing in takes the right password, which its owner can change" with scen
   })
 }
 
-test "nobody joins without the code that was mailed to their address" with scenarios {
-  play(() => {
-    since = checkpoint()
-    _ = post_join("ann", none)
-    code = if anyone_may_join { mailed_code("ann", since) } else { "" }
-    refusal = if anyone_may_join { "That code is wrong" } else { "You need an invitation" }
-    expect post_join("bo", code).contains(refusal)
-    expect anonymous().send(Server.account.sign_in("bo@example.com", "a-password")) fails _
-  })
-}
-
-// The other tests follow `anyone_may_join`, so they'd all pass if it were turned on.
 test "nobody gets in without an invitation" with scenarios {
   play(() => {
     since = checkpoint()
-    expect post_join("ann", none).status() == 403
+    refusal = post_join("ann", each(none, some(""), some("123456")))
+    expect refusal.status() == 403 and refusal.contains("You need an invitation")
+    expect anonymous().send(Server.account.sign_in("ann@example.com", "a-password")) fails _
     _ = anonymous().post_call(Server.reset.send_link("ann@example.com"))
     _ = invited("bo")
     expect since.outgoing_calls("MAIL").size == 1
