@@ -9,14 +9,14 @@ import ./lanes { Lane }
 import ./plans { ListedPlan }
 import ./readiness
 import ./reports { Summary }
-import ./revisits { Revisit }
+import ./revisits
 import ./state { State }
 
 pub data Planned { lane: Lane, listed: ListedPlan }
-
-// `homes` are those lost if it has slipped. Otherwise it was never visited, and they're mixing.
-pub data Suggested { lane: Lane, has_slipped: Bool, homes: Int }
+pub data Suggested { lane: Lane, reason: Reason }
 pub data Unready { lane: Lane, last_tally: Date? }
+
+pub type Reason = slipped(homes_lost: Int) | unvisited(homes_mixing: Int)
 
 pub Planned is fields.Fields
 pub Suggested is fields.Fields
@@ -40,25 +40,27 @@ export query lists(user: User, db: State, now: Now) -> Agenda {
     present = Present(db, user, lane.id, today)
     if readiness.days_needed(today.day_number(), present.all.totals) > 0 {
       needs_tallies.push(Unready { lane, last_tally: present.all.last_days(1).first() })
-    } else if suggestion(lane, present) is some(suggested) {
-      to_plan.push(suggested)
+    } else if reason_to_visit(lane, present) is some(reason) {
+      to_plan.push(Suggested { lane, reason })
     }
   }
 
   planned.sort_by(it => it.listed.plan.day)
-  to_plan.sort_by(it => (not it.has_slipped, -it.homes))
+  to_plan.sort_by(it => match it.reason {
+    :slipped(homes_lost) => (0, -homes_lost)
+    :unvisited(homes_mixing) => (1, -homes_mixing)
+  })
+
   needs_tallies.sort_by(it => (it.last_tally is not none, it.last_tally?.day_number() else 0))
   Agenda { planned, to_plan, needs_tallies }
 }
 
-fn suggestion(lane: Lane, present: Present) -> Suggested? {
+fn reason_to_visit(lane: Lane, present: Present) -> Reason? {
   summary = Summary(lane, present)
   now = try present.counted.level_now()
-  homes = match summary.standing {
-    :slipped => Revisit(summary, now, present, plan: none).homes_lost
-    :unvisited => rounded(now.served - now.separated, now.days)
-    :no_rise | :holding | :waiting | :no_start => return none
+  match summary.standing {
+    :slipped => :slipped(homes_lost: revisits.homes_lost(summary, now))
+    :unvisited => :unvisited(homes_mixing: rounded(now.served - now.separated, now.days))
+    :no_rise | :holding | :waiting | :no_start => none
   }
-
-  Suggested { lane, has_slipped: summary.standing is :slipped, homes }
 }

@@ -220,7 +220,9 @@ pub fn agenda_of(person: TestClient) -> Text {
   found = person.send(Server.agenda.lists())
   [
     found.planned.map(it => "{it.lane.name} needs {it.listed.days_needed}"),
-    found.to_plan.map(it => "{it.lane.name} {it.homes}"),
+    found.to_plan.map(it => match it.reason {
+      :slipped(homes) | :unvisited(homes) => "{it.lane.name} {homes}"
+    }),
     found.needs_tallies.map(it => "{it.lane.name}"),
   ]
     .map(names => names.join(", "))

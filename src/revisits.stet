@@ -14,7 +14,6 @@ import ./state { State }
 
 // - `now` is the latest week that counts, and `now_until` is its last day with tallies. They let a
 //   reader see how much the verdict rests on.
-// - `homes_lost` is how many fewer homes separate on a day than did in the lane's best week.
 // - `last_days` are the last two days that have tallies. One may be today, so it takes two to tell
 //   whether a visit today would have a starting level.
 pub data Revisit {
@@ -118,7 +117,7 @@ export query list(user: User, db: State, asked_at: Now) -> Revisits {
   found
 }
 
-pub fn Revisit.new(summary: Summary, now: Level, present: Present, plan: ListedPlan?) -> Revisit {
+fn Revisit.new(summary: Summary, now: Level, present: Present, plan: ListedPlan?) -> Revisit {
   proved require summary.best is not none
   claim result.summary == summary and result.now == now
   claim summary.best is some(best)
@@ -126,17 +125,23 @@ pub fn Revisit.new(summary: Summary, now: Level, present: Present, plan: ListedP
       < 2 * (result.homes_lost * 100 * now.days - (best - now.percent()) * now.served)
       <= 100 * now.days
 
-  best = summary.best else panic("the latest week is one of its weeks")
-  homes_lost = rounded((best - now.percent()) * now.served, 100 * now.days)
   Revisit {
     summary,
     now,
     now_until: present.counted.last_days(1).first(),
     back_by_week: back_by_week(summary.gains),
-    homes_lost,
+    homes_lost: homes_lost(summary, now),
     last_days: present.all.last_days(2),
     plan,
   }
+}
+
+// How many fewer homes separate on a day than did in the lane's best week. `now` is its latest.
+pub fn homes_lost(summary: Summary, now: Level) -> Int {
+  proved require summary.best is not none
+
+  best = summary.best else panic("the latest week is one of its weeks")
+  rounded((best - now.percent()) * now.served, 100 * now.days)
 }
 
 // The first week with tallies after the last one that was up.

@@ -176,9 +176,9 @@ def expected_agenda(lanes, today):
             untallied.append((lane.name, date(max(totals)) if totals else ""))
         elif not lane.visits:
             now = [counts for day, counts in totals.items() if max(totals) - day < 7]
-            unvisited.append((lane.name, nearest(sum(b - a for a, b in now), len(now)), False))
+            unvisited.append((lane.name, nearest(sum(b - a for a, b in now), len(now)), "unvisited"))
         elif expected_standing(counted) == "slipped":
-            slipped.append((lane.name, expected_card(counted)[2], True))
+            slipped.append((lane.name, expected_card(counted)[2], "slipped"))
     return (
         sorted(planned, key=lambda it: it[1]),
         sorted(slipped, key=lambda it: -it[1]) + sorted(unvisited, key=lambda it: -it[1]),
@@ -477,11 +477,16 @@ def plan_row(lane, listed):
     return lane["name"], listed["plan"]["day"], listed["plan"]["worker"], listed["days_needed"]
 
 
+def suggested_row(lane, reason):
+    [(standing, homes)] = reason.items()
+    return lane["name"], homes, standing
+
+
 def check_plans(phone, collector, lanes):
     today, found, own_round = lists_of_one_day(phone, "agenda/lists", "rounds/round")
     lists = (
         [plan_row(it["lane"], it["listed"]) for it in found["planned"]],
-        [(it["lane"]["name"], it["homes"], it["has_slipped"]) for it in found["to_plan"]],
+        [suggested_row(it["lane"], it["reason"]) for it in found["to_plan"]],
         [(it["lane"]["name"], it.get("last_tally") or "") for it in found["needs_tallies"]],
     )
     assert all(lists) and lists == expected_agenda(lanes, today)

@@ -102,12 +102,10 @@ view SuggestedList(rows: List<Suggested>, me: Me, on.plan: Lane) {
 
   <data_table.Table table={@table} label="To plan" empty="No lane is waiting for a plan.">
     view cell(it, field) {
-      homes = it.homes.with_noun("home", "homes")
       match field {
-        "why" => if it.has_slipped {
-          "Slipped back: {homes} lost"
-        } else {
-          "Not visited: {homes} mixing"
+        "why" => match it.reason {
+          :slipped(lost) => "Slipped back: {lost.with_noun("home", "homes")} lost"
+          :unvisited(mixing) => "Not visited: {mixing.with_noun("home", "homes")} mixing"
         }
         "actions" => <PlanButton lane={it.lane} on.plan={on.plan(it.lane)}/>
         else => <LaneCell lane={it.lane} field={field}/>
