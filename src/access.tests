@@ -3,8 +3,9 @@ import server/scenarios { anonymous }
 import server/two_worlds
 import ./helpers {
   add_lane, add_plan, add_tally, add_visit, collector, correct_tally, entry, invited,
-  outreach_worker, play, seen_in, set_aside, signed_in,
+  outreach_worker, seen_in, set_aside, signed_in,
 }
+import ./main { play }
 import ./people
 import ./plans
 import ./tallies

@@ -1,5 +1,6 @@
 import server/scenarios
-import ./helpers { add_plan, agenda_of, outreach_worker, play, set_aside, signed_in }
+import ./helpers { add_plan, agenda_of, outreach_worker, set_aside, signed_in }
+import ./main { play }
 import ./overview
 import ./sample_team { add_slipped, empty_team, lanes_a_to_i, team_without_open_lanes }
 

@@ -4,8 +4,9 @@ import test_tabs { BrowserTab, css, role }
 import unicode
 import server/scenarios { TestClient, wait }
 import ./helpers {
-  set_area, add_lane, add_plan, add_visit, outreach_worker, play, respelled, signed_in, table_rows,
+  add_lane, add_plan, add_visit, outreach_worker, respelled, set_area, signed_in, table_rows,
 }
+import ./main { play }
 import ./overview
 import ./sample_team { add_slipped, empty_team, fortnight, sample_team, team_without_open_lanes }
 import ./state { PlaceName }

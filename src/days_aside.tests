@@ -2,10 +2,11 @@ import random
 import test_tabs { css }
 import server/scenarios { TestClient, kill, start, wait }
 import ./helpers {
-  add_tally, collector, correct_tally, entry, on_day, play, set_aside, shown_day, signed_in,
-  table_rows, tallies_of,
+  add_tally, collector, correct_tally, entry, on_day, set_aside, shown_day, signed_in, table_rows,
+  tallies_of,
 }
 import ./lanes
+import ./main { play }
 import ./overview { Overview }
 import ./reports { LaneReport, Summary }
 import ./revisits { Revisits }

@@ -3,7 +3,8 @@ import random
 import test_tabs { BrowserTab, css }
 import unicode
 import server/scenarios { wait }
-import ./helpers { add_lane, close_lane, play, respelled, signed_in }
+import ./helpers { add_lane, close_lane, respelled, signed_in }
+import ./main { play }
 import ./sample_team { Team, empty_team }
 import ./state { PlaceName }
 

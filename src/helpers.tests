@@ -1,5 +1,5 @@
 // What the tests share. sample_team.tests has the teams whose figures were worked out by hand, and
-// no other test file exports anything.
+// main.tests has `play`, which runs a scene. No other test file exports anything.
 //
 // `Server.FILE.NAME(…)` makes the call that the page would. A client's `send` sends it and returns
 // the result, or fails as it would on the page. `post_call` returns the whole reply.
@@ -16,7 +16,6 @@ import ./account
 import ./agenda
 import ./days_aside { LaneDay }
 import ./lanes { LaneDetails }
-import ./main
 import ./people
 import ./plans { ListedPlan, Plan }
 import ./reports
@@ -26,19 +25,6 @@ import ./rounds
 import ./state { PlaceName }
 import ./tallies { Entry }
 import ./visits { ListedVisit }
-
-// Starts the real server on a simulated network, disk and clock, and runs a scene.
-pub fn play(scene: fn()) {
-  settings: [Str] = [
-    "ADMIN_EMAIL=admin@example.com",
-    "ADMIN_PASSWORD=a-password",
-    "SMTP={scenarios.mail_relay_address("smtp")}",
-    "MAIL_FROM=app@example.com",
-    "SITE_URL=https://app.example",
-  ]
-
-  scenarios.run(main.main, settings: settings, scene)
-}
 
 // ## Days
 // A `day` is a number. A scene starts on day 0, which is March 1, 2027, at 14:30 in Pune. Day -1 is

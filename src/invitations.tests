@@ -2,7 +2,8 @@
 // and which links work, has to be as NOTES.md says.
 import random { Rng }
 import server/scenarios { TestClient }
-import ./helpers { accept, id_of, invited, play, send_invitation, signed_in }
+import ./helpers { accept, id_of, invited, send_invitation, signed_in }
+import ./main { play }
 import ./people
 import ./roles { Role }
 

@@ -1,8 +1,9 @@
 import test_tabs { css }
 import server/scenarios { anonymous, wait }
 import ./helpers {
-  add_lane, add_tally, add_visit, collector, correct_tally, entry, outreach_worker, play, signed_in,
+  add_lane, add_tally, add_visit, collector, correct_tally, entry, outreach_worker, signed_in,
 }
+import ./main { play }
 import ./overview
 import ./revisits
 import ./rounds

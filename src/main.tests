@@ -1,8 +1,22 @@
 // What has to hold of every screen.
 import test_tabs { css }
 import server/scenarios { wait }
-import ./helpers { add_plan, add_tally, new_day, play, signed_in, wait_until }
+import ./helpers { add_plan, add_tally, new_day, signed_in, wait_until }
 import ./sample_team { sample_team }
+
+// Starts the real server on a simulated network, disk and clock, and runs a scene. It has to be
+// in this file for `stet eval src/main.stet` to find it.
+pub fn play(scene: fn()) {
+  settings: [Str] = [
+    "ADMIN_EMAIL=admin@example.com",
+    "ADMIN_PASSWORD=a-password",
+    "SMTP={scenarios.mail_relay_address("smtp")}",
+    "MAIL_FROM=app@example.com",
+    "SITE_URL=https://app.example",
+  ]
+
+  scenarios.run(main, settings: settings, scene)
+}
 
 test "each person starts at their own screen, and is offered just the ones for their role"
     with scenarios, test_tabs {

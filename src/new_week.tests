@@ -1,7 +1,8 @@
 // A week that has only just begun.
 import test_tabs { css }
 import server/scenarios { becomes_true }
-import ./helpers { add_tally, collector, on_day, play, table_rows, wait_until }
+import ./helpers { add_tally, collector, on_day, table_rows, wait_until }
+import ./main { play }
 import ./overview
 import ./reports { Summary }
 import ./sample_team { Team, empty_team, team_visited_on }

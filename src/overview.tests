@@ -1,6 +1,7 @@
 import test_tabs { BrowserTab, css }
 import server/scenarios
-import ./helpers { add_lane, collector, play, table_rows }
+import ./helpers { add_lane, collector, table_rows }
+import ./main { play }
 import ./sample_team { empty_team, sample_team }
 
 with scenarios, test_tabs

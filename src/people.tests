@@ -1,7 +1,8 @@
 import tasks
 import test_tabs { open_tab }
 import server/scenarios { TestClient, anonymous, checkpoint, wait }
-import ./helpers { accept, id_of, invited, mailed_code, play, send_invitation, signed_in }
+import ./helpers { accept, id_of, invited, mailed_code, send_invitation, signed_in }
+import ./main { play }
 import ./people
 import ./reset
 

@@ -4,9 +4,9 @@ import test_tabs { BrowserTab, css }
 import server/scenarios { TestClient, wait }
 import ./account
 import ./helpers {
-  add_lane, add_plan, invited, on_day, outreach_worker, own_id, play, signed_in, wait_until,
-  who_goes,
+  add_lane, add_plan, invited, on_day, outreach_worker, own_id, signed_in, wait_until, who_goes,
 }
+import ./main { play }
 import ./people
 import ./plans
 import ./roles { Role }

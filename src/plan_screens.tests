@@ -2,9 +2,10 @@
 import test_tabs { BrowserTab, css }
 import server/scenarios { wait }
 import ./helpers {
-  set_aside, set_area, add_lane, add_plan, add_tally, add_visit, close_lane, move_plan,
-  outreach_worker, play, send_invitation, signed_in, wait_until, who_goes,
+  add_lane, add_plan, add_tally, add_visit, close_lane, move_plan, outreach_worker, send_invitation,
+  set_area, set_aside, signed_in, wait_until, who_goes,
 }
+import ./main { play }
 import ./sample_team {
   Team, add_slipped, empty_team, fortnight, lanes_a_to_i, sample_team, team_without_open_lanes,
 }

@@ -3,8 +3,9 @@ import tasks
 import server/scenarios { kill, start, wait }
 import ./helpers {
   add_lane, add_plan, add_visit, close_lane, id_of, invited, move_plan, on_day, outreach_worker,
-  own_id, play, seen_in, send_invitation, signed_in, visits_seen_by, wait_until, who_goes,
+  own_id, seen_in, send_invitation, signed_in, visits_seen_by, wait_until, who_goes,
 }
+import ./main { play }
 import ./people
 import ./sample_team { empty_team }
 

@@ -3,9 +3,10 @@ import calls { Seen }
 import tasks
 import server/scenarios { TestClient, kill, start, wait }
 import ./helpers {
-  add_plan, add_visit, agenda_of, move_plan, on_day, outreach_worker, own_id, play, seen_in,
-  signed_in, visits_seen_by, wait_until, who_goes, who_went,
+  add_plan, add_visit, agenda_of, move_plan, on_day, outreach_worker, own_id, seen_in, signed_in,
+  visits_seen_by, wait_until, who_goes, who_went,
 }
+import ./main { play }
 import ./overview
 import ./plans
 import ./reports

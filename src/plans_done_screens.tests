@@ -2,8 +2,9 @@
 import test_tabs { BrowserTab, css }
 import server/scenarios { wait }
 import ./helpers {
-  add_plan, move_plan, outreach_worker, play, seen_in, signed_in, wait_until, who_goes, who_went,
+  add_plan, move_plan, outreach_worker, seen_in, signed_in, wait_until, who_goes, who_went,
 }
+import ./main { play }
 import ./plans
 import ./reports
 import ./sample_team { Team, empty_team }

@@ -7,10 +7,10 @@ import tasks
 import server/scenarios { TestClient }
 import ./days_aside { LaneDay }
 import ./helpers {
-  add_lane, add_tally, add_visit, collector, correct_tally, entry, on_day, play, set_aside,
-  signed_in,
+  add_lane, add_tally, add_visit, collector, correct_tally, entry, on_day, set_aside, signed_in,
 }
 import ./lanes { Lane }
+import ./main { play }
 import ./reports
 import ./tallies
 import ./visits { Visit }

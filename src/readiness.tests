@@ -1,9 +1,10 @@
 import test_tabs { css }
 import server/scenarios
 import ./helpers {
-  add_plan, add_tally, agenda_of, collector, move_plan, outreach_worker, plan_in, play, set_aside,
+  add_plan, add_tally, agenda_of, collector, move_plan, outreach_worker, plan_in, set_aside,
   signed_in, wait_until, who_goes,
 }
+import ./main { play }
 import ./rounds
 import ./sample_team { Team, empty_team }
 

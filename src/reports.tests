@@ -1,6 +1,7 @@
 import test_tabs { BrowserTab, css }
 import server/scenarios { becomes_true }
-import ./helpers { add_lane, add_tally, play, table_rows }
+import ./helpers { add_lane, add_tally, table_rows }
+import ./main { play }
 import ./sample_team { empty_team, sample_team }
 
 with scenarios, test_tabs

@@ -1,7 +1,8 @@
 import test_tabs { open_tab }
 import server/scenarios { anonymous, checkpoint }
 import ./account
-import ./helpers { collector, mailed_code, play, sign_in_by_form }
+import ./helpers { collector, mailed_code, sign_in_by_form }
+import ./main { play }
 
 test "a mailed link replaces a forgotten password, and works once" with scenarios, test_tabs {
   play(() => {

@@ -1,6 +1,7 @@
 import test_tabs { css }
 import server/scenarios { wait }
-import ./helpers { add_lane, add_tally, collector, on_day, outreach_worker, play }
+import ./helpers { add_lane, add_tally, collector, on_day, outreach_worker }
+import ./main { play }
 import ./sample_team { sample_team }
 import ./visits
 

@@ -2,9 +2,10 @@
 import test_tabs { BrowserTab, css, open_blank_tab }
 import server/scenarios { TestClient, becomes_true, wait }
 import ./helpers {
-  add_lane, add_tally, collector, correct_tally, entry, new_day, outreach_worker, play,
-  sign_in_by_form, signed_in, tallies_of, wait_until,
+  add_lane, add_tally, collector, correct_tally, entry, new_day, outreach_worker, sign_in_by_form,
+  signed_in, tallies_of, wait_until,
 }
+import ./main { play }
 import ./state { PlaceName }
 
 with scenarios, test_tabs

@@ -1,5 +1,5 @@
 import server/scenarios { anonymous }
-import ./helpers { play }
+import ./main { play }
 import ./sample_team { sample_team }
 
 test "the download has a row for each lane and day, and is only for the team" with scenarios {

@@ -3,9 +3,10 @@ import json
 import tasks
 import server/scenarios { checkpoint, count_writes_containing, kill, start, wait }
 import ./helpers {
-  add_lane, add_tally, collector, correct_tally, entry, outreach_worker, play, signed_in,
-  tallies_of, wait_until,
+  add_lane, add_tally, collector, correct_tally, entry, outreach_worker, signed_in, tallies_of,
+  wait_until,
 }
+import ./main { play }
 
 with scenarios
 

@@ -2,9 +2,9 @@ import tasks
 import test_tabs
 import server/scenarios
 import ./helpers {
-  add_lane, add_visit, collector, on_day, outreach_worker, play, signed_in, table_rows,
-  visits_seen_by,
+  add_lane, add_visit, collector, on_day, outreach_worker, signed_in, table_rows, visits_seen_by,
 }
+import ./main { play }
 import ./sample_team { sample_team }
 
 with scenarios
