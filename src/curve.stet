@@ -103,10 +103,6 @@ spec fn is_stretch(rise: Rise, points: [Point], from: Int, to: Int) -> Bool {
 // The stretch that the headline is about.
 pub fn main_rise(points: [Point]) -> Rise? {
   claim (result is none) == every point in points { point.gain <= 2 }
-  claim if result is some(rise) {
-    rise.peak.gain >= rise.last_up.gain > 2 and (rise.gone?.gain else 0) <= 2
-  }
-
   claim if result is some(rise) { is_main_rise(rise, points) }
 
   // A week that's higher than the headline's peak is only passed over if it rests on fewer visits

@@ -5,7 +5,7 @@ pub type Standing =
   | slipped  // It rose, and is back where it started.
   | no_rise
   | holding
-  | waiting   // There have been no tallies since.
+  | waiting   // There have been no tallies since, or only some that don't count yet.
   | no_start  // There were none in the two weeks before.
   | unvisited
 
