@@ -11,7 +11,7 @@ import time { Date, DayNumber }
 import unicode
 import server/backend { User }
 import server/members
-import server/saved_state
+import server/saved_state { Tx }
 import server/store
 import ../share/planning { days_overdue }
 import ../share/spelling { plain_spelling }

@@ -1,10 +1,10 @@
 // These tests break each rule on purpose. The mutations never do, so nothing else would notice if
 // a rule were weakened or removed.
+import system
 import ./helpers { on_day }
 
 const tally = Tally { served: 40, separated: 10 }
 const temple_lane = Lane { name: "Temple Lane", area: "Kothrud" }
-const plan = Plan { day: on_day(-7), worker_id: "om", made_on: on_day(-9), revision: "1" }
 
 fn sample_state() -> State {
   var sample = State {}
@@ -18,8 +18,15 @@ fn sample_state() -> State {
 }
 
 // Returns the first rule that this person would break by making this edit to the sample.
-fn broken_rule(user_id: Str, role: Role, make_edit: fn(edit State), before: State) -> Text? {
+fn broken_rule(
+  user_id: Str,
+  role: Role,
+  make_edit: fn(edit State),
+  before: State,
+  accounts: members.Members? = none,
+) -> Text? {
   var after = copy before, tx = saved_state.fake_tx(user_id, on_day(0).start_of_day(), role.rank())
+  if accounts is some(known) { tx.members = copy known }
   make_edit(edit after)
   saved_state.run_rules(before, after, edit tx)
   tx.broken_rule.map(rule => Text(rule.text()))
@@ -117,43 +124,74 @@ test "a closed lane takes nothing new" {
 
 // ## Plans
 
-fn with_plan(saved: Plan = plan) -> State {
+// A plan's worker needs an account. `om` and `pia` are the ids of two outreach workers'.
+type Workers { accounts: members.Members, om: Text, pia: Text }
+
+fn Workers.new() -> Workers {
+  var tx = saved_state.fake_tx("ann", on_day(0).start_of_day())
+  (om, pia) = (add_worker(edit tx, "om@example.com"), add_worker(edit tx, "pia@example.com"))
+  Workers { accounts: tx.members, om, pia }
+}
+
+fn add_worker(edit tx: Tx, email: Str) -> Text {
+  id = members.add_account(edit tx, email, any_password(), database).id
+  members.set_role(edit tx, id, Role.outreach_worker.rank(), members.allowed_by_app(), database)
+  id
+}
+
+// Someone with no password counts as only invited. Hashing one takes an open store.
+fn any_password() -> members.PasswordHash {
+  with Fs, Disk, FileInfo, FileControl = system.FakeDisk.new() {
+    with saved_state.Store = database.open(store_options) {
+      members.hash_password("a-password", database)
+    }
+  }
+}
+
+fn plan_of(worker_id: Str, day: Int = -7) -> Plan {
+  Plan { day: on_day(day), worker_id, made_on: on_day(-9), revision: "1" }
+}
+
+fn with_plan(saved: Plan) -> State {
   var sample = sample_state()
   sample.lanes.insert("planned", Lane { name: "Planned Lane", area: "Kothrud" })
   sample.plans.insert("planned", saved)
   sample
 }
 
-// A fake change has no accounts, so this leaves out the last rule, which asks for the worker's.
-fn may_plan(user_id: Str, role: Role, make_edit: fn(edit State), saved: Plan = plan) -> Bool {
-  (broken_rule(user_id, role, make_edit, with_plan(saved)) else return true) == worker_rule
+// Whether the edit keeps every rule, when Om has a plan for this day in the lane "planned".
+fn Workers.allow(self, user_id: Str, role: Role, make_edit: fn(edit State), day: Int = -7) -> Bool {
+  broken_rule(user_id, role, make_edit, with_plan(plan_of(@om, day)), copy @accounts) is none
 }
 
 test "only its worker or a coordinator makes, moves or cancels a plan" {
-  (user_id, role) = (each("om", "pia"), each(Role.collector, :outreach_worker, :coordinator))
-  may_change = role == :coordinator or (user_id == "om" and role == :outreach_worker)
-  (moved, handed) = (Plan { ..plan, day: on_day(0) }, Plan { ..plan, worker_id: "pia" })
-  expect may_plan(user_id, role, db => db.plans.put("temple", plan)) == may_change
-  expect may_plan(user_id, role, db => db.plans.put("planned", moved)) == may_change
-  expect may_plan(user_id, role, db => db.plans.remove("planned")) == may_change
-  expect may_plan(user_id, role, db => db.plans.put("planned", handed)) == (role == :coordinator)
+  workers = Workers()
+  (om, pia) = (workers.om, workers.pia)
+  (user_id, role) = (each(om, pia), each(Role.collector, :outreach_worker, :coordinator))
+  may_change = role == :coordinator or (user_id == om and role == :outreach_worker)
+  (moved, handed) = (plan_of(om, day: 0), plan_of(pia))
+  expect workers.allow(user_id, role, db => db.plans.put("temple", plan_of(om))) == may_change
+  expect workers.allow(user_id, role, db => db.plans.put("planned", moved)) == may_change
+  expect workers.allow(user_id, role, db => db.plans.remove("planned")) == may_change
+  expect workers.allow(user_id, role, db => db.plans.put("planned", handed))
+    == (role == :coordinator)
 }
 
 test "another worker only ends a plan by a visit since it was made, or once it has run out" {
-  day = each(-9, -10)
-  expect (day == -9) == may_plan("pia", :outreach_worker, db => {
-    db.visits.put(("planned", on_day(day)), Visit { worker_id: "pia" })
+  (workers, day) = (Workers(), each(-9, -10))
+  expect (day == -9) == workers.allow(workers.pia, :outreach_worker, db => {
+    db.visits.put(("planned", on_day(day)), Visit { worker_id: workers.pia })
     db.plans.remove("planned")
   })
 
-  run_out = Plan { ..plan, day: on_day(-8) }
-  expect may_plan("pia", :outreach_worker, db => db.plans.remove("planned"), saved: run_out)
+  expect workers.allow(workers.pia, :outreach_worker, db => db.plans.remove("planned"), day: -8)
 }
 
 test "every plan has a worker who may record visits" {
-  expect broken_rule("om", :outreach_worker, db => db.plans.put("temple", plan), sample_state())
+  plan = plan_of("nobody")
+  expect broken_rule("nobody", :outreach_worker, db => db.plans.put("temple", plan), sample_state())
     == Text(worker_rule)
-  expect broken_rule("ann", :coordinator, _ => {}, with_plan()) == Text(worker_rule)
+  expect broken_rule("ann", :coordinator, _ => {}, with_plan(plan)) == Text(worker_rule)
   for role in Role.all {
     member = members.Member { id: "om", name: "om@example.com", role: role.rank() }
     expect is_worker(member) == (role != :collector)
@@ -163,9 +201,12 @@ test "every plan has a worker who may record visits" {
 }
 
 test "every plan has an open lane" {
+  workers = Workers()
   closed = Lane { name: "Planned Lane", area: "Kothrud", is_closed: true }
-  expect not may_plan("ann", :coordinator, db => db.lanes.put("planned", closed))
-  expect not may_plan("ann", :coordinator, db => db.plans.put(each("old", "well"), plan))
+  expect not workers.allow("ann", :coordinator, db => db.lanes.put("planned", closed))
+  lane_id = each("old", "well", "temple")
+  expect workers.allow("ann", :coordinator, db => db.plans.put(lane_id, plan_of(workers.om)))
+    == (lane_id == "temple")
 }
 
 // ## Spelling
