@@ -1,5 +1,4 @@
 // The Plan screen's lists: the visits that are planned, and the lanes that could be next.
-import fields
 import time { Date }
 import server/backend { Now, User }
 import ../share/levels { rounded }
@@ -17,10 +16,6 @@ pub data Suggested { lane: Lane, reason: Reason }
 pub data Unready { lane: Lane, last_tally: Date? }
 
 pub type Reason = slipped(homes_lost: Int) | unvisited(homes_mixing: Int)
-
-pub Planned is fields.Fields
-pub Suggested is fields.Fields
-pub Unready is fields.Fields
 
 pub data Agenda { planned: List<Planned>, to_plan: List<Suggested>, needs_tallies: List<Unready> }
 

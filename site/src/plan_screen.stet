@@ -1,13 +1,15 @@
 // Who is going where, and which lanes could be next.
+import fields
 import locale
+import time { Date }
 import extra/data_table { Column, column }
 import ../../share/levels { days_before_visit }
 import ../../share/planning { days_to_be_ready }
 import ../../src/account { Me }
-import ../../src/agenda { Planned, Suggested, Unready }
+import ../../src/agenda { Reason }
 import ../../src/lanes { Lane }
 import ../../src/overview
-import ../../src/plans { Plan }
+import ../../src/plans { ListedPlan, Plan }
 import ./area_filter { AreaSelect, is_in_area }
 import ./layout { Shell }
 import ./plan_forms { DoneDialog, NewPlanDialog }
@@ -16,16 +18,28 @@ import ./plan_views { PlanActions, PlanBadges, PlanButton }
 // A list of this many rows fits on one page, whichever size was chosen.
 const smallest_page = 10
 
+// The three lists have one type of row, so that one view can draw them. A view that took each
+// list's cells as a parameter passes `stet check`, but `stet build` refuses it with edit-overlap.
+data Row { lane: Lane, detail: Detail }
+type Detail = planned(ListedPlan) | suggested(Reason) | unready(last_tally: Date?)
+
+Row is fields.Fields
+
 view PlanScreen(edit area: Text = "", edit mine: Bool = false) at "/plan" in Shell {
   live me = await Server.account.me()
   live found = await Server.agenda.lists()
   live areas = await Server.overview.areas()
   live chosen = area_filter.name_of(@area, @areas)
-  live planned = @found.planned.filter(
-    it => is_in_area(it.lane, @chosen, @areas) and (not @mine or it.listed.plan.worker_id == @me.id)
-  )
-  live to_plan = @found.to_plan.filter(it => is_in_area(it.lane, @chosen, @areas))
-  live needs_tallies = @found.needs_tallies.filter(it => is_in_area(it.lane, @chosen, @areas))
+  live planned = @found.planned
+    .filter(it => is_in_area(it.lane, @chosen, @areas))
+    .filter(it => not @mine or it.listed.plan.worker_id == @me.id)
+    .map(it => Row { lane: it.lane, detail: :planned(it.listed) })
+  live to_plan = @found.to_plan
+    .filter(it => is_in_area(it.lane, @chosen, @areas))
+    .map(it => Row { lane: it.lane, detail: :suggested(it.reason) })
+  live needs_tallies = @found.needs_tallies
+    .filter(it => is_in_area(it.lane, @chosen, @areas))
+    .map(it => Row { lane: it.lane, detail: :unready(it.last_tally) })
 
   // The form has to outlast its row, which goes if someone else plans the lane first.
   var planning: Lane? = none
@@ -43,7 +57,15 @@ view PlanScreen(edit area: Text = "", edit mine: Bool = false) at "/plan" in She
         <label><input type="checkbox" checked={edit @mine}/>"Only mine"</label>
       }
     </header>
-    <PlannedList rows={@planned} me={@me} on.done={@finishing = value}/>
+    <LaneList
+      label="Planned"
+      empty="No visits are planned."
+      details={[("day", "Day"), ("worker", "Who goes"), ("status", "Status")]}
+      rows={@planned}
+      me={@me}
+      on.plan={@planning = value}
+      on.done={@finishing = value}
+    />
   </section>
   <section id="to-plan">
     <hgroup>
@@ -52,7 +74,15 @@ view PlanScreen(edit area: Text = "", edit mine: Bool = false) at "/plan" in She
         "These are ready for a visit. Those that have slipped come first, and then those never visited."
       </p>
     </hgroup>
-    <SuggestedList rows={@to_plan} me={@me} on.plan={@planning = value}/>
+    <LaneList
+      label="To plan"
+      empty="No lane is waiting for a plan."
+      details={[("why", "Why")]}
+      rows={@to_plan}
+      me={@me}
+      on.plan={@planning = value}
+      on.done={@finishing = value}
+    />
   </section>
   <section id="needs-tallies">
     <hgroup>
@@ -61,7 +91,15 @@ view PlanScreen(edit area: Text = "", edit mine: Bool = false) at "/plan" in She
         "These have tallies from fewer than {days_to_be_ready} of the {days_before_visit} days before today."
       </p>
     </hgroup>
-    <UnreadyList rows={@needs_tallies} me={@me} on.plan={@planning = value}/>
+    <LaneList
+      label="Needs tallies"
+      empty="No unplanned lane needs tallies."
+      details={[("last", "Last tally")]}
+      rows={@needs_tallies}
+      me={@me}
+      on.plan={@planning = value}
+      on.done={@finishing = value}
+    />
   </section>
   if @planning is some(lane) {
     <NewPlanDialog key={lane.id} lane={lane} me={@me} on.close={@planning = none}/>
@@ -71,67 +109,46 @@ view PlanScreen(edit area: Text = "", edit mine: Bool = false) at "/plan" in She
   }
 }
 
-view PlannedList(rows: List<Planned>, me: Me, on.done: (Lane, Plan)) {
-  live columns = columns_for(me, [("day", "Day"), ("worker", "Who goes"), ("status", "Status")])
+// `details` has the field and the label of each column that's between the area and the buttons.
+view LaneList(
+  label: Str,
+  empty: Str,
+  details: [(Str, Str)],
+  rows: List<Row>,
+  me: Me,
+  on.plan: Lane,
+  on.done: (Lane, Plan),
+) {
+  live columns = columns_for(me, details)
   live table = data_table.table(rows, it => it.lane.id, @columns)
 
-  <data_table.Table table={@table} label="Planned" empty="No visits are planned.">
-    view cell(it, field) {
-      match field {
-        "day" => "{locale.date(it.listed.plan.day)}"
-        "worker" => "{it.listed.plan.worker}"
-        "status" => <PlanBadges listed={it.listed}/>
-        "actions" => <PlanActions
-          lane={it.lane}
-          listed={it.listed}
+  <data_table.Table table={@table} label={label} empty={empty}>
+    view cell(row, field) {
+      lane = row.lane
+      match (field, row.detail) {
+        ("lane.name", _) => <a href="/lanes/{lane.id}">{lane.name}</a>
+        ("lane.area", _) => "{lane.area}"
+        ("day", :planned(listed)) => "{locale.date(listed.plan.day)}"
+        ("worker", :planned(listed)) => "{listed.plan.worker}"
+        ("status", :planned(listed)) => <PlanBadges listed={listed}/>
+        ("why", :suggested(reason)) => "{reason_text(reason)}"
+        (
+          "last",
+          :unready(last_tally),
+        ) => "{last_tally.map(day => locale.date(day)) else "No tallies"}"
+        ("actions", :planned(listed)) => <PlanActions
+          lane={lane}
+          listed={listed}
           me={me}
-          on.done={on.done((it.lane, it.listed.plan))}
+          on.done={on.done((lane, listed.plan))}
         />
-        else => <LaneCell lane={it.lane} field={field}/>
+        ("actions", _) => <PlanButton lane={lane} on.plan={on.plan(lane)}/>
+        else => {}
       }
     }
   </data_table.Table>
   if rows.size > smallest_page {
-    <data_table.Footer table={@table} label="Pages of Planned"/>
-  }
-}
-
-view SuggestedList(rows: List<Suggested>, me: Me, on.plan: Lane) {
-  live columns = columns_for(me, [("why", "Why")])
-  live table = data_table.table(rows, it => it.lane.id, @columns)
-
-  <data_table.Table table={@table} label="To plan" empty="No lane is waiting for a plan.">
-    view cell(it, field) {
-      match field {
-        "why" => match it.reason {
-          :slipped(lost) => "Slipped back: {lost.with_noun("home", "homes")} lost"
-          :unvisited(mixing) => "Not visited: {mixing.with_noun("home", "homes")} mixing"
-        }
-        "actions" => <PlanButton lane={it.lane} on.plan={on.plan(it.lane)}/>
-        else => <LaneCell lane={it.lane} field={field}/>
-      }
-    }
-  </data_table.Table>
-  if rows.size > smallest_page {
-    <data_table.Footer table={@table} label="Pages of To plan"/>
-  }
-}
-
-view UnreadyList(rows: List<Unready>, me: Me, on.plan: Lane) {
-  live columns = columns_for(me, [("last", "Last tally")])
-  live table = data_table.table(rows, it => it.lane.id, @columns)
-
-  <data_table.Table table={@table} label="Needs tallies" empty="No unplanned lane needs tallies.">
-    view cell(it, field) {
-      match field {
-        "last" => "{it.last_tally.map(day => locale.date(day)) else "No tallies"}"
-        "actions" => <PlanButton lane={it.lane} on.plan={on.plan(it.lane)}/>
-        else => <LaneCell lane={it.lane} field={field}/>
-      }
-    }
-  </data_table.Table>
-  if rows.size > smallest_page {
-    <data_table.Footer table={@table} label="Pages of Needs tallies"/>
+    <data_table.Footer table={@table} label="Pages of {label}"/>
   }
 }
 
@@ -152,6 +169,9 @@ fn columns_for(me: Me, details: [(Str, Str)]) -> List<Column> {
   columns
 }
 
-view LaneCell(lane: Lane, field: Str) {
-  if field == "lane.name" { <a href="/lanes/{lane.id}">{lane.name}</a> } else { "{lane.area}" }
+fn reason_text(reason: Reason) -> Text {
+  match reason {
+    :slipped(lost) => "Slipped back: {lost.with_noun("home", "homes")} lost"
+    :unvisited(mixing) => "Not visited: {mixing.with_noun("home", "homes")} mixing"
+  }
 }
