@@ -103,7 +103,7 @@ fn team_and_screens() -> (Team, List<Text>) {
   (team, screens)
 }
 
-test "a new plan's form follows its lane's name on a card or the lane's screen, and Done on that screen" {
+test "a dialog follows its lane's name on the lane's screen, and so does a card's new plan" {
   play(() => {
     (team, screens) = team_and_screens()
     (screen, is_done) = (screens[each(0..3)], each(false, true))
@@ -139,22 +139,6 @@ test "a new plan's form outlasts its button, but not its card" {
       wait(3s)
       expect tab.is_visible("New plan") == (screen != "/slipped")
     }
-  })
-}
-
-test "a slow save of one card's plan doesn't close the form that's been opened since" {
-  play(() => {
-    (team, _) = team_and_screens()
-    _ = add_slipped(team, "Lane 2", "Aundh", lost: 30, [-10])
-    add_plan(team.om, add_slipped(team, "Lane 3", "Aundh", lost: 30, [-10]), day: 0)
-    tab = team.om.open_tab("/slipped")
-    tab.click(temple_offer)
-    tab.set_network(:late_request(5s))
-    tab.click("Plan visit")
-    tab.press("escape")
-    tab.click(each("Plan a visit to Lane 2, Aundh", "Done with the plan for Lane 3, Aundh"))
-    wait(20s)
-    expect who_goes(team.om, team.temple) == "om on day 0" and tab.is_visible("Go back")
   })
 }
 

@@ -3,12 +3,11 @@ import locale
 import ../../share/levels { Level, days_to_count }
 import ../../src/account
 import ../../src/history { Outcome }
-import ../../src/plans { Plan }
 import ../../src/reports { Summary }
 import ./day_table { DayTable }
 import ./lane_forms { LaneMenu }
 import ./layout { Shell }
-import ./plan_forms { DoneDialog }
+import ./plan_forms { PlanDialog, PlanDialogs }
 import ./plan_views { PlanOrOffer }
 import ./standing_views { LaneBadge, StandingBadge, percent_text }
 import ./timeline_chart { TimelineChart }
@@ -19,7 +18,7 @@ view LaneScreen(id: Text) at "/lanes/{id}" in Shell {
   live report = await Server.reports.of_lane(id)
   live lane = @report.summary.lane
   var is_recording = false
-  var finishing: Plan? = none
+  var plan_dialog: PlanDialog? = none
 
   <title>{@lane.name}</title>
   <header>
@@ -35,7 +34,7 @@ view LaneScreen(id: Text) at "/lanes/{id}" in Shell {
   if @lane.is_closed {
     <p class="alert">"This lane is closed, so it takes no new tallies or visits."</p>
   }
-  <PlanOrOffer lane={@lane} listed={@report.plan} me={@me} on.done={@finishing = value}/>
+  <PlanOrOffer lane={@lane} listed={@report.plan} me={@me} on.open={@plan_dialog = value}/>
   if @report.days.is_empty() {
     <p class="empty">
       if @report.days_aside.is_empty() {
@@ -72,9 +71,7 @@ view LaneScreen(id: Text) at "/lanes/{id}" in Shell {
   if @is_recording {
     <VisitDialog lane={@lane} today={@me.today} on.close={@is_recording = false}/>
   }
-  if @finishing is some(plan) {
-    <DoneDialog key={plan.revision} lane={@lane} plan={plan} on.close={@finishing = none}/>
-  }
+  <PlanDialogs open={edit @plan_dialog} me={@me} lane_now={@lane}/>
 }
 
 view Figures(summary: Summary) {

@@ -17,7 +17,21 @@ import ./visit_form
 
 pub fn who_and_when(plan: Plan) -> Text { "{plan.worker} on {locale.date(plan.day)}" }
 
-pub view NewPlanDialog(lane: Lane, me: Me, on.close) {
+// `done` has the plan as it was when "Done" was pressed.
+pub type PlanDialog = new_plan(Lane) | done(Lane, Plan)
+
+// A screen keeps the dialog that's `open`, and draws this once. In a row, or with `dialog.confirm`,
+// the dialog would go with its button if someone else made or ended the lane's plan meanwhile.
+// It names the lane as it was when it was opened, unless the screen passes `lane_now`.
+pub view PlanDialogs(edit open: PlanDialog?, me: Me, lane_now: Lane? = none) {
+  if @open is some(:new_plan(lane)) {
+    <NewPlanDialog key={lane.id} lane={lane_now else lane} me={me} on.close={@open = none}/>
+  } else if @open is some(:done(lane, plan)) {
+    <DoneDialog key={plan.revision} lane={lane_now else lane} plan={plan} on.close={@open = none}/>
+  }
+}
+
+view NewPlanDialog(lane: Lane, me: Me, on.close) {
   var worker_id = me.id
 
   <dialog.Dialog aria-label="New plan" on.close={on.close()}>
@@ -37,9 +51,7 @@ pub view NewPlanDialog(lane: Lane, me: Me, on.close) {
   </dialog.Dialog>
 }
 
-// A screen keeps the plan as it was when "Done" was pressed, and draws this itself. With
-// `dialog.confirm`, the question would go with its row if the plan ended meanwhile.
-pub view DoneDialog(lane: Lane, plan: Plan, on.close) {
+view DoneDialog(lane: Lane, plan: Plan, on.close) {
   <dialog.Dialog aria-label="Mark this plan as done" on.close={on.close()}>
     <h2>"Was {full_name(lane)} visited on {locale.date(plan.day)}?"</h2>
     <p>

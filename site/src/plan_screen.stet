@@ -9,10 +9,10 @@ import ../../src/account { Me }
 import ../../src/agenda { Reason }
 import ../../src/lanes { Lane }
 import ../../src/overview
-import ../../src/plans { ListedPlan, Plan }
+import ../../src/plans { ListedPlan }
 import ./area_filter { AreaSelect, is_in_area }
 import ./layout { Shell }
-import ./plan_forms { DoneDialog, NewPlanDialog }
+import ./plan_forms { PlanDialog, PlanDialogs }
 import ./plan_views { PlanActions, PlanBadges, PlanButton }
 
 // A list of this many rows fits on one page, whichever size was chosen.
@@ -40,10 +40,7 @@ view PlanScreen(edit area: Text = "", edit mine: Bool = false) at "/plan" in She
   live needs_tallies = @found.needs_tallies
     .filter(it => is_in_area(it.lane, @chosen, @areas))
     .map(it => Row { lane: it.lane, detail: :unready(it.last_tally) })
-
-  // The form has to outlast its row, which goes if someone else plans the lane first.
-  var planning: Lane? = none
-  var finishing: (Lane, Plan)? = none
+  var plan_dialog: PlanDialog? = none
 
   <title>"Plan"</title>
   <header>
@@ -63,8 +60,7 @@ view PlanScreen(edit area: Text = "", edit mine: Bool = false) at "/plan" in She
       details={[("day", "Day"), ("worker", "Who goes"), ("status", "Status")]}
       rows={@planned}
       me={@me}
-      on.plan={@planning = value}
-      on.done={@finishing = value}
+      on.open={@plan_dialog = value}
     />
   </section>
   <section id="to-plan">
@@ -80,8 +76,7 @@ view PlanScreen(edit area: Text = "", edit mine: Bool = false) at "/plan" in She
       details={[("why", "Why")]}
       rows={@to_plan}
       me={@me}
-      on.plan={@planning = value}
-      on.done={@finishing = value}
+      on.open={@plan_dialog = value}
     />
   </section>
   <section id="needs-tallies">
@@ -97,16 +92,10 @@ view PlanScreen(edit area: Text = "", edit mine: Bool = false) at "/plan" in She
       details={[("last", "Last tally")]}
       rows={@needs_tallies}
       me={@me}
-      on.plan={@planning = value}
-      on.done={@finishing = value}
+      on.open={@plan_dialog = value}
     />
   </section>
-  if @planning is some(lane) {
-    <NewPlanDialog key={lane.id} lane={lane} me={@me} on.close={@planning = none}/>
-  }
-  if @finishing is some((lane, plan)) {
-    <DoneDialog key={plan.revision} lane={lane} plan={plan} on.close={@finishing = none}/>
-  }
+  <PlanDialogs open={edit @plan_dialog} me={@me}/>
 }
 
 // `details` has the field and the label of each column that's between the area and the buttons.
@@ -116,8 +105,7 @@ view LaneList(
   details: [(Str, Str)],
   rows: List<Row>,
   me: Me,
-  on.plan: Lane,
-  on.done: (Lane, Plan),
+  on.open: PlanDialog,
 ) {
   live columns = columns_for(me, details)
   live table = data_table.table(rows, it => it.lane.id, @columns)
@@ -132,17 +120,15 @@ view LaneList(
         ("worker", :planned(listed)) => "{listed.plan.worker}"
         ("status", :planned(listed)) => <PlanBadges listed={listed}/>
         ("why", :suggested(reason)) => "{reason_text(reason)}"
-        (
-          "last",
-          :unready(last_tally),
-        ) => "{last_tally.map(day => locale.date(day)) else "No tallies"}"
+        ("last", :unready(some(day))) => "{locale.date(day)}"
+        ("last", :unready(none)) => "No tallies"
         ("actions", :planned(listed)) => <PlanActions
           lane={lane}
           listed={listed}
           me={me}
-          on.done={on.done((lane, listed.plan))}
+          on.open={on.open(value)}
         />
-        ("actions", _) => <PlanButton lane={lane} on.plan={on.plan(lane)}/>
+        ("actions", _) => <PlanButton lane={lane} on.open={on.open(value)}/>
         else => {}
       }
     }

@@ -5,11 +5,10 @@ import ../../share/levels { days_before_visit, margin }
 import ../../src/account { Me }
 import ../../src/lanes { Lane }
 import ../../src/overview
-import ../../src/plans { Plan }
 import ../../src/revisits { Revisit }
 import ./area_filter { AreaSelect, is_in_area }
 import ./layout { Shell }
-import ./plan_forms { DoneDialog }
+import ./plan_forms { PlanDialog, PlanDialogs }
 import ./plan_views { PlanOrOffer }
 import ./standing_views { Sparkline, percent_text }
 import ./visit_form { VisitDialog }
@@ -22,7 +21,21 @@ view SlippedScreen(edit area: Text = "") at "/slipped" in Shell {
   live slipped = @found.slipped.filter(it => is_in_area(it.summary.lane, @chosen, @areas))
   live no_rise = @found.no_rise.filter(it => is_in_area(it.summary.lane, @chosen, @areas))
   var visiting: Lane? = none
-  var finishing: (Lane, Plan)? = none
+  var plan_dialog: PlanDialog? = none
+  live being_planned = if @plan_dialog is some(:new_plan(lane)) {
+    (@slipped + @no_rise).first_where(it => it.summary.lane.id == lane.id)?.summary
+  } else {
+    none
+  }
+
+  // A new plan's form closes if its card leaves the list that it was opened from.
+  task close_with_card {
+    run while @plan_dialog is some(:new_plan(_))
+
+    opened_as = @being_planned?.standing
+    await until @being_planned?.standing != opened_as
+    @plan_dialog = none
+  }
 
   <title>"Slipped back"</title>
   <header>
@@ -49,7 +62,7 @@ view SlippedScreen(edit area: Text = "") at "/slipped" in Shell {
       revisits={@slipped}
       me={@me}
       on.visit={@visiting = value}
-      on.done={@finishing = value}
+      on.open={@plan_dialog = value}
     />
   }
 
@@ -66,7 +79,7 @@ view SlippedScreen(edit area: Text = "") at "/slipped" in Shell {
         revisits={@no_rise}
         me={@me}
         on.visit={@visiting = value}
-        on.done={@finishing = value}
+        on.open={@plan_dialog = value}
       />
     </section>
   }
@@ -74,12 +87,10 @@ view SlippedScreen(edit area: Text = "") at "/slipped" in Shell {
   if @visiting is some(lane) {
     <VisitDialog key={lane.id} lane={lane} today={@me.today} on.close={@visiting = none}/>
   }
-  if @finishing is some((lane, plan)) {
-    <DoneDialog key={plan.revision} lane={lane} plan={plan} on.close={@finishing = none}/>
-  }
+  <PlanDialogs open={edit @plan_dialog} me={@me} lane_now={@being_planned?.lane}/>
 }
 
-view Cards(revisits: List<Revisit>, me: Me, on.visit: Lane, on.done: (Lane, Plan), ...ul) {
+view Cards(revisits: List<Revisit>, me: Me, on.visit: Lane, on.open: PlanDialog, ...ul) {
   <ul class="cards" ...>
     for revisit in revisits key revisit.summary.lane.id {
       lane = revisit.summary.lane
@@ -87,7 +98,7 @@ view Cards(revisits: List<Revisit>, me: Me, on.visit: Lane, on.done: (Lane, Plan
         <hgroup><h3><a href="/lanes/{lane.id}">{lane.name}</a></h3><p>{lane.area}</p></hgroup>
         <Evidence revisit={revisit} today={me.today}/>
         <div class="next">
-          <PlanOrOffer lane={lane} listed={revisit.plan} me={me} on.done={on.done((lane, value))}/>
+          <PlanOrOffer lane={lane} listed={revisit.plan} me={me} on.open={on.open(value)}/>
           if me.allowed.has(:record_visit) {
             <button aria-label="Record a visit to {lane.name}" on.click={on.visit(lane)}>
               "Record a visit"
