@@ -15,6 +15,7 @@ import urllib.request
 import uuid
 from contextlib import contextmanager
 from pathlib import Path
+from subprocess import PIPE
 
 PROJECT = Path(__file__).resolve().parent.parent
 MAIL_SETTINGS = ["SMTP", "SMTP_LOGIN", "MAIL_FROM", "SITE_URL"]
@@ -78,11 +79,31 @@ def visitor(address):
     return call
 
 
+@contextmanager
 def page_at(link):
+    """Yields a function that reads its HTML. `--dump-dom` often does so before it's drawn."""
     with tempfile.TemporaryDirectory() as profile:
-        flags = ["--headless", "--no-sandbox", f"--user-data-dir={profile}", "--timeout=10000"]
-        command = ["chromium", *flags, "--dump-dom", link]
-        return subprocess.run(command, capture_output=True, text=True, timeout=60).stdout
+        flags = f"--headless --no-sandbox --user-data-dir={profile} --remote-debugging-pipe"
+        command = f"exec chromium {flags} 3<&0 4>&1 >/dev/null 2>&1"
+        with subprocess.Popen(command, shell=True, stdin=PIPE, stdout=PIPE, bufsize=0) as browser:
+
+            def ask(method, session=None, **params):
+                request = {"id": 1, "method": method, "params": params, **(session or {})}
+                browser.stdin.write(json.dumps(request).encode() + b"\0")
+                while True:
+                    message = b""
+                    while (byte := browser.stdout.read(1)) not in (b"\0", b""):
+                        message += byte
+                    if "id" in (reply := json.loads(message)):
+                        return reply.get("result")
+
+            try:
+                tab = ask("Target.createTarget", url=link)
+                session = ask("Target.attachToTarget", flatten=True, **tab)
+                html = "document.body.innerHTML"
+                yield lambda: str(ask("Runtime.evaluate", session, expression=html))
+            finally:
+                ask("Browser.close")
 
 
 def choose_password(log, subject, password):
@@ -90,11 +111,12 @@ def choose_password(log, subject, password):
     pattern = rf"{subject}.*?(http://[\d.:]+)/reset#(\w+)"
     link = wait_for("the mail", lambda: re.search(pattern, log.read_text(), re.S), 60)
     address, code = link.groups()
-    wait_for(
-        f'"Choose a password" at {address}/reset',
-        lambda: "<h1>Choose a password</h1>" in page_at(f"{address}/reset#{code}"),
-        30,
-    )
+    with page_at(f"{address}/reset#{code}") as html:
+        wait_for(
+            f'"Choose a password" at {address}/reset',
+            lambda: "<h1>Choose a password</h1>" in html(),
+            30,
+        )
     asha = visitor(address)
     asha("reset/set_password", code=code, password=password)
     asha("account/sign_in", email="asha@example.com", password=password)
