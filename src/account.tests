@@ -1,6 +1,6 @@
 import test_tabs { BrowserTab, css, open_tab }
 import server/scenarios { Reply, anonymous, checkpoint }
-import ./helpers { collector, invited, mailed_code, send_invitation, sign_in_by_form, signed_in }
+import ./helpers { collector, invited, send_invitation, sign_in_by_form, signed_in }
 import ./main { play }
 import ./people
 import ./reset

@@ -3,9 +3,7 @@ import random
 import test_tabs { BrowserTab, css, role }
 import unicode
 import server/scenarios { TestClient, wait }
-import ./helpers {
-  add_lane, add_plan, add_visit, outreach_worker, respelled, set_area, signed_in, table_rows,
-}
+import ./helpers { add_lane, add_plan, add_visit, outreach_worker, respelled, set_area, table_rows }
 import ./main { play }
 import ./overview
 import ./sample_team { add_slipped, empty_team, fortnight, sample_team, team_without_open_lanes }
